@@ -1,0 +1,62 @@
+// A service that keeps pitch readings for organ pipes, and picks out the pipes that really drift.
+//
+// What must never happen, and what stops it:
+// - Someone reads another voicer's records. The claim below and those in access.stet refuse that.
+// - Someone changes another voicer's records. `State.rules` refuses that, whichever route tries.
+
+import cores
+import settings
+import system
+import server/auth
+import server/config
+import server/http
+import server/members
+import server/private_rows
+import server/saved_state
+import ./access
+import ./accounts
+import ./organs
+import ./state { database }
+
+// A saved row can only be read for its owner, once they've signed in or in a change that's made
+// for them. That takes this claim and those in access.stet.
+claim never uses private_rows.read_as except [access.viewer_for, access.writer_for]
+
+fn add_routes(edit router: http.Router<Text>) {
+  accounts.add_routes(edit router)
+  organs.add_routes(edit router)
+  router.health("/healthz", () => true)
+}
+
+fn sign_in(request: http.SignInRequest) -> auth.SignIn<Text> {
+  members.identify_caller(request, database.members())
+}
+
+// HOSTS lists the names that the server answers to, and DATA is the folder for its data.
+fn main() {
+  system.private_file_modes()  // so that this machine's other users can't read what it saves
+  host = settings.host("HOST") else "127.0.0.1"
+  port = settings.port("PORT") else 8080
+
+  http_config = http.Config {
+    max_body: 65_536,
+    logged_params: ["id"],  // The log shows each write's :id, so it mustn't be a secret.
+  }
+
+  // Check the settings first, since opening the data may upgrade it, and that can't be undone.
+  http_config.validate(host)
+  with saved_state.Store = database.open() {
+    // Up to four cores serve requests, and share the store.
+    cores.each(config.core_count(port), _ => {
+      http.serve(
+        host,
+        port,
+        http_config,
+        sign_in,
+        http.coded_errors,
+        add_routes,
+        store: database.upkeep(),
+      )
+    })
+  }
+}

@@ -1,0 +1,64 @@
+// These tests run the real server on a simulated network, disk and clock.
+import server/access_test { Customer }
+import server/request_search
+import server/scenarios { Reply, TestClient, anonymous, as_user, day, kill, start, wait }
+import ./samples
+
+with scenarios
+
+fn with_server(scenario: fn()) { scenarios.run(main, scenario) }
+
+fn sign_up(name: Str) -> TestClient {
+  as_user(name).with_login(anonymous().post("/join", "name={name}&password={name}+password", :form))
+}
+
+fn log_in(name: Str) -> TestClient {
+  as_user(name)
+    .with_login(anonymous().post("/login", "name={name}&password={name}+password", :form))
+}
+
+test "an organ is registered once for each idempotency key, even across a crash" {
+  with_server(() => {
+    ann = sign_up("ann").with_header("idempotency-key", "k")
+    first = ann.post("/organs", samples.organ_json)
+    expect first.status() == 201 and first.int_at("ranks.Flute.pipes") == 17
+
+    kill()
+    start([])
+    expect ann.post("/organs", samples.organ_json).text_at("id") == first.text_at("id")
+  })
+}
+
+test "an organ that makes no sense is refused" {
+  with_server(() => {
+    ann = sign_up("ann")
+    for (good, bad) in [(`"pipes": 17`, `"pipes": 0`), (`"Celeste": `, `"Principal": `)] {
+      expect ann.post("/organs", samples.organ_json.replace(good, bad)).status() == 400
+    }
+  })
+}
+
+// Creates one voicer. The next tests find each route by themselves, and copy these requests.
+fn set_up_customer(name: Str) -> Customer {
+  (owner, spare) = (sign_up(name), log_in(name))
+  _ = owner.post("/organs", samples.organ_json.replace("St Anne", name))
+  Customer { people: [owner], leavers: [(spare, spare.new_request("POST", "/logout", ""))] }
+}
+
+test "each route keeps voicers apart" {
+  set_time_limit(5m)
+  access_test.run(with_server, set_up_customer)
+}
+
+test "no sequence of requests breaks a rule, panics or gets a 500" (seed: request_search.Seed) {
+  request_search.run(with_server, seed, set_up_customer)
+}
+
+test "an old session needs the password to delete the account" {
+  with_server(() => {
+    ann = sign_up("ann")
+    wait(day)
+    expect ann.delete("/me").status() == 403
+    expect ann.call("DELETE", "/me", `{"password":"ann password"}`).status() == 204
+  })
+}

@@ -1,0 +1,39 @@
+// These tests break each rule in `State.rules` on purpose. The routes never do, so nothing else
+// would notice if a rule were weakened or removed.
+import ./samples
+
+// Returns whether the rules let `user_id` make this edit, starting from a State in which Ann has
+// one organ.
+fn is_allowed(user_id: Str, make_edit: fn(edit State)) -> Bool {
+  var before = State {}
+  add_organ(edit before, "ann", 0)
+  var after = copy before, tx = saved_state.fake_tx(user_id, Moment.epoch())
+  make_edit(edit after)
+  saved_state.run_rules(before, after, edit tx)
+  tx.broken_rule is none
+}
+
+fn add_organ(edit state: State, voicer: Str, number: Int) {
+  state.organs.put((voicer, "{number}"), Private(voicer, samples.organ()))
+}
+
+test "a voicer can change only their own organs" {
+  expect is_allowed("ann", state => state.organs.remove(("ann", "0")))
+  expect not is_allowed("bo", state => state.organs.remove(("ann", "0")))
+  expect not is_allowed("bo", state => add_organ(edit state, "ann", 1))
+
+  planted = Private("ann", samples.organ())
+  expect not is_allowed("bo", state => state.organs.insert(("bo", "1"), planted))
+}
+
+test "a voicer has at most 200 organs" {
+  expect is_allowed("ann", state => for i in 1..200 { add_organ(edit state, "ann", i) })
+  expect not is_allowed("ann", state => for i in 1..201 { add_organ(edit state, "ann", i) })
+}
+
+test "a removed voicer's records are deleted, and nobody else's are" {
+  var state = State {}, tx = saved_state.fake_tx("ann", Moment.epoch())
+  for voicer in ["ann", "bo"] { add_organ(edit state, voicer, 0) }
+  state.remove_member(edit tx, "ann")
+  expect state.organs.all().keys() == [("bo", "0")]
+}

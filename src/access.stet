@@ -3,9 +3,12 @@
 //
 // A voicer may do anything with their own organs.
 
+import error
 import server/http
 import server/private_rows { Reader }
 import server/saved_state { Tx }
+import ./organ { Organ }
+import ./state { State }
 
 // Who is asking. The field is private, so that handlers can't test a role or read a row themselves.
 pub check Viewer { reader: Reader }
@@ -29,3 +32,9 @@ pub fn Viewer.voicer(self) -> Str { @reader.owner }
 
 // The key of one of their organs.
 pub fn Viewer.key(self, organ_id: Str) -> (Text, Text) { (@voicer(), organ_id) }
+
+// Someone else's organ gets 404, as if it didn't exist.
+pub fn organ(state: State, viewer: Viewer, id: Str) -> Organ {
+  stored = error.found(state.organs.get(viewer.key(id)))
+  error.found(stored.read(viewer.reader))
+}

@@ -2,6 +2,7 @@
 import server/access_test { Customer }
 import server/request_search
 import server/scenarios { Reply, TestClient, anonymous, as_user, day, kill, start, wait }
+import server/two_worlds
 import ./samples
 
 with scenarios
@@ -15,6 +16,26 @@ fn sign_up(name: Str) -> TestClient {
 fn log_in(name: Str) -> TestClient {
   as_user(name)
     .with_login(anonymous().post("/login", "name={name}&password={name}+password", :form))
+}
+
+// Registers the sample organ, and returns its path.
+fn add_organ(voicer: TestClient) -> Text {
+  "/organs/" + voicer.post("/organs", samples.organ_json).text_at("id")
+}
+
+test "an organ can be listed, read, amended and deleted" {
+  with_server(() => {
+    ann = sign_up("ann")
+    organ = add_organ(ann)
+    expect ann.get("/organs").text_at("organs.0.name") == "St Anne's"
+
+    expect ann.put(organ, samples.organ_json.replace("Anne", "Mary")).status() == 200
+    expect ann.get(organ).text_at("name") == "St Mary's"
+
+    expect ann.delete(organ).status() == 204
+    expect ann.get(organ).status() == 404 and ann.put(organ, samples.organ_json).status() == 404
+    expect ann.get("/organs").int_at("organs.size") == 0
+  })
 }
 
 test "an organ is registered once for each idempotency key, even across a crash" {
@@ -52,6 +73,17 @@ test "each route keeps voicers apart" {
 
 test "no sequence of requests breaks a rule, panics or gets a 500" (seed: request_search.Seed) {
   request_search.run(with_server, seed, set_up_customer)
+}
+
+test "nobody else can tell that Ann has an organ" {
+  two_worlds.run(with_server, worlds => {
+    (ann, bo) = (set_up_customer("ann").people[0], set_up_customer("bo").people[0])
+    _ = worlds.secretly(
+      owner: ann,
+      outsiders: [bo, anonymous()],
+      () => ann.post("/organs", samples.organ_json),
+    )
+  })
 }
 
 test "an old session needs the password to delete the account" {

@@ -9,9 +9,15 @@ import ./organ { Organ }
 import ./state { database }
 
 pub fn add_routes(edit router: http.Router<Text>) {
+  router.read("GET /organs", list)
+  router.read("GET /organs/:id", show)
+  router.write("DELETE /organs/:id", delete)
   router.with(http.Options { max_body: 1 << 20 }, group => {
     // allow(mass-assignment): the voicer supplies every field of an Organ.
     group.write("POST /organs", create)
+
+    // allow(mass-assignment): as above.
+    group.write("PUT /organs/:id", amend)
   })
 }
 
@@ -22,5 +28,41 @@ fn create(caller: SignedIn<Text>, request: Request, organ: Organ) -> Response {
     id = tx.new_id()
     state.organs.insert(access.writer_for(tx).key(id), Private(tx.user_id, organ))
     Created(OrganReply { id, organ: Flat(organ) }).respond()
+  })
+}
+
+data Listed { id: Text, name: Text }
+data OrgansReply is Json { organs: List<Listed> }
+
+fn list(caller: SignedIn<Text>, request: Request) -> OrgansReply {
+  database.read(request, state => {
+    viewer = access.viewer_for(caller)
+    ids = state.organs.all().under(viewer.voicer()).keys()
+    organs = ids.map(((_, id)) => Listed { id, name: access.organ(state, viewer, id).name })
+    OrgansReply { organs }
+  })
+}
+
+fn show(caller: SignedIn<Text>, request: Request, id: Str) -> OrganReply {
+  database.read(request, state => {
+    OrganReply { id, organ: Flat(access.organ(state, access.viewer_for(caller), id)) }
+  })
+}
+
+fn amend(caller: SignedIn<Text>, request: Request, id: Str, organ: Organ) -> Response {
+  database.write(request, caller, (state, tx) => {
+    viewer = access.writer_for(tx)
+    _ = access.organ(state, viewer, id)
+    state.organs.put(viewer.key(id), Private(tx.user_id, organ))
+    http.json_of(200, OrganReply { id, organ: Flat(organ) })
+  })
+}
+
+fn delete(caller: SignedIn<Text>, request: Request, id: Str) -> Response {
+  database.write(request, caller, (state, tx) => {
+    viewer = access.writer_for(tx)
+    _ = access.organ(state, viewer, id)
+    state.organs.remove(viewer.key(id))
+    http.empty(204)
   })
 }

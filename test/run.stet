@@ -21,12 +21,17 @@ fn start() -> exec.Child {
 
 fn main() {
   url = settings.url("URL") else panic("URL isn't set")
-  var api = web.Client { site: web.site(url) }
-  server = start()
+  var api = web.Client { site: web.site(url) }, server = start()
   login = Login { name: "ann", password: "a long password" }
   token = api.post_json<Joined>("/join", json.encode(login)).token
   api.auth = web.bearer_from_secret(copy token, url)
-  _ = api.post_json<Saved>("/organs", `{"name": "St Anne's", "ranks": {"Flute": {"pipes": 61}}}`)
+  saved =
+    api.post_json<Saved>("/organs", `{"name": "St Anne's", "ranks": {"Flute": {"pipes": 61}}}`)
+
+  // The organ is really on the disk.
+  _ = exec.stop(server, :kill, 0s)
+  server = start()
+  if api.get_json<Saved>("/organs/{saved.id}") != saved { panic("the organ is lost") }
 
   // On Windows, :term is a kill.
   stopped = exec.stop(server, :term, 10s)

@@ -53,7 +53,16 @@ test "an organ is registered once for each idempotency key, even across a crash"
 test "an organ that makes no sense is refused" {
   with_server(() => {
     ann = sign_up("ann")
-    for (good, bad) in [(`"pipes": 17`, `"pipes": 0`), (`"Celeste": `, `"Principal": `)] {
+    mistakes = [
+      (`"pipes": 17`, `"pipes": 0`),
+      (`"Celeste": `, `"Principal": `),
+      (`"A3"`, `"H3"`),
+      (`"a4_hz": 440`, `"a4_hz": 0`),
+      ("[0, 0, ", "[0, "),
+      (`, "cents_per_degree": 0.5`, ""),
+    ]
+
+    for (good, bad) in mistakes {
       expect ann.post("/organs", samples.organ_json.replace(good, bad)).status() == 400
     }
   })

@@ -1,5 +1,7 @@
-// What an organ is made of. A voicer sends this description, and it's stored and shown as it came.
+// What an organ is made of, and the pitch that each of its pipes should have. A voicer sends this
+// description, and it's stored and shown as it came.
 import json { Json }
+import ./pitch { Celsius, Cents, GivenCents, Hertz, Note, Response }
 
 pub type Name = Text where 1 <= it.size <= 200
 
@@ -9,9 +11,69 @@ pub const max_pipes_in_rank = 128
 // A rank's pipes are numbered from 1, which is the lowest, and are a semitone apart.
 pub type PipeNumber = Int where 1 <= it <= max_pipes_in_rank
 
-pub data Rank { pipes: PipeNumber }
+pub type Tolerance = GivenCents where it > 0
+pub type Temperament = List<GivenCents> where it.size == 12, "must have 12 numbers, from C to B"
+
+pub data Tuning {
+  a4_hz: Hertz,
+  celsius: Celsius,  // The temperature at which the organ stands at that pitch.
+
+  // How far each note is from equal temperament.
+  temperament: Temperament = [0, 0, 0, 0, 0, 0, 0, 0, 0, 0, 0, 0],
+}
+
+pub type Harmonic = Int where 1 <= it <= 64
+
+pub data Rank {
+  pipes: PipeNumber,
+  lowest_note: Note,
+
+  // A mutation is tuned pure to a harmonic of its note, and not to the temperament. A twelfth
+  // sounds the 3rd, and a tierce the 5th.
+  harmonic: Harmonic = 1,
+  cents_per_degree: Response,
+  offset_cents: GivenCents = 0,  // How sharp the rank is meant to be, as a celeste is.
+}
 
 pub type Ranks = Map<Name, Rank> where 1 <= it.size <= max_ranks
 
-pub data Organ { name: Name, ranks: Ranks }
+pub data Organ { name: Name, tuning: Tuning, tolerance_cents: Tolerance = 3, ranks: Ranks }
 pub Organ is Json
+
+pub fn Rank.note(self, number: PipeNumber) -> Note { Note { midi: @lowest_note.midi + number - 1 } }
+
+fn Tuning.tempering(self, note: Note) -> Cents { pitch.exact(@temperament[note.degree()]) }
+
+// The temperament is moved as a whole so that A4 is at `a4_hz`, whichever note its table is from.
+fn Tuning.pitch(self, note: Note) -> Cents {
+  semitones = Cents.units((note.midi - pitch.a4.midi) * 100 * 100_000)
+  tempering = @tempering(note) - @tempering(pitch.a4)
+  pitch.of_hertz(@a4_hz) + semitones + tempering
+}
+
+// What one pipe should sound.
+pub data Target {
+  scheme: Cents,  // Its pitch in the organ's tuning scheme, at `celsius`.
+  celsius: Celsius,
+  offset: Cents,
+  response: Response,
+}
+
+pub fn Tuning.target(self, rank: Rank, number: PipeNumber) -> Target {
+  claim result.offset.units == rank.offset_cents.units * 100
+  claim result.response == rank.cents_per_degree
+
+  Target {
+    scheme: @pitch(rank.note(number)) + pitch.interval(F64(rank.harmonic)),
+    celsius: @celsius,
+    offset: pitch.exact(rank.offset_cents),
+    response: rank.cents_per_degree,
+  }
+}
+
+// The pitch to tune the pipe to when it's at this temperature.
+pub fn Target.at(self, celsius: Celsius) -> Cents {
+  claim result.units - @scheme.units - @offset.units == @response.units * (celsius - @celsius).units
+
+  @scheme + @offset + pitch.warming(@response, @celsius, celsius)
+}

@@ -5,12 +5,13 @@ import ./organ { Organ }
 pub const organ_json = `
   {
     "name": "St Anne's",
+    "tuning": {"a4_hz": 440, "celsius": 16, "temperament": [0, 0, 0, 0, 0, 0, 0, 0, 0, 0, 0, 0]},
     "ranks": {
-      "Principal": {"pipes": 5},
-      "Celeste": {"pipes": 5},
-      "Flute": {"pipes": 17},
-      "Twelfth": {"pipes": 5},
-      "Oboe": {"pipes": 5}
+      "Principal": {"pipes": 5, "lowest_note": "A4", "cents_per_degree": 3},
+      "Celeste": {"pipes": 5, "lowest_note": "A4", "cents_per_degree": 3, "offset_cents": 12},
+      "Flute": {"pipes": 17, "lowest_note": "A3", "cents_per_degree": 3},
+      "Twelfth": {"pipes": 5, "lowest_note": "A4", "harmonic": 3, "cents_per_degree": 3},
+      "Oboe": {"pipes": 5, "lowest_note": "A4", "cents_per_degree": 0.5}
     }
   }
   `

@@ -10,6 +10,14 @@ data Login is Json { name: Text, password: Text }
 data Joined is Json { token: Text }
 data Saved is Json { id: Text }
 
+const organ = `
+  {
+    "name": "St Anne's",
+    "tuning": {"a4_hz": 440, "celsius": 16},
+    "ranks": {"Flute": {"pipes": 61, "lowest_note": "C2", "cents_per_degree": 3}}
+  }
+  `
+
 // Starts the server, and waits until it says that it's ready.
 fn start() -> exec.Child {
   program = settings.program("PROGRAM") else panic("PROGRAM isn't set")
@@ -25,8 +33,7 @@ fn main() {
   login = Login { name: "ann", password: "a long password" }
   token = api.post_json<Joined>("/join", json.encode(login)).token
   api.auth = web.bearer_from_secret(copy token, url)
-  saved =
-    api.post_json<Saved>("/organs", `{"name": "St Anne's", "ranks": {"Flute": {"pipes": 61}}}`)
+  saved = api.post_json<Saved>("/organs", organ)
 
   // The organ is really on the disk.
   _ = exec.stop(server, :kill, 0s)

@@ -16,6 +16,7 @@ import server/saved_state
 import ./access
 import ./accounts
 import ./organs
+import ./reports
 import ./state { database }
 
 // A saved row can only be read for its owner, once they've signed in or in a change that's made
@@ -25,6 +26,7 @@ claim never uses private_rows.read_as except [access.viewer_for, access.writer_f
 fn add_routes(edit router: http.Router<Text>) {
   accounts.add_routes(edit router)
   organs.add_routes(edit router)
+  reports.add_routes(edit router)
   router.health("/healthz", () => true)
 }
 

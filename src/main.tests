@@ -53,6 +53,7 @@ test "an organ is registered once for each idempotency key, even across a crash"
 test "an organ that makes no sense is refused" {
   with_server(() => {
     ann = sign_up("ann")
+    organ = add_organ(ann)
     mistakes = [
       (`"pipes": 17`, `"pipes": 0`),
       (`"Celeste": `, `"Principal": `),
@@ -60,18 +61,39 @@ test "an organ that makes no sense is refused" {
       (`"a4_hz": 440`, `"a4_hz": 0`),
       ("[0, 0, ", "[0, "),
       (`, "cents_per_degree": 0.5`, ""),
+      (`"rank": "Twelfth"`, `"rank": "Tuba"`),
+      (`"last_key": 17}`, `"last_key": 18}`),
+      (`"first_key": 13`, `"first_key": 18`),
     ]
 
     for (good, bad) in mistakes {
-      expect ann.post("/organs", samples.organ_json.replace(good, bad)).status() == 400
+      body = samples.organ_json.replace(good, bad)
+      expect ann.post("/organs", body).status() == 400 and ann.put(organ, body).status() == 400
     }
+  })
+}
+
+test "a voicer can look up what a key's pipes should sound today" {
+  with_server(() => {
+    ann = sign_up("ann")
+    organ = add_organ(ann)
+    found = ann.get("{organ}/pipes?stop=Flute+4&key=1&celsius=26")
+    expect found.int_at("pipes.size") == 1 and found.int_at("pipes.0.pipe") == 13
+    expect found.text_at("pipes.0.note") == "A4"
+      and found.json_at("pipes.0.target_hz") == "447.6911"
+    expect ann.get("{organ}/pipes?rank=Celeste").json_at("pipes.0.target_hz") == "443.0604"
+    expect ann.get("{organ}/pipes?rank=Tuba").text_at("error") == "unknown_rank"
   })
 }
 
 // Creates one voicer. The next tests find each route by themselves, and copy these requests.
 fn set_up_customer(name: Str) -> Customer {
   (owner, spare) = (sign_up(name), log_in(name))
-  _ = owner.post("/organs", samples.organ_json.replace("St Anne", name))
+  description = samples.organ_json.replace("St Anne", name)
+  organ = "/organs/" + owner.post("/organs", description).text_at("id")
+  _ = owner.put(organ, description)
+  _ = owner.get("{organ}/pipes?rank=Flute&pipe=1&celsius=20")
+  _ = owner.get("{organ}/pipes?stop=Flute+4&key=1")
   Customer { people: [owner], leavers: [(spare, spare.new_request("POST", "/logout", ""))] }
 }
 

@@ -37,8 +37,38 @@ pub data Rank {
 
 pub type Ranks = Map<Name, Rank> where 1 <= it.size <= max_ranks
 
-pub data Organ { name: Name, tuning: Tuning, tolerance_cents: Tolerance = 3, ranks: Ranks }
+// A keyboard's keys are numbered from 1, which is the lowest.
+pub type KeyNumber = Int where 1 <= it <= 128
+
+// A run of keys that sound a run of one rank's pipes. Any number of draws may share a pipe.
+pub data Draw {
+  rank: Name,
+  first_key: KeyNumber = 1,
+  last_key: KeyNumber,
+  first_pipe: PipeNumber = 1,
+}
+
+pub fn Draw.pipe_for(self, key: KeyNumber) -> Int { @first_pipe + key - @first_key }
+
+// A stop is any control that lets keys sound pipes.
+pub type Stop = List<Draw> where 1 <= it.size <= 64
+pub type Stops = Map<Name, Stop> where it.size <= 2_000
+
+pub data Organ {
+  name: Name,
+  tuning: Tuning,
+  tolerance_cents: Tolerance = 3,
+  ranks: Ranks,
+  stops: Stops = Map(),
+}
+
 pub Organ is Json
+
+// Whether each of the draw's keys has a pipe to sound.
+pub fn Organ.can_sound(self, draw: Draw) -> Bool {
+  rank = @ranks.get(draw.rank) else return false
+  draw.first_key <= draw.last_key and draw.pipe_for(draw.last_key) <= rank.pipes
+}
 
 pub fn Rank.note(self, number: PipeNumber) -> Note { Note { midi: @lowest_note.midi + number - 1 } }
 

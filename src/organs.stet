@@ -1,4 +1,5 @@
 // The routes that register a voicer's organs and keep their descriptions.
+import error
 import format { Flat }
 import json { Json }
 import server/http { Created, Reply, Request, Response, SignedIn }
@@ -23,7 +24,16 @@ pub fn add_routes(edit router: http.Router<Text>) {
 
 data OrganReply is Json { id: Text, organ: Flat<Organ> }
 
+fn check_stops(organ: Organ) {
+  for name, draws in organ.stops {
+    index = draws.find_where(draw => not organ.can_sound(draw)) else continue
+    problem = error.bad_request("must be a run of keys that each have a pipe in that rank")
+    fail error.with_field(problem, "stops.{name}[{index}]")
+  }
+}
+
 fn create(caller: SignedIn<Text>, request: Request, organ: Organ) -> Response {
+  check_stops(organ)
   database.write(request, caller, (state, tx) => {
     id = tx.new_id()
     state.organs.insert(access.writer_for(tx).key(id), Private(tx.user_id, organ))
@@ -50,6 +60,7 @@ fn show(caller: SignedIn<Text>, request: Request, id: Str) -> OrganReply {
 }
 
 fn amend(caller: SignedIn<Text>, request: Request, id: Str, organ: Organ) -> Response {
+  check_stops(organ)
   database.write(request, caller, (state, tx) => {
     viewer = access.writer_for(tx)
     _ = access.organ(state, viewer, id)

@@ -28,6 +28,13 @@ pub fn of_hertz(hertz: Hertz) -> Pitch { interval(hertz / 440.0) }
 
 pub fn to_hertz(pitch: Cents) -> F64 { 440.0 * (F64(pitch.units) / 120_000_000.0).exp2() }
 
+// Rounded for a reply.
+pub type ShownHertz = Decimal(4)
+
+pub fn shown_hertz(pitch: Cents) -> ShownHertz {
+  ShownHertz.from_float(to_hertz(pitch), :half_even) else panic("no pipe is that high")
+}
+
 // How far a pipe's pitch moves when its temperature goes from `from` to `to`.
 pub fn warming(response: Response, from: Celsius, to: Celsius) -> Cents {
   Cents.units(response.units * (to.units - from.units))

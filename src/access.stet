@@ -5,8 +5,9 @@
 
 import error
 import server/http
-import server/private_rows { Reader }
+import server/private_rows { Private, Reader }
 import server/saved_state { Tx }
+import ./entry { Entry }
 import ./organ { Organ }
 import ./state { State }
 
@@ -33,8 +34,26 @@ pub fn Viewer.voicer(self) -> Str { @reader.owner }
 // The key of one of their organs.
 pub fn Viewer.key(self, organ_id: Str) -> (Text, Text) { (@voicer(), organ_id) }
 
+// The key of an entry in that organ's logbook.
+pub fn Viewer.entry_key(self, organ_id: Str, entry_id: Str) -> (Text, Text, Text) {
+  (@voicer(), organ_id, entry_id)
+}
+
+// Looks inside a row that was found under one of the viewer's keys.
+pub fn Viewer.open<T>(self, stored: Private<T>) -> read T {
+  stored.read(@reader) else panic("a row is kept under its owner's key")
+}
+
 // Someone else's organ gets 404, as if it didn't exist.
 pub fn organ(state: State, viewer: Viewer, id: Str) -> Organ {
   stored = error.found(state.organs.get(viewer.key(id)))
-  error.found(stored.read(viewer.reader))
+  viewer.open(stored)
+}
+
+// Calls `visit` with the id and the contents of each entry in an organ's logbook, in the order that
+// they were posted.
+pub fn each_entry<E>(state: State, viewer: Viewer, organ_id: Str, visit: fn(Str, Entry) fails E) {
+  for row in state.logbook.all().under(viewer.key(organ_id)) {
+    visit(row.key().2, viewer.open(row.value()))
+  }
 }

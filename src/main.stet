@@ -15,6 +15,7 @@ import server/private_rows
 import server/saved_state
 import ./access
 import ./accounts
+import ./logbook
 import ./organs
 import ./reports
 import ./state { database }
@@ -26,6 +27,7 @@ claim never uses private_rows.read_as except [access.viewer_for, access.writer_f
 fn add_routes(edit router: http.Router<Text>) {
   accounts.add_routes(edit router)
   organs.add_routes(edit router)
+  logbook.add_routes(edit router)
   reports.add_routes(edit router)
   router.health("/healthz", () => true)
 }

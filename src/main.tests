@@ -1,4 +1,5 @@
 // These tests run the real server on a simulated network, disk and clock.
+import tasks
 import server/access_test { Customer }
 import server/request_search
 import server/scenarios { Reply, TestClient, anonymous, as_user, day, kill, start, wait }
@@ -86,12 +87,98 @@ test "a voicer can look up what a key's pipes should sound today" {
   })
 }
 
+const oboe_readings = `{"at": "2027-01-04T10:00:00Z", "celsius": 16, "readings": [{"rank": "Oboe", "pipe": 5, "hz": 554}]}`
+
+test "readings go in the logbook, where a shared pipe is counted once" {
+  with_server(() => {
+    ann = sign_up("ann")
+    organ = add_organ(ann)
+    first = ann.post("{organ}/readings", oboe_readings)
+    shared = `
+      {
+        "at": "2027-01-05T10:00:00Z", "celsius": 16, "remark": "Flutes",
+        "readings": [
+          {"stop": "Flute 8", "key": 13, "hz": 440},
+          {"stop": "Flute 4", "key": 1, "hz": 440.1},
+          {"rank": "Flute", "pipe": 13, "hz": 440.2, "celsius": 16.5}
+        ]
+      }
+      `
+
+    expect ann.post("{organ}/readings", shared).int_at("pipes_read") == 1
+    page = ann.get("{organ}/logbook?limit=1")
+    expect page.text_at("entries.0.remark") == "Flutes"
+    rest = ann.get("{organ}/logbook?from={page.text_at("next")}")
+    expect rest.text_at("entries.0.id") == first.text_at("id")
+
+    expect ann.delete("{organ}/logbook/{first.text_at("id")}").status() == 204
+    expect ann.get("{organ}/logbook").int_at("entries.size") == 1
+  })
+}
+
+test "readings with a mistake in them save nothing" {
+  with_server(() => {
+    ann = sign_up("ann")
+    organ = add_organ(ann)
+    mistakes = [
+      ("2027", "2072", "at"),
+      ("554", "0", "readings[0].hz"),
+      ("16", "160", "celsius"),
+      ("}]", `}, {"rank": "Oboe", "pipe": 6, "hz": 587}]`, "readings[1]"),
+      ("}]", `}, {"stop": "Mixture II", "key": 1, "hz": 440}]`, "readings[1]"),
+    ]
+
+    for (good, bad, field) in mistakes {
+      reply = ann.post("{organ}/readings", oboe_readings.replace(good, bad))
+      expect reply.status() == 400 and reply.text_at("field") == field
+    }
+
+    expect ann.get("{organ}/logbook").int_at("entries.size") == 0
+  })
+}
+
+test "when a pipe is read and removed at the same time, only one of the two succeeds" {
+  with_server(() => {
+    ann = sign_up("ann")
+    organ = add_organ(ann)
+    shortened = samples.organ_json.replace(`"Oboe": {"pipes": 5`, `"Oboe": {"pipes": 4`)
+    statuses = simulate(only: [], () => tasks.map_index(2, i => {
+      if i == 0 { ann.post("{organ}/readings", oboe_readings) } else { ann.put(organ, shortened) }
+    })).map(reply => reply.status())
+
+    expect statuses == [201, 409] or statuses == [400, 200]
+  })
+}
+
+fn post_with_key(voicer: TestClient, organ: Str, i: Int) -> Reply {
+  voicer.with_header("idempotency-key", "key-{i}").post("{organ}/readings", oboe_readings)
+}
+
+// This runs many times, each with a different crash, power loss or disk fault inside `simulate`.
+test "whatever fails, acknowledged readings are kept and a retry doesn't save them twice" {
+  with_server(() => {
+    ann = sign_up("ann")
+    organ = add_organ(ann)
+    replies = simulate(() => tasks.map_index(3, i => post_with_key(ann, organ, i)))
+
+    saved = ann.get("{organ}/logbook")
+    for reply in replies {
+      if reply.end is :status(201) { expect saved.contains(reply.text_at("id")) }
+    }
+
+    retries = tasks.map_index(3, i => post_with_key(ann, organ, i))
+    expect retries.all(reply => reply.status() == 201)
+    expect ann.get("{organ}/logbook").int_at("entries.size") == 3
+  })
+}
+
 // Creates one voicer. The next tests find each route by themselves, and copy these requests.
 fn set_up_customer(name: Str) -> Customer {
   (owner, spare) = (sign_up(name), log_in(name))
   description = samples.organ_json.replace("St Anne", name)
   organ = "/organs/" + owner.post("/organs", description).text_at("id")
   _ = owner.put(organ, description)
+  _ = owner.post("{organ}/readings", oboe_readings)
   _ = owner.get("{organ}/pipes?rank=Flute&pipe=1&celsius=20")
   _ = owner.get("{organ}/pipes?stop=Flute+4&key=1")
   Customer { people: [owner], leavers: [(spare, spare.new_request("POST", "/logout", ""))] }

@@ -64,6 +64,10 @@ pub data Organ {
 
 pub Organ is Json
 
+pub fn Organ.has_pipe(self, rank: Str, number: PipeNumber) -> Bool {
+  @ranks.get(rank) is some(found) and number <= found.pipes
+}
+
 // Whether each of the draw's keys has a pipe to sound.
 pub fn Organ.can_sound(self, draw: Draw) -> Bool {
   rank = @ranks.get(draw.rank) else return false

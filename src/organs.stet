@@ -64,6 +64,12 @@ fn amend(caller: SignedIn<Text>, request: Request, id: Str, organ: Organ) -> Res
   database.write(request, caller, (state, tx) => {
     viewer = access.writer_for(tx)
     _ = access.organ(state, viewer, id)
+    access.each_entry(state, viewer, id, (_, entry) => {
+      if not entry.fits(organ) {
+        fail error.conflict("a pipe that's in the logbook can't be removed", code: "pipe_in_use")
+      }
+    })
+
     state.organs.put(viewer.key(id), Private(tx.user_id, organ))
     http.json_of(200, OrganReply { id, organ: Flat(organ) })
   })
@@ -74,6 +80,7 @@ fn delete(caller: SignedIn<Text>, request: Request, id: Str) -> Response {
     viewer = access.writer_for(tx)
     _ = access.organ(state, viewer, id)
     state.organs.remove(viewer.key(id))
+    _ = state.logbook.remove_range(:under(viewer.key(id)))
     http.empty(204)
   })
 }

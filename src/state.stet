@@ -3,13 +3,29 @@
 import server/private_rows { Private }
 import server/saved_state { Tx }
 import server/store
+import ./entry { Entry }
 import ./organ { Organ }
 
+// What one voicer may store. A record is what one entry says about one pipe.
 const max_organs = 200
+const max_entries = 100_000
+const max_records = 4_000_000
+
+pub type EntryKey = (Text, Text, Text)  // The voicer, the organ's id and the entry's id.
+
+pub data LogbookIndexes { records: store.Index<Text> }
+
+pub LogbookIndexes is store.Indexes<EntryKey, Private<Entry>> {
+  fn add_keys(edit self, key: EntryKey, stored: Private<Entry>) {
+    @records.add_amount(key.0, stored.read_for_index(@records).pipes_read())
+  }
+}
 
 // Every key begins with the voicer who owns the row, and rows can only be read through access.stet.
 pub type State {
   pub organs: store.Table<(Text, Text), Private<Organ>> = store.Table(),  // by voicer and id
+  pub logbook: store.Table<EntryKey, Private<Entry>, store.InMemory, LogbookIndexes> =
+    store.Table(),
 }
 
 pub State is store.Tables
@@ -18,8 +34,9 @@ pub const database = saved_state.Database<State>.new()
 
 // Deletes all that a voicer who has left had stored. The library calls it as that voicer.
 pub fn State.remove_member(edit self, edit tx: Tx, _member_id: Str) {
-  State { organs: _ } = self  // A new table won't compile until it's listed here.
+  State { organs: _, logbook: _ } = self  // A new table won't compile until it's listed here.
   _ = @organs.remove_range(:under(tx.user_id))
+  _ = @logbook.remove_range(:under(tx.user_id))
 }
 
 pub State is saved_state.Stored {
@@ -27,11 +44,35 @@ pub State is saved_state.Stored {
 
   // This runs after every change. If a rule is broken, nothing is saved.
   fn rules(before: State, after: State, edit tx: Tx) {
-    State { organs } = after  // A new table won't compile until it's listed here.
+    State { organs, logbook } = after  // A new table won't compile until it's listed here.
 
     only_own_organs = organs.all_changes(before.organs, ((voicer, _), _, _) => voicer == tx.user_id)
       and organs.all_new_values(before.organs, row => row.owner, id => id == tx.user_id)
     tx.guard_rule("a voicer can change only their own organs", only_own_organs)
+
+    only_own_entries = logbook.all_changes(before.logbook, (key, _, _) => key.0 == tx.user_id)
+      and logbook.all_new_values(before.logbook, row => row.owner, id => id == tx.user_id)
+    tx.guard_rule("a voicer can change only their own logbooks", only_own_entries)
+
+    never_edited = logbook.all_changes(before.logbook, (_, was, now) => was is none or now is none)
+    tx.guard_rule("an entry is never edited", never_edited)
+
+    has_organ = logbook.all_changes(before.logbook, ((voicer, id, _), _, now) => {
+      now is none or organs.has((voicer, id))
+    })
+
+    none_left = organs.all_changes(before.organs, (key, _, now) => {
+      now is not none or logbook.count_under(key) == 0
+    })
+
+    tx.guard_rule("every entry belongs to an organ", has_organ and none_left)
+
+    tx.guard_rule(
+      "a voicer's logbooks are within their quota",
+      logbook.count_under(tx.user_id) <= max_entries
+        and logbook.sum_by(it => it.records, tx.user_id) <= max_records,
+      message: "Your logbooks are full.",
+    )
 
     tx.guard_rule(
       "a voicer has at most 200 organs",

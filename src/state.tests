@@ -3,10 +3,11 @@
 import ./samples
 
 // Returns whether the rules let `user_id` make this edit, starting from a State in which Ann has
-// one organ.
+// one organ, with one entry.
 fn is_allowed(user_id: Str, make_edit: fn(edit State)) -> Bool {
   var before = State {}
   add_organ(edit before, "ann", 0)
+  before.logbook.put(("ann", "0", "first"), blank_entry("ann"))
   var after = copy before, tx = saved_state.fake_tx(user_id, Moment.epoch())
   make_edit(edit after)
   saved_state.run_rules(before, after, edit tx)
@@ -17,13 +18,49 @@ fn add_organ(edit state: State, voicer: Str, number: Int) {
   state.organs.put((voicer, "{number}"), Private(voicer, samples.organ()))
 }
 
+fn blank_entry(voicer: Str, remark: Str = "") -> Private<Entry> {
+  Private(voicer, Entry { at: Moment.epoch(), remark })
+}
+
+fn remove_anns_organ(edit state: State) {
+  state.organs.remove(("ann", "0"))
+  state.logbook.remove(("ann", "0", "first"))
+}
+
 test "a voicer can change only their own organs" {
-  expect is_allowed("ann", state => state.organs.remove(("ann", "0")))
-  expect not is_allowed("bo", state => state.organs.remove(("ann", "0")))
+  expect is_allowed("ann", state => remove_anns_organ(edit state))
+  expect not is_allowed("bo", state => remove_anns_organ(edit state))
   expect not is_allowed("bo", state => add_organ(edit state, "ann", 1))
 
   planted = Private("ann", samples.organ())
   expect not is_allowed("bo", state => state.organs.insert(("bo", "1"), planted))
+}
+
+test "a voicer can change only their own logbooks" {
+  expect is_allowed("ann", state => state.logbook.remove(("ann", "0", "first")))
+  expect not is_allowed("bo", state => state.logbook.remove(("ann", "0", "first")))
+  expect not is_allowed("ann", state => state.logbook.put(("ann", "0", "new"), blank_entry("bo")))
+}
+
+test "an entry is never edited" {
+  edited = blank_entry("ann", "edited")
+  expect is_allowed("ann", state => state.logbook.put(("ann", "0", "new"), edited))
+  expect not is_allowed("ann", state => state.logbook.put(("ann", "0", "first"), edited))
+}
+
+test "every entry belongs to an organ" {
+  expect not is_allowed("ann", state => state.organs.remove(("ann", "0")))
+  expect not is_allowed("ann", state => state.logbook.put(("ann", "1", "new"), blank_entry("ann")))
+}
+
+fn add_entries(edit state: State, count: Int) {
+  for i in 0..count { state.logbook.put(("ann", "0", "{i}"), blank_entry("ann")) }
+}
+
+test "a voicer has at most 100,000 entries" {
+  set_time_limit(120s)
+  expect is_allowed("ann", state => add_entries(edit state, 99_999))
+  expect not is_allowed("ann", state => add_entries(edit state, 100_000))
 }
 
 test "a voicer has at most 200 organs" {
@@ -33,7 +70,12 @@ test "a voicer has at most 200 organs" {
 
 test "a removed voicer's records are deleted, and nobody else's are" {
   var state = State {}, tx = saved_state.fake_tx("ann", Moment.epoch())
-  for voicer in ["ann", "bo"] { add_organ(edit state, voicer, 0) }
+  for voicer in ["ann", "bo"] {
+    add_organ(edit state, voicer, 0)
+    state.logbook.put((voicer, "0", "first"), blank_entry(voicer))
+  }
+
   state.remove_member(edit tx, "ann")
   expect state.organs.all().keys() == [("bo", "0")]
+  expect state.logbook.all().keys() == [("bo", "0", "first")]
 }

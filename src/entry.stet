@@ -1,0 +1,27 @@
+// One entry in an organ's logbook, as it's stored.
+import ./address { Pipe }
+import ./organ { Name, Organ, PipeNumber }
+import ./pitch { Celsius, Hertz }
+
+pub type Remark = Text where it.size <= 2_000
+
+// It's kept as it was measured, so that correcting a rank's response corrects its history too.
+pub data Measurement { hz: Hertz, celsius: Celsius }
+
+pub data Entry {
+  at: Moment,
+  remark: Remark,
+  readings: Map<Name, Map<PipeNumber, Measurement>> = Map(),  // by rank and pipe
+}
+
+// If the entry already has a reading of this pipe, as through another stop, this one replaces it.
+pub fn Entry.add_reading(edit self, pipe: Pipe, measurement: Measurement) {
+  @readings.get_or_insert(pipe.rank, Map()).put(pipe.number, measurement)
+}
+
+pub fn Entry.pipes_read(self) -> Size { @readings.map((_, pipes) => pipes.size).sum() }
+
+// Whether the organ has every pipe that the entry is about.
+pub fn Entry.fits(self, organ: Organ) -> Bool {
+  @readings.all((rank, pipes) => pipes.all((number, _) => organ.has_pipe(rank, number)))
+}

@@ -1,0 +1,113 @@
+// The routes that keep an organ's logbook.
+import error
+import format { Flat }
+import json { Json }
+import server/http { Created, Reply, Request, Response, SignedIn }
+import server/private_rows { Private }
+import server/verbs { Verbs }
+import ./access
+import ./address { Address }
+import ./entry { Entry, Measurement, Remark }
+import ./organ { Organ }
+import ./pitch { Celsius, Hertz }
+import ./state { database }
+
+pub fn add_routes(edit router: http.Router<Text>) {
+  router.read("GET /organs/:id/logbook", list)
+  router.write("DELETE /organs/:id/logbook/:entry_id", delete)
+
+  // There's room to post every pipe of the world's largest organ at once.
+  router.with(http.Options { max_body: 4 << 20, cpu: 2s }, group => {
+    group.write("POST /organs/:id/readings", add_readings)
+  })
+}
+
+data EntryReply is Json { id: Text, at: Moment, remark: Text, pipes_read: Int }
+
+fn entry_reply(id: Str, entry: Entry) -> EntryReply {
+  EntryReply { id, at: entry.at, remark: entry.remark, pipes_read: entry.pipes_read() }
+}
+
+// How far a voicer's clock may be ahead of the server's.
+const clock_allowance = 5m
+
+// Saves the entry that `make` builds from the organ as it is in the same change.
+fn add_entry(
+  caller: SignedIn<Text>,
+  request: Request,
+  id: Str,
+  make: pure fn(Organ) -> Entry fails error.Error,
+) -> Response {
+  database.write(request, caller, (state, tx) => {
+    viewer = access.writer_for(tx)
+    entry = make(access.organ(state, viewer, id))
+
+    // An entry with a mistyped year would stay the latest, and hide all the real ones.
+    if entry.at > tx.now + clock_allowance {
+      fail error.with_field(error.bad_request("can't be in the future"), "at")
+    }
+
+    entry_id = tx.new_id()
+    reply = entry_reply(entry_id, entry)
+    state.logbook.insert(viewer.entry_key(id, entry_id), Private(tx.user_id, entry))
+    Created(reply).respond()
+  })
+}
+
+// A reading has its own `celsius` if its pipe wasn't as warm as the rest, as in a swell box.
+data NewReading { address: Flat<Address>, hz: Hertz, celsius: Celsius? = none }
+type SomeReadings = List<NewReading> where not it.is_empty(), "can't be empty"
+
+data NewReadings is Json {
+  at: Moment,
+  celsius: Celsius,
+  remark: Remark = "",
+  readings: SomeReadings,
+}
+
+fn add_readings(caller: SignedIn<Text>, request: Request, id: Str, new: NewReadings) -> Response {
+  add_entry(caller, request, id, organ => {
+    var entry = Entry { at: new.at, remark: new.remark }
+    for index, reading in new.readings {
+      pipe = address.only_pipe_at(organ, reading.address.value) catch mistake {
+        fail mistake.error("readings[{index}]")
+      }
+
+      entry.add_reading(pipe, Measurement {
+        hz: reading.hz,
+        celsius: reading.celsius else new.celsius,
+      })
+    }
+
+    entry
+  })
+}
+
+type PageSize = Int where 1 <= it <= 200
+data Wanted is http.Query { from: Text = "", limit: PageSize = 50 }
+
+data LogbookReply { entries: List<EntryReply>, next: Text? }
+LogbookReply is Json { writes_null = true }
+
+// The entry that was posted last comes first.
+fn list(caller: SignedIn<Text>, request: Request, id: Str, wanted: Wanted) -> LogbookReply {
+  database.read(request, state => {
+    viewer = access.viewer_for(caller)
+    _ = access.organ(state, viewer, id)
+    rows = state.logbook.all().under(viewer.key(id)).reversed()
+    page = rows.page(wanted.from, wanted.limit, ((_, _, entry_id), stored) => {
+      entry_reply(entry_id, viewer.open(stored))
+    })
+
+    LogbookReply { entries: page.items, next: page.next }
+  })
+}
+
+fn delete(caller: SignedIn<Text>, request: Request, id: Str, entry_id: Str) -> Response {
+  database.write(request, caller, (state, tx) => {
+    key = access.writer_for(tx).entry_key(id, entry_id)
+    if not state.logbook.has(key) { fail error.not_found() }
+    state.logbook.remove(key)
+    http.empty(204)
+  })
+}

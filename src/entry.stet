@@ -1,4 +1,4 @@
-// One entry in an organ's logbook, as it's stored.
+// One entry in an organ's logbook, as it's stored. It has either readings or an adjustment.
 import ./address { Pipe }
 import ./organ { Name, Organ, PipeNumber }
 import ./pitch { Celsius, Hertz }
@@ -12,6 +12,7 @@ pub data Entry {
   at: Moment,
   remark: Remark,
   readings: Map<Name, Map<PipeNumber, Measurement>> = Map(),  // by rank and pipe
+  adjusted: Map<Name, Set<PipeNumber>> = Map(),
 }
 
 // If the entry already has a reading of this pipe, as through another stop, this one replaces it.
@@ -19,9 +20,16 @@ pub fn Entry.add_reading(edit self, pipe: Pipe, measurement: Measurement) {
   @readings.get_or_insert(pipe.rank, Map()).put(pipe.number, measurement)
 }
 
+pub fn Entry.add_adjusted(edit self, pipe: Pipe) {
+  _ = @adjusted.get_or_insert(pipe.rank, Set()).add(pipe.number)
+}
+
+pub fn Entry.pipes_adjusted(self) -> Size { @adjusted.map((_, pipes) => pipes.size).sum() }
+
 pub fn Entry.pipes_read(self) -> Size { @readings.map((_, pipes) => pipes.size).sum() }
 
 // Whether the organ has every pipe that the entry is about.
 pub fn Entry.fits(self, organ: Organ) -> Bool {
   @readings.all((rank, pipes) => pipes.all((number, _) => organ.has_pipe(rank, number)))
+    and @adjusted.all((rank, pipes) => pipes.all(number => organ.has_pipe(rank, number)))
 }

@@ -19,13 +19,20 @@ pub fn add_routes(edit router: http.Router<Text>) {
   // There's room to post every pipe of the world's largest organ at once.
   router.with(http.Options { max_body: 4 << 20, cpu: 2s }, group => {
     group.write("POST /organs/:id/readings", add_readings)
+    group.write("POST /organs/:id/adjustments", add_adjustment)
   })
 }
 
-data EntryReply is Json { id: Text, at: Moment, remark: Text, pipes_read: Int }
+data EntryReply is Json { id: Text, at: Moment, remark: Text, pipes_read: Int, pipes_adjusted: Int }
 
 fn entry_reply(id: Str, entry: Entry) -> EntryReply {
-  EntryReply { id, at: entry.at, remark: entry.remark, pipes_read: entry.pipes_read() }
+  EntryReply {
+    id,
+    at: entry.at,
+    remark: entry.remark,
+    pipes_read: entry.pipes_read(),
+    pipes_adjusted: entry.pipes_adjusted(),
+  }
 }
 
 // How far a voicer's clock may be ahead of the server's.
@@ -77,6 +84,26 @@ fn add_readings(caller: SignedIn<Text>, request: Request, id: Str, new: NewReadi
         hz: reading.hz,
         celsius: reading.celsius else new.celsius,
       })
+    }
+
+    entry
+  })
+}
+
+type SomeAddresses = List<Address> where not it.is_empty(), "can't be empty"
+data NewAdjustment is Json { at: Moment, remark: Remark = "", pipes: SomeAddresses }
+
+fn add_adjustment(
+  caller: SignedIn<Text>,
+  request: Request,
+  id: Str,
+  new: NewAdjustment,
+) -> Response {
+  add_entry(caller, request, id, organ => {
+    var entry = Entry { at: new.at, remark: new.remark }
+    for index, given in new.pipes {
+      pipes = address.pipes_at(organ, given) catch mistake { fail mistake.error("pipes[{index}]") }
+      for pipe in pipes { entry.add_adjusted(pipe) }
     }
 
     entry

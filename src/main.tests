@@ -137,6 +137,31 @@ test "readings with a mistake in them save nothing" {
   })
 }
 
+fn adjust(voicer: TestClient, organ: Str, at: Str, pipes: Str) -> Reply {
+  voicer.post("{organ}/adjustments", `{"at": "` + at + `", "pipes": [` + pipes + "]}")
+}
+
+test "an adjustment can be to pipes, keys, ranks or stops, and counts each pipe once" {
+  with_server(() => {
+    ann = sign_up("ann")
+    organ = add_organ(ann)
+    cases = [
+      (`{"rank": "Oboe", "pipe": 2}`, 1),
+      (`{"stop": "Mixture II", "key": 2}`, 2),
+      (`{"stop": "Flute 4"}`, 5),
+      (`{"stop": "Flute 4"}, {"stop": "Flute 8"}, {"rank": "Flute"}`, 17),
+    ]
+
+    for (pipes, count) in cases {
+      expect adjust(ann, organ, "2027-01-04T10:00:00Z", pipes).int_at("pipes_adjusted") == count
+    }
+
+    expect adjust(ann, organ, "2027-01-04T10:00:00Z", each("", "\{}")).status() == 400
+    expect adjust(ann, organ, "2072-01-04T10:00:00Z", `{"rank": "Oboe"}`).status() == 400
+    expect ann.put(organ, samples.organ_json.replace("Oboe", "Tuba")).status() == 409
+  })
+}
+
 test "when a pipe is read and removed at the same time, only one of the two succeeds" {
   with_server(() => {
     ann = sign_up("ann")
@@ -179,6 +204,7 @@ fn set_up_customer(name: Str) -> Customer {
   organ = "/organs/" + owner.post("/organs", description).text_at("id")
   _ = owner.put(organ, description)
   _ = owner.post("{organ}/readings", oboe_readings)
+  _ = adjust(owner, organ, "2027-01-03T10:00:00Z", `{"rank": "Oboe", "pipe": 1}`)
   _ = owner.get("{organ}/pipes?rank=Flute&pipe=1&celsius=20")
   _ = owner.get("{organ}/pipes?stop=Flute+4&key=1")
   Customer { people: [owner], leavers: [(spare, spare.new_request("POST", "/logout", ""))] }
@@ -190,6 +216,7 @@ test "each route keeps voicers apart" {
 }
 
 test "no sequence of requests breaks a rule, panics or gets a 500" (seed: request_search.Seed) {
+  set_time_limit(5m)
   request_search.run(with_server, seed, set_up_customer)
 }
 

@@ -17,7 +17,8 @@ pub data LogbookIndexes { records: store.Index<Text> }
 
 pub LogbookIndexes is store.Indexes<EntryKey, Private<Entry>> {
   fn add_keys(edit self, key: EntryKey, stored: Private<Entry>) {
-    @records.add_amount(key.0, stored.read_for_index(@records).pipes_read())
+    entry = stored.read_for_index(@records)
+    @records.add_amount(key.0, entry.pipes_read() + entry.pipes_adjusted())
   }
 }
 

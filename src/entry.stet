@@ -24,6 +24,14 @@ pub fn Entry.add_adjusted(edit self, pipe: Pipe) {
   _ = @adjusted.get_or_insert(pipe.rank, Set()).add(pipe.number)
 }
 
+pub fn Entry.reading_of(self, pipe: Pipe) -> Measurement? {
+  @readings.get(pipe.rank)?.get(pipe.number)
+}
+
+pub fn Entry.adjusts(self, pipe: Pipe) -> Bool {
+  @adjusted.get(pipe.rank) is some(numbers) and numbers.has(pipe.number)
+}
+
 pub fn Entry.pipes_adjusted(self) -> Size { @adjusted.map((_, pipes) => pipes.size).sum() }
 
 pub fn Entry.pipes_read(self) -> Size { @readings.map((_, pipes) => pipes.size).sum() }

@@ -162,6 +162,45 @@ test "an adjustment can be to pipes, keys, ranks or stops, and counts each pipe 
   })
 }
 
+// Posts a reading of one pipe, on a day in January.
+fn measure(voicer: TestClient, organ: Str, day_of_month: Int, celsius: Int, pipe: Str, hz: F64) {
+  at = "2027-01-{day_of_month.zero_pad(2)}T10:00:00Z"
+  reading = "\{{pipe}, \"hz\": {hz}}"
+  body = "\{\"at\": \"{at}\", \"celsius\": {celsius}, \"readings\": [{reading}]}"
+  expect voicer.post("{organ}/readings", body).status() == 201
+}
+
+test "a shared pipe has one history, and an adjustment that's posted late still cuts its drift" {
+  with_server(() => {
+    ann = sign_up("ann")
+    organ = add_organ(ann)
+    measure(ann, organ, 1, 16, `"stop": "Flute 8", "key": 13`, 440.0)
+    measure(ann, organ, 9, 26, `"stop": "Flute 4", "key": 1`, 450.0)
+    pipe = ann.get("{organ}/pipes?rank=Flute&pipe=13")
+    expect pipe.json_at("pipes.0.drift.cents") == "8.91"
+    expect pipe.json_at("pipes.0.latest.is_off_pitch") == "true"
+
+    expect adjust(ann, organ, "2027-01-05T10:00:00Z", `{"stop": "Flute 4"}`).status() == 201
+    expect not ann.get("{organ}/pipes?rank=Flute&pipe=13").contains(`"drift"`)
+
+    events = ann.get("{organ}/history?stop=Flute+4&key=13")
+    expect events.int_at("events.size") == 3 and events.text_at("events.1.kind") == "adjustment"
+    expect events.json_at("events.2.off_cents") == "8.91"
+  })
+}
+
+test "correcting a rank's response corrects the drift that was found with the old one" {
+  with_server(() => {
+    ann = sign_up("ann")
+    organ = add_organ(ann)
+    measure(ann, organ, 1, 16, `"rank": "Oboe", "pipe": 1`, 440.0)
+    measure(ann, organ, 9, 26, `"rank": "Oboe", "pipe": 1`, 440.0)
+    expect ann.get("{organ}/pipes?rank=Oboe").json_at("pipes.0.drift.cents") == "-5.00"
+    expect ann.put(organ, samples.organ_json.replace("0.5", "0")).status() == 200
+    expect ann.get("{organ}/pipes?rank=Oboe").json_at("pipes.0.drift.cents") == "0.00"
+  })
+}
+
 test "when a pipe is read and removed at the same time, only one of the two succeeds" {
   with_server(() => {
     ann = sign_up("ann")
@@ -206,6 +245,7 @@ fn set_up_customer(name: Str) -> Customer {
   _ = owner.post("{organ}/readings", oboe_readings)
   _ = adjust(owner, organ, "2027-01-03T10:00:00Z", `{"rank": "Oboe", "pipe": 1}`)
   _ = owner.get("{organ}/pipes?rank=Flute&pipe=1&celsius=20")
+  _ = owner.get("{organ}/history?rank=Oboe&pipe=5")
   _ = owner.get("{organ}/pipes?stop=Flute+4&key=1")
   Customer { people: [owner], leavers: [(spare, spare.new_request("POST", "/logout", ""))] }
 }
@@ -220,14 +260,23 @@ test "no sequence of requests breaks a rule, panics or gets a 500" (seed: reques
   request_search.run(with_server, seed, set_up_customer)
 }
 
-test "nobody else can tell that Ann has an organ" {
+// Every word in this scene is tried in every input of every route, so its organ has few.
+test "nobody else can tell that Ann has an organ, or what its readings are" {
+  set_time_limit(5m)
+  description = `
+    {
+      "name": "Oboe", "tuning": {"a4_hz": 440, "celsius": 16},
+      "ranks": {"Oboe": {"pipes": 5, "lowest_note": "A4", "cents_per_degree": 1}}
+    }
+    `
+
   two_worlds.run(with_server, worlds => {
-    (ann, bo) = (set_up_customer("ann").people[0], set_up_customer("bo").people[0])
-    _ = worlds.secretly(
-      owner: ann,
-      outsiders: [bo, anonymous()],
-      () => ann.post("/organs", samples.organ_json),
-    )
+    (ann, bo) = (sign_up("ann"), sign_up("bo"))
+    _ = worlds.secretly(owner: ann, outsiders: [bo, anonymous()], () => {
+      created = ann.post("/organs", description)
+      _ = ann.post("/organs/{created.text_at("id")}/readings", oboe_readings)
+      created
+    })
   })
 }
 

@@ -68,6 +68,8 @@ pub fn Organ.has_pipe(self, rank: Str, number: PipeNumber) -> Bool {
   @ranks.get(rank) is some(found) and number <= found.pipes
 }
 
+pub fn Organ.tolerance(self) -> Cents { pitch.exact(@tolerance_cents) }
+
 // Whether each of the draw's keys has a pipe to sound.
 pub fn Organ.can_sound(self, draw: Draw) -> Bool {
   rank = @ranks.get(draw.rank) else return false

@@ -30,6 +30,11 @@ pub fn to_hertz(pitch: Cents) -> F64 { 440.0 * (F64(pitch.units) / 120_000_000.0
 
 // Rounded for a reply.
 pub type ShownHertz = Decimal(4)
+pub type ShownCents = Decimal(2)
+
+pub fn shown_cents(cents: Cents) -> ShownCents {
+  ShownCents.from_decimal(cents, :half_even) else panic("fewer places always fit")
+}
 
 pub fn shown_hertz(pitch: Cents) -> ShownHertz {
   ShownHertz.from_float(to_hertz(pitch), :half_even) else panic("no pipe is that high")

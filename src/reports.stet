@@ -4,27 +4,54 @@ import server/http { Request, SignedIn }
 import server/verbs { Verbs }
 import ./access
 import ./address { Address, Pipe }
-import ./organ { Name, Organ, PipeNumber }
-import ./pitch { Celsius, Note, ShownHertz }
+import ./drift { History }
+import ./entry { Entry }
+import ./history
+import ./organ { Name, Organ, PipeNumber, Target }
+import ./pitch { Celsius, Hertz, Note, ShownCents, ShownHertz, shown_cents }
 import ./state { database }
 
-pub fn add_routes(edit router: http.Router<Text>) { router.read("GET /organs/:id/pipes", pipes) }
+pub fn add_routes(edit router: http.Router<Text>) {
+  router.read("GET /organs/:id/pipes", pipes)
+  router.read("GET /organs/:id/history", pipe_history)
+}
 
 // The temperature that the voicer will tune at. Without it, targets are for the tuning scheme's.
 data Weather is http.Query { celsius: Celsius? = none }
 
 fn Weather.celsius_in(self, organ: Organ) -> Celsius { @celsius else organ.tuning.celsius }
 
-data PipeReply { rank: Name, pipe: PipeNumber, note: Note, target_hz: ShownHertz }
+data LatestReply { at: Moment, off_cents: ShownCents, is_off_pitch: Bool }
+data DriftReply { from: Moment, to: Moment, cents: ShownCents }
+
+// `latest` and `drift` only go by the readings since the pipe was last adjusted.
+data PipeReply {
+  rank: Name,
+  pipe: PipeNumber,
+  note: Note,
+  target_hz: ShownHertz,
+  times_adjusted: Int,
+  latest: LatestReply?,
+  drift: DriftReply?,
+}
+
 data PipesReply is Json { celsius: Celsius, pipes: List<PipeReply> }
 
-fn pipe_reply(organ: Organ, pipe: Pipe, celsius: Celsius) -> PipeReply {
-  rank = organ.ranks[pipe.rank]
+fn pipe_reply(organ: Organ, pipe: Pipe, history: History, celsius: Celsius) -> PipeReply {
+  run = history.run()
   PipeReply {
     rank: pipe.rank,
     pipe: pipe.number,
-    note: rank.note(pipe.number),
-    target_hz: pitch.shown_hertz(organ.tuning.target(rank, pipe.number).at(celsius)),
+    note: organ.ranks[pipe.rank].note(pipe.number),
+    target_hz: pitch.shown_hertz(history.target.at(celsius)),
+    times_adjusted: history.adjustments.size,
+    latest: run.latest().map(point => LatestReply {
+      at: point.at,
+      off_cents: shown_cents(point.off),
+      is_off_pitch: point.off.abs() > organ.tolerance(),
+    }),
+    drift: run.drift()
+      .map(moved => DriftReply { from: moved.from, to: moved.to, cents: shown_cents(moved.cents) }),
   }
 }
 
@@ -36,9 +63,66 @@ fn pipes(
   weather: Weather,
 ) -> PipesReply {
   database.read(request, state => {
-    organ = access.organ(state, access.viewer_for(caller), id)
+    viewer = access.viewer_for(caller)
+    organ = access.organ(state, viewer, id)
     found = address.pipes_at(organ, wanted) catch mistake { fail mistake.error("query") }
+    histories = history.load(state, viewer, id, organ, Set.of(found.map(pipe => pipe.rank)).keys())
+
     celsius = weather.celsius_in(organ)
-    PipesReply { celsius, pipes: found.map(pipe => pipe_reply(organ, pipe, celsius)) }
+    pipes =
+      found.map(pipe => pipe_reply(organ, pipe, histories[pipe.rank][pipe.number - 1], celsius))
+    PipesReply { celsius, pipes }
+  })
+}
+
+// It has `hz`, `celsius` and `off_cents` if it's a reading.
+data EventReply {
+  entry: Text,
+  at: Moment,
+  kind: EventKind,
+  hz: Hertz? = none,
+  celsius: Celsius? = none,
+  off_cents: ShownCents? = none,
+}
+
+type EventKind = reading | adjustment
+data HistoryReply is Json { rank: Name, pipe: PipeNumber, events: List<EventReply> }
+
+fn event_in(entry_id: Str, entry: Entry, pipe: Pipe, target: Target) -> EventReply? {
+  if entry.adjusts(pipe) {
+    return EventReply { entry: entry_id, at: entry.at, kind: :adjustment }
+  }
+
+  measurement = try entry.reading_of(pipe)
+  EventReply {
+    entry: entry_id,
+    at: entry.at,
+    kind: :reading,
+    hz: measurement.hz,
+    celsius: measurement.celsius,
+    off_cents: shown_cents(drift.point(target, history.reading(entry.at, measurement)).off),
+  }
+}
+
+// All that the logbook says about one pipe, oldest first.
+fn pipe_history(
+  caller: SignedIn<Text>,
+  request: Request,
+  id: Str,
+  wanted: Address,
+) -> HistoryReply {
+  database.read(request, state => {
+    viewer = access.viewer_for(caller)
+    organ = access.organ(state, viewer, id)
+    pipe = address.only_pipe_at(organ, wanted) catch mistake { fail mistake.error("query") }
+    target = organ.tuning.target(organ.ranks[pipe.rank], pipe.number)
+
+    var events = List<EventReply>()
+    access.each_entry(state, viewer, id, (entry_id, entry) => {
+      if event_in(entry_id, entry, pipe, target) is some(event) { events.push(event) }
+    })
+
+    events.sort_by(event => event.at)
+    HistoryReply { rank: pipe.rank, pipe: pipe.number, events }
   })
 }

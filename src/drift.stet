@@ -32,10 +32,11 @@ fn History.current_readings(self) -> List<Reading> {
 }
 
 // A pipe's points since it was last adjusted, oldest first. Drift is only measured inside a Run.
-pub type Run { points: List<Point> }
+pub type Run { points: List<Point>, pub readonly times_adjusted: Size }
 
 pub fn History.run(self) -> Run {
-  Run { points: @current_readings().map(reading => point(@target, reading)) }
+  points = @current_readings().map(reading => point(@target, reading))
+  Run { points, times_adjusted: @adjustments.size }
 }
 
 pub fn Run.latest(self) -> Point? { @points.last() }
@@ -49,3 +50,17 @@ fn between(first: Point, last: Point) -> Drift? {
 
 // From the first reading to the latest, so it's none until there are two.
 pub fn Run.drift(self) -> Drift? { between(try @points.first(), try @points.last()) }
+
+// The earlier point wins a tie.
+fn Run.nearest(self, at: Moment) -> Point? {
+  next = @points.partition_point(point => point.at < at)
+  before = @points.get(next - 1) else return @points.get(next)
+  after = @points.get(next) else return before
+  if at - before.at <= after.at - at { before } else { after }
+}
+
+// The drift between the readings that are nearest to these times. It takes a while to read a rank,
+// so its pipes' times may not match exactly.
+pub fn Run.drift_near(self, from: Moment, to: Moment) -> Drift? {
+  between(try @nearest(from), try @nearest(to))
+}

@@ -2,12 +2,13 @@
 import ./access { Viewer }
 import ./drift { History, Reading }
 import ./entry { Entry, Measurement }
+import ./findings { RankFindings }
 import ./organ { Name, Organ }
 import ./pitch
 import ./state { State }
 
 // By rank. Pipe 1 is first in each list.
-pub type Histories = Map<Name, List<History>>
+type Histories = Map<Name, List<History>>
 
 pub fn reading(at: Moment, measurement: Measurement) -> Reading {
   Reading { at, pitch: pitch.of_hertz(measurement.hz), celsius: measurement.celsius }
@@ -34,9 +35,18 @@ fn add_entry(edit histories: Histories, entry: Entry) {
   }
 }
 
-// The histories of the pipes in these ranks, which the organ has to have.
-pub fn load(state: State, viewer: Viewer, id: Str, organ: Organ, ranks: [Name]) -> Histories {
+// What the logbook shows about each pipe in these ranks, which the organ has to have.
+pub fn assess(
+  state: State,
+  viewer: Viewer,
+  id: Str,
+  organ: Organ,
+  ranks: [Name],
+) -> List<RankFindings> {
   var histories = blank(organ, ranks)
   access.each_entry(state, viewer, id, (_, entry) => add_entry(edit histories, entry))
-  histories
+  histories.map((name, pipes) => RankFindings {
+    name,
+    findings: findings.assess_rank(pipes, organ.tolerance()),
+  })
 }

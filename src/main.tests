@@ -178,6 +178,7 @@ test "a shared pipe has one history, and an adjustment that's posted late still 
     measure(ann, organ, 9, 26, `"stop": "Flute 4", "key": 1`, 450.0)
     pipe = ann.get("{organ}/pipes?rank=Flute&pipe=13")
     expect pipe.json_at("pipes.0.drift.cents") == "8.91"
+    expect pipe.text_at("pipes.0.verdict") == "wandering"
     expect pipe.json_at("pipes.0.latest.is_off_pitch") == "true"
 
     expect adjust(ann, organ, "2027-01-05T10:00:00Z", `{"stop": "Flute 4"}`).status() == 201
@@ -272,11 +273,14 @@ test "nobody else can tell that Ann has an organ, or what its readings are" {
 
   two_worlds.run(with_server, worlds => {
     (ann, bo) = (sign_up("ann"), sign_up("bo"))
-    _ = worlds.secretly(owner: ann, outsiders: [bo, anonymous()], () => {
+    _ = log_in("bo")  // Without a login to copy, the test would have Bo use Ann's password.
+    secret = worlds.secretly(owner: ann, outsiders: [bo, anonymous()], () => {
       created = ann.post("/organs", description)
       _ = ann.post("/organs/{created.text_at("id")}/readings", oboe_readings)
       created
     })
+
+    _ = bo.put("/organs/{secret.text_at("id")}", description)
   })
 }
 

@@ -4,8 +4,9 @@ import server/http { Request, SignedIn }
 import server/verbs { Verbs }
 import ./access
 import ./address { Address, Pipe }
-import ./drift { History }
+import ./drift
 import ./entry { Entry }
+import ./findings { RankFindings, Verdict }
 import ./history
 import ./organ { Name, Organ, PipeNumber, Target }
 import ./pitch { Celsius, Hertz, Note, ShownCents, ShownHertz, shown_cents }
@@ -22,13 +23,14 @@ data Weather is http.Query { celsius: Celsius? = none }
 fn Weather.celsius_in(self, organ: Organ) -> Celsius { @celsius else organ.tuning.celsius }
 
 data LatestReply { at: Moment, off_cents: ShownCents, is_off_pitch: Bool }
-data DriftReply { from: Moment, to: Moment, cents: ShownCents }
+data DriftReply { from: Moment, to: Moment, cents: ShownCents, rank_shift_cents: ShownCents }
 
 // `latest` and `drift` only go by the readings since the pipe was last adjusted.
 data PipeReply {
   rank: Name,
   pipe: PipeNumber,
   note: Note,
+  verdict: Verdict,
   target_hz: ShownHertz,
   times_adjusted: Int,
   latest: LatestReply?,
@@ -37,21 +39,27 @@ data PipeReply {
 
 data PipesReply is Json { celsius: Celsius, pipes: List<PipeReply> }
 
-fn pipe_reply(organ: Organ, pipe: Pipe, history: History, celsius: Celsius) -> PipeReply {
-  run = history.run()
+fn pipe_reply(organ: Organ, rank: RankFindings, number: PipeNumber, celsius: Celsius) -> PipeReply {
+  finding = rank.findings[number - 1]
+  description = organ.ranks[rank.name]
   PipeReply {
-    rank: pipe.rank,
-    pipe: pipe.number,
-    note: organ.ranks[pipe.rank].note(pipe.number),
-    target_hz: pitch.shown_hertz(history.target.at(celsius)),
-    times_adjusted: history.adjustments.size,
-    latest: run.latest().map(point => LatestReply {
+    rank: rank.name,
+    pipe: number,
+    note: description.note(number),
+    verdict: finding.verdict,
+    target_hz: pitch.shown_hertz(organ.tuning.target(description, number).at(celsius)),
+    times_adjusted: finding.times_adjusted,
+    latest: finding.latest.map(point => LatestReply {
       at: point.at,
       off_cents: shown_cents(point.off),
-      is_off_pitch: point.off.abs() > organ.tolerance(),
+      is_off_pitch: finding.is_off_pitch(organ.tolerance()),
     }),
-    drift: run.drift()
-      .map(moved => DriftReply { from: moved.from, to: moved.to, cents: shown_cents(moved.cents) }),
+    drift: finding.drift.map(moved => DriftReply {
+      from: moved.from,
+      to: moved.to,
+      cents: shown_cents(moved.cents),
+      rank_shift_cents: shown_cents(finding.rank_shift),
+    }),
   }
 }
 
@@ -66,11 +74,11 @@ fn pipes(
     viewer = access.viewer_for(caller)
     organ = access.organ(state, viewer, id)
     found = address.pipes_at(organ, wanted) catch mistake { fail mistake.error("query") }
-    histories = history.load(state, viewer, id, organ, Set.of(found.map(pipe => pipe.rank)).keys())
+    names = Set.of(found.map(pipe => pipe.rank)).keys()
+    ranks = Map.of(history.assess(state, viewer, id, organ, names), rank => (rank.name, rank))
 
     celsius = weather.celsius_in(organ)
-    pipes =
-      found.map(pipe => pipe_reply(organ, pipe, histories[pipe.rank][pipe.number - 1], celsius))
+    pipes = found.map(pipe => pipe_reply(organ, ranks[pipe.rank], pipe.number, celsius))
     PipesReply { celsius, pipes }
   })
 }

@@ -1,0 +1,63 @@
+// Telling the pipes that wander by themselves from those that have moved with their whole rank.
+import ./drift { Drift, History, Point, Run }
+import ./organ { Name }
+import ./pitch { Cents }
+
+// A pipe is `unknown` until it has been read twice since it was last adjusted.
+pub type Verdict = unknown | steady | moved_with_rank | wandering
+
+pub data Finding {
+  verdict: Verdict,
+  latest: Point?,
+  drift: Drift?,
+  rank_shift: Cents,  // How far the whole rank moved over the time of `drift`.
+  times_adjusted: Size,
+}
+
+pub data RankFindings { name: Name, findings: List<Finding> }  // Pipe 1 is first.
+
+pub fn Finding.is_off_pitch(self, tolerance: Cents) -> Bool {
+  @latest is some(point) and point.off.abs() > tolerance
+}
+
+// The furthest that more than half of these moves go in one direction.
+fn majority_move(moves: [Cents]) -> Cents {
+  if moves.size < 2 { return 0 }  // One pipe isn't a majority.
+
+  sorted = moves.sorted()
+  (low, high) = (sorted[(sorted.size - 1) / 2], sorted[sorted.size / 2])
+  if low > 0 { low } else if high < 0 { high } else { 0 }
+}
+
+// Each pipe is compared with its rank over its own dates, since one that was adjusted in March has
+// no part in what the rank did in February. A pipe with no readings for those dates counts as not
+// having moved, so that checking just the suspects doesn't make them look like the whole rank.
+fn rank_shift(runs: [Run], during: Drift) -> Cents {
+  majority_move(runs.map(run => run.drift_near(during.from, during.to)?.cents else 0))
+}
+
+// A pipe that has held still is steady whatever its rank did. One that hasn't is put down to its
+// rank if that accounts for at least half of its drift, and for all but the tolerance.
+fn verdict(drift: Cents, shift: Cents, tolerance: Cents) -> Verdict {
+  if drift.abs() <= tolerance { return :steady }
+  own = (drift - shift).abs()
+  if own <= tolerance and own <= shift.abs() { :moved_with_rank } else { :wandering }
+}
+
+fn assess_pipe(run: Run, rank: [Run], tolerance: Cents) -> Finding {
+  drift = run.drift()
+  shift = drift.map(during => rank_shift(rank, during)) else 0
+  Finding {
+    verdict: if drift is some(moved) { verdict(moved.cents, shift, tolerance) } else { :unknown },
+    latest: run.latest(),
+    drift,
+    rank_shift: shift,
+    times_adjusted: run.times_adjusted,
+  }
+}
+
+// Returns a finding for each pipe of a rank, in the same order.
+pub fn assess_rank(pipes: [History], tolerance: Cents) -> List<Finding> {
+  runs = pipes.map(history => history.run())
+  runs.map(run => assess_pipe(run, runs, tolerance))
+}

@@ -1,0 +1,68 @@
+import ./drift { Reading }
+import ./organ { Target }
+import ./pitch { Pitch }
+
+const flue = Target { scheme: 0, celsius: 16, offset: 0, response: 3 }
+
+fn on(day: Int) -> Moment { Moment.epoch() + 24h * day }
+
+// A pipe that was read on days 10, 20, 30 and so on, at an even temperature.
+fn pipe(pitches: [Pitch]) -> History {
+  readings = List.filled_by(pitches.size, i => {
+    Reading { at: on(10 * (i + 1)), pitch: pitches[i], celsius: 16 }
+  })
+
+  History { target: flue, readings }
+}
+
+fn verdicts(pipes: [History]) -> Text {
+  assess_rank(pipes, 3).map(finding => finding.verdict.name).join(" ")
+}
+
+// A rank whose pipes have moved by these amounts.
+fn after_moves(moves: [Pitch]) -> Text { verdicts(moves.map(move => pipe([0, move]))) }
+
+expect after_moves([0, 3, -3]) == "steady steady steady"
+expect after_moves([0, 3.00001, -4]) == "steady wandering wandering"
+expect after_moves([9]) == "wandering"
+expect after_moves([9, 9, 0, 0]) == "wandering wandering steady steady"
+
+test "a wanderer stands out from a rank that has shifted" {
+  expect after_moves([-8, -7, -9, -20]) == "moved_with_rank ".repeat(3) + "wandering"
+  expect after_moves([8, 7, 9, -4]) == "moved_with_rank ".repeat(3) + "wandering"
+}
+
+test "a pipe that its rank leaves behind is steady" {
+  expect after_moves([8, 8, 0]) == "moved_with_rank moved_with_rank steady"
+}
+
+test "a rank that's near the tolerance doesn't turn into many wanderers" {
+  expect after_moves([2.8, 2.9, 3.1]) == "steady steady moved_with_rank"
+  expect after_moves([0.1, 0.2, 3.1]) == "steady steady wandering"
+}
+
+test "checking only the suspects doesn't make them the whole rank" {
+  expect verdicts([pipe([0, 9]), pipe([0, 9]), pipe([0]), pipe([0]), pipe([])])
+    == "wandering wandering unknown unknown unknown"
+}
+
+test "an adjusted pipe is compared with what its rank has done since" {
+  shifted_before = pipe([0, 9, 9])
+  wanders_after = History { ..pipe([0, 0, 9]), adjustments: [on(15)] }
+  expect verdicts([shifted_before, shifted_before, wanders_after])
+    == "moved_with_rank moved_with_rank wandering"
+
+  shifted_twice = pipe([0, 9, 14])
+  keeps_up = History { ..pipe([0, 0, 5]), adjustments: [on(15)] }
+  expect verdicts([shifted_twice, shifted_twice, keeps_up]).count("moved_with_rank") == 3
+}
+
+test "a rank's pipes needn't be read at the same moments" {
+  pipes = List.filled_by(3, i => {
+    var history = pipe([0, 9])
+    for edit reading in history.readings { reading.at += 1m * i }
+    history
+  })
+
+  expect verdicts(pipes).count("moved_with_rank") == 3
+}

@@ -1,6 +1,4 @@
-const flue = Target { scheme: 0, celsius: 16, offset: 0, response: 3 }
-
-fn on(day: Int) -> Moment { Moment.epoch() + 24h * day }
+import ./samples { flue, on }
 
 // Each reading is a day, a pitch and a temperature.
 fn drift_of(readings: [(Int, Pitch, Celsius)], adjusted: [Int] = []) -> Cents? {

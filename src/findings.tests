@@ -1,19 +1,5 @@
-import ./drift { Reading }
-import ./organ { Target }
 import ./pitch { Pitch }
-
-const flue = Target { scheme: 0, celsius: 16, offset: 0, response: 3 }
-
-fn on(day: Int) -> Moment { Moment.epoch() + 24h * day }
-
-// A pipe that was read on days 10, 20, 30 and so on, at an even temperature.
-fn pipe(pitches: [Pitch]) -> History {
-  readings = List.filled_by(pitches.size, i => {
-    Reading { at: on(10 * (i + 1)), pitch: pitches[i], celsius: 16 }
-  })
-
-  History { target: flue, readings }
-}
+import ./samples { on, pipe }
 
 fn verdicts(pipes: [History]) -> Text {
   assess_rank(pipes, 3).map(finding => finding.verdict.name).join(" ")

@@ -1,4 +1,5 @@
 // These tests run the real server on a simulated network, disk and clock.
+import json
 import tasks
 import server/access_test { Customer }
 import server/request_search
@@ -199,6 +200,87 @@ test "correcting a rank's response corrects the drift that was found with the ol
     expect ann.get("{organ}/pipes?rank=Oboe").json_at("pipes.0.drift.cents") == "-5.00"
     expect ann.put(organ, samples.organ_json.replace("0.5", "0")).status() == 200
     expect ann.get("{organ}/pipes?rank=Oboe").json_at("pipes.0.drift.cents") == "0.00"
+  })
+}
+
+// Posts a reading of every pipe in the sample organ. Each is at its target for that temperature,
+// by the formula in README.md, plus what `error` gives for its rank and number, in cents.
+fn survey(voicer: TestClient, organ: Str, at: Str, celsius: Int, error: fn(Str, Int) -> F64) {
+  // The name, the number of pipes, the lowest one's frequency, the response and the offset.
+  ranks = [
+    ("Principal", 5, 440.0, 3.0, 0.0),
+    ("Celeste", 5, 440.0, 3.0, 12.0),
+    ("Flute", 17, 220.0, 3.0, 0.0),
+    ("Twelfth", 5, 1320.0, 3.0, 0.0),
+    ("Oboe", 5, 440.0, 0.5, 0.0),
+  ]
+
+  var readings = List<Text>()
+  for (rank, pipes, lowest, response, offset) in ranks {
+    for pipe in 1..=pipes {
+      cents = 100.0 * F64(pipe - 1) + offset + response * F64(celsius - 16) + error(rank, pipe)
+      hz = lowest * (cents / 1200.0).exp2()
+      readings.push(json.object().put("rank", rank).put("pipe", pipe).put("hz", hz).finish())
+    }
+  }
+
+  body =
+    `{"at": "` + at + `", "celsius": ` + "{celsius}" + `, "readings": [` + readings.join(",") + "]}"
+  expect voicer.post("{organ}/readings", body).int_at("pipes_read") == 37
+}
+
+test "a heated church makes no work, and its celeste is left sharp" {
+  with_server(() => {
+    ann = sign_up("ann")
+    organ = add_organ(ann)
+    survey(ann, organ, "2027-01-01T10:00:00Z", 4, (_, _) => 0.0)
+    survey(ann, organ, "2027-01-03T10:00:00Z", 24, (_, _) => 0.0)
+    expect ann.get("{organ}/work-list").int_at("jobs.size") == 0
+    expect ann.get("{organ}/pipes?rank=Celeste").json_at("pipes.0.latest.off_cents") == "0.00"
+  })
+}
+
+// The Oboe has sunk as a whole, and a pipe of the Flute and one of the Celeste have wandered.
+fn winter_error(rank: Str, pipe: Int) -> F64 {
+  match (rank, pipe) {
+    ("Oboe", _) => -7.0
+    ("Flute", 13) => 10.0
+    ("Celeste", 1) => -5.0
+    else => 0.5
+  }
+}
+
+fn add_organ_after_winter(voicer: TestClient) -> Text {
+  organ = add_organ(voicer)
+  survey(voicer, organ, "2026-10-01T10:00:00Z", 18, (_, _) => 0.0)
+  survey(voicer, organ, "2027-02-01T10:00:00Z", 9, winter_error)
+  organ
+}
+
+test "the work list ranks wanderers and shifted ranks, until they're adjusted" {
+  with_server(() => {
+    ann = sign_up("ann")
+    organ = add_organ_after_winter(ann)
+    work = ann.get("{organ}/work-list?celsius=26")
+    expect work.int_at("jobs.size") == 3
+    expect work.text_at("jobs.0.rank") == "Flute" and work.int_at("jobs.0.pipes.0.pipe") == 13
+    expect work.text_at("jobs.0.kind") == "wanderer" and work.json_at("jobs.0.cents") == "10.00"
+    expect work.text_at("jobs.1.kind") == "rank_shift" and work.int_at("jobs.1.pipes.size") == 5
+    expect work.json_at("jobs.1.cents") == "-7.00"
+    expect work.json_at("jobs.2.pipes.0.target_hz") == "450.8050"  // 42 cents above 440 Hz
+
+    _ = adjust(
+      ann,
+      organ,
+      "2027-02-01T11:00:00Z",
+      `{"rank": "Oboe"}, {"stop": "Flute 4", "key": 1}`,
+    )
+    survey(ann, organ, "2027-02-01T12:00:00Z", 10, (rank, pipe) => {
+      if rank == "Celeste" { winter_error(rank, pipe) } else { 0.0 }
+    })
+
+    left = ann.get("{organ}/work-list")
+    expect left.int_at("jobs.size") == 1 and left.text_at("jobs.0.rank") == "Celeste"
   })
 }
 

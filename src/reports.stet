@@ -11,9 +11,11 @@ import ./history
 import ./organ { Name, Organ, PipeNumber, Target }
 import ./pitch { Celsius, Hertz, Note, ShownCents, ShownHertz, shown_cents }
 import ./state { database }
+import ./work_list { JobKind }
 
 pub fn add_routes(edit router: http.Router<Text>) {
   router.read("GET /organs/:id/pipes", pipes)
+  router.read("GET /organs/:id/work-list", work)
   router.read("GET /organs/:id/history", pipe_history)
 }
 
@@ -80,6 +82,27 @@ fn pipes(
     celsius = weather.celsius_in(organ)
     pipes = found.map(pipe => pipe_reply(organ, ranks[pipe.rank], pipe.number, celsius))
     PipesReply { celsius, pipes }
+  })
+}
+
+data JobReply { kind: JobKind, rank: Name, cents: ShownCents, pipes: List<PipeReply> }
+data WorkReply is Json { organ: Name, celsius: Celsius, jobs: List<JobReply> }
+
+fn work(caller: SignedIn<Text>, request: Request, id: Str, weather: Weather) -> WorkReply {
+  database.read(request, state => {
+    viewer = access.viewer_for(caller)
+    organ = access.organ(state, viewer, id)
+    ranks = history.assess(state, viewer, id, organ, organ.ranks.keys())
+
+    celsius = weather.celsius_in(organ)
+    jobs = work_list.ranked_jobs(ranks).map(job => JobReply {
+      kind: job.kind,
+      rank: ranks[job.rank].name,
+      cents: shown_cents(job.cents),
+      pipes: job.pipes.map(position => pipe_reply(organ, ranks[job.rank], position + 1, celsius)),
+    })
+
+    WorkReply { organ: organ.name, celsius, jobs }
   })
 }
 

@@ -1,6 +1,9 @@
-// A small organ that the tests share.
+// The small organ, and the pipes, that the tests share.
 import json
-import ./organ { Organ }
+import ./drift { History, Reading }
+import ./findings { RankFindings }
+import ./organ { Organ, Target }
+import ./pitch { Pitch }
 
 pub const organ_json = `
   {
@@ -26,4 +29,23 @@ pub const organ_json = `
 
 pub fn organ() -> Organ {
   json.try_decode<Organ>(organ_json) else panic("the sample is an organ")
+}
+
+pub const flue = Target { scheme: 0, celsius: 16, offset: 0, response: 3 }
+
+pub fn on(day: Int) -> Moment { Moment.epoch() + 24h * day }
+
+// A pipe that was read on days 10, 20, 30 and so on, at an even temperature.
+pub fn pipe(pitches: [Pitch]) -> History {
+  readings = List.filled_by(pitches.size, i => {
+    Reading { at: on(10 * (i + 1)), pitch: pitches[i], celsius: 16 }
+  })
+
+  History { target: flue, readings }
+}
+
+// A rank whose pipes have moved by these amounts, with a tolerance of 3 cents.
+pub fn rank_after(moves: [Pitch]) -> RankFindings {
+  pipes = moves.map(move => pipe([0, move]))
+  RankFindings { name: "Flute", findings: findings.assess_rank(pipes, 3) }
 }

@@ -1,0 +1,28 @@
+import ./samples
+import ./pitch { Pitch }
+
+// Describes the work list for ranks whose pipes have moved by these amounts.
+fn work_after(moves: [List<Pitch>]) -> List<Text> {
+  ranks = moves.map(rank => samples.rank_after(rank))
+  ranked_jobs(ranks).map(job => {
+    "{job.kind} {job.rank} {job.pipes} {job.cents.text().without_trailing_zeros()}"
+  })
+}
+
+expect work_after([]).is_empty() and work_after([[0, 1, -2]]).is_empty()
+
+test "the furthest moved comes first, whether it's sharp or flat, a pipe or a rank" {
+  expect work_after([[0, 0, 5], [8, 7, 9, 8, -20], [0, -6, 0]]) == [
+    "wanderer 1 [4] -20",
+    "rank_shift 1 [0, 1, 2, 3] 8",
+    "wanderer 2 [1] -6",
+    "wanderer 0 [2] 5",
+  ]
+}
+
+test "ties stay in the organ's order" {
+  expect work_after([[5, 0, -5], [5]])
+    == ["wanderer 0 [0] 5", "wanderer 0 [2] -5", "wanderer 1 [0] 5"]
+}
+
+expect work_after([[8, 0, 8]]) == ["rank_shift 0 [0, 2] 8"]

@@ -15,6 +15,7 @@ import server/private_rows
 import server/saved_state
 import ./access
 import ./accounts
+import ./church
 import ./logbook
 import ./organs
 import ./reports
@@ -29,6 +30,7 @@ fn add_routes(edit router: http.Router<Text>) {
   organs.add_routes(edit router)
   logbook.add_routes(edit router)
   reports.add_routes(edit router)
+  church.add_routes(edit router)
   router.health("/healthz", () => true)
 }
 

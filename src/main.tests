@@ -284,6 +284,16 @@ test "the work list ranks wanderers and shifted ranks, until they're adjusted" {
   })
 }
 
+test "the summary counts each pipe once, however many stops share it" {
+  with_server(() => {
+    ann = sign_up("ann")
+    summary = ann.get("{add_organ_after_winter(ann)}/summary")
+    expect summary.json_at("total")
+      == `{"pipes":37,"steady":30,"wandering":2,"moved_with_rank":5,"unknown":0,"off_pitch":7}`
+    expect summary.text_at("ranks.2.rank") == "Flute" and summary.int_at("ranks.2.wandering") == 1
+  })
+}
+
 test "when a pipe is read and removed at the same time, only one of the two succeeds" {
   with_server(() => {
     ann = sign_up("ann")

@@ -1,15 +1,20 @@
 // Who may do what. Handlers look inside rows only through these functions, and don't test the
 // caller themselves.
 //
-// A voicer may do anything with their own organs.
+// A voicer may do anything with their own organs. Whoever has an organ's link may see its
+// summary.
 
 import error
+import sha256
 import server/http
+import server/members
 import server/private_rows { Private, Reader }
 import server/saved_state { Tx }
 import ./entry { Entry }
+import ./history
 import ./organ { Organ }
 import ./state { State }
+import ./summary { Summary }
 
 // Who is asking. The field is private, so that handlers can't test a role or read a row themselves.
 pub check Viewer { reader: Reader }
@@ -56,4 +61,15 @@ pub fn each_entry<E>(state: State, viewer: Viewer, organ_id: Str, visit: fn(Str,
   for row in state.logbook.all().under(viewer.key(organ_id)) {
     visit(row.key().2, viewer.open(row.value()))
   }
+}
+
+pub fn token_hash(token: Str) -> [u8; 32] { sha256.sha256(token) }
+
+// This returns the summary and not a Viewer, which could read all of the voicer's records.
+pub fn summary_for_link(state: State, voicers: members.Members, token: Str) -> Summary {
+  ((voicer, id), _) = error.found(state.links.find(it => it.hash, token_hash(token)))
+
+  // A voicer's rows are only deleted a moment after they leave.
+  _ = error.found(voicers.get(voicer))
+  history.summarize(state, Viewer { reader: private_rows.read_as(voicer) }, id)
 }

@@ -1,4 +1,4 @@
-// Sorting an organ's logbook into a History for each pipe.
+// Sorting an organ's logbook into a History for each pipe, and assessing those.
 import ./access { Viewer }
 import ./drift { History, Reading }
 import ./entry { Entry, Measurement }
@@ -6,6 +6,7 @@ import ./findings { RankFindings }
 import ./organ { Name, Organ }
 import ./pitch
 import ./state { State }
+import ./summary { Summary }
 
 // By rank. Pipe 1 is first in each list.
 type Histories = Map<Name, List<History>>
@@ -49,4 +50,9 @@ pub fn assess(
     name,
     findings: findings.assess_rank(pipes, organ.tolerance()),
   })
+}
+
+pub fn summarize(state: State, viewer: Viewer, id: Str) -> Summary {
+  organ = access.organ(state, viewer, id)
+  summary.summarize(organ, assess(state, viewer, id, organ, organ.ranks.keys()))
 }

@@ -22,8 +22,13 @@ import ./reports
 import ./state { database }
 
 // A saved row can only be read for its owner, once they've signed in or in a change that's made
-// for them. That takes this claim and those in access.stet.
-claim never uses private_rows.read_as except [access.viewer_for, access.writer_for]
+// for them, or to make the summary that a church's link is for. That takes this claim and those in
+// access.stet.
+claim never uses private_rows.read_as except [
+  access.viewer_for,
+  access.writer_for,
+  access.summary_for_link,
+]
 
 fn add_routes(edit router: http.Router<Text>) {
   accounts.add_routes(edit router)

@@ -294,6 +294,42 @@ test "the summary counts each pipe once, however many stops share it" {
   })
 }
 
+fn make_link(voicer: TestClient, organ: Str) -> Text {
+  voicer.post("{organ}/church-link", "").text_at("path")
+}
+
+test "the church reads the summary by its link, and nothing else" {
+  with_server(() => {
+    ann = sign_up("ann")
+    organ = add_organ_after_winter(ann)
+    link = make_link(ann, organ)
+    expect anonymous().get(link).body == ann.get("{organ}/summary").body
+    expect anonymous().get("{link}0").status() == 404
+
+    church = anonymous().with_header("authorization", "Bearer {link.trim_prefix("/summaries/")}")
+    expect church.get("{organ}/work-list").status() == 401
+  })
+}
+
+type LinkEnding = replaced | withdrawn | organ_deleted | voicer_left
+
+test "a link stops working when it's replaced or withdrawn, or its organ or its voicer is gone" {
+  ending = each(LinkEnding.all)
+  with_server(() => {
+    ann = sign_up("ann")
+    organ = add_organ_after_winter(ann)
+    link = make_link(ann, organ)
+    match ending {
+      :replaced => expect anonymous().get(make_link(ann, organ)).status() == 200
+      :withdrawn => expect ann.delete("{organ}/church-link").status() == 204
+      :organ_deleted => expect ann.delete(organ).status() == 204
+      :voicer_left => expect ann.delete("/me").status() == 204
+    }
+
+    expect anonymous().get(link).status() == 404
+  })
+}
+
 test "when a pipe is read and removed at the same time, only one of the two succeeds" {
   with_server(() => {
     ann = sign_up("ann")
@@ -338,6 +374,7 @@ fn set_up_customer(name: Str) -> Customer {
   _ = owner.post("{organ}/readings", oboe_readings)
   _ = adjust(owner, organ, "2027-01-03T10:00:00Z", `{"rank": "Oboe", "pipe": 1}`)
   _ = owner.get("{organ}/pipes?rank=Flute&pipe=1&celsius=20")
+  _ = owner.get(make_link(owner, organ))
   _ = owner.get("{organ}/history?rank=Oboe&pipe=5")
   _ = owner.get("{organ}/pipes?stop=Flute+4&key=1")
   Customer { people: [owner], leavers: [(spare, spare.new_request("POST", "/logout", ""))] }
@@ -345,7 +382,7 @@ fn set_up_customer(name: Str) -> Customer {
 
 test "each route keeps voicers apart" {
   set_time_limit(5m)
-  access_test.run(with_server, set_up_customer)
+  access_test.run(with_server, set_up_customer, [:shared_input("GET /summaries/:token", "token")])
 }
 
 test "no sequence of requests breaks a rule, panics or gets a 500" (seed: request_search.Seed) {

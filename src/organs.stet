@@ -80,6 +80,7 @@ fn delete(caller: SignedIn<Text>, request: Request, id: Str) -> Response {
     viewer = access.writer_for(tx)
     _ = access.organ(state, viewer, id)
     state.organs.remove(viewer.key(id))
+    state.links.remove(viewer.key(id))
     _ = state.logbook.remove_range(:under(viewer.key(id)))
     http.empty(204)
   })

@@ -11,6 +11,7 @@ const max_organs = 200
 const max_entries = 100_000
 const max_records = 4_000_000
 
+pub type OrganKey = (Text, Text)        // The voicer and the organ's id.
 pub type EntryKey = (Text, Text, Text)  // The voicer, the organ's id and the entry's id.
 
 pub data LogbookIndexes { records: store.Index<Text> }
@@ -22,9 +23,18 @@ pub LogbookIndexes is store.Indexes<EntryKey, Private<Entry>> {
   }
 }
 
-// Every key begins with the voicer who owns the row, and rows can only be read through access.stet.
+// The church's link to an organ's summary. Only the hash of its token is kept.
+pub data Link { hash: [u8; 32] }
+pub data LinkIndexes { hash: store.Index<[u8; 32]> }
+
+pub LinkIndexes is store.Indexes<OrganKey, Link> {
+  fn add_keys(edit self, _key: OrganKey, link: Link) { @hash.add_unique(link.hash) }
+}
+
+// Every key begins with the voicer who owns the row, and Private rows are read by access.stet.
 pub type State {
-  pub organs: store.Table<(Text, Text), Private<Organ>> = store.Table(),  // by voicer and id
+  pub organs: store.Table<OrganKey, Private<Organ>> = store.Table(),
+  pub links: store.Table<OrganKey, Link, store.InMemory, LinkIndexes> = store.Table(),
   pub logbook: store.Table<EntryKey, Private<Entry>, store.InMemory, LogbookIndexes> =
     store.Table(),
 }
@@ -35,8 +45,10 @@ pub const database = saved_state.Database<State>.new()
 
 // Deletes all that a voicer who has left had stored. The library calls it as that voicer.
 pub fn State.remove_member(edit self, edit tx: Tx, _member_id: Str) {
-  State { organs: _, logbook: _ } = self  // A new table won't compile until it's listed here.
+  // A new table won't compile until it's listed here.
+  State { organs: _, links: _, logbook: _ } = self
   _ = @organs.remove_range(:under(tx.user_id))
+  _ = @links.remove_range(:under(tx.user_id))
   _ = @logbook.remove_range(:under(tx.user_id))
 }
 
@@ -45,11 +57,20 @@ pub State is saved_state.Stored {
 
   // This runs after every change. If a rule is broken, nothing is saved.
   fn rules(before: State, after: State, edit tx: Tx) {
-    State { organs, logbook } = after  // A new table won't compile until it's listed here.
+    State { organs, links, logbook } = after  // A new table won't compile until it's listed here.
 
     only_own_organs = organs.all_changes(before.organs, ((voicer, _), _, _) => voicer == tx.user_id)
       and organs.all_new_values(before.organs, row => row.owner, id => id == tx.user_id)
     tx.guard_rule("a voicer can change only their own organs", only_own_organs)
+
+    only_own_links = links.all_changes(before.links, ((voicer, _), _, _) => voicer == tx.user_id)
+    tx.guard_rule("a voicer can change only their own links", only_own_links)
+
+    no_stray_links = links.all_changes(
+      before.links,
+      (key, _, now) => now is none or organs.has(key),
+    ) and organs.all_changes(before.organs, (key, _, now) => now is not none or not links.has(key))
+    tx.guard_rule("every link belongs to an organ", no_stray_links)
 
     only_own_entries = logbook.all_changes(before.logbook, (key, _, _) => key.0 == tx.user_id)
       and logbook.all_new_values(before.logbook, row => row.owner, id => id == tx.user_id)

@@ -3,10 +3,11 @@
 import ./samples
 
 // Returns whether the rules let `user_id` make this edit, starting from a State in which Ann has
-// one organ, with one entry.
+// one organ, with a link and one entry.
 fn is_allowed(user_id: Str, make_edit: fn(edit State)) -> Bool {
   var before = State {}
   add_organ(edit before, "ann", 0)
+  before.links.put(("ann", "0"), Link { hash: [0; 32] })
   before.logbook.put(("ann", "0", "first"), blank_entry("ann"))
   var after = copy before, tx = saved_state.fake_tx(user_id, Moment.epoch())
   make_edit(edit after)
@@ -24,6 +25,7 @@ fn blank_entry(voicer: Str, remark: Str = "") -> Private<Entry> {
 
 fn remove_anns_organ(edit state: State) {
   state.organs.remove(("ann", "0"))
+  state.links.remove(("ann", "0"))
   state.logbook.remove(("ann", "0", "first"))
 }
 
@@ -42,6 +44,19 @@ test "a voicer can change only their own logbooks" {
   expect not is_allowed("ann", state => state.logbook.put(("ann", "0", "new"), blank_entry("bo")))
 }
 
+test "a voicer can change only their own links" {
+  expect is_allowed("ann", state => state.links.put(("ann", "0"), Link { hash: [1; 32] }))
+  expect not is_allowed("bo", state => state.links.put(("ann", "0"), Link { hash: [1; 32] }))
+}
+
+test "every link belongs to an organ" {
+  expect not is_allowed("ann", state => state.links.put(("ann", "1"), Link { hash: [1; 32] }))
+  expect not is_allowed("ann", state => {
+    state.organs.remove(("ann", "0"))
+    state.logbook.remove(("ann", "0", "first"))
+  })
+}
+
 test "an entry is never edited" {
   edited = blank_entry("ann", "edited")
   expect is_allowed("ann", state => state.logbook.put(("ann", "0", "new"), edited))
@@ -49,7 +64,11 @@ test "an entry is never edited" {
 }
 
 test "every entry belongs to an organ" {
-  expect not is_allowed("ann", state => state.organs.remove(("ann", "0")))
+  expect not is_allowed("ann", state => {
+    state.organs.remove(("ann", "0"))
+    state.links.remove(("ann", "0"))
+  })
+
   expect not is_allowed("ann", state => state.logbook.put(("ann", "1", "new"), blank_entry("ann")))
 }
 
@@ -73,9 +92,10 @@ test "a removed voicer's records are deleted, and nobody else's are" {
   for voicer in ["ann", "bo"] {
     add_organ(edit state, voicer, 0)
     state.logbook.put((voicer, "0", "first"), blank_entry(voicer))
+    state.links.put((voicer, "0"), Link { hash: [voicer[0]; 32] })
   }
 
   state.remove_member(edit tx, "ann")
-  expect state.organs.all().keys() == [("bo", "0")]
+  expect state.organs.all().keys() == [("bo", "0")] and state.links.all().keys() == [("bo", "0")]
   expect state.logbook.all().keys() == [("bo", "0", "first")]
 }

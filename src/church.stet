@@ -11,10 +11,12 @@ import ./state { database, Link }
 import ./summary { Summary }
 
 pub fn add_routes(edit router: http.Router<Text>) {
-  router.read("GET /organs/:id/summary", show)
   router.write("POST /organs/:id/church-link", make_link)
   router.write("DELETE /organs/:id/church-link", withdraw_link)
-  router.read("GET /summaries/:token", show_by_link)
+  router.with(history.limits, group => {
+    group.read("GET /organs/:id/summary", show)
+    group.read("GET /summaries/:token", show_by_link)
+  })
 }
 
 fn show(caller: SignedIn<Text>, request: Request, id: Str) -> Summary {

@@ -1,4 +1,5 @@
 // Sorting an organ's logbook into a History for each pipe, and assessing those.
+import server/http
 import ./access { Viewer }
 import ./drift { History, Reading }
 import ./entry { Entry, Measurement }
@@ -7,6 +8,9 @@ import ./organ { Name, Organ }
 import ./pitch
 import ./state { State }
 import ./summary { Summary }
+
+// For the routes that assess an organ. The largest takes about a second.
+pub const limits = http.Options { memory: 512 << 20, slow: :cut }
 
 // By rank. Pipe 1 is first in each list.
 type Histories = Map<Name, List<History>>

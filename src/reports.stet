@@ -14,9 +14,11 @@ import ./state { database }
 import ./work_list { JobKind }
 
 pub fn add_routes(edit router: http.Router<Text>) {
-  router.read("GET /organs/:id/pipes", pipes)
-  router.read("GET /organs/:id/work-list", work)
-  router.read("GET /organs/:id/history", pipe_history)
+  router.with(history.limits, group => {
+    group.read("GET /organs/:id/pipes", pipes)
+    group.read("GET /organs/:id/work-list", work)
+    group.read("GET /organs/:id/history", pipe_history)
+  })
 }
 
 // The temperature that the voicer will tune at. Without it, targets are for the tuning scheme's.

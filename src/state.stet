@@ -8,7 +8,7 @@ import ./organ { Organ }
 
 // What one voicer may store. A record is what one entry says about one pipe.
 const max_organs = 200
-const max_entries = 100_000
+const max_entries = 20_000  // Few enough to delete in one change.
 const max_records = 4_000_000
 
 pub type OrganKey = (Text, Text)        // The voicer and the organ's id.

@@ -76,10 +76,9 @@ fn add_entries(edit state: State, count: Int) {
   for i in 0..count { state.logbook.put(("ann", "0", "{i}"), blank_entry("ann")) }
 }
 
-test "a voicer has at most 100,000 entries" {
-  set_time_limit(120s)
-  expect is_allowed("ann", state => add_entries(edit state, 99_999))
-  expect not is_allowed("ann", state => add_entries(edit state, 100_000))
+test "a voicer has at most 20,000 entries" {
+  expect is_allowed("ann", state => add_entries(edit state, 19_999))
+  expect not is_allowed("ann", state => add_entries(edit state, 20_000))
 }
 
 test "a voicer has at most 200 organs" {

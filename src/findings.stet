@@ -20,8 +20,28 @@ pub fn Finding.is_off_pitch(self, tolerance: Cents) -> Bool {
   @latest is some(point) and point.off.abs() > tolerance
 }
 
+pub spec fn Finding.needs_work(self) -> Bool { @verdict is :wandering | :moved_with_rank }
+
+// All that a finding promises about its pipe.
+pub spec fn Finding.is_true_of(self, pipe: History, tolerance: Cents) -> Bool {
+  is_latest_true = if @latest is some(point) { pipe.has_point(point) } else { true }
+  is_latest_true and match @drift {
+    some(drift) => pipe.has_drift(drift)
+      and pipe.is_spanned_by(drift.from, drift.to)
+      and @needs_work() == (drift.cents.units.abs() > tolerance.units)
+    none => @verdict is :unknown and every first in pipe.readings {
+      every last in pipe.readings {
+        not (pipe.is_since_adjustment(first.at) and first.at < last.at)
+      }
+    }
+  }
+}
+
 // The furthest that more than half of these moves go in one direction.
 fn majority_move(moves: [Cents]) -> Cents {
+  claim if result > 0 { moves.count(move => move >= result) * 2 > moves.size }
+  claim if result < 0 { moves.count(move => move <= result) * 2 > moves.size }
+
   if moves.size < 2 { return 0 }  // One pipe isn't a majority.
 
   sorted = moves.sorted()
@@ -58,6 +78,30 @@ fn assess_pipe(run: Run, rank: [Run], tolerance: Cents) -> Finding {
 
 // Returns a finding for each pipe of a rank, in the same order.
 pub fn assess_rank(pipes: [History], tolerance: Cents) -> List<Finding> {
+  claim result.size == pipes.size
+  claim every i in 0..pipes.size { result[i].is_true_of(pipes[i], tolerance) }
+
+  // The harms, whatever drift is taken to be. Nobody is sent to a pipe unless it has moved, with no
+  // adjustment in between, by more than its temperature explains.
+  claim every i in 0..pipes.size {
+    if result[i].needs_work() {
+      any first in pipes[i].readings {
+        any last in pipes[i].readings {
+          pipes[i].unexplained(first, last).abs() > tolerance.units
+            and first.at < last.at
+            and every adjusted in pipes[i].adjustments { not (first.at <= adjusted <= last.at) }
+        }
+      }
+    }
+  }
+
+  // A pipe that has always been at its intended offset is neither work nor off pitch.
+  claim every i in 0..pipes.size {
+    if tolerance >= 0 and every reading in pipes[i].readings { pipes[i].sharpness(reading) == 0 } {
+      not result[i].needs_work() and not result[i].is_off_pitch(tolerance)
+    }
+  }
+
   runs = pipes.map(history => history.run())
   runs.map(run => assess_pipe(run, runs, tolerance))
 }

@@ -33,6 +33,10 @@ pub fn Mistake.error(self, field: Str) -> error.Error {
 
 // Returns each pipe at this address once, and fails if there's none.
 pub fn pipes_at(organ: Organ, address: Address) -> List<Pipe> {
+  claim if succeeds {
+    every pipe in result { result.count(each => each == pipe) == 1 }
+  }
+
   if address.rank is some(name) and not organ.ranks.has(name) { fail Mistake.unknown_rank }
 
   pipes = match (address.stop, address.rank) {

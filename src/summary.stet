@@ -65,6 +65,13 @@ pub data Summary {
 pub Summary is Json { writes_null = true }
 
 pub fn summarize(organ: Organ, ranks: [RankFindings]) -> Summary {
+  claim result.total.pipes == ranks.sum(rank => rank.findings.size)
+  claim result.total.pipes
+    == result.total.steady
+      + result.total.wandering
+      + result.total.moved_with_rank
+      + result.total.unknown
+
   all_pipes = ranks.flat_map(rank => rank.findings)
   total = tally(all_pipes, organ.tolerance())
   Summary {

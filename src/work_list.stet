@@ -7,7 +7,22 @@ pub type JobKind = wanderer | rank_shift
 // `rank` and `pipes` are positions in the findings that the list was made from.
 pub data Job { kind: JobKind, rank: Size, pipes: List<Size>, cents: Cents }
 
+// How many times the jobs name this pipe.
+spec fn times_listed(jobs: [Job], rank: Int, pipe: Int) -> Int {
+  jobs.sum(job => if job.rank == rank { job.pipes.count(each => each == pipe) } else { 0 })
+}
+
+// It should be once if it needs work, and otherwise never.
+spec fn times_due(findings: [Finding], pipe: Int) -> Int {
+  if 0 <= pipe < findings.size and findings[pipe].needs_work() { 1 } else { 0 }
+}
+
 fn with_verdict(findings: [Finding], verdict: Verdict) -> List<Size> {
+  claim every pipe: Int {
+    result.count(each => each == pipe)
+      == Int(0 <= pipe < findings.size and findings[pipe].verdict == verdict)
+  }
+
   var positions = List<Size>()
   for position, finding in findings {
     if finding.verdict == verdict { positions.push(position) }
@@ -30,10 +45,27 @@ fn rank_job(rank: Size, findings: [Finding]) -> Job? {
 }
 
 fn jobs_in_rank(rank: Size, findings: [Finding]) -> List<Job> {
+  claim every other: Int {
+    every pipe: Int {
+      times_listed(result, other, pipe) == if other == rank { times_due(findings, pipe) } else { 0 }
+    }
+  }
+
   var jobs = List<Job>()
   if rank_job(rank, findings) is some(job) { jobs.push(job) }
-  for pipe, finding in findings {
-    if finding.verdict is :wandering { jobs.push(wanderer_job(rank, pipe, finding)) }
+  for position, finding in findings {
+    invariant every other: Int {
+      every pipe: Int {
+        times_listed(jobs, other, pipe) == Int(
+          other == rank
+            and 0 <= pipe < findings.size
+            and (findings[pipe].verdict is :moved_with_rank
+              or (findings[pipe].verdict is :wandering and pipe < position))
+        )
+      }
+    }
+
+    if finding.verdict is :wandering { jobs.push(wanderer_job(rank, position, finding)) }
   }
 
   jobs
@@ -41,8 +73,28 @@ fn jobs_in_rank(rank: Size, findings: [Finding]) -> List<Job> {
 
 // Whatever has moved furthest comes first. Ties are in the order of the organ's ranks and pipes.
 pub fn ranked_jobs(ranks: [RankFindings]) -> List<Job> {
+  claim every rank in 0..ranks.size {
+    every pipe: Int {
+      times_listed(result, rank, pipe) == times_due(ranks[rank].findings, pipe)
+    }
+  }
+
+  claim every i in 1..result.size {
+    result[i - 1].cents.units.abs() >= result[i].cents.units.abs()
+  }
+
   var jobs = List<Job>()
-  for position, rank in ranks { jobs.append(jobs_in_rank(position, rank.findings)) }
+  for position, rank in ranks {
+    invariant every other in 0..ranks.size {
+      every pipe: Int {
+        times_listed(jobs, other, pipe)
+          == if other < position { times_due(ranks[other].findings, pipe) } else { 0 }
+      }
+    }
+
+    jobs.append(jobs_in_rank(position, rank.findings))
+  }
+
   jobs.sort_by(job => -job.cents.units.abs())
   jobs
 }

@@ -18,3 +18,29 @@
 5. A pipe that has really drifted is never left off the work list.
 6. Nobody else can read or change my records. The church sees its summary, and nothing more.
 7. What the service has acknowledged is never lost, unless I delete it.
+
+## Other rules
+- Readings and adjustments count by their `at`, whatever order they're posted in. An `at` more than
+  five minutes ahead of the server's clock is refused.
+- A reading with the very same `at` as an adjustment of its pipe could be from either side of it, so
+  it's kept but isn't used. Give the check after an adjustment a later time.
+- Of several readings of a pipe with the same `at`, as through two stops, the last posted counts.
+  Within one post, only that one is kept.
+- A post with any mistake in it saves nothing. A reading's address has to lead to just one pipe.
+- A reading is never refused for being far from its target. A wrong one is undone by deleting its post.
+- A pipe that drifts and comes back is steady. So is one that holds still while its rank moves.
+- A pipe with no readings for the dates in question counts as not having moved, so a rank's shift
+  only shows if more than half of its pipes were read. A rank of one pipe never shifts as a whole.
+- Where a rank's pipes have seen different shifts, having been adjusted at different times, its job
+  gives the largest. Jobs of the same size are in the order of the organ's ranks and pipes.
+- The summary's `percent_steady` leaves out `unknown` pipes, and is rounded down.
+- Amending an organ reassesses its whole logbook by the new description. Readings stay with their
+  rank's name and pipe number, so a pipe that's in the logbook can't be removed, nor its rank renamed.
+- A rank's pipes are a semitone apart, so a mixture rank that breaks back is entered as one rank for
+  each run between breaks. A temperament is shifted as a whole to keep A4 at `a4_hz`.
+- Temperatures have up to two decimal places and are from -50 to 70 °C. Offsets, tolerances and
+  responses have up to three, and are within 100 cents, or 20 cents per degree. A frequency is from
+  1 to 50,000 Hz.
+- An organ has up to 1,000 ranks of 128 pipes, and 2,000 stops of 64 runs. Its description may take
+  1 MiB, and a post 4 MiB. A voicer may keep 200 organs, 20,000 posts, and 4,000,000 readings or
+  adjustments of a pipe. One address may ask for 120 summaries a minute by link.

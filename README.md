@@ -1,4 +1,103 @@
 # Pipes That Won't Stay Tuned
 
 An HTTP service that keeps pitch readings for every organ pipe, removes the effect of temperature
-and picks out the pipes that really drift. SPEC.md has the brief, and NOTES.md the rules.
+and picks out the pipes that really drift. It gives the voicer a ranked work list, and the church a
+summary of stability. NOTES.md has the rules and the open questions.
+
+## Running it
+Build it with `stet build`, and run `tmp/main`. It listens on `HOST` and `PORT` (127.0.0.1:8080),
+and keeps its data in the folder `DATA` (data/). This example needs curl and python3.
+
+```sh
+field() { python3 -c "import json, sys; print(json.load(sys.stdin)['$1'])"; }
+send() { curl -s "127.0.0.1:8080$1" -H "Authorization: Bearer $token" ${2:+--json "$2"}; echo; }
+
+token=$(curl -s 127.0.0.1:8080/join --json '{"name": "ann", "password": "a long password"}' | field token)
+
+organ=/organs/$(send /organs '{
+  "name": "St Anne", "tuning": {"a4_hz": 440, "celsius": 16},
+  "ranks": {
+    "Flute": {"pipes": 73, "lowest_note": "C2", "cents_per_degree": 3},
+    "Celeste": {"pipes": 49, "lowest_note": "C3", "cents_per_degree": 3, "offset_cents": 12}},
+  "stops": {
+    "Flute 8": [{"rank": "Flute", "last_key": 61}],
+    "Flute 4": [{"rank": "Flute", "last_key": 61, "first_pipe": 13}]}}' | field id)
+
+# Both pipes rise as the church warms, but the Flute's rises 9 cents too far.
+send $organ/readings '{"at": "2026-03-01T10:00:00Z", "celsius": 16, "readings": [
+  {"stop": "Flute 8", "key": 34, "hz": 440}, {"rank": "Celeste", "pipe": 22, "hz": 443.06}]}'
+send $organ/readings '{"at": "2026-07-01T10:00:00Z", "celsius": 26, "readings": [
+  {"stop": "Flute 4", "key": 22, "hz": 450.02}, {"rank": "Celeste", "pipe": 22, "hz": 450.8}]}'
+send "$organ/work-list?celsius=20"
+
+send $organ/adjustments '{"at": "2026-07-01T11:00:00Z", "pipes": [{"rank": "Flute", "pipe": 34}]}'
+curl -s 127.0.0.1:8080$(send $organ/church-link '{}' | field path)
+```
+
+## Routes
+| Route | What it does |
+|-|-|
+| `POST /join`, `POST /login` | Take a `name` and a `password`, and return the `token` for the other routes |
+| `POST /logout`, `DELETE /me` | End the session, or delete the voicer and all their records |
+| `POST /organs`, `GET /organs` | Register an organ, or list yours |
+| `GET`, `PUT`, `DELETE /organs/:id` | Show, amend or delete one |
+| `POST /organs/:id/readings` | Takes `at`, `celsius`, a `remark` if you like, and `readings`. Each is an address and `hz`, and may have its own `celsius` |
+| `POST /organs/:id/adjustments` | Takes `at`, a `remark` if you like, and `pipes`, a list of addresses |
+| `GET /organs/:id/logbook?limit=&from=` | Lists those posts, the last first. Pass a page's `next` as `from` |
+| `DELETE /organs/:id/logbook/:entry_id` | Removes one that was a mistake |
+| `GET /organs/:id/work-list?celsius=` | The jobs, with the frequency to tune each pipe to at that temperature |
+| `GET /organs/:id/pipes?ADDRESS&celsius=` | The state of each pipe at an address |
+| `GET /organs/:id/history?ADDRESS` | One pipe's readings and adjustments |
+| `GET /organs/:id/summary` | The summary of stability |
+| `POST`, `DELETE /organs/:id/church-link` | Make a link to the summary, in place of any earlier one, or withdraw it |
+| `GET /summaries/:token` | The summary, for whoever has the link |
+
+An **address** is a `rank` and perhaps a `pipe`, or a `stop` and perhaps a `key`. Add a `rank` to a
+stop to pick out one rank of a mixture. Pipes and keys are numbered from 1, at the bottom. Send a
+write with an `idempotency-key` header to make it safe to retry.
+
+An **organ** has a `name` and these fields. Those in brackets are optional.
+- `tuning`: `a4_hz`, the `celsius` at which it stands at that pitch, and (`temperament`), which is
+  how many cents each note from C to B is from equal temperament.
+- (`tolerance_cents`): how far a pipe may move before it matters. It's 3 by default.
+- `ranks`, by name: the number of `pipes`, the `lowest_note` (middle C is C4), `cents_per_degree`,
+  (`offset_cents`) and (`harmonic`). A mutation is tuned pure to a harmonic of its note, so a 2 2/3'
+  twelfth has C2 and 3.
+- (`stops`), by name: runs of keys, each with a `rank`, (`first_key`), `last_key` and (`first_pipe`).
+
+## How a pipe is judged
+Its target is its pitch in the tuning scheme, plus its rank's offset, plus `cents_per_degree` for
+each degree above the scheme's temperature. Its **drift** is the change in its distance from that
+target, from the first reading after its last adjustment to the latest. The **rank's shift** is the
+furthest that more than half of the rank's pipes moved in one direction over those dates.
+
+| Verdict | When | On the work list |
+|-|-|-|
+| `unknown` | It hasn't been read twice since it was adjusted | No |
+| `steady` | Its drift is within the tolerance | No |
+| `moved_with_rank` | The rest of its drift, after the rank's shift, is within the tolerance and no larger than that shift | In one `rank_shift` job for the rank |
+| `wandering` | Any other drift | In a `wanderer` job |
+
+The job that has moved furthest comes first. A pipe is also **off pitch** if its latest reading
+since it was adjusted is further from its target than the tolerance.
+
+## What's proved, and what's tested
+These are proved, for any readings and adjustments of a rank's pipes:
+- A pipe needs work only if it moved by more than the tolerance, beyond what temperature explains,
+  between two readings with no adjustment between them.
+- It does need work whenever that's so of its first and latest readings since it was last adjusted.
+  Which reading counts when several have the same time is only tested.
+- A target includes its rank's offset at every temperature, and a pipe that's always read at its
+  target is neither work nor off pitch.
+- The work list names each pipe that needs work exactly once, names no other pipe of the organ, and
+  is in order of size. The summary's total is the sum of its ranks' pipes, and its four verdicts add
+  up to it. An address never gives a pipe twice.
+
+The compiler checks that stored organs and readings are only opened for the signed-in voicer, or to
+make the summary for a link. Every write is checked, as it's saved, to touch only its own voicer's
+records, and never to edit an entry.
+
+The rest is only tested: turning hertz into cents, the tuning scheme's pitches, which pipe a key
+leads to, sorting the logbook by pipe, telling a wanderer from a rank's shift, the replies, links,
+and keeping data through crashes and disk faults. The path from logbook to work list is compared
+with a plain model, and the scripts in test/ run the largest organ and the fullest logbook.

@@ -1,6 +1,10 @@
 // A service that keeps pitch readings for organ pipes, and picks out the pipes that really drift.
 //
 // What must never happen, and what stops it:
+// - Temperature, an adjustment or an intended offset makes work, or real drift doesn't. The claims
+//   on `findings.assess_rank` rule those out.
+// - A shared pipe is counted twice. address.stet turns stops and keys into pipes before anything is
+//   stored, and the claims on `work_list.ranked_jobs` and `summary.summarize` cover the counting.
 // - Someone reads another voicer's records. The claim below and those in access.stet refuse that.
 // - Someone changes another voicer's records. `State.rules` refuses that, whichever route tries.
 

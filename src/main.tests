@@ -311,6 +311,20 @@ test "the church reads the summary by its link, and nothing else" {
   })
 }
 
+// The access test doesn't manage to vary these routes' addresses, so they're tried here.
+test "another voicer gets 404 for a pipe, by whatever address" {
+  with_server(() => {
+    (ann, bo) = (sign_up("ann"), sign_up("bo"))
+    organ = add_organ_after_winter(ann)
+    for route in ["pipes", "history"] {
+      for query in ["rank=Flute&pipe=13", "stop=Flute+4&key=1"] {
+        path = "{organ}/{route}?{query}"
+        expect ann.get(path).status() == 200 and bo.get(path).status() == 404
+      }
+    }
+  })
+}
+
 type LinkEnding = replaced | withdrawn | organ_deleted | voicer_left
 
 test "a link stops working when it's replaced or withdrawn, or its organ or its voicer is gone" {

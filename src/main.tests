@@ -294,6 +294,160 @@ test "the summary counts each pipe once, however many stops share it" {
   })
 }
 
+// An organ with one rank, for the scenes about retuning part of it.
+data Flute { voicer: TestClient, organ: Text }
+
+// A date and time in 2026, and how warm the church is.
+data Visit { at: Str, celsius: Int }
+
+const march = Visit { at: "2026-03-01T10:00:00Z", celsius: 16 }
+const july = Visit { at: "2026-07-01T10:00:00Z", celsius: 24 }
+const july_noon = Visit { at: "2026-07-01T12:00:00Z", celsius: 24 }
+const october = Visit { at: "2026-10-01T10:00:00Z", celsius: 16 }
+const after_march = "2026-03-01T11:00:00Z"
+const after_july = "2026-07-01T11:00:00Z"
+
+fn add_flute(pipes: Int = 5) -> Flute {
+  description = `
+    {
+      "name": "St Anne's", "tuning": {"a4_hz": 440, "celsius": 16},
+      "ranks": {"Flute": {"pipes": SIZE, "lowest_note": "C2", "cents_per_degree": 3}}
+    }
+    `
+
+  voicer = sign_up("ann")
+  id = voicer.post("/organs", description.replace("SIZE", "{pipes}")).text_at("id")
+  Flute { voicer, organ: "/organs/{id}" }
+}
+
+// Posts how many cents each pipe is from its target, from pipe 1 up. Pipe 34 is A4.
+fn Flute.measure(self, visit: Visit, errors: [F64]) {
+  readings = List
+    .filled_by(errors.size, i => {
+      cents = F64(100 * (i - 33) + 3 * (visit.celsius - 16)) + errors[i]
+      "\{\"rank\": \"Flute\", \"pipe\": {i + 1}, \"hz\": {440.0 * (cents / 1200.0).exp2()}}"
+    })
+    .join(",")
+
+  body = "\{\"at\": \"{visit.at}\", \"celsius\": {visit.celsius}, \"readings\": [{readings}]}"
+  expect @voicer.post("{@organ}/readings", body).status() == 201
+}
+
+fn numbers(first: Int, last: Int) -> List<Int> { List.filled_by(last - first + 1, i => first + i) }
+
+fn Flute.retune(self, at: Str, first: Int, last: Int) {
+  pipes = numbers(first, last).map(pipe => "\{\"rank\": \"Flute\", \"pipe\": {pipe}}")
+  expect adjust(@voicer, @organ, at, pipes.join(",")).status() == 201
+}
+
+// Each job's kind, size and pipes.
+fn Flute.jobs(self) -> List<Text> {
+  work = @voicer.get("{@organ}/work-list")
+  List.filled_by(work.int_at("jobs.size"), i => {
+    job = "jobs.{i}"
+    pipes =
+      List.filled_by(work.int_at("{job}.pipes.size"), k => work.int_at("{job}.pipes.{k}.pipe"))
+    "{work.text_at("{job}.kind")} {work.json_at("{job}.cents")} {pipes}"
+  })
+}
+
+// A pipe's drift, and its rank's shift over the same dates.
+fn Flute.drift_and_shift(self, pipe: Int) -> Text {
+  found = @voicer.get("{@organ}/pipes?rank=Flute&pipe={pipe}")
+  "{found.json_at("pipes.0.drift.cents")} {found.json_at("pipes.0.drift.rank_shift_cents")}"
+}
+
+fn Flute.count(self, verdict: Str) -> Int {
+  @voicer.get("{@organ}/summary").int_at("total.{verdict}")
+}
+
+test "the rest of a shifted rank is still one job after half of it is retuned" {
+  is_checked_at_noon = each(true, false)
+  with_server(() => {
+    flute = add_flute(pipes: 61)
+    flute.measure(march, List.filled(61, 0.0))
+    flute.measure(july, List.filled(61, 8.0))
+    flute.retune(after_july, 1, 31)
+    the_rest = "rank_shift 8.00 {numbers(32, 61)}"
+    expect flute.jobs() == [the_rest]
+    expect (flute.count("moved_with_rank"), flute.count("unknown"), flute.count("wandering"))
+      == (30, 31, 0)
+
+    if is_checked_at_noon { flute.measure(july_noon, List.filled(31, 0.0)) }
+    flute.measure(october, List.filled(31, 0.0) + List.filled(30, 8.0))
+    expect flute.jobs() == [the_rest]
+    expect flute.count(if is_checked_at_noon { "steady" } else { "unknown" }) == 31
+  })
+}
+
+test "retuning a few pipes doesn't change the size of their rank's shift" {
+  with_server(() => {
+    flute = add_flute()
+    flute.measure(march, [0.0; 5])
+    flute.measure(july, [7.0, 8.0, 9.0, 10.0, 11.5])
+    flute.retune(after_july, 3, 4)
+    expect flute.jobs() == ["rank_shift 9.00 [1, 2, 5]"]
+  })
+}
+
+test "a wanderer still stands out from a shifted rank that's partly retuned" {
+  with_server(() => {
+    flute = add_flute()
+    flute.measure(march, [0.0; 5])
+    flute.measure(july, [8.0, 8.0, 8.0, 8.0, 20.0])
+    flute.retune(after_july, 1, 3)
+    expect flute.jobs() == ["wanderer 20.00 [5]", "rank_shift 8.00 [4]"]
+    expect flute.drift_and_shift(5) == "20.00 8.00"
+  })
+}
+
+test "a rank's shift adds up what its pipes did before and after they were retuned" {
+  with_server(() => {
+    flute = add_flute()
+    flute.measure(march, [0.0; 5])
+    flute.measure(july, [4.0; 5])
+    flute.retune(after_july, 1, 3)
+    flute.measure(july_noon, [0.0; 3])
+    flute.measure(october, [5.0, 5.0, 5.0, 9.0, 9.0])
+    expect flute.jobs() == ["rank_shift 9.00 [1, 2, 3, 4, 5]"]
+    for pipe in 1..=3 { expect flute.drift_and_shift(pipe) == "5.00 5.00" }
+    for pipe in 4..=5 { expect flute.drift_and_shift(pipe) == "9.00 9.00" }
+  })
+}
+
+test "retuning most of a rank isn't a shift of the rank" {
+  with_server(() => {
+    flute = add_flute()
+    flute.measure(march, [-8.0, -8.0, -8.0, 0.0, 0.0])
+    flute.retune(after_march, 1, 3)
+    flute.measure(july, [0.0, 0.0, 0.0, 8.0, 0.0])
+    expect flute.jobs() == ["wanderer 8.00 [4]"] and flute.drift_and_shift(4) == "8.00 0.00"
+  })
+}
+
+test "a shift that was tuned away doesn't explain a later drift" {
+  with_server(() => {
+    flute = add_flute()
+    flute.measure(march, [0.0; 5])
+    flute.measure(july, [8.0; 5])
+    flute.retune(after_july, 1, 5)
+    flute.measure(july_noon, [0.0; 5])
+    flute.measure(october, [8.0, 0.0, 0.0, 0.0, 0.0])
+    expect flute.jobs() == ["wanderer 8.00 [1]"] and flute.drift_and_shift(1) == "8.00 0.00"
+  })
+}
+
+test "a reading at the moment of an adjustment has no part in a rank's shift" {
+  with_server(() => {
+    flute = add_flute()
+    flute.measure(march, [0.0; 5])
+    flute.measure(july, [8.0; 5])
+    flute.retune(july.at, 1, 3)
+    expect flute.jobs() == ["wanderer 8.00 [4]", "wanderer 8.00 [5]"]
+    for pipe in 4..=5 { expect flute.drift_and_shift(pipe) == "8.00 0.00" }
+  })
+}
+
 fn make_link(voicer: TestClient, organ: Str) -> Text {
   voicer.post("{organ}/church-link", "").text_at("path")
 }

@@ -1,5 +1,6 @@
-import ./pitch { Pitch }
-import ./samples { on, pipe }
+import ./drift { Reading }
+import ./pitch { Celsius, Pitch }
+import ./samples { flue, on, pipe }
 
 fn verdicts(pipes: [History]) -> Text {
   assess_rank(pipes, 3).map(finding => finding.verdict.name).join(" ")
@@ -51,4 +52,124 @@ test "a rank's pipes needn't be read at the same moments" {
   })
 
   expect verdicts(pipes).count("moved_with_rank") == 3
+}
+
+// The rest of these tests draw a rank's logbook. It has few pipes and days, so that steps often
+// meet.
+type RankSize = Int where 1 <= it <= 5
+type Position = Int where 0 <= it < 5
+type Day = Int where 0 <= it <= 8
+type Warmth = Int where -5 <= it <= 35
+type Mistuning = Int where -9 <= it <= 9
+
+// A reading is made up from how far the pipe really is from where it should be. In a survey, that's
+// an amount for the whole rank plus one for each pipe.
+type Action =
+  | survey(Warmth, Mistuning, [Mistuning; 5])
+  | measure(Position, Warmth, Mistuning)
+  | adjust(Position)
+
+data Step { day: Day, action: Action }
+
+// The pipe's temperature and true mistuning, if this step reads it.
+fn Step.reading_of(self, position: Int) -> (Int, Int)? {
+  match @action {
+    :survey(warmth, common, own) => (warmth, common + own[position])
+    :measure(measured, warmth, mistuning) if measured == position => (warmth, mistuning)
+    else => none
+  }
+}
+
+fn Step.adjusts(self, position: Int) -> Bool { @action is :adjust(which) and which == position }
+
+fn whole_cents(cents: Int) -> Cents { Cents.units(cents * 100_000) }
+
+fn rank_for(size: RankSize, steps: [Step]) -> List<History> {
+  List.filled_by(size, position => History {
+    target: flue,
+    readings: steps.filter_map(step => {
+      (warmth, mistuning) = try step.reading_of(position)
+      pitch = whole_cents(mistuning + 3 * (warmth - 16))
+      Reading { at: on(step.day), pitch, celsius: Celsius.units(warmth * 100) }
+    }),
+    adjustments: steps.filter(step => step.adjusts(position)).map(step => on(step.day)),
+  })
+}
+
+// A slow model of a pipe's move between two days, which calls none of the code.
+fn model_move(steps: [Step], position: Int, from: Moment, to: Moment) -> Int {
+  adjusted = steps.filter(step => step.adjusts(position)).map(step => step.day)
+  var known = List<(Int, Int)>()  // Each is a day and a true mistuning.
+  for day in 0..=8 {
+    readings = steps.filter(step => step.day == day).filter_map(step => step.reading_of(position))
+    if readings.last() is some((_, mistuning)) and not adjusted.has(day) {
+      known.push((day, mistuning))
+    }
+  }
+
+  first = known.find_min_by(((day, _)) => ((on(day) - from).ms().abs(), day)) else return 0
+  last = known.find_min_by(((day, _)) => ((on(day) - to).ms().abs(), day)) else return 0
+  var move = 0
+  for i in first..last {
+    ((start, before), (end, after)) = (known[i], known[i + 1])
+    if not adjusted.any(day => start < day < end) { move += after - before }
+  }
+
+  move
+}
+
+// The furthest that more than half of the pipes moved in one direction.
+fn model_shift(moves: [Int]) -> Int {
+  shared = moves.filter(move => {
+    as_far = moves.count(other => other.sign() == move.sign() and other.abs() >= move.abs())
+    moves.size > 1 and as_far * 2 > moves.size
+  })
+
+  shared.max_by(move => move.abs()) else 0
+}
+
+test "a rank's shift agrees with a plain model" (size: RankSize, steps: List<Step>) {
+  for finding in assess_rank(rank_for(size, steps), 3) {
+    dates = finding.drift else continue
+    moves = List.filled_by(size, position => model_move(steps, position, dates.from, dates.to))
+    expect finding.rank_shift == whole_cents(model_shift(moves))
+  }
+}
+
+test "adjusting some pipes after the last reading changes nothing for the others" (
+  size: RankSize,
+  steps: List<Step>,
+  retuned: List<Position>,
+) {
+  before = assess_rank(rank_for(size, steps), 3)
+  var pipes = rank_for(size, steps)
+  for position, edit history in pipes {
+    if retuned.has(position) { history.adjustments.push(on(9)) }
+  }
+
+  for position, finding in assess_rank(pipes, 3) {
+    if not retuned.has(position) { expect finding == before[position] }
+  }
+}
+
+test "how far an adjustment turned a pipe makes no difference to any drift or shift" (
+  size: RankSize,
+  steps: List<Step>,
+  turn: Mistuning,
+) {
+  // Each adjustment now leaves its pipe further off, and readings at its moment are from halfway.
+  var turned = rank_for(size, steps)
+  for edit history in turned {
+    for adjusted in copy history.adjustments {
+      for edit reading in history.readings {
+        if reading.at == adjusted { reading.pitch += whole_cents(turn) }
+        if reading.at > adjusted { reading.pitch += whole_cents(2 * turn) }
+      }
+    }
+  }
+
+  before = assess_rank(rank_for(size, steps), 3)
+  for position, finding in assess_rank(turned, 3) {
+    expect Finding { ..finding, latest: before[position].latest } == before[position]
+  }
 }

@@ -1,4 +1,4 @@
-// How far one pipe has moved since it was last adjusted, once temperature is taken out.
+// How far one pipe has moved by itself, once temperature and its adjustments are taken out.
 import ./organ { Target }
 import ./pitch { Celsius, Cents, Pitch }
 
@@ -60,27 +60,54 @@ pub fn point(target: Target, reading: Reading) -> Point {
   Point { at: reading.at, off: reading.pitch - target.at(reading.celsius) }
 }
 
-// The readings since the last adjustment, oldest first. One at the very moment of the adjustment
-// could be from either side of it, so it's left out. Of several at one moment, the last posted
-// counts.
-fn History.current_readings(self) -> List<Reading> {
-  claim every reading in result { @readings.has(reading) and @is_since_adjustment(reading.at) }
-  claim every reading in @readings {
-    if @is_since_adjustment(reading.at) {
-      result.size > 0 and result[0].at <= reading.at <= result[result.size - 1].at
+// Whether these are the pipe's points, oldest first, for each moment that it was read but not
+// adjusted.
+spec fn History.has_points(self, points: [Point]) -> Bool {
+  (every point in points {
+    not @adjustments.has(point.at) and any reading in @readings {
+      reading.at == point.at and point.off.units == @sharpness(reading)
     }
+  })
+    and (every reading in @readings {
+      @adjustments.has(reading.at) or any point in points { point.at == reading.at }
+    })
+    and every j in 0..points.size {
+      every i in 0..j { points[i].at < points[j].at }
+    }
+}
+
+// Whether any of these times, which are in order, is at `from`, at `to` or in between.
+fn any_within(times: [Moment], from: Moment, to: Moment) -> Bool {
+  claim if times.is_sorted() {
+    result == any at in times { from <= at <= to }
   }
 
-  adjusted = @adjustments.max()
-  fresh = @readings.filter(reading => adjusted is none or adjusted is some(at) and at < reading.at)
+  times.get(times.partition_point(at => at < from)) is some(next) and next <= to
+}
+
+// Oldest first. Of several at one moment, the last posted counts.
+fn in_time_order(readings: [Reading]) -> List<Reading> {
+  claim every reading in result { readings.has(reading) }
+  claim every reading in readings {
+    any kept in result { kept.at == reading.at }
+  }
+
+  claim every j in 0..result.size {
+    every i in 0..j { result[i].at < result[j].at }
+  }
 
   var kept = List<Reading>()
-  sorted = fresh.sorted_by(each => each.at)
+  sorted = readings.sorted_by(each => each.at)
   for done, reading in sorted {
     invariant every each in kept { sorted.has(each) }
     invariant (kept.size > 0) == (done > 0)
-    invariant if done > 0 {
-      kept[0].at == sorted[0].at and kept[kept.size - 1].at == sorted[done - 1].at
+    invariant if done > 0 { kept[kept.size - 1].at == sorted[done - 1].at }
+    invariant every i in 0..done {
+      any each in kept { each.at == sorted[i].at }
+    }
+
+    invariant every j in 0..kept.size {
+      every i in 0..j { kept[i].at < kept[j].at }
     }
 
     if kept.last() is some(last) and last.at == reading.at { _ = kept.pop() }
@@ -88,6 +115,16 @@ fn History.current_readings(self) -> List<Reading> {
   }
 
   kept
+}
+
+// A point for each moment that the pipe was read, oldest first. A reading at the very moment of an
+// adjustment could be from either side of it, so it's left out.
+fn History.points(self) -> List<Point> {
+  claim @has_points(result)
+
+  adjustments = @adjustments.sorted()
+  usable = @readings.filter(reading => not any_within(adjustments, reading.at, reading.at))
+  in_time_order(usable).map(reading => point(@target, reading))
 }
 
 // A pipe's points since it was last adjusted, oldest first. Drift is only measured inside a Run.
@@ -103,35 +140,135 @@ pub spec fn Run.is_of(self, history: History) -> Bool {
     }
 }
 
-pub fn History.run(self) -> Run {
+fn History.run(self, points: [Point]) -> Run {
+  proved require @has_points(points)
   claim result.is_of(self)
 
-  points = @current_readings().map(reading => point(@target, reading))
-  Run { points, times_adjusted: @adjustments.size }
+  adjusted = @adjustments.max()
+  start = points.partition_point(point => adjusted is some(at) and point.at <= at)
+  Run { points: points[start..], times_adjusted: @adjustments.size }
 }
 
 pub fn Run.latest(self) -> Point? { @points.last() }
 
 pub data Drift { from: Moment, to: Moment, cents: Cents }
 
-fn between(first: Point, last: Point) -> Drift? {
+// From the first reading to the latest, so it's none until there are two.
+pub fn Run.drift(self) -> Drift? {
+  (first, last) = (try @points.first(), try @points.last())
   if first.at >= last.at { return none }
   Drift { from: first.at, to: last.at, cents: last.off - first.off }
 }
 
-// From the first reading to the latest, so it's none until there are two.
-pub fn Run.drift(self) -> Drift? { between(try @points.first(), try @points.last()) }
+// How far a pipe had moved by itself, in all, at one of its readings.
+data Mark { at: Moment, moved: Cents }
 
-// The earlier point wins a tie.
-fn Run.nearest(self, at: Moment) -> Point? {
-  next = @points.partition_point(point => point.at < at)
-  before = @points.get(next - 1) else return @points.get(next)
-  after = @points.get(next) else return before
+// How far the pipe moved by itself from one point to the next.
+spec fn History.step(self, first: Point, next: Point) -> Int {
+  if any adjusted in @adjustments { first.at <= adjusted <= next.at } {
+    0
+  } else {
+    next.off.units - first.off.units
+  }
+}
+
+// A step from one point to the next adds nothing if the pipe was adjusted in it.
+fn History.marks(self, points: [Point]) -> List<Mark> {
+  claim result.size == points.size
+  claim if points.size > 0 { result[0].moved == 0 }
+  claim every i in 0..points.size { result[i].at == points[i].at }
+  claim every i in 1..points.size {
+    result[i].moved.units - result[i - 1].moved.units == @step(points[i - 1], points[i])
+  }
+
+  adjustments = @adjustments.sorted()
+  var marks = List<Mark>(), moved: Cents = 0
+  for done, point in points {
+    invariant marks.size == done
+    invariant if done > 0 { marks[done - 1].moved == moved } else { moved == 0 }
+    invariant if done > 0 { marks[0].moved == 0 }
+    invariant every i in 0..done { marks[i].at == points[i].at }
+    invariant every i in 1..done {
+      marks[i].moved.units - marks[i - 1].moved.units == @step(points[i - 1], points[i])
+    }
+
+    if points.get(done - 1) is some(previous)
+        and not any_within(adjustments, previous.at, point.at) {
+      moved += point.off - previous.off
+    }
+
+    marks.push(Mark { at: point.at, moved })
+  }
+
+  marks
+}
+
+// A pipe's movement over all of its readings, oldest first. The marks go back past adjustments,
+// since what a pipe did before it was retuned is still part of what its rank did.
+pub type Track { marks: List<Mark>, pub readonly run: Run }
+
+pub fn History.track(self) -> Track {
+  claim result.run.is_of(self)
+
+  points = @points()
+  Track { marks: @marks(points), run: @run(points) }
+}
+
+// The earlier mark wins a tie.
+fn Track.nearest(self, at: Moment) -> Mark? {
+  next = @marks.partition_point(mark => mark.at < at)
+  before = @marks.get(next - 1) else return @marks.get(next)
+  after = @marks.get(next) else return before
   if at - before.at <= after.at - at { before } else { after }
 }
 
-// The drift between the readings that are nearest to these times. It takes a while to read a rank,
-// so its pipes' times may not match exactly.
-pub fn Run.drift_near(self, from: Moment, to: Moment) -> Drift? {
-  between(try @nearest(from), try @nearest(to))
+// The move between the readings that are nearest to these times, or none if there are no readings.
+// It takes a while to read a rank, so its pipes' times may not match exactly.
+pub fn Track.move_near(self, from: Moment, to: Moment) -> Cents? {
+  (try @nearest(to)).moved - (try @nearest(from)).moved
+}
+
+// Whether this is the same pipe as `before`, but for adjustments later than all of its readings.
+pub spec fn History.is_retuning_of(self, before: History) -> Bool {
+  @target == before.target
+    and @readings == before.readings
+    and (every at in before.adjustments { @adjustments.has(at) })
+    and every at in @adjustments {
+      before.adjustments.has(at) or every reading in @readings { reading.at < at }
+    }
+}
+
+pub spec fn Track.moves_as(self, other: Track) -> Bool { @marks == other.marks }
+
+proof fn same_points(before: History, after: History) {
+  require after.is_retuning_of(before)
+  claim after.points() == before.points()
+
+  spec (was, now) = (before.adjustments.sorted(), after.adjustments.sorted())
+  filter_same(
+    before.readings,
+    reading => not any_within(was, reading.at, reading.at),
+    reading => not any_within(now, reading.at, reading.at),
+  )
+}
+
+proof fn same_marks(before: History, after: History, points: [Point]) {
+  require after.is_retuning_of(before), before.has_points(points)
+  claim after.marks(points) == before.marks(points)
+
+  spec (was, now) = (before.marks(points), after.marks(points))
+  prove every i in 1..points.size {
+    after.step(points[i - 1], points[i]) == before.step(points[i - 1], points[i])
+  }
+
+  prove every i in 0..points.size { was[i].moved.units == now[i].moved.units }
+}
+
+// What a pipe has done is still known after it's retuned.
+pub proof fn retuning_keeps_the_track(before: History, after: History) {
+  require after.is_retuning_of(before)
+  claim after.track().moves_as(before.track())
+
+  same_points(before, after)
+  same_marks(before, after, before.points())
 }

@@ -1,4 +1,4 @@
-import ./samples { flue, on }
+import ./samples { flue, on, pipe }
 
 // Each reading is a day, a pitch and a temperature.
 fn drift_of(readings: [(Int, Pitch, Celsius)], adjusted: [Int] = []) -> Cents? {
@@ -8,7 +8,7 @@ fn drift_of(readings: [(Int, Pitch, Celsius)], adjusted: [Int] = []) -> Cents? {
     adjustments: adjusted.map(day => on(day)),
   }
 
-  history.run().drift()?.cents
+  history.track().run.drift()?.cents
 }
 
 test "drift needs two readings" {
@@ -43,4 +43,17 @@ test "a celeste at its offset is on target" {
   celeste = Target { ..flue, offset: 12 }
   expect point(celeste, Reading { at: on(1), pitch: 42, celsius: 26 }).off == 0
   expect point(celeste, Reading { at: on(1), pitch: 30, celsius: 26 }).off == -12
+}
+
+test "a move is between the nearest readings, and the earlier wins a tie" {
+  track = pipe([0, 1, 10, 100]).track()
+  expect track.move_near(on(15), on(35)) == 10
+  expect track.move_near(on(16), on(36)) == 99
+  expect track.move_near(on(1), on(99)) == 100 and track.move_near(on(50), on(99)) == 0
+  expect pipe([]).track().move_near(on(1), on(99)) is none
+}
+
+test "a move leaves out each step with an adjustment in it, and keeps the rest" {
+  history = History { ..pipe([0, 4, 50, 51, 90, -20, -18]), adjustments: [on(50), on(25), on(26)] }
+  expect history.track().move_near(on(10), on(70)) == 7
 }

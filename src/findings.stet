@@ -1,5 +1,5 @@
 // Telling the pipes that wander by themselves from those that have moved with their whole rank.
-import ./drift { Drift, History, Point, Run }
+import ./drift { Drift, History, Point, Run, Track }
 import ./organ { Name }
 import ./pitch { Cents }
 
@@ -49,11 +49,12 @@ fn majority_move(moves: [Cents]) -> Cents {
   if low > 0 { low } else if high < 0 { high } else { 0 }
 }
 
-// Each pipe is compared with its rank over its own dates, since one that was adjusted in March has
-// no part in what the rank did in February. A pipe with no readings for those dates counts as not
-// having moved, so that checking just the suspects doesn't make them look like the whole rank.
-fn rank_shift(runs: [Run], during: Drift) -> Cents {
-  majority_move(runs.map(run => run.drift_near(during.from, during.to)?.cents else 0))
+// Each pipe is compared with its rank over the dates of its own drift. The other pipes count for
+// what they did over those dates, even if they've been adjusted since. One with no readings for
+// them counts as not having moved, so that checking just the suspects doesn't make them look like
+// the whole rank.
+fn rank_shift(rank: [Track], during: Drift) -> Cents {
+  majority_move(rank.map(track => track.move_near(during.from, during.to) else 0))
 }
 
 // A pipe that has held still is steady whatever its rank did. One that hasn't is put down to its
@@ -64,7 +65,7 @@ fn verdict(drift: Cents, shift: Cents, tolerance: Cents) -> Verdict {
   if own <= tolerance and own <= shift.abs() { :moved_with_rank } else { :wandering }
 }
 
-fn assess_pipe(run: Run, rank: [Run], tolerance: Cents) -> Finding {
+fn assess_pipe(run: Run, rank: [Track], tolerance: Cents) -> Finding {
   drift = run.drift()
   shift = drift.map(during => rank_shift(rank, during)) else 0
   Finding {
@@ -102,6 +103,36 @@ pub fn assess_rank(pipes: [History], tolerance: Cents) -> List<Finding> {
     }
   }
 
-  runs = pipes.map(history => history.run())
-  runs.map(run => assess_pipe(run, runs, tolerance))
+  tracks = pipes.map(history => history.track())
+  tracks.map(track => assess_pipe(track.run, tracks, tolerance))
+}
+
+// Adjusting some pipes, later than all of their readings, changes nothing for any other pipe.
+pub proof fn retuning_spares_other_pipes(
+  before: [History],
+  after: [History],
+  tolerance: Cents,
+  other: Size,
+) {
+  require other < before.size, after.size == before.size, after[other] == before[other]
+  require every i in 0..before.size { after[i].is_retuning_of(before[i]) }
+  claim assess_rank(after, tolerance)[other] == assess_rank(before, tolerance)[other]
+
+  prove every i in 0..before.size { after[i].track().moves_as(before[i].track()) } by {
+    drift.retuning_keeps_the_track(before[i], after[i])
+  }
+
+  spec (was, now) = (before.map(history => history.track()), after.map(history => history.track()))
+  prove every i in 0..was.size { now[i].moves_as(was[i]) }
+  if was[other].run.drift() is some(during) { same_shift(was, now, during) }
+}
+
+proof fn same_shift(was: [Track], now: [Track], during: Drift) {
+  require was.size == now.size, every i in 0..was.size { now[i].moves_as(was[i]) }
+  claim rank_shift(now, during) == rank_shift(was, during)
+
+  prove identical(
+    now.map(track => track.move_near(during.from, during.to) else 0),
+    was.map(track => track.move_near(during.from, during.to) else 0),
+  )
 }

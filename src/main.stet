@@ -3,6 +3,8 @@
 // What must never happen, and what stops it:
 // - Temperature, an adjustment or an intended offset makes work, or real drift doesn't. The claims
 //   on `findings.assess_rank` rule those out.
+// - Retuning some pipes changes the verdict on others, or counts as a shift of their rank.
+//   `findings.retuning_spares_other_pipes` and the claims on `drift.History.marks` rule those out.
 // - A shared pipe is counted twice. address.stet turns stops and keys into pipes before anything is
 //   stored, and the claims on `work_list.ranked_jobs` and `summary.summarize` cover the counting.
 // - Someone reads another voicer's records. The claim below and those in access.stet refuse that.

@@ -57,7 +57,7 @@ pub data Summary {
   in_words: Text,
   percent_steady: Int?,
   tolerance_cents: Tolerance,
-  last_measured: Moment?,  // The time of the latest reading that the counts are based on.
+  last_measured: Moment?,  // The latest reading of any pipe since that pipe was adjusted.
   total: Tally,
   ranks: List<RankSummary>,
 }

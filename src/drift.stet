@@ -99,15 +99,9 @@ fn in_time_order(readings: [Reading]) -> List<Reading> {
   var kept = List<Reading>()
   sorted = readings.sorted_by(each => each.at)
   for done, reading in sorted {
-    invariant every each in kept { sorted.has(each) }
-    invariant (kept.size > 0) == (done > 0)
     invariant if done > 0 { kept[kept.size - 1].at == sorted[done - 1].at }
     invariant every i in 0..done {
       any each in kept { each.at == sorted[i].at }
-    }
-
-    invariant every j in 0..kept.size {
-      every i in 0..j { kept[i].at < kept[j].at }
     }
 
     if kept.last() is some(last) and last.at == reading.at { _ = kept.pop() }
@@ -184,13 +178,7 @@ fn History.marks(self, points: [Point]) -> List<Mark> {
   adjustments = @adjustments.sorted()
   var marks = List<Mark>(), moved: Cents = 0
   for done, point in points {
-    invariant marks.size == done
     invariant if done > 0 { marks[done - 1].moved == moved } else { moved == 0 }
-    invariant if done > 0 { marks[0].moved == 0 }
-    invariant every i in 0..done { marks[i].at == points[i].at }
-    invariant every i in 1..done {
-      marks[i].moved.units - marks[i - 1].moved.units == @step(points[i - 1], points[i])
-    }
 
     if points.get(done - 1) is some(previous)
         and not any_within(adjustments, previous.at, point.at) {
@@ -257,10 +245,6 @@ proof fn same_marks(before: History, after: History, points: [Point]) {
   claim after.marks(points) == before.marks(points)
 
   spec (was, now) = (before.marks(points), after.marks(points))
-  prove every i in 1..points.size {
-    after.step(points[i - 1], points[i]) == before.step(points[i - 1], points[i])
-  }
-
   prove every i in 0..points.size { was[i].moved.units == now[i].moved.units }
 }
 

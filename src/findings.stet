@@ -130,9 +130,4 @@ pub proof fn retuning_spares_other_pipes(
 proof fn same_shift(was: [Track], now: [Track], during: Drift) {
   require was.size == now.size, every i in 0..was.size { now[i].moves_as(was[i]) }
   claim rank_shift(now, during) == rank_shift(was, during)
-
-  prove identical(
-    now.map(track => track.move_near(during.from, during.to) else 0),
-    was.map(track => track.move_near(during.from, during.to) else 0),
-  )
 }

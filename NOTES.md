@@ -1,13 +1,7 @@
 # Notes
 
 ## Open questions about the spec
-- **Is a pipe that's out of tune, but holding still, work?** The spec picks out "the pipes that
-  really drift", so it isn't on the work list. It's reported as off pitch, and the summary counts it.
-- **How much drift matters?** The spec gives no figure. Each organ has a tolerance, which is 3 cents
-  unless its voicer sets another.
-- **What shape is a temperature response?** It's taken as a straight line, in cents per °C.
-- **Who is "the church"?** An organ belongs to the voicer who registered it. The church has no
-  account, and reads the summary through a link that the voicer gives it and can withdraw.
+None.
 
 ## Rules that must always hold
 1. A change that temperature explains never puts a pipe on the work list.
@@ -18,8 +12,17 @@
 5. A pipe that has really drifted is never left off the work list.
 6. Nobody else can read or change my records. The church sees its summary, and nothing more.
 7. What the service has acknowledged is never lost, unless I delete it.
+8. Adjusting some pipes, later than all of their rank's readings, never changes the verdict or the
+   rank shift of any other pipe.
+9. What an adjustment did to a pipe's pitch never counts as movement, of that pipe or of its rank.
 
 ## Other rules
+- A pipe that's out of tune but holding still isn't work. It's reported as off pitch, and the
+  summary counts it.
+- An organ's tolerance is 3 cents, unless its voicer sets another.
+- A temperature response is a straight line, in cents per °C.
+- An organ belongs to the voicer who registered it. The church has no account, and reads the summary
+  through a link that the voicer gives it and can withdraw.
 - Readings and adjustments count by their `at`, whatever order they're posted in. An `at` more than
   five minutes ahead of the server's clock is refused.
 - A reading with the very same `at` as an adjustment of its pipe could be from either side of it, so
@@ -29,11 +32,13 @@
 - A post with any mistake in it saves nothing. A reading's address has to lead to just one pipe.
 - A reading is never refused for being far from its target. A wrong one is undone by deleting its post.
 - A pipe that drifts and comes back is steady. So is one that holds still while its rank moves.
-- A pipe with no readings for the dates in question counts as not having moved, so a rank's shift
-  only shows if more than half of its pipes were read. A rank of one pipe never shifts as a whole.
+- A pipe with no readings, or with the same one nearest to both dates, counts as not having moved,
+  so a rank's shift only shows if more than half of its pipes were read. A rank of one pipe never
+  shifts as a whole.
 - Where a rank's pipes have seen different shifts, having been adjusted at different times, its job
   gives the largest. Jobs of the same size are in the order of the organ's ranks and pipes.
-- The summary's `percent_steady` leaves out `unknown` pipes, and is rounded down.
+- The summary's `percent_steady` leaves out `unknown` pipes, and is rounded down. Its
+  `last_measured` leaves out each pipe's readings from before it was last adjusted.
 - Amending an organ reassesses its whole logbook by the new description. Readings stay with their
   rank's name and pipe number, so a pipe that's in the logbook can't be removed, nor its rank renamed.
 - A rank's pipes are a semitone apart, so a mixture rank that breaks back is entered as one rank for

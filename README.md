@@ -2,7 +2,7 @@
 
 An HTTP service that keeps pitch readings for every organ pipe, removes the effect of temperature
 and picks out the pipes that really drift. It gives the voicer a ranked work list, and the church a
-summary of stability. NOTES.md has the rules and the open questions.
+summary of stability. NOTES.md has the rules.
 
 ## Running it
 Build it with `stet build`, and run `tmp/main`. It listens on `HOST` and `PORT` (127.0.0.1:8080),
@@ -71,6 +71,11 @@ each degree above the scheme's temperature. Its **drift** is the change in its d
 target, from the first reading after its last adjustment to the latest. The **rank's shift** is the
 furthest that more than half of the rank's pipes moved in one direction over those dates.
 
+A pipe's **move** for that comes from all its readings, including those before its adjustments. Take
+its reading nearest to each date, the earlier in a tie, and add up the changes from each reading to
+the next between those two, with temperature taken out. A step with an adjustment of that pipe in it
+adds nothing, so read a pipe shortly before and after you retune it.
+
 | Verdict | When | On the work list |
 |-|-|-|
 | `unknown` | It hasn't been read twice since it was adjusted | No |
@@ -87,6 +92,10 @@ These are proved, for any readings and adjustments of a rank's pipes:
   between two readings with no adjustment between them.
 - It does need work whenever that's so of its first and latest readings since it was last adjusted.
   Which reading counts when several have the same time is only tested.
+- Adjusting some pipes, later than all their readings, never changes the verdict, the drift or the
+  rank's shift of any other pipe.
+- In a pipe's move, a step with an adjustment in it adds nothing, and any other adds just what
+  temperature doesn't explain. Which steps are taken for a pair of dates is only tested.
 - A target includes its rank's offset at every temperature, and a pipe that's always read at its
   target is neither work nor off pitch.
 - The work list names each pipe that needs work exactly once, names no other pipe of the organ, and
@@ -99,5 +108,6 @@ records, and never to edit an entry.
 
 The rest is only tested: turning hertz into cents, the tuning scheme's pitches, which pipe a key
 leads to, sorting the logbook by pipe, telling a wanderer from a rank's shift, the replies, links,
-and keeping data through crashes and disk faults. The path from logbook to work list is compared
-with a plain model, and the scripts in test/ run the largest organ and the fullest logbook.
+and keeping data through crashes and disk faults. The path from logbook to work list, and the size of
+a rank's shift, are each compared with a plain model. The scripts in test/ run the largest organ and
+the fullest logbook.

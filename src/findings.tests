@@ -1,4 +1,5 @@
 import ./drift { Reading }
+import ./model
 import ./pitch { Celsius, Pitch }
 import ./samples { flue, on, pipe }
 
@@ -96,43 +97,23 @@ fn rank_for(size: RankSize, steps: [Step]) -> List<History> {
   })
 }
 
-// A slow model of a pipe's move between two days, which calls none of the code.
-fn model_move(steps: [Step], position: Int, from: Moment, to: Moment) -> Int {
-  adjusted = steps.filter(step => step.adjusts(position)).map(step => step.day)
-  var known = List<(Int, Int)>()  // Each is a day and a true mistuning.
-  for day in 0..=8 {
-    readings = steps.filter(step => step.day == day).filter_map(step => step.reading_of(position))
-    if readings.last() is some((_, mistuning)) and not adjusted.has(day) {
-      known.push((day, mistuning))
-    }
-  }
+test "each pipe's verdict, drift and rank shift agree with a plain model" (
+  size: RankSize,
+  steps: List<Step>,
+) {
+  diaries = List.filled_by(
+    size,
+    position => model.diary(
+      steps.filter_map(step => (step.day, (try step.reading_of(position)).1)),
+      steps.filter(step => step.adjusts(position)).map(step => step.day),
+    ),
+  )
 
-  first = known.find_min_by(((day, _)) => ((on(day) - from).ms().abs(), day)) else return 0
-  last = known.find_min_by(((day, _)) => ((on(day) - to).ms().abs(), day)) else return 0
-  var move = 0
-  for i in first..last {
-    ((start, before), (end, after)) = (known[i], known[i + 1])
-    if not adjusted.any(day => start < day < end) { move += after - before }
-  }
-
-  move
-}
-
-// The furthest that more than half of the pipes moved in one direction.
-fn model_shift(moves: [Int]) -> Int {
-  shared = moves.filter(move => {
-    as_far = moves.count(other => other.sign() == move.sign() and other.abs() >= move.abs())
-    moves.size > 1 and as_far * 2 > moves.size
-  })
-
-  shared.max_by(move => move.abs()) else 0
-}
-
-test "a rank's shift agrees with a plain model" (size: RankSize, steps: List<Step>) {
-  for finding in assess_rank(rank_for(size, steps), 3) {
-    dates = finding.drift else continue
-    moves = List.filled_by(size, position => model_move(steps, position, dates.from, dates.to))
-    expect finding.rank_shift == whole_cents(model_shift(moves))
+  for position, finding in assess_rank(rank_for(size, steps), 3) {
+    expected = model.judge(diaries[position], diaries, 3)
+    expect finding.verdict.name == expected.verdict
+    expect (finding.drift?.cents else 0) == whole_cents(expected.drift)
+    expect finding.rank_shift == whole_cents(expected.shift)
   }
 }
 

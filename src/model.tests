@@ -1,0 +1,202 @@
+// A slow model of what the sample organ's logbook shows. It's written from README.md and NOTES.md,
+// works in whole cents and whole days, and calls none of the code.
+import ./address { Address }
+
+pub table Rank | title: Str  | size: Int | lowest_hz: F64 | per_degree: F64 | offset: Int {
+  principal    | "Principal" | 5         | 440.0          | 3.0             | 0
+  celeste      | "Celeste"   | 5         | 440.0          | 3.0             | 12
+  flute        | "Flute"     | 17        | 220.0          | 3.0             | 0
+  twelfth      | "Twelfth"   | 5         | 1320.0         | 3.0             | 0
+  oboe         | "Oboe"      | 5         | 440.0          | 0.5             | 0
+}
+
+// Each of these reaches five pipes in a row. Several reach the same ones, so that steps often meet.
+pub table Way    | rank: Rank | first_pipe: Int {
+  flute_by_rank  | :flute     | 13
+  flute_at_8     | :flute     | 13
+  flute_at_4     | :flute     | 13
+  flute_at_4_top | :flute     | 13
+  celeste        | :celeste   | 1
+  twelfth        | :twelfth   | 1
+  oboe           | :oboe      | 1
+}
+
+pub type Place = Int where 0 <= it < 5
+
+fn Way.address(self, place: Place) -> Address {
+  match self {
+    :flute_at_8 => Address { stop: "Flute 8", key: 13 + place }
+    :flute_at_4 => Address { stop: "Flute 4", key: 1 + place }
+    :flute_at_4_top => Address { stop: "Flute 4", key: 13 + place }
+    :twelfth => Address { stop: "Mixture II", key: 1 + place, rank: "Twelfth" }
+    :flute_by_rank | :celeste | :oboe => Address { rank: @rank.title, pipe: @first_pipe + place }
+  }
+}
+
+pub type Day = Int where 0 <= it <= 5
+pub type Warmth = Int where -5 <= it <= 35
+pub type Mistuning = Int where -9 <= it <= 9
+pub type Tolerance = Int where 1 <= it <= 4
+
+// A reading is made up from how far the pipe really is from where it should be. A survey reads
+// every pipe, and there that's an amount for its rank plus one for its place in the rank.
+pub type Action =
+  | survey(Warmth, [Mistuning; 5], [Mistuning; 5])
+  | measure(Way, Place, Warmth, Mistuning)
+  | adjust(Way, Place)
+  | adjust_rank(Rank)
+  | adjust_mixture(Place)
+
+pub data Step { day: Day, action: Action }
+
+pub data Sample { address: Address, rank: Rank, pipe: Int, warmth: Int, mistuning: Int }
+
+pub fn Sample.hertz(self) -> F64 {
+  cents = F64(100 * (@pipe - 1) + @rank.offset + @mistuning) + @rank.per_degree * F64(@warmth - 16)
+  @rank.lowest_hz * (cents / 1200.0).exp2()
+}
+
+// The pipe's temperature and true mistuning, if this step reads it.
+fn Step.reading_of(self, rank: Rank, pipe: Int) -> (Int, Int)? {
+  match @action {
+    :survey(warmth, by_rank, by_place) => (warmth, by_rank[Int(rank)] + by_place[pipe % 5])
+    :measure(way, place, warmth, mistuning)
+      if way.rank == rank and way.first_pipe + place == pipe => (warmth, mistuning)
+    else => none
+  }
+}
+
+// What the voicer posts as readings.
+pub fn Step.samples(self) -> List<Sample> {
+  var samples = List<Sample>()
+  for rank in Rank.all {
+    for pipe in 1..=rank.size {
+      (warmth, mistuning) = @reading_of(rank, pipe) else continue
+      address = match @action {
+        :measure(way, place, _, _) => way.address(place)
+        else => Address { rank: rank.title, pipe }
+      }
+
+      samples.push(Sample { address, rank, pipe, warmth, mistuning })
+    }
+  }
+
+  samples
+}
+
+// What the voicer posts as adjusted.
+pub fn Step.adjusted(self) -> Address? {
+  match @action {
+    :adjust(way, place) => way.address(place)
+    :adjust_rank(rank) => Address { rank: rank.title }
+    :adjust_mixture(place) => Address { stop: "Mixture II", key: 1 + place }
+    :survey(..) | :measure(..) => none
+  }
+}
+
+fn Step.adjusts(self, rank: Rank, pipe: Int) -> Bool {
+  match @action {
+    :adjust(way, place) => way.rank == rank and way.first_pipe + place == pipe
+    :adjust_rank(adjusted) => adjusted == rank
+    :adjust_mixture(place) => rank is :principal | :twelfth and pipe == 1 + place
+    :survey(..) | :measure(..) => false
+  }
+}
+
+// One pipe's true mistuning on each day that it's known, oldest first, and when it was adjusted.
+pub data Diary { known: List<(Int, Int)>, adjusted: List<Int> }
+
+// Each reading is a day and a mistuning, in the order of posting.
+pub fn diary(readings: [(Int, Int)], adjusted: [Int]) -> Diary {
+  days =
+    Set.of(readings.map(((day, _)) => day)).keys().sorted().filter(day => not adjusted.has(day))
+  Diary { known: days.filter_map(day => readings.last_where(each => each.0 == day)), adjusted }
+}
+
+fn Diary.move(self, from: Int, to: Int) -> Int {
+  first = @known.find_min_by(((day, _)) => ((day - from).abs(), day)) else return 0
+  last = @known.find_min_by(((day, _)) => ((day - to).abs(), day)) else return 0
+  var move = 0
+  for i in first..last {
+    ((start, before), (end, after)) = (@known[i], @known[i + 1])
+    if not @adjusted.any(day => start < day < end) { move += after - before }
+  }
+
+  move
+}
+
+// The furthest that more than half of the pipes moved in one direction.
+fn shift_of(moves: [Int]) -> Int {
+  shared = moves.filter(move => {
+    as_far = moves.count(other => other.sign() == move.sign() and other.abs() >= move.abs())
+    moves.size > 1 and as_far * 2 > moves.size
+  })
+
+  shared.max_by(move => move.abs()) else 0
+}
+
+pub data Judged { verdict: Str, drift: Int = 0, shift: Int = 0, is_off_pitch: Bool }
+
+pub fn judge(pipe: Diary, rank: [Diary], tolerance: Int) -> Judged {
+  since = pipe.known.filter(((day, _)) => pipe.adjusted.all(adjusted => adjusted < day))
+  is_off_pitch = since.last() is some((_, mistuning)) and mistuning.abs() > tolerance
+  if since.size < 2 { return Judged { verdict: "unknown", is_off_pitch } }
+
+  ((from, first), (to, latest)) = (since[0], since[since.size - 1])
+  (drift, shift) = (latest - first, shift_of(rank.map(other => other.move(from, to))))
+  verdict = if drift.abs() <= tolerance {
+    "steady"
+  } else if (drift - shift).abs() <= min(tolerance, shift.abs()) {
+    "moved_with_rank"
+  } else {
+    "wandering"
+  }
+
+  Judged { verdict, drift, shift, is_off_pitch }
+}
+
+fn judge_rank(steps: [Step], rank: Rank, tolerance: Int) -> List<Judged> {
+  diaries = List.filled_by(
+    rank.size,
+    i => diary(
+      steps.filter_map(step => (step.day, (try step.reading_of(rank, i + 1)).1)),
+      steps.filter(step => step.adjusts(rank, i + 1)).map(step => step.day),
+    ),
+  )
+
+  diaries.map(pipe => judge(pipe, diaries, tolerance))
+}
+
+// Each job's kind, rank, pipes and cents, in order.
+pub fn work_list(steps: [Step], tolerance: Int) -> List<Text> {
+  var jobs = List<(Int, Text)>()
+  for rank in Rank.all {
+    var moved = List<Int>(), largest = 0, wanderers = List<(Int, Text)>()
+    for i, pipe in judge_rank(steps, rank, tolerance) {
+      if pipe.verdict == "wandering" {
+        wanderers.push((pipe.drift, "wanderer {rank.title} [{i + 1}]"))
+      } else if pipe.verdict == "moved_with_rank" {
+        moved.push(i + 1)
+        if pipe.shift.abs() > largest.abs() { largest = pipe.shift }
+      }
+    }
+
+    if not moved.is_empty() { jobs.push((largest, "rank_shift {rank.title} {moved}")) }
+    jobs.append(wanderers)
+  }
+
+  jobs.sorted_by(((cents, _)) => -cents.abs()).map(((cents, job)) => "{job} {cents}.00")
+}
+
+fn counts(pipes: [Judged]) -> List<Int> {
+  verdicts: [Str] = ["steady", "wandering", "moved_with_rank", "unknown"]
+  by_verdict = verdicts.map(verdict => pipes.count(pipe => pipe.verdict == verdict))
+  [pipes.size] + by_verdict + [pipes.count(pipe => pipe.is_off_pitch)]
+}
+
+// The counts for each rank and then for the organ, in the order that a summary has them.
+pub fn summary(steps: [Step], tolerance: Int) -> List<Text> {
+  ranks = Rank.all.map(rank => judge_rank(steps, rank, tolerance))
+  rows = Rank.all.map(rank => "{rank.title} {counts(ranks[Int(rank)])}")
+  rows + ["total {counts(ranks.flat_map(pipes => pipes))}"]
+}

@@ -3,8 +3,12 @@ import json
 import tasks
 import server/access_test { Customer }
 import server/request_search
-import server/scenarios { Reply, TestClient, anonymous, as_user, day, kill, start, wait }
+import server/scenarios {
+  Reply, TestClient, anonymous, as_user, day, kill, power_loss, start, wait,
+}
 import server/two_worlds
+import ./address { Address }
+import ./model { Step }
 import ./samples
 
 with scenarios
@@ -445,6 +449,112 @@ test "a reading at the moment of an adjustment has no part in a rank's shift" {
     flute.retune(july.at, 1, 3)
     expect flute.jobs() == ["wanderer 8.00 [4]", "wanderer 8.00 [5]"]
     for pipe in 4..=5 { expect flute.drift_and_shift(pipe) == "8.00 0.00" }
+  })
+}
+
+fn Address.as_json(self) -> json.Writer {
+  var fields = json.object()
+  if @rank is some(rank) { fields = fields.put("rank", rank) }
+  if @pipe is some(pipe) { fields = fields.put("pipe", pipe) }
+  if @stop is some(stop) { fields = fields.put("stop", stop) }
+  if @key is some(key) { fields = fields.put("key", key) }
+  fields
+}
+
+// Returns the entry's id. On odd days, each reading has its own temperature and the post's is
+// wrong.
+fn post_step(voicer: TestClient, organ: Str, step: Step) -> Text {
+  at = "{samples.on(step.day)}"
+  if step.adjusted() is some(given) {
+    return adjust(voicer, organ, at, given.as_json().finish()).text_at("id")
+  }
+
+  taken = step.samples()
+  has_own_celsius = step.day % 2 == 1
+  readings = taken.map(sample => {
+    fields = sample.address.as_json().put("hz", sample.hertz())
+    if has_own_celsius { fields.put("celsius", sample.warmth).finish() } else { fields.finish() }
+  })
+
+  celsius = if has_own_celsius { 70 } else { taken[0].warmth }
+  body = "\{\"at\": \"{at}\", \"celsius\": {celsius}, \"readings\": [{readings.join(",")}]}"
+  voicer.post("{organ}/readings", body).text_at("id")
+}
+
+// The jobs, as the model writes them. It also checks what each pipe is to be tuned to.
+fn listed_jobs(voicer: TestClient, organ: Str) -> List<Text> {
+  work = json.parse(voicer.get("{organ}/work-list?celsius=21").body)
+  var jobs = List<Text>()
+  for job in work.at("jobs").items() {
+    rank = model.Rank.from_name(job.at("rank").text().lower_ascii()) else panic("it's a rank")
+    var pipes = List<Int>()
+    for pipe in job.at("pipes").items() {
+      number = pipe.at("pipe").int()
+      expect pipe.at("target_hz").float().to_fixed(4) == rank.hertz(number, 21, 0).to_fixed(4)
+      pipes.push(number)
+    }
+
+    jobs.push("{job.at("kind").text()} {rank.title} {pipes} {job.at("cents").float().to_fixed(2)}")
+  }
+
+  jobs
+}
+
+// The summary's rows, as the model writes them.
+fn summary_rows(summary: Reply) -> List<Text> {
+  fields: [Str] = ["pipes", "steady", "wandering", "moved_with_rank", "unknown", "off_pitch"]
+  rows = List.filled_by(summary.int_at("ranks.size"), i => {
+    "{summary.text_at("ranks.{i}.rank")} {fields.map(field => summary.int_at("ranks.{i}.{field}"))}"
+  })
+
+  rows + ["total {fields.map(field => summary.int_at("total.{field}"))}"]
+}
+
+type Event =
+  | post(Step)
+  | post_to_another_organ(Step)
+  | delete_entry(Size)
+  | set_tolerance(model.Tolerance)
+  | lose_power
+
+type Events = List<Event> where it.size <= 16
+
+test "the server agrees with a plain model, whatever is deleted or amended" (events: Events) {
+  set_time_limit(120s)
+  with_server(() => {
+    ann = sign_up("ann")
+    (organ, another) = (add_organ(ann), add_organ(ann))
+    link = make_link(ann, organ)
+
+    // Every pipe has a first reading, so that a few events are enough to make work.
+    first = Step { day: 0, action: :survey(16, [0; 5], [0; 5]) }
+    var steps: List<Step> = [first], ids: List<Text> = [post_step(ann, organ, first)], tolerance = 3
+    for event in events {
+      match event {
+        :post(step) => {
+          ids.push(post_step(ann, organ, step))
+          steps.push(step)
+        }
+        :post_to_another_organ(step) => _ = post_step(ann, another, step)
+        :delete_entry(which) => if not ids.is_empty() {
+          _ = steps.remove(which % ids.size)
+          expect ann.delete("{organ}/logbook/{ids.remove(which % ids.size)}").status() == 204
+        }
+        :set_tolerance(cents) => {
+          amended = samples.organ_json.replace(`"ranks"`, "\"tolerance_cents\": {cents}, \"ranks\"")
+          expect ann.put(organ, amended).status() == 200
+          tolerance = cents
+        }
+        :lose_power => {
+          power_loss()
+          start([])
+        }
+      }
+
+      expect ann.get("{organ}/logbook").int_at("entries.size") == ids.size
+      expect listed_jobs(ann, organ) == model.work_list(steps, tolerance)
+      expect summary_rows(anonymous().get(link)) == model.summary(steps, tolerance)
+    }
   })
 }
 

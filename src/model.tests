@@ -51,10 +51,12 @@ pub data Step { day: Day, action: Action }
 
 pub data Sample { address: Address, rank: Rank, pipe: Int, warmth: Int, mistuning: Int }
 
-pub fn Sample.hertz(self) -> F64 {
-  cents = F64(100 * (@pipe - 1) + @rank.offset + @mistuning) + @rank.per_degree * F64(@warmth - 16)
-  @rank.lowest_hz * (cents / 1200.0).exp2()
+pub fn Rank.hertz(self, pipe: Int, warmth: Int, mistuning: Int) -> F64 {
+  cents = F64(100 * (pipe - 1) + @offset + mistuning) + @per_degree * F64(warmth - 16)
+  @lowest_hz * (cents / 1200.0).exp2()
 }
+
+pub fn Sample.hertz(self) -> F64 { @rank.hertz(@pipe, @warmth, @mistuning) }
 
 // The pipe's temperature and true mistuning, if this step reads it.
 fn Step.reading_of(self, rank: Rank, pipe: Int) -> (Int, Int)? {

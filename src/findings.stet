@@ -22,6 +22,22 @@ pub fn Finding.is_off_pitch(self, tolerance: Cents) -> Bool {
 
 pub spec fn Finding.needs_work(self) -> Bool { @verdict is :wandering | :moved_with_rank }
 
+// The verdict on a pipe that has a drift, by the table in README.md.
+pub spec fn due_verdict(drift: Int, shift: Int, tolerance: Int) -> Verdict {
+  if -tolerance <= drift <= tolerance { return :steady }
+  if (drift - shift).abs() <= min(tolerance, shift.abs()) { :moved_with_rank } else { :wandering }
+}
+
+// Whether the shift is the furthest that more than half of the moves go in one direction. Only one
+// number is.
+pub spec fn is_shift_of(moves: [Int], shift: Int) -> Bool {
+  if moves.size < 2 { return shift == 0 }
+  (shift <= 0 or moves.count(move => move >= shift) * 2 > moves.size)
+    and (shift >= 0 or moves.count(move => move <= shift) * 2 > moves.size)
+    and moves.count(move => move > max(shift, 0)) * 2 <= moves.size
+    and moves.count(move => move < min(shift, 0)) * 2 <= moves.size
+}
+
 // All that a finding promises about its pipe.
 pub spec fn Finding.is_true_of(self, pipe: History, tolerance: Cents) -> Bool {
   is_latest_true = if @latest is some(point) { pipe.has_point(point) } else { true }
@@ -29,7 +45,8 @@ pub spec fn Finding.is_true_of(self, pipe: History, tolerance: Cents) -> Bool {
     some(drift) => pipe.has_drift(drift)
       and pipe.is_spanned_by(drift.from, drift.to)
       and @needs_work() == (drift.cents.units.abs() > tolerance.units)
-    none => @verdict is :unknown and every first in pipe.readings {
+      and @verdict == due_verdict(drift.cents.units, @rank_shift.units, tolerance.units)
+    none => @verdict is :unknown and @rank_shift == 0 and every first in pipe.readings {
       every last in pipe.readings {
         not (pipe.is_since_adjustment(first.at) and first.at < last.at)
       }
@@ -39,14 +56,30 @@ pub spec fn Finding.is_true_of(self, pipe: History, tolerance: Cents) -> Bool {
 
 // The furthest that more than half of these moves go in one direction.
 fn majority_move(moves: [Cents]) -> Cents {
-  claim if result > 0 { moves.count(move => move >= result) * 2 > moves.size }
-  claim if result < 0 { moves.count(move => move <= result) * 2 > moves.size }
+  claim is_shift_of(moves.map(move => move.units), result.units)
 
   if moves.size < 2 { return 0 }  // One pipe isn't a majority.
 
   sorted = moves.sorted()
   (low, high) = (sorted[(sorted.size - 1) / 2], sorted[sorted.size / 2])
-  if low > 0 { low } else if high < 0 { high } else { 0 }
+  shift = if low > 0 { low } else if high < 0 { high } else { 0 }
+  proof middle_is_shift(sorted, shift.units)
+  shift
+}
+
+proof fn middle_is_shift(sorted: [Cents], shift: Int) {
+  require sorted.size >= 2, sorted.is_sorted()
+  require shift
+    == max(sorted[(sorted.size - 1) / 2].units, 0) + min(sorted[sorted.size / 2].units, 0)
+  claim is_shift_of(sorted.map(move => move.units), shift)
+
+  spec (low, high) = ((sorted.size - 1) / 2, sorted.size / 2)
+  prove sorted[..low + 1].count(move => move.units > max(shift, 0)) == 0
+  prove sorted.count(move => move.units > max(shift, 0)) * 2 <= sorted.size
+  prove sorted[high..].count(move => move.units < min(shift, 0)) == 0
+  prove sorted.count(move => move.units < min(shift, 0)) * 2 <= sorted.size
+  prove if shift > 0 { sorted.count(move => move.units >= shift) * 2 > sorted.size }
+  prove if shift < 0 { sorted.count(move => move.units <= shift) * 2 > sorted.size }
 }
 
 // Each pipe is compared with its rank over the dates of its own drift. The other pipes count for
@@ -100,6 +133,15 @@ pub fn assess_rank(pipes: [History], tolerance: Cents) -> List<Finding> {
   claim every i in 0..pipes.size {
     if tolerance >= 0 and every reading in pipes[i].readings { pipes[i].sharpness(reading) == 0 } {
       not result[i].needs_work() and not result[i].is_off_pitch(tolerance)
+    }
+  }
+
+  // A pipe is never put down to a rank that didn't move, or that moved the other way.
+  claim every finding in result {
+    if finding.verdict is :moved_with_rank {
+      finding.drift is some(drift)
+        and drift.cents.units.sign() == finding.rank_shift.units.sign()
+        and finding.rank_shift != 0
     }
   }
 

@@ -21,6 +21,15 @@ pub spec fn History.sharpness(self, reading: Reading) -> Int {
     - @target.response.units * warmed_by
 }
 
+// Of several readings at one moment, the last posted counts.
+pub spec fn last_at(readings: [Reading], at: Moment) -> Reading? {
+  readings[try readings.find_last_where(reading => reading.at == at)]
+}
+
+pub spec fn History.sharpness_at(self, at: Moment) -> Int {
+  if last_at(@readings, at) is some(reading) { @sharpness(reading) } else { 0 }
+}
+
 // The part of the change from one reading to another that temperature doesn't explain.
 pub spec fn History.unexplained(self, first: Reading, last: Reading) -> Int {
   warmed_by = last.celsius.units - first.celsius.units
@@ -29,21 +38,26 @@ pub spec fn History.unexplained(self, first: Reading, last: Reading) -> Int {
 
 // Whether the point is one of the pipe's readings since its last adjustment.
 pub spec fn History.has_point(self, point: Point) -> Bool {
-  @is_since_adjustment(point.at) and any reading in @readings {
-    reading.at == point.at and point.off.units == @sharpness(reading)
-  }
+  @is_since_adjustment(point.at)
+    and point.off.units == @sharpness_at(point.at)
+    and any reading in @readings {
+      reading.at == point.at and point.off.units == @sharpness(reading)
+    }
 }
 
 // Whether the drift is the unexplained change between two of the pipe's readings, with no
 // adjustment between them or after them.
 pub spec fn History.has_drift(self, drift: Drift) -> Bool {
-  drift.from < drift.to and @is_since_adjustment(drift.from) and any first in @readings {
-    any last in @readings {
-      first.at == drift.from
-        and last.at == drift.to
-        and drift.cents.units == @unexplained(first, last)
+  drift.from < drift.to
+    and @is_since_adjustment(drift.from)
+    and drift.cents.units == @sharpness_at(drift.to) - @sharpness_at(drift.from)
+    and any first in @readings {
+      any last in @readings {
+        first.at == drift.from
+          and last.at == drift.to
+          and drift.cents.units == @unexplained(first, last)
+      }
     }
-  }
 }
 
 // Whether each reading since the last adjustment was made at `from`, at `to` or in between.
@@ -64,9 +78,11 @@ pub fn point(target: Target, reading: Reading) -> Point {
 // adjusted.
 spec fn History.has_points(self, points: [Point]) -> Bool {
   (every point in points {
-    not @adjustments.has(point.at) and any reading in @readings {
-      reading.at == point.at and point.off.units == @sharpness(reading)
-    }
+    not @adjustments.has(point.at)
+      and point.off.units == @sharpness_at(point.at)
+      and any reading in @readings {
+        reading.at == point.at and point.off.units == @sharpness(reading)
+      }
   })
     and (every reading in @readings {
       @adjustments.has(reading.at) or any point in points { point.at == reading.at }
@@ -85,9 +101,10 @@ fn any_within(times: [Moment], from: Moment, to: Moment) -> Bool {
   times.get(times.partition_point(at => at < from)) is some(next) and next <= to
 }
 
-// Oldest first. Of several at one moment, the last posted counts.
+// The readings that count, oldest first.
 fn in_time_order(readings: [Reading]) -> List<Reading> {
   claim every reading in result { readings.has(reading) }
+  claim every reading in result { last_at(readings, reading.at) == reading }
   claim every reading in readings {
     any kept in result { kept.at == reading.at }
   }
@@ -98,8 +115,18 @@ fn in_time_order(readings: [Reading]) -> List<Reading> {
 
   var kept = List<Reading>()
   sorted = readings.sorted_by(each => each.at)
+  prove every i in 0..sorted.size {
+    if i + 1 == sorted.size or sorted[i].at < sorted[i + 1].at {
+      any k in 0..readings.size {
+        readings[k] == sorted[i]
+          and every j in k + 1..readings.size { readings[j].at != sorted[i].at }
+      }
+    }
+  }
+
   for done, reading in sorted {
-    invariant if done > 0 { kept[kept.size - 1].at == sorted[done - 1].at }
+    invariant if done > 0 { kept[kept.size - 1] == sorted[done - 1] }
+    invariant every i in 0..kept.size - 1 { last_at(readings, kept[i].at) == kept[i] }
     invariant every i in 0..done {
       any each in kept { each.at == sorted[i].at }
     }
@@ -118,7 +145,20 @@ fn History.points(self) -> List<Point> {
 
   adjustments = @adjustments.sorted()
   usable = @readings.filter(reading => not any_within(adjustments, reading.at, reading.at))
+  prove every reading in usable {
+    last_at(usable, reading.at) == last_at(@readings, reading.at)
+  } by {
+    filter_keeps_last(@readings, each => not any_within(adjustments, each.at, each.at), reading.at)
+  }
+
   in_time_order(usable).map(reading => point(@target, reading))
+}
+
+proof fn filter_keeps_last(readings: [Reading], keep: fn(Reading) -> Bool, at: Moment) {
+  require every reading in readings { reading.at != at or keep(reading) }
+  claim last_at(readings.filter(keep), at) == last_at(readings, at)
+
+  if readings.size > 0 { filter_keeps_last(readings[..readings.size - 1], keep, at) }
 }
 
 // A pipe's points since it was last adjusted, oldest first. Drift is only measured inside a Run.
@@ -126,7 +166,8 @@ pub type Run { points: List<Point>, pub readonly times_adjusted: Size }
 
 // Whether the points are all the pipe's own, and cover the time since it was last adjusted.
 pub spec fn Run.is_of(self, history: History) -> Bool {
-  (every point in @points { history.has_point(point) })
+  @times_adjusted == history.adjustments.size
+    and (every point in @points { history.has_point(point) })
     and if @points.size == 0 {
       every reading in history.readings { not history.is_since_adjustment(reading.at) }
     } else {

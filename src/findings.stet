@@ -40,8 +40,13 @@ pub spec fn is_shift_of(moves: [Int], shift: Int) -> Bool {
 
 // All that a finding promises about its pipe.
 pub spec fn Finding.is_true_of(self, pipe: History, tolerance: Cents) -> Bool {
-  is_latest_true = if @latest is some(point) { pipe.has_point(point) } else { true }
-  is_latest_true and match @drift {
+  is_latest_true = match @latest {
+    some(point) => pipe.has_point(point)
+      and every reading in pipe.readings { reading.at <= point.at }
+    none => every reading in pipe.readings { not pipe.is_since_adjustment(reading.at) }
+  }
+
+  is_latest_true and @times_adjusted == pipe.adjustments.size and match @drift {
     some(drift) => pipe.has_drift(drift)
       and pipe.is_spanned_by(drift.from, drift.to)
       and @needs_work() == (drift.cents.units.abs() > tolerance.units)

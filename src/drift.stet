@@ -1,4 +1,6 @@
 // How far one pipe has moved by itself, once temperature and its adjustments are taken out.
+part movement
+
 import ./organ { Target }
 import ./pitch { Celsius, Cents, Pitch }
 
@@ -198,28 +200,27 @@ pub fn Run.drift(self) -> Drift? {
 // How far a pipe had moved by itself, in all, at one of its readings.
 data Mark { at: Moment, moved: Cents }
 
-// How far the pipe moved by itself from one point to the next.
-spec fn History.step(self, first: Point, next: Point) -> Int {
-  if any adjusted in @adjustments { first.at <= adjusted <= next.at } {
-    0
-  } else {
-    next.off.units - first.off.units
+// Whether there's a mark for each of the pipe's moments, with the sum of its steps until then.
+spec fn History.has_marks(self, marks: [Mark]) -> Bool {
+  marks.size == @moments().size and every i in 0..marks.size {
+    marks[i].at == @moments()[i] and marks[i].moved.units == @moved_by(i)
   }
 }
 
 // A step from one point to the next adds nothing if the pipe was adjusted in it.
 fn History.marks(self, points: [Point]) -> List<Mark> {
-  claim result.size == points.size
-  claim if points.size > 0 { result[0].moved == 0 }
-  claim every i in 0..points.size { result[i].at == points[i].at }
-  claim every i in 1..points.size {
-    result[i].moved.units - result[i - 1].moved.units == @step(points[i - 1], points[i])
-  }
+  proved require @has_points(points)
+  claim @has_marks(result)
 
+  proof points_are_at_moments(self, points)
   adjustments = @adjustments.sorted()
   var marks = List<Mark>(), moved: Cents = 0
   for done, point in points {
-    invariant if done > 0 { marks[done - 1].moved == moved } else { moved == 0 }
+    invariant moved.units == @moved_by(done - 1)
+    invariant marks.size == done
+    invariant every i in 0..done {
+      marks[i].at == points[i].at and marks[i].moved.units == @moved_by(i)
+    }
 
     if points.get(done - 1) is some(previous)
         and not any_within(adjustments, previous.at, point.at) {
@@ -236,8 +237,12 @@ fn History.marks(self, points: [Point]) -> List<Mark> {
 // since what a pipe did before it was retuned is still part of what its rank did.
 pub type Track { marks: List<Mark>, pub readonly run: Run }
 
+pub spec fn Track.is_of(self, history: History) -> Bool {
+  history.has_marks(@marks) and @run.is_of(history)
+}
+
 pub fn History.track(self) -> Track {
-  claim result.run.is_of(self)
+  claim result.is_of(self)
 
   points = @points()
   Track { marks: @marks(points), run: @run(points) }
@@ -245,6 +250,11 @@ pub fn History.track(self) -> Track {
 
 // The earlier mark wins a tie.
 fn Track.nearest(self, at: Moment) -> Mark? {
+  claim (result is none) == (@marks.size == 0)
+  claim if result is some(mark) and @marks.strictly_sorted((a, b) => a.at < b.at) {
+    nearest_to(@marks.map(each => each.at), at) is some(i) and mark == @marks[i]
+  }
+
   next = @marks.partition_point(mark => mark.at < at)
   before = @marks.get(next - 1) else return @marks.get(next)
   after = @marks.get(next) else return before
@@ -254,46 +264,23 @@ fn Track.nearest(self, at: Moment) -> Mark? {
 // The move between the readings that are nearest to these times, or none if there are no readings.
 // It takes a while to read a rank, so its pipes' times may not match exactly.
 pub fn Track.move_near(self, from: Moment, to: Moment) -> Cents? {
+  claim every history: History {
+    if @is_of(history) { (result?.units else 0) == history.move(from, to) }
+  }
+
+  prove every history: History {
+    if @is_of(history) {
+      @marks.map(each => each.at) == history.moments()
+        and @marks.strictly_sorted((a, b) => a.at < b.at)
+    }
+  }
+
   (try @nearest(to)).moved - (try @nearest(from)).moved
 }
 
-// Whether this is the same pipe as `before`, but for adjustments later than all of its readings.
-pub spec fn History.is_retuning_of(self, before: History) -> Bool {
-  @target == before.target
-    and @readings == before.readings
-    and (every at in before.adjustments { @adjustments.has(at) })
-    and every at in @adjustments {
-      before.adjustments.has(at) or every reading in @readings { reading.at < at }
-    }
-}
+proof fn points_are_at_moments(history: History, points: [Point]) {
+  require history.has_points(points)
+  claim points.map(point => point.at) == history.moments()
 
-pub spec fn Track.moves_as(self, other: Track) -> Bool { @marks == other.marks }
-
-proof fn same_points(before: History, after: History) {
-  require after.is_retuning_of(before)
-  claim after.points() == before.points()
-
-  spec (was, now) = (before.adjustments.sorted(), after.adjustments.sorted())
-  filter_same(
-    before.readings,
-    reading => not any_within(was, reading.at, reading.at),
-    reading => not any_within(now, reading.at, reading.at),
-  )
-}
-
-proof fn same_marks(before: History, after: History, points: [Point]) {
-  require after.is_retuning_of(before), before.has_points(points)
-  claim after.marks(points) == before.marks(points)
-
-  spec (was, now) = (before.marks(points), after.marks(points))
-  prove every i in 0..points.size { was[i].moved.units == now[i].moved.units }
-}
-
-// What a pipe has done is still known after it's retuned.
-pub proof fn retuning_keeps_the_track(before: History, after: History) {
-  require after.is_retuning_of(before)
-  claim after.track().moves_as(before.track())
-
-  same_points(before, after)
-  same_marks(before, after, before.points())
+  same_members_sorted(points.map(point => point.at), history.moments(), (a, b) => a < b)
 }

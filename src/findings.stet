@@ -38,7 +38,13 @@ pub spec fn is_shift_of(moves: [Int], shift: Int) -> Bool {
     and moves.count(move => move < min(shift, 0)) * 2 <= moves.size
 }
 
-// All that a finding promises about its pipe.
+// Whether the finding has the rank's shift over the dates of its drift.
+pub spec fn Finding.has_shift_of(self, rank: [History]) -> Bool {
+  drift = @drift else return true
+  is_shift_of(rank.map(pipe => pipe.move(drift.from, drift.to)), @rank_shift.units)
+}
+
+// All else that a finding promises about its pipe.
 pub spec fn Finding.is_true_of(self, pipe: History, tolerance: Cents) -> Bool {
   is_latest_true = match @latest {
     some(point) => pipe.has_point(point)
@@ -87,12 +93,29 @@ proof fn middle_is_shift(sorted: [Cents], shift: Int) {
   prove if shift < 0 { sorted.count(move => move.units <= shift) * 2 > sorted.size }
 }
 
+spec fn are_tracks_of(tracks: [Track], pipes: [History]) -> Bool {
+  tracks.size == pipes.size and every i in 0..pipes.size { tracks[i].is_of(pipes[i]) }
+}
+
 // Each pipe is compared with its rank over the dates of its own drift. The other pipes count for
 // what they did over those dates, even if they've been adjusted since. One with no readings for
 // them counts as not having moved, so that checking just the suspects doesn't make them look like
 // the whole rank.
 fn rank_shift(rank: [Track], during: Drift) -> Cents {
-  majority_move(rank.map(track => track.move_near(during.from, during.to) else 0))
+  claim every pipes: List<History> {
+    if are_tracks_of(rank, pipes) {
+      is_shift_of(pipes.map(pipe => pipe.move(during.from, during.to)), result.units)
+    }
+  }
+
+  moves = rank.map(track => track.move_near(during.from, during.to) else 0)
+  prove every pipes: List<History> {
+    if are_tracks_of(rank, pipes) {
+      pipes.map(pipe => pipe.move(during.from, during.to)) == moves.map(move => move.units)
+    }
+  }
+
+  majority_move(moves)
 }
 
 // A pipe that has held still is steady whatever its rank did. One that hasn't is put down to its
@@ -119,6 +142,7 @@ fn assess_pipe(run: Run, rank: [Track], tolerance: Cents) -> Finding {
 pub fn assess_rank(pipes: [History], tolerance: Cents) -> List<Finding> {
   claim result.size == pipes.size
   claim every i in 0..pipes.size { result[i].is_true_of(pipes[i], tolerance) }
+  claim every finding in result { finding.has_shift_of(pipes) }
 
   // The harms, whatever drift is taken to be. Nobody is sent to a pipe unless it has moved, with no
   // adjustment in between, by more than its temperature explains.
@@ -151,6 +175,7 @@ pub fn assess_rank(pipes: [History], tolerance: Cents) -> List<Finding> {
   }
 
   tracks = pipes.map(history => history.track())
+  prove are_tracks_of(tracks, pipes)
   tracks.map(track => assess_pipe(track.run, tracks, tolerance))
 }
 
@@ -165,16 +190,35 @@ pub proof fn retuning_spares_other_pipes(
   require every i in 0..before.size { after[i].is_retuning_of(before[i]) }
   claim assess_rank(after, tolerance)[other] == assess_rank(before, tolerance)[other]
 
-  prove every i in 0..before.size { after[i].track().moves_as(before[i].track()) } by {
-    drift.retuning_keeps_the_track(before[i], after[i])
+  prove every i in 0..before.size { after[i].moves_as(before[i]) } by {
+    drift.retuning_keeps_the_steps(before[i], after[i])
   }
 
-  spec (was, now) = (before.map(history => history.track()), after.map(history => history.track()))
-  prove every i in 0..was.size { now[i].moves_as(was[i]) }
-  if was[other].run.drift() is some(during) { same_shift(was, now, during) }
+  spec (was, now) = (assess_rank(before, tolerance)[other], assess_rank(after, tolerance)[other])
+  prove now.is_true_of(before[other], tolerance) and was.is_true_of(before[other], tolerance)
+  prove now.drift == was.drift
+  same_shift(before, after, was, now)
 }
 
-proof fn same_shift(was: [Track], now: [Track], during: Drift) {
-  require was.size == now.size, every i in 0..was.size { now[i].moves_as(was[i]) }
-  claim rank_shift(now, during) == rank_shift(was, during)
+proof fn same_shift(before: [History], after: [History], was: Finding, now: Finding) {
+  require after.size == before.size, every i in 0..before.size { after[i].moves_as(before[i]) }
+  require was.has_shift_of(before), now.has_shift_of(after), now.drift == was.drift
+  claim was.drift is none or now.rank_shift == was.rank_shift
+
+  if was.drift is some(dates) {
+    prove every i in 0..before.size {
+      after[i].move(dates.from, dates.to) == before[i].move(dates.from, dates.to)
+    } by {
+      drift.same_move(after[i], before[i], dates.from, dates.to)
+    }
+
+    spec moves = before.map(pipe => pipe.move(dates.from, dates.to))
+    prove after.map(pipe => pipe.move(dates.from, dates.to)) == moves
+    only_one_shift(moves, was.rank_shift.units, now.rank_shift.units)
+  }
+}
+
+proof fn only_one_shift(moves: [Int], one: Int, other: Int) {
+  require is_shift_of(moves, one), is_shift_of(moves, other)
+  claim one == other
 }

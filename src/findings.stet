@@ -200,6 +200,42 @@ pub proof fn retuning_spares_other_pipes(
   same_shift(before, after, was, now)
 }
 
+// No verdict, drift or shift depends on the temperature, on an offset, or on how far an adjustment
+// turned any pipe of the rank.
+pub proof fn only_own_changes_count(
+  one: [History],
+  other: [History],
+  tolerance: Cents,
+  pipe: Size,
+) {
+  require pipe < one.size, other.size == one.size
+  require every i in 0..one.size { other[i].has_same_own_changes(one[i]) }
+
+  spec (was, now) = (assess_rank(one, tolerance)[pipe], assess_rank(other, tolerance)[pipe])
+  claim now.verdict == was.verdict and now.drift == was.drift and now.rank_shift == was.rank_shift
+
+  prove every i in 0..one.size { other[i].moves_as(one[i]) } by {
+    drift.own_changes_decide_the_steps(other[i], one[i])
+  }
+
+  same_drift(one[pipe], other[pipe], was, now, tolerance)
+  same_shift(one, other, was, now)
+}
+
+proof fn same_drift(one: History, other: History, was: Finding, now: Finding, tolerance: Cents) {
+  require other.has_same_own_changes(one)
+  require was.is_true_of(one, tolerance), now.is_true_of(other, tolerance)
+  claim now.drift == was.drift
+
+  prove every i in 0..one.readings.size { one.readings[i].at == other.readings[i].at }
+  prove (now.drift is none) == (was.drift is none)
+
+  if was.drift is some(before) and now.drift is some(after) {
+    prove before.from == after.from and before.to == after.to
+    drift.own_changes_decide_a_step(other, one, after.from, after.to)
+  }
+}
+
 proof fn same_shift(before: [History], after: [History], was: Finding, now: Finding) {
   require after.size == before.size, every i in 0..before.size { after[i].moves_as(before[i]) }
   require was.has_shift_of(before), now.has_shift_of(after), now.drift == was.drift

@@ -86,3 +86,50 @@ pub proof fn retuning_keeps_the_steps(before: History, after: History) {
 
   same_members_sorted(after.moments(), before.moments(), (a, b) => a < b)
 }
+
+// Whether the two pipes were read and adjusted at the same times, and changed by themselves in the
+// same way between adjustments. Their temperatures and targets may be any at all, and so may the
+// pitch at which each adjustment left them.
+pub spec fn History.has_same_own_changes(self, other: History) -> Bool {
+  @adjustments == other.adjustments
+    and @readings.size == other.readings.size
+    and (every i in 0..@readings.size { @readings[i].at == other.readings[i].at })
+    and every i, first in @readings {
+      every j, last in @readings {
+        if first.at < last.at and not @is_adjusted_within(first.at, last.at) {
+          @unexplained(first, last) == other.unexplained(other.readings[i], other.readings[j])
+        }
+      }
+    }
+}
+
+pub proof fn own_changes_decide_a_step(one: History, other: History, from: Moment, to: Moment) {
+  require one.has_same_own_changes(other), from < to
+  require (any first in one.readings { first.at == from }),
+    any last in one.readings { last.at == to }
+  claim one.step(from, to) == other.step(from, to)
+
+  spec i = one.readings.find_last_where(reading => reading.at == from) else 0
+  spec j = one.readings.find_last_where(reading => reading.at == to) else 0
+  prove other.readings.find_last_where(reading => reading.at == from) == i
+  prove other.readings.find_last_where(reading => reading.at == to) == j
+  prove one.sharpness_at(to) - one.sharpness_at(from)
+    == one.unexplained(one.readings[i], one.readings[j])
+  prove other.sharpness_at(to) - other.sharpness_at(from)
+    == other.unexplained(other.readings[i], other.readings[j])
+}
+
+pub proof fn own_changes_decide_the_steps(one: History, other: History) {
+  require one.has_same_own_changes(other)
+  claim one.moves_as(other)
+
+  prove one.readings.map(reading => reading.at) == other.readings.map(reading => reading.at)
+
+  same_members_sorted(one.moments(), other.moments(), (a, b) => a < b)
+  spec moments = one.moments()
+  prove every i in 1..moments.size {
+    one.step(moments[i - 1], moments[i]) == other.step(moments[i - 1], moments[i])
+  } by {
+    own_changes_decide_a_step(one, other, moments[i - 1], moments[i])
+  }
+}

@@ -17,7 +17,37 @@ spec fn times_due(findings: [Finding], pipe: Int) -> Int {
   if 0 <= pipe < findings.size and findings[pipe].needs_work() { 1 } else { 0 }
 }
 
+// Whether the job's kind is its pipes' verdict, and its size is their drift or their largest shift.
+spec fn Job.is_true_of(self, findings: [Finding]) -> Bool {
+  (every pipe in @pipes { pipe < findings.size }) and match @kind {
+    :wanderer => @pipes.size == 1
+      and findings[@pipes[0]].verdict is :wandering
+      and findings[@pipes[0]].drift?.cents == @cents
+    :rank_shift => (any pipe in @pipes { findings[pipe].rank_shift == @cents })
+      and every pipe in @pipes {
+        findings[pipe].verdict is :moved_with_rank
+          and findings[pipe].rank_shift.units.abs() <= @cents.units.abs()
+      }
+  }
+}
+
+// A rank's own job comes before those of its wanderers.
+spec fn Job.place_in_rank(self) -> Int {
+  if @kind is :wanderer and @pipes.size > 0 { @pipes[0] } else { -1 }
+}
+
+spec fn Job.is_earlier_in_organ(self, other: Job) -> Bool {
+  @rank < other.rank or (@rank == other.rank and @place_in_rank() < other.place_in_rank())
+}
+
+spec fn are_in_organ_order(jobs: [Job]) -> Bool {
+  every j in 0..jobs.size {
+    every i in 0..j { jobs[i].is_earlier_in_organ(jobs[j]) }
+  }
+}
+
 fn with_verdict(findings: [Finding], verdict: Verdict) -> List<Size> {
+  claim every pipe in result { pipe < findings.size and findings[pipe].verdict == verdict }
   claim every pipe: Int {
     result.count(each => each == pipe)
       == Int(0 <= pipe < findings.size and findings[pipe].verdict == verdict)
@@ -45,6 +75,8 @@ fn rank_job(rank: Size, findings: [Finding]) -> Job? {
 }
 
 fn jobs_in_rank(rank: Size, findings: [Finding]) -> List<Job> {
+  claim every job in result { job.rank == rank and job.is_true_of(findings) }
+  claim are_in_organ_order(result)
   claim every other: Int {
     every pipe: Int {
       times_listed(result, other, pipe) == if other == rank { times_due(findings, pipe) } else { 0 }
@@ -54,6 +86,11 @@ fn jobs_in_rank(rank: Size, findings: [Finding]) -> List<Job> {
   var jobs = List<Job>()
   if rank_job(rank, findings) is some(job) { jobs.push(job) }
   for position, finding in findings {
+    invariant every job in jobs {
+      job.rank == rank and job.is_true_of(findings) and job.place_in_rank() < position
+    }
+
+    invariant are_in_organ_order(jobs)
     invariant every other: Int {
       every pipe: Int {
         times_listed(jobs, other, pipe) == Int(
@@ -79,12 +116,34 @@ pub fn ranked_jobs(ranks: [RankFindings]) -> List<Job> {
     }
   }
 
+  claim every job in result {
+    job.rank < ranks.size and job.is_true_of(ranks[job.rank].findings)
+  }
+
+  // A rank has at most one job of its own.
+  claim every j in 0..result.size {
+    every i in 0..j {
+      result[i].rank != result[j].rank or result[i].kind is :wanderer or result[j].kind is :wanderer
+    }
+  }
+
   claim every i in 1..result.size {
     result[i - 1].cents.units.abs() >= result[i].cents.units.abs()
   }
 
+  claim every i in 1..result.size {
+    if result[i - 1].cents.units.abs() == result[i].cents.units.abs() {
+      result[i - 1].is_earlier_in_organ(result[i])
+    }
+  }
+
   var jobs = List<Job>()
   for position, rank in ranks {
+    invariant every job in jobs {
+      job.rank < position and job.is_true_of(ranks[job.rank].findings)
+    }
+
+    invariant are_in_organ_order(jobs)
     invariant every other in 0..ranks.size {
       every pipe: Int {
         times_listed(jobs, other, pipe)

@@ -16,7 +16,21 @@ pub data Tally {
   off_pitch: Size,
 }
 
+pub spec fn Tally.is_of(self, findings: [Finding], tolerance: Int) -> Bool {
+  @pipes == findings.size
+    and @steady == findings.count(finding => finding.verdict is :steady)
+    and @wandering == findings.count(finding => finding.verdict is :wandering)
+    and @moved_with_rank == findings.count(finding => finding.verdict is :moved_with_rank)
+    and @unknown == findings.count(finding => finding.verdict is :unknown)
+    and @off_pitch == findings.count(
+      finding => finding.latest is some(point) and point.off.units.abs() > tolerance
+    )
+}
+
 fn tally(findings: [Finding], tolerance: Cents) -> Tally {
+  claim result.is_of(findings, tolerance.units)
+  claim result.pipes == result.steady + result.wandering + result.moved_with_rank + result.unknown
+
   Tally {
     pipes: findings.size,
     steady: findings.count(finding => finding.verdict is :steady),
@@ -29,6 +43,8 @@ fn tally(findings: [Finding], tolerance: Cents) -> Tally {
 
 // Of the pipes that can be judged. It's rounded down, so that 100 means all of them.
 fn Tally.percent_steady(self) -> Int? {
+  claim (result == 100) == (@steady > 0 and @wandering + @moved_with_rank == 0)
+
   judged = @steady + @wandering + @moved_with_rank
   if judged == 0 { none } else { @steady * 100 / judged }
 }
@@ -72,8 +88,28 @@ pub fn summarize(organ: Organ, ranks: [RankFindings]) -> Summary {
       + result.total.moved_with_rank
       + result.total.unknown
 
+  spec tolerance = organ.tolerance_cents.units * 100
+  claim result.total.is_of(ranks.flat_map(rank => rank.findings), tolerance)
+  claim result.ranks.size == ranks.size
+  claim every i in 0..ranks.size {
+    result.ranks[i].rank == ranks[i].name
+      and result.ranks[i].tally.value.is_of(ranks[i].findings, tolerance)
+  }
+
+  // The church is only told 100 percent if no pipe needs work.
+  claim if result.percent_steady == 100 {
+    every rank in ranks {
+      every finding in rank.findings { not finding.needs_work() }
+    }
+  }
+
   all_pipes = ranks.flat_map(rank => rank.findings)
+  proof joining_keeps_every_pipe(ranks)
   total = tally(all_pipes, organ.tolerance())
+  prove if total.wandering + total.moved_with_rank == 0 {
+    every finding in all_pipes { not finding.needs_work() }
+  }
+
   Summary {
     organ: organ.name,
     in_words: total.in_words(),
@@ -86,4 +122,16 @@ pub fn summarize(organ: Organ, ranks: [RankFindings]) -> Summary {
       tally: Flat(tally(rank.findings, organ.tolerance())),
     }),
   }
+}
+
+proof fn joining_keeps_every_pipe(ranks: [RankFindings]) {
+  spec joined = ranks.flat_map(rank => rank.findings)
+  claim joined.size == ranks.sum(rank => rank.findings.size)
+  claim if every finding in joined { not finding.needs_work() } {
+    every rank in ranks {
+      every finding in rank.findings { not finding.needs_work() }
+    }
+  }
+
+  if ranks.size > 0 { joining_keeps_every_pipe(ranks[..ranks.size - 1]) }
 }

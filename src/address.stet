@@ -2,7 +2,7 @@
 // counted is about a Pipe, so it makes no difference how many of them lead to it.
 import error
 import server/http
-import ./organ { KeyNumber, Name, Organ, PipeNumber }
+import ./organ { Draw, KeyNumber, Name, Organ, PipeNumber }
 
 pub data Pipe { rank: Name, number: PipeNumber }
 
@@ -31,8 +31,41 @@ pub fn Mistake.error(self, field: Str) -> error.Error {
   error.with_field(error.bad_request("{@reason}", code: "{self}"), field)
 }
 
+// Whether one of the draw's keys sounds the pipe. If a key is given, it has to be that one.
+spec fn sounds(draw: Draw, key: KeyNumber?, pipe: Pipe) -> Bool {
+  its_key = draw.first_key + pipe.number - draw.first_pipe
+  draw.rank == pipe.rank
+    and draw.first_key <= its_key <= draw.last_key
+    and (key else its_key) == its_key
+}
+
+// What an address means, for the claims.
+pub spec fn Address.leads_to(self, organ: Organ, pipe: Pipe) -> Bool {
+  match @stop {
+    some(stop) => @pipe is none
+      and (@rank is none or @rank == pipe.rank)
+      and organ.stops.get(stop) is some(draws)
+      and any draw in draws { sounds(draw, @key, pipe) }
+    none => @key is none
+      and @rank == pipe.rank
+      and (@pipe is none or @pipe == pipe.number)
+      and organ.ranks.get(pipe.rank) is some(rank)
+      and pipe.number <= rank.pipes
+  }
+}
+
 // Returns each pipe at this address once, and fails if there's none.
 pub fn pipes_at(organ: Organ, address: Address) -> List<Pipe> {
+  claim if succeeds {
+    result.size > 0 and every pipe: Pipe { result.has(pipe) == address.leads_to(organ, pipe) }
+  }
+
+  claim if fails {
+    every pipe: Pipe {
+      not (address.leads_to(organ, pipe) and organ.ranks.has(pipe.rank))
+    }
+  }
+
   claim if succeeds {
     every pipe in result { result.count(each => each == pipe) == 1 }
   }
@@ -50,15 +83,29 @@ pub fn pipes_at(organ: Organ, address: Address) -> List<Pipe> {
 }
 
 pub fn only_pipe_at(organ: Organ, address: Address) -> Pipe {
+  claim if succeeds {
+    every pipe: Pipe { address.leads_to(organ, pipe) == (pipe == result) }
+  }
+
   [pipe] = pipes_at(organ, address) else fail Mistake.several_pipes
   pipe
 }
 
 fn pipes_of_rank(organ: Organ, rank: Name, address: Address) -> Set<Pipe> {
+  proved require address.stop is none, address.rank == rank
+  claim every pipe: Pipe {
+    (succeeds and result.has(pipe)) == address.leads_to(organ, pipe)
+  }
+
   if address.key is not none { fail Mistake.mixed_up }
 
   var pipes = Set<Pipe>()
-  for number in narrowed(1, organ.ranks[rank].pipes, address.pipe) {
+  numbers = narrowed(1, organ.ranks[rank].pipes, address.pipe)
+  for done, number in numbers {
+    invariant every pipe: Pipe {
+      pipes.has(pipe) == (pipe.rank == rank and numbers[..done].has(pipe.number))
+    }
+
     pipes.add(Pipe { rank, number })
   }
 
@@ -66,22 +113,53 @@ fn pipes_of_rank(organ: Organ, rank: Name, address: Address) -> Set<Pipe> {
 }
 
 fn pipes_of_stop(organ: Organ, stop: Name, address: Address) -> Set<Pipe> {
+  proved require address.stop == stop
+  claim every pipe: Pipe {
+    (succeeds and result.has(pipe)) == address.leads_to(organ, pipe)
+  }
+
   if address.pipe is not none { fail Mistake.mixed_up }
   draws = organ.stops.get(stop) else fail Mistake.unknown_stop
 
   var pipes = Set<Pipe>()
-  for draw in draws {
-    if address.rank is some(rank) and rank != draw.rank { continue }
-    for key in narrowed(draw.first_key, draw.last_key, address.key) {
-      pipes.add(Pipe { rank: draw.rank, number: draw.pipe_for(key) })
+  for done, draw in draws {
+    invariant every pipe: Pipe {
+      pipes.has(pipe)
+        == ((address.rank is none or address.rank == pipe.rank)
+          and any earlier in draws[..done] { sounds(earlier, address.key, pipe) })
     }
+
+    if address.rank is some(rank) and rank != draw.rank { continue }
+    add_sounded(edit pipes, draw, address.key)
   }
 
   pipes
 }
 
+fn add_sounded(edit pipes: Set<Pipe>, draw: Draw, wanted: KeyNumber?) {
+  claim every pipe: Pipe {
+    pipes.has(pipe) == ((old pipes).has(pipe) or sounds(draw, wanted, pipe))
+  }
+
+  keys = narrowed(draw.first_key, draw.last_key, wanted)
+  for done, key in keys {
+    invariant every pipe: Pipe {
+      pipes.has(pipe)
+        == ((old pipes).has(pipe)
+          or (pipe.rank == draw.rank
+            and keys[..done].has(draw.first_key + pipe.number - draw.first_pipe)))
+    }
+
+    pipes.add(Pipe { rank: draw.rank, number: draw.pipe_for(key) })
+  }
+}
+
 // The numbers from `first` to `last`, or just the wanted one if it's among them.
 fn narrowed(first: Int, last: Int, wanted: Int?) -> List<Int> {
+  claim every each: Int {
+    result.has(each) == (first <= each <= last and (wanted else each) == each)
+  }
+
   number = wanted else return List.filled_by(last - first + 1, i => first + i)
   if first <= number <= last { [number] } else { [] }
 }

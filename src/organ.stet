@@ -96,6 +96,14 @@ pub data Target {
 }
 
 pub fn Tuning.target(self, rank: Rank, number: PipeNumber) -> Target {
+  spec midi = rank.lowest_note.midi + number - 1
+  spec tempering = @temperament[midi % 12].units - @temperament[9].units  // A is the tenth note.
+  claim result.scheme.units
+    == pitch.of_hertz(@a4_hz).units
+      + (midi - 69) * 10_000_000
+      + tempering * 100
+      + pitch.interval(F64(rank.harmonic)).units
+  claim result.celsius == @celsius
   claim result.offset.units == rank.offset_cents.units * 100
   claim result.response == rank.cents_per_degree
 

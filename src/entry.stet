@@ -17,10 +17,19 @@ pub data Entry {
 
 // If the entry already has a reading of this pipe, as through another stop, this one replaces it.
 pub fn Entry.add_reading(edit self, pipe: Pipe, measurement: Measurement) {
+  claim @reading_of(pipe) is some(kept) and identical(kept, measurement)
+  claim every other: Pipe {
+    other == pipe or identical(@reading_of(other), (old self).reading_of(other))
+  }
+
   @readings.get_or_insert(pipe.rank, Map()).put(pipe.number, measurement)
 }
 
 pub fn Entry.add_adjusted(edit self, pipe: Pipe) {
+  claim every other: Pipe {
+    @adjusts(other) == (other == pipe or (old self).adjusts(other))
+  }
+
   _ = @adjusted.get_or_insert(pipe.rank, Set()).add(pipe.number)
 }
 
@@ -38,6 +47,14 @@ pub fn Entry.pipes_read(self) -> Size { @readings.map((_, pipes) => pipes.size).
 
 // Whether the organ has every pipe that the entry is about.
 pub fn Entry.fits(self, organ: Organ) -> Bool {
+  claim if result {
+    every pipe: Pipe {
+      if @adjusts(pipe) or @reading_of(pipe) is not none {
+        organ.ranks.get(pipe.rank) is some(rank) and pipe.number <= rank.pipes
+      }
+    }
+  }
+
   @readings.all((rank, pipes) => pipes.all((number, _) => organ.has_pipe(rank, number)))
     and @adjusted.all((rank, pipes) => pipes.all(number => organ.has_pipe(rank, number)))
 }

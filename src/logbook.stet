@@ -6,7 +6,7 @@ import server/http { Created, Reply, Request, Response, SignedIn }
 import server/private_rows { Private }
 import server/verbs { Verbs }
 import ./access
-import ./address { Address }
+import ./address { Address, Pipe }
 import ./entry { Entry, Measurement, Remark }
 import ./organ { Organ }
 import ./pitch { Celsius, Hertz }
@@ -72,26 +72,78 @@ data NewReadings is Json {
   readings: SomeReadings,
 }
 
-fn add_readings(caller: SignedIn<Text>, request: Request, id: Str, new: NewReadings) -> Response {
-  add_entry(caller, request, id, organ => {
-    var entry = Entry { at: new.at, remark: new.remark }
-    for index, reading in new.readings {
-      pipe = address.only_pipe_at(organ, reading.address.value) catch mistake {
-        fail mistake.error("readings[{index}]")
-      }
+// Whether the entry has the last of these readings that leads to the pipe, or none if none does.
+spec fn has_last_reading(
+  entry: Entry,
+  pipe: Pipe,
+  organ: Organ,
+  readings: [NewReading],
+  celsius: Celsius,
+) -> Bool {
+  last = readings.find_last_where(reading => reading.address.value.leads_to(organ, pipe))
+    else return entry.reading_of(pipe) is none
 
-      entry.add_reading(pipe, Measurement {
-        hz: reading.hz,
-        celsius: reading.celsius else new.celsius,
-      })
+  entry.reading_of(pipe) is some(kept)
+    and identical(kept.hz, readings[last].hz)
+    and kept.celsius == (readings[last].celsius else celsius)
+}
+
+fn NewReadings.entry(self, organ: Organ) -> Entry {
+  claim if succeeds { result.at == @at and result.adjusted.is_empty() }
+  claim if succeeds {
+    every pipe: Pipe { has_last_reading(result, pipe, organ, @readings, @celsius) }
+  }
+
+  var entry = Entry { at: @at, remark: @remark }
+  for index, reading in @readings {
+    invariant every pipe: Pipe {
+      has_last_reading(entry, pipe, organ, @readings[..index], @celsius)
     }
 
-    entry
-  })
+    pipe = address.only_pipe_at(organ, reading.address.value) catch mistake {
+      fail mistake.error("readings[{index}]")
+    }
+
+    entry.add_reading(pipe, Measurement { hz: reading.hz, celsius: reading.celsius else @celsius })
+  }
+
+  entry
+}
+
+fn add_readings(caller: SignedIn<Text>, request: Request, id: Str, new: NewReadings) -> Response {
+  add_entry(caller, request, id, organ => new.entry(organ))
 }
 
 type SomeAddresses = List<Address> where not it.is_empty(), "can't be empty"
 data NewAdjustment is Json { at: Moment, remark: Remark = "", pipes: SomeAddresses }
+
+fn NewAdjustment.entry(self, organ: Organ) -> Entry {
+  claim if succeeds { result.at == @at and result.readings.is_empty() }
+  claim if succeeds {
+    every pipe: Pipe {
+      result.adjusts(pipe) == any given in @pipes { given.leads_to(organ, pipe) }
+    }
+  }
+
+  var entry = Entry { at: @at, remark: @remark }
+  for index, given in @pipes {
+    invariant every pipe: Pipe {
+      entry.adjusts(pipe) == any earlier in @pipes[..index] { earlier.leads_to(organ, pipe) }
+    }
+
+    pipes = address.pipes_at(organ, given) catch mistake { fail mistake.error("pipes[{index}]") }
+    spec before = entry
+    for done, pipe in pipes {
+      invariant every other: Pipe {
+        entry.adjusts(other) == (before.adjusts(other) or pipes[..done].has(other))
+      }
+
+      entry.add_adjusted(pipe)
+    }
+  }
+
+  entry
+}
 
 fn add_adjustment(
   caller: SignedIn<Text>,
@@ -99,15 +151,7 @@ fn add_adjustment(
   id: Str,
   new: NewAdjustment,
 ) -> Response {
-  add_entry(caller, request, id, organ => {
-    var entry = Entry { at: new.at, remark: new.remark }
-    for index, given in new.pipes {
-      pipes = address.pipes_at(organ, given) catch mistake { fail mistake.error("pipes[{index}]") }
-      for pipe in pipes { entry.add_adjusted(pipe) }
-    }
-
-    entry
-  })
+  add_entry(caller, request, id, organ => new.entry(organ))
 }
 
 type PageSize = Int where 1 <= it <= 200

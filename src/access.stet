@@ -55,6 +55,11 @@ pub fn organ(state: State, viewer: Viewer, id: Str) -> Organ {
   viewer.open(stored)
 }
 
+// For the claims, the entry with this id in one of the viewer's organs.
+pub spec fn entry_in(state: State, viewer: Viewer, organ_id: Text, entry_id: Text) -> Entry? {
+  (try state.logbook.row((viewer.reader.owner, organ_id, entry_id))).read(viewer.reader)
+}
+
 // Calls `visit` with the id and the contents of each entry in an organ's logbook, in the order that
 // they were posted.
 pub fn each_entry<E>(state: State, viewer: Viewer, organ_id: Str, visit: fn(Str, Entry) fails E) {

@@ -68,7 +68,11 @@ pub fn Organ.has_pipe(self, rank: Str, number: PipeNumber) -> Bool {
   @ranks.get(rank) is some(found) and number <= found.pipes
 }
 
-pub fn Organ.tolerance(self) -> Cents { pitch.exact(@tolerance_cents) }
+pub fn Organ.tolerance(self) -> Cents {
+  claim result.units == @tolerance_cents.units * 100
+
+  pitch.exact(@tolerance_cents)
+}
 
 // Whether each of the draw's keys has a pipe to sound.
 pub fn Organ.can_sound(self, draw: Draw) -> Bool {
@@ -95,17 +99,25 @@ pub data Target {
   response: Response,
 }
 
+// Whether this is the target for that pipe of the rank, as README.md describes it.
+pub spec fn Target.is_for(self, tuning: Tuning, rank: Rank, number: Int) -> Bool {
+  if not (pitch.of_hertz(tuning.a4_hz) returns _ and pitch.interval(F64(rank.harmonic)) returns _) {
+    return false
+  }
+
+  midi = rank.lowest_note.midi + number - 1
+
+  // A is the tenth note.
+  tempering = tuning.temperament[midi.floor_mod(12)].units - tuning.temperament[9].units
+  from_a4 = (midi - 69) * 10_000_000 + tempering * 100 + pitch.interval(F64(rank.harmonic)).units
+  @scheme.units == pitch.of_hertz(tuning.a4_hz).units + from_a4
+    and @celsius == tuning.celsius
+    and @offset.units == rank.offset_cents.units * 100
+    and @response == rank.cents_per_degree
+}
+
 pub fn Tuning.target(self, rank: Rank, number: PipeNumber) -> Target {
-  spec midi = rank.lowest_note.midi + number - 1
-  spec tempering = @temperament[midi % 12].units - @temperament[9].units  // A is the tenth note.
-  claim result.scheme.units
-    == pitch.of_hertz(@a4_hz).units
-      + (midi - 69) * 10_000_000
-      + tempering * 100
-      + pitch.interval(F64(rank.harmonic)).units
-  claim result.celsius == @celsius
-  claim result.offset.units == rank.offset_cents.units * 100
-  claim result.response == rank.cents_per_degree
+  claim result.is_for(self, rank, number)
 
   Target {
     scheme: @pitch(rank.note(number)) + pitch.interval(F64(rank.harmonic)),

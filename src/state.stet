@@ -55,29 +55,37 @@ pub fn State.remove_member(edit self, edit tx: Tx, _member_id: Str) {
 pub State is saved_state.Stored {
   keeps_members = true
 
-  // This runs after every change. If a rule is broken, nothing is saved.
+  // This runs after every change. If a rule is broken, nothing is saved. It's also proved that no
+  // route can break one, apart from the quotas, which refuse a request here.
   fn rules(before: State, after: State, edit tx: Tx) {
     State { organs, links, logbook } = after  // A new table won't compile until it's listed here.
 
     only_own_organs = organs.all_changes(before.organs, ((voicer, _), _, _) => voicer == tx.user_id)
       and organs.all_new_values(before.organs, row => row.owner, id => id == tx.user_id)
-    tx.guard_rule("a voicer can change only their own organs", only_own_organs)
+    kept_only_own_organs =
+      tx.keeps_rule("a voicer can change only their own organs", only_own_organs)
+    proved require kept_only_own_organs
 
     only_own_links = links.all_changes(before.links, ((voicer, _), _, _) => voicer == tx.user_id)
-    tx.guard_rule("a voicer can change only their own links", only_own_links)
+    kept_only_own_links = tx.keeps_rule("a voicer can change only their own links", only_own_links)
+    proved require kept_only_own_links
 
     no_stray_links = links.all_changes(
       before.links,
       (key, _, now) => now is none or organs.has(key),
     ) and organs.all_changes(before.organs, (key, _, now) => now is not none or not links.has(key))
-    tx.guard_rule("every link belongs to an organ", no_stray_links)
+    kept_no_stray_links = tx.keeps_rule("every link belongs to an organ", no_stray_links)
+    proved require kept_no_stray_links
 
     only_own_entries = logbook.all_changes(before.logbook, (key, _, _) => key.0 == tx.user_id)
       and logbook.all_new_values(before.logbook, row => row.owner, id => id == tx.user_id)
-    tx.guard_rule("a voicer can change only their own logbooks", only_own_entries)
+    kept_only_own_entries =
+      tx.keeps_rule("a voicer can change only their own logbooks", only_own_entries)
+    proved require kept_only_own_entries
 
     never_edited = logbook.all_changes(before.logbook, (_, was, now) => was is none or now is none)
-    tx.guard_rule("an entry is never edited", never_edited)
+    kept_never_edited = tx.keeps_rule("an entry is never edited", never_edited)
+    proved require kept_never_edited
 
     has_organ = logbook.all_changes(before.logbook, ((voicer, id, _), _, now) => {
       now is none or organs.has((voicer, id))
@@ -87,7 +95,8 @@ pub State is saved_state.Stored {
       now is not none or logbook.count_under(key) == 0
     })
 
-    tx.guard_rule("every entry belongs to an organ", has_organ and none_left)
+    kept_with_organ = tx.keeps_rule("every entry belongs to an organ", has_organ and none_left)
+    proved require kept_with_organ
 
     tx.guard_rule(
       "a voicer's logbooks are within their quota",

@@ -311,7 +311,7 @@ const october = Visit { at: "2026-10-01T10:00:00Z", celsius: 16 }
 const after_march = "2026-03-01T11:00:00Z"
 const after_july = "2026-07-01T11:00:00Z"
 
-fn add_flute(pipes: Int = 5) -> Flute {
+fn flute_json(pipes: Int) -> Text {
   description = `
     {
       "name": "St Anne's", "tuning": {"a4_hz": 440, "celsius": 16},
@@ -319,8 +319,12 @@ fn add_flute(pipes: Int = 5) -> Flute {
     }
     `
 
+  description.replace("SIZE", "{pipes}")
+}
+
+fn add_flute(pipes: Int = 5) -> Flute {
   voicer = sign_up("ann")
-  id = voicer.post("/organs", description.replace("SIZE", "{pipes}")).text_at("id")
+  id = voicer.post("/organs", flute_json(pipes)).text_at("id")
   Flute { voicer, organ: "/organs/{id}" }
 }
 
@@ -640,6 +644,51 @@ test "whatever fails, acknowledged readings are kept and a retry doesn't save th
     retries = tasks.map_index(3, i => post_with_key(ann, organ, i))
     expect retries.all(reply => reply.status() == 201)
     expect ann.get("{organ}/logbook").int_at("entries.size") == 3
+  })
+}
+
+test "whatever fails, an acknowledged adjustment, amendment or withdrawal of a link is kept" {
+  with_server(() => {
+    ann = sign_up("ann")
+    organ = add_organ(ann)
+    link = make_link(ann, organ)
+    replies = simulate(() => tasks.map_index(3, i => match i {
+      0 => adjust(ann, organ, "2027-01-04T10:00:00Z", `{"rank": "Oboe"}`)
+      1 => ann.put(organ, samples.organ_json.replace("Anne", "Mary"))
+      else => ann.delete("{organ}/church-link")
+    }))
+
+    if replies[0].end is :status(201) {
+      expect ann.get("{organ}/pipes?rank=Oboe").int_at("pipes.4.times_adjusted") == 1
+    }
+
+    if replies[1].end is :status(200) { expect ann.get(organ).text_at("name") == "St Mary's" }
+    if replies[2].end is :status(204) { expect anonymous().get(link).status() == 404 }
+  })
+}
+
+test "deleting an organ leaves the voicer's other organs as they were" {
+  with_server(() => {
+    ann = sign_up("ann")
+    organs = List.filled_by(3, _ => add_organ_after_winter(ann))
+    links = organs.map(organ => make_link(ann, organ))
+    summary = anonymous().get(links[0]).body
+    expect ann.delete(organs[1]).status() == 204
+    for kept in [0, 2] {
+      expect ann.get("{organs[kept]}/logbook").int_at("entries.size") == 2
+      expect anonymous().get(links[kept]).body == summary
+    }
+  })
+}
+
+test "an amendment can't drop a pipe that was read or adjusted, but can drop any other" {
+  is_adjusted = each(true, false)
+  with_server(() => {
+    flute = add_flute()
+    if is_adjusted { flute.retune(after_march, 4, 4) } else { flute.measure(march, [0.0; 4]) }
+    expect flute.voicer.put(flute.organ, flute_json(5).replace("Flute", "Gamba")).status() == 409
+    expect flute.voicer.put(flute.organ, flute_json(3)).status() == 409
+    expect flute.voicer.put(flute.organ, flute_json(4)).status() == 200
   })
 }
 

@@ -51,6 +51,11 @@ pub fn Viewer.open<T>(self, stored: Private<T>) -> read T {
 
 // Someone else's organ gets 404, as if it didn't exist.
 pub fn organ(state: State, viewer: Viewer, id: Str) -> Organ {
+  claim fails == (state.organs.row((viewer.reader.owner, id)) is none)
+  claim if succeeds {
+    identical(state.organs.row((viewer.reader.owner, id))?.read(viewer.reader), some(result))
+  }
+
   stored = error.found(state.organs.get(viewer.key(id)))
   viewer.open(stored)
 }
@@ -72,6 +77,13 @@ pub fn token_hash(token: Str) -> [u8; 32] { sha256.sha256(token) }
 
 // This returns the summary and not a Viewer, which could read all of the voicer's records.
 pub fn summary_for_link(state: State, voicers: members.Members, token: Str) -> Summary {
+  // It's the summary of the organ whose link is stored with this token's hash.
+  claim before history.summarize(_, viewer, organ_id) {
+    state.links.row((viewer.reader.owner, organ_id))?.hash == sha256.sha256(token)
+  }
+
+  claim if succeeds { history.summarize returned _ }
+
   ((voicer, id), _) = error.found(state.links.find(it => it.hash, token_hash(token)))
 
   // A voicer's rows are only deleted a moment after they leave.

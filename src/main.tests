@@ -717,26 +717,62 @@ test "no sequence of requests breaks a rule, panics or gets a 500" (seed: reques
   request_search.run(with_server, seed, set_up_customer)
 }
 
-// Every word in this scene is tried in every input of every route, so its organ has few.
+// Every word in these scenes is tried in every input of every route, so their organ has few.
+const one_oboe = `
+  {
+    "name": "Oboe", "tuning": {"a4_hz": 440, "celsius": 16},
+    "ranks": {"Oboe": {"pipes": 5, "lowest_note": "A4", "cents_per_degree": 1}}
+  }
+  `
+
 test "nobody else can tell that Ann has an organ, or what its readings are" {
   set_time_limit(5m)
-  description = `
-    {
-      "name": "Oboe", "tuning": {"a4_hz": 440, "celsius": 16},
-      "ranks": {"Oboe": {"pipes": 5, "lowest_note": "A4", "cents_per_degree": 1}}
-    }
-    `
-
   two_worlds.run(with_server, worlds => {
     (ann, bo) = (sign_up("ann"), sign_up("bo"))
     _ = log_in("bo")  // Without a login to copy, the test would have Bo use Ann's password.
     secret = worlds.secretly(owner: ann, outsiders: [bo, anonymous()], () => {
-      created = ann.post("/organs", description)
+      created = ann.post("/organs", one_oboe)
       _ = ann.post("/organs/{created.text_at("id")}/readings", oboe_readings)
       created
     })
 
-    _ = bo.put("/organs/{secret.text_at("id")}", description)
+    _ = bo.put("/organs/{secret.text_at("id")}", one_oboe)
+  })
+}
+
+test "the church can't tell what a reading was, or the remark on it" {
+  set_time_limit(5m)
+  two_worlds.run(with_server, worlds => {
+    ann = sign_up("ann")
+    organ = "/organs/" + ann.post("/organs", one_oboe).text_at("id")
+    link = make_link(ann, organ)
+    another = oboe_readings.replace("554", "554.5").replace("16", `16.5, "remark": "Damp"`)
+    _ = worlds.secretly_either(
+      owner: ann,
+      outsiders: [anonymous()],
+      () => ann.post("{organ}/readings", oboe_readings),
+      () => ann.post("{organ}/readings", another),
+    )
+
+    expect anonymous().get(link).int_at("total.unknown") == 5
+  })
+}
+
+test "a voicer's reports don't change with another's records of an organ just like theirs" {
+  set_time_limit(5m)
+  two_worlds.run(with_server, worlds => {
+    (ann, bo) = (sign_up("ann"), sign_up("bo"))
+    _ = log_in("bo")
+    (hers, his) =
+      (ann.post("/organs", one_oboe).text_at("id"), bo.post("/organs", one_oboe).text_at("id"))
+    _ = bo.post("/organs/{his}/readings", oboe_readings)
+    _ = worlds.secretly(owner: ann, outsiders: [bo], () => {
+      _ = ann.post("/organs/{hers}/readings", oboe_readings)
+      adjust(ann, "/organs/{hers}", "2027-01-05T10:00:00Z", `{"rank": "Oboe"}`)
+    })
+
+    _ = bo.put("/organs/{hers}", one_oboe)
+    worlds.also_get(["/organs/{his}/pipes?rank=Oboe", "/organs/{his}/history?rank=Oboe&pipe=5"])
   })
 }
 

@@ -149,18 +149,9 @@ fn History.points(self) -> List<Point> {
   usable = @readings.filter(reading => not any_within(adjustments, reading.at, reading.at))
   prove every reading in usable {
     last_at(usable, reading.at) == last_at(@readings, reading.at)
-  } by {
-    filter_keeps_last(@readings, each => not any_within(adjustments, each.at, each.at), reading.at)
   }
 
   in_time_order(usable).map(reading => point(@target, reading))
-}
-
-proof fn filter_keeps_last(readings: [Reading], keep: fn(Reading) -> Bool, at: Moment) {
-  require every reading in readings { reading.at != at or keep(reading) }
-  claim last_at(readings.filter(keep), at) == last_at(readings, at)
-
-  if readings.size > 0 { filter_keeps_last(readings[..readings.size - 1], keep, at) }
 }
 
 // A pipe's points since it was last adjusted, oldest first. Drift is only measured inside a Run.

@@ -195,8 +195,6 @@ pub proof fn retuning_spares_other_pipes(
   }
 
   spec (was, now) = (assess_rank(before, tolerance)[other], assess_rank(after, tolerance)[other])
-  prove now.is_true_of(before[other], tolerance) and was.is_true_of(before[other], tolerance)
-  prove now.drift == was.drift
   same_shift(before, after, was, now)
 }
 
@@ -228,7 +226,6 @@ proof fn same_drift(one: History, other: History, was: Finding, now: Finding, to
   claim now.drift == was.drift
 
   prove every i in 0..one.readings.size { one.readings[i].at == other.readings[i].at }
-  prove (now.drift is none) == (was.drift is none)
 
   if was.drift is some(before) and now.drift is some(after) {
     prove before.from == after.from and before.to == after.to
@@ -249,7 +246,6 @@ proof fn same_shift(before: [History], after: [History], was: Finding, now: Find
     }
 
     spec moves = before.map(pipe => pipe.move(dates.from, dates.to))
-    prove after.map(pipe => pipe.move(dates.from, dates.to)) == moves
     only_one_shift(moves, was.rank_shift.units, now.rank_shift.units)
   }
 }

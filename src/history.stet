@@ -158,7 +158,6 @@ fn add_readings(edit pipes: List<History>, at: Moment, measurements: Map<PipeNum
   }
 
   for number, measurement in measurements {
-    invariant pipes.size == (old pipes).size
     invariant every i in 0..min(pipes.size, max_pipes_in_rank) {
       extends(
         pipes[i],
@@ -180,7 +179,6 @@ fn add_adjustments(edit pipes: List<History>, at: Moment, numbers: Set<PipeNumbe
   }
 
   for number in numbers {
-    invariant pipes.size == (old pipes).size
     invariant every i in 0..min(pipes.size, max_pipes_in_rank) {
       extends(pipes[i], (old pipes)[i], at, none, numbers.has(i + 1) and not _rest.has(i + 1))
     }
@@ -195,9 +193,7 @@ fn sort_logbook(state: State, viewer: Viewer, id: Str, organ: Organ, ranks: [Nam
 
   var histories = blank(organ, ranks)
   spec var done = SpecMap<Text, Entry>()
-  proof same_entries(histories, organ, _ => none, entry_id => done.get(entry_id))
   for row in state.logbook.all().under(viewer.key(id)) {
-    invariant has_pipes_of(histories, organ, ranks)
     invariant are_histories_of(histories, organ, entry_id => done.get(entry_id))
     invariant every entry_id: Text {
       identical(
@@ -348,6 +344,4 @@ proof fn sizes_add_up(ranks: [RankFindings], organ: Organ) {
   }
 
   claim ranks.sum(rank => rank.findings.size) == organ.ranks.values().sum(rank => rank.pipes)
-
-  prove ranks.map(rank => rank.findings.size) == organ.ranks.values().map(rank => rank.pipes)
 }

@@ -96,10 +96,6 @@ fn NewReadings.entry(self, organ: Organ) -> Entry {
 
   var entry = Entry { at: @at, remark: @remark }
   for index, reading in @readings {
-    invariant every pipe: Pipe {
-      has_last_reading(entry, pipe, organ, @readings[..index], @celsius)
-    }
-
     pipe = address.only_pipe_at(organ, reading.address.value) catch mistake {
       fail mistake.error("readings[{index}]")
     }

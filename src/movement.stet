@@ -58,6 +58,7 @@ pub proof fn same_move(one: History, other: History, from: Moment, to: Moment) {
   require one.moves_as(other)
   claim one.move(from, to) == other.move(from, to)
 
+  // The same moments are nearest, and the sums agree at both.
   same_sum(one, other, nearest_to(one.moments(), from) else 0)
   same_sum(one, other, nearest_to(one.moments(), to) else 0)
 }
@@ -108,15 +109,6 @@ pub proof fn own_changes_decide_a_step(one: History, other: History, from: Momen
   require (any first in one.readings { first.at == from }),
     any last in one.readings { last.at == to }
   claim one.step(from, to) == other.step(from, to)
-
-  spec i = one.readings.find_last_where(reading => reading.at == from) else 0
-  spec j = one.readings.find_last_where(reading => reading.at == to) else 0
-  prove other.readings.find_last_where(reading => reading.at == from) == i
-  prove other.readings.find_last_where(reading => reading.at == to) == j
-  prove one.sharpness_at(to) - one.sharpness_at(from)
-    == one.unexplained(one.readings[i], one.readings[j])
-  prove other.sharpness_at(to) - other.sharpness_at(from)
-    == other.unexplained(other.readings[i], other.readings[j])
 }
 
 pub proof fn own_changes_decide_the_steps(one: History, other: History) {

@@ -143,7 +143,10 @@ pub fn ranked_jobs(ranks: [RankFindings]) -> List<Job> {
       job.rank < position and job.is_true_of(ranks[job.rank].findings)
     }
 
+    // The sort below is stable, so this is the order of ties.
     invariant are_in_organ_order(jobs)
+
+    // The ranks so far have all of their jobs, and the rest have none.
     invariant every other in 0..ranks.size {
       every pipe: Int {
         times_listed(jobs, other, pipe)

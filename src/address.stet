@@ -87,6 +87,8 @@ pub fn only_pipe_at(organ: Organ, address: Address) -> Pipe {
     every pipe: Pipe { address.leads_to(organ, pipe) == (pipe == result) }
   }
 
+  claim succeeds == (pipes_at(organ, address) returns pipes and pipes.size == 1)
+
   [pipe] = pipes_at(organ, address) else fail Mistake.several_pipes
   pipe
 }

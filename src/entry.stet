@@ -47,10 +47,11 @@ pub fn Entry.pipes_read(self) -> Size { @readings.map((_, pipes) => pipes.size).
 
 // Whether the organ has every pipe that the entry is about.
 pub fn Entry.fits(self, organ: Organ) -> Bool {
-  claim if result {
-    every pipe: Pipe {
+  claim result == every name: Name {
+    every number: PipeNumber {
+      pipe = Pipe { rank: name, number }
       if @adjusts(pipe) or @reading_of(pipe) is not none {
-        organ.ranks.get(pipe.rank) is some(rank) and pipe.number <= rank.pipes
+        organ.ranks.get(name) is some(rank) and number <= rank.pipes
       }
     }
   }

@@ -304,6 +304,7 @@ pub fn assess(
   organ: Organ,
   ranks: [Name],
 ) -> List<RankFindings> {
+  proved require ranks.all_distinct(name => name)  // or a rank's pipes would be counted twice
   claim result.size == ranks.size
   claim every i in 0..ranks.size {
     result[i].name == ranks[i] and organ.ranks.get(ranks[i])?.pipes == result[i].findings.size

@@ -89,6 +89,10 @@ spec fn has_last_reading(
 }
 
 fn NewReadings.entry(self, organ: Organ) -> Entry {
+  claim if fails {
+    any reading in @readings { address.only_pipe_at(organ, reading.address.value) fails _ }
+  }
+
   claim if succeeds { result.at == @at and result.adjusted.is_empty() }
   claim if succeeds {
     every pipe: Pipe { has_last_reading(result, pipe, organ, @readings, @celsius) }
@@ -114,6 +118,10 @@ type SomeAddresses = List<Address> where not it.is_empty(), "can't be empty"
 data NewAdjustment is Json { at: Moment, remark: Remark = "", pipes: SomeAddresses }
 
 fn NewAdjustment.entry(self, organ: Organ) -> Entry {
+  claim if fails {
+    any given in @pipes { address.pipes_at(organ, given) fails _ }
+  }
+
   claim if succeeds { result.at == @at and result.readings.is_empty() }
   claim if succeeds {
     every pipe: Pipe {

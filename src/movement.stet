@@ -1,5 +1,5 @@
-// What the claims mean by a pipe's move between two dates, as README.md describes it. None of this
-// is built, and it calls none of the code that it's used to check.
+// What the claims mean by a pipe's move between two dates, as README.md describes it, and when two
+// pipes' moves are the same. None of this is built, and it calls none of the code that it checks.
 part of drift
 
 // Each of these times once, oldest first.

@@ -36,7 +36,8 @@ None.
   so a rank's shift only shows if more than half of its pipes were read. A rank of one pipe never
   shifts as a whole.
 - Where a rank's pipes have seen different shifts, having been adjusted at different times, its job
-  gives the largest. Jobs of the same size are in the order of the organ's ranks and pipes.
+  gives the largest. Jobs of the same size are in the order of the organ's ranks and pipes,
+  with a rank's own job before those of its wanderers.
 - The summary's `percent_steady` leaves out `unknown` pipes, and is rounded down. Its
   `last_measured` leaves out each pipe's readings from before it was last adjusted.
 - Amending an organ reassesses its whole logbook by the new description. Readings stay with their

@@ -87,27 +87,64 @@ The job that has moved furthest comes first. A pipe is also **off pitch** if its
 since it was adjusted is further from its target than the tolerance.
 
 ## What's proved, and what's tested
-These are proved, for any readings and adjustments of a rank's pipes:
+### Proved
+From a post to a pipe's history:
+- An address gives exactly the pipes that it leads to, each once. An adjustment's entry has those
+  pipes and no others. A post of readings keeps each pipe's last one, with its own temperature.
+- A pipe is judged by all that its organ's logbook says about it, and by nothing else.
+- Its target is made of the scheme's pitch for its note, the scheme's temperature, and its rank's
+  harmonic, offset and response.
+
+For any readings and adjustments of a rank's pipes:
+- Each pipe's drift, its rank's shift and its verdict are as "How a pipe is judged" says.
 - A pipe needs work only if it moved by more than the tolerance, beyond what temperature explains,
-  between two readings with no adjustment between them.
-- It does need work whenever that's so of its first and latest readings since it was last adjusted.
-  Which reading counts when several have the same time is only tested.
+  between two readings with no adjustment between them. It does need work whenever that's so of its
+  first and latest readings since it was last adjusted.
+- No verdict, drift or shift depends on a change that temperature explains, on an offset, or on how
+  far an adjustment turned any pipe of the rank.
 - Adjusting some pipes, later than all their readings, never changes the verdict, the drift or the
   rank's shift of any other pipe.
-- In a pipe's move, a step with an adjustment in it adds nothing, and any other adds just what
-  temperature doesn't explain. Which steps are taken for a pair of dates is only tested.
-- A target includes its rank's offset at every temperature, and a pipe that's always read at its
-  target is neither work nor off pitch.
-- The work list names each pipe that needs work exactly once, names no other pipe of the organ, and
-  is in order of size. The summary's total is the sum of its ranks' pipes, and its four verdicts add
-  up to it. An address never gives a pipe twice.
+- A pipe is never put down to a rank that didn't move, or that moved the other way.
+- A pipe that's always read at its target is neither work nor off pitch.
 
-The compiler checks that stored organs and readings are only opened for the signed-in voicer, or to
-make the summary for a link. Every write is checked, as it's saved, to touch only its own voicer's
-records, and never to edit an entry.
+In the work list and the summary:
+- The work list names each pipe that needs work exactly once, and no other. A wanderer has a job of
+  its own, whose size is its drift. The pipes that moved with a rank share one job, whose size is
+  the largest of their shifts. The largest job is first, and ties are in the organ's order.
+- The summary has a row for each rank, and its total is the number of pipes that the organ has.
+  Each count, for a rank and in all, is the number of pipes in that state. It only says 100 percent
+  if no pipe needs work.
 
-The rest is only tested: turning hertz into cents, the tuning scheme's pitches, which pipe a key
-leads to, sorting the logbook by pipe, telling a wanderer from a rank's shift, the replies, links,
-and keeping data through crashes and disk faults. The path from logbook to work list, and the size of
-a rank's shift, are each compared with a plain model. The scripts in test/ run the largest organ and
-the fullest logbook.
+For stored data:
+- No route can change another voicer's organs, logbooks or links, edit an entry, or leave an entry
+  or a link without its organ. Each write is also checked for those as it's saved.
+- An id only opens an organ of the voicer that it's looked up for, and a link only gives the summary
+  of the organ that it's stored with. The compiler checks that stored organs and entries are only
+  opened for the signed-in voicer, to count toward their quota, or to make the summary for a link.
+
+### Where the proofs stop
+- They're about calls that return, so they don't rule out a panic or running out of memory. They
+  take the store and signing in on trust.
+- They start from cents. Turning hertz or a harmonic into cents, and cents back into hertz, is only
+  tested.
+- They end before the replies. That each route passes on the right organ and ranks, and writes what
+  it's given into its reply, is only tested. That includes the frequency to tune a pipe to.
+- Of readings with the same time, the last in a pipe's history is proved to count. That entries
+  reach the history in the order of posting is only tested.
+- The test of whether an amended organ still has an entry's pipes is proved. That every amendment
+  is put to it, and that each key of a stop has a pipe, are only tested.
+
+### Checked at run time
+A voicer's quotas are checked as each write is saved.
+
+### Only tested
+- The summary's words, its `last_measured`, and any percentage below 100.
+- A pipe's `history`, the logbook's pages, and replacing or withdrawing a link.
+- That no count or refusal gives away another voicer's records, and that the church learns nothing
+  beyond the summary. Scenes are played twice, with a secret changed, and their replies compared.
+- That acknowledged writes outlast crashes, power losses and disk faults, and that nothing but a
+  deletion removes them.
+
+The plain model in src/model.tests is compared with the code on drawn logbooks of whole ranks. It's
+also compared with the server's work list and summary, through deletions, amendments and power
+losses. The scripts in test/ run the largest organ and the fullest logbook.

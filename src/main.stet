@@ -4,11 +4,13 @@
 // - Temperature, an adjustment or an intended offset makes work, or real drift doesn't. The claims
 //   on `findings.assess_rank` rule those out.
 // - Retuning some pipes changes the verdict on others, or counts as a shift of their rank.
-//   `findings.retuning_spares_other_pipes` and the claims on `drift.History.marks` rule those out.
+//   `findings.retuning_spares_other_pipes` and `findings.only_own_changes_count` rule those out.
+// - A reading or an adjustment misses its pipe, or reaches another. The claims in address.stet,
+//   logbook.stet and history.stet follow it from the post to the finding.
 // - A shared pipe is counted twice. address.stet turns stops and keys into pipes before anything is
-//   stored, and the claims on `work_list.ranked_jobs` and `summary.summarize` cover the counting.
+//   stored, and the claims on `work_list.ranked_jobs` and `history.summarize` cover the counting.
 // - Someone reads another voicer's records. The claim below and those in access.stet refuse that.
-// - Someone changes another voicer's records. `State.rules` refuses that, whichever route tries.
+// - Someone changes another voicer's records. `State.rules` is proved for every route.
 
 import cores
 import settings

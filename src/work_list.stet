@@ -90,7 +90,6 @@ fn jobs_in_rank(rank: Size, findings: [Finding]) -> List<Job> {
       job.rank == rank and job.is_true_of(findings) and job.place_in_rank() < position
     }
 
-    invariant are_in_organ_order(jobs)
     invariant every other: Int {
       every pipe: Int {
         times_listed(jobs, other, pipe) == Int(

@@ -82,7 +82,9 @@ pub fn summary_for_link(state: State, voicers: members.Members, token: Str) -> S
     state.links.row((viewer.reader.owner, organ_id))?.hash == sha256.sha256(token)
   }
 
-  claim if succeeds { history.summarize returned _ }
+  claim if succeeds {
+    any history.summarize(_, _, _) returned made { identical(made, result) }
+  }
 
   ((voicer, id), _) = error.found(state.links.find(it => it.hash, token_hash(token)))
 

@@ -129,6 +129,9 @@ fn NewAdjustment.entry(self, organ: Organ) -> Entry {
     }
   }
 
+  // One address can lead to thousands of pipes, so repeating it mustn't repeat the work.
+  claim before address.pipes_at(_, given) { address.pipes_at(_, given) never called }
+
   var entry = Entry { at: @at, remark: @remark }
   for index, given in @pipes {
     invariant every pipe: Pipe {

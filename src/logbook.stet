@@ -132,12 +132,15 @@ fn NewAdjustment.entry(self, organ: Organ) -> Entry {
   // One address can lead to thousands of pipes, so repeating it mustn't repeat the work.
   claim before address.pipes_at(_, given) { address.pipes_at(_, given) never called }
 
-  var entry = Entry { at: @at, remark: @remark }
+  var entry = Entry { at: @at, remark: @remark }, seen = Set<Address>()
   for index, given in @pipes {
     invariant every pipe: Pipe {
       entry.adjusts(pipe) == any earlier in @pipes[..index] { earlier.leads_to(organ, pipe) }
     }
 
+    invariant every each: Address { seen.has(each) == @pipes[..index].has(each) }
+
+    if not seen.add(given) { continue }
     pipes = address.pipes_at(organ, given) catch mistake { fail mistake.error("pipes[{index}]") }
     spec before = entry
     for done, pipe in pipes {

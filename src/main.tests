@@ -154,6 +154,7 @@ test "an adjustment can be to pipes, keys, ranks or stops, and counts each pipe 
       (`{"rank": "Oboe", "pipe": 2}`, 1),
       (`{"stop": "Mixture II", "key": 2}`, 2),
       (`{"stop": "Flute 4"}`, 5),
+      (`{"stop": "Flute 4"}, {"stop": "Flute 4"}, {"rank": "Oboe"}`, 10),
       (`{"stop": "Flute 4"}, {"stop": "Flute 8"}, {"rank": "Flute"}`, 17),
     ]
 
@@ -163,6 +164,9 @@ test "an adjustment can be to pipes, keys, ranks or stops, and counts each pipe 
 
     expect adjust(ann, organ, "2027-01-04T10:00:00Z", each("", "\{}")).status() == 400
     expect adjust(ann, organ, "2072-01-04T10:00:00Z", `{"rank": "Oboe"}`).status() == 400
+
+    after_a_repeat = `{"rank": "Oboe"}, {"rank": "Oboe"}, {"rank": "Tuba"}`
+    expect adjust(ann, organ, "2027-01-04T10:00:00Z", after_a_repeat).text_at("field") == "pipes[2]"
     expect ann.put(organ, samples.organ_json.replace("Oboe", "Tuba")).status() == 409
   })
 }

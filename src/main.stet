@@ -23,6 +23,7 @@ import server/private_rows
 import server/saved_state
 import ./access
 import ./accounts
+import ./address
 import ./church
 import ./logbook
 import ./organs
@@ -37,6 +38,10 @@ claim never uses private_rows.read_as except [
   access.writer_for,
   access.summary_for_link,
 ]
+
+// Finding an address's pipes can take a while, and every other writer waits for a change. So it's
+// only ever done in a read.
+claim before address.pipes_at(_, _) inside saved_state.Database.read { true }
 
 fn add_routes(edit router: http.Router<Text>) {
   accounts.add_routes(edit router)

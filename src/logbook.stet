@@ -38,16 +38,34 @@ fn entry_reply(id: Str, entry: Entry) -> EntryReply {
 // How far a voicer's clock may be ahead of the server's.
 const clock_allowance = 5m
 
-// Saves the entry that `make` builds from the organ as it is in the same change.
+type Draft = made(Entry) | refused(error.Error)
+
+// Saves the entry that `make` builds from the organ. That can take a while, so it's done before the
+// change. A refusal waits for the change, so that a retry of a saved post still gets its first
+// reply.
 fn add_entry(
   caller: SignedIn<Text>,
   request: Request,
   id: Str,
   make: pure fn(Organ) -> Entry fails error.Error,
 ) -> Response {
+  draft = database.read(request, state => {
+    organ = access.organ(state, access.viewer_for(caller), id)
+    Draft.made(make(organ))
+  }) catch problem {
+    Draft.refused(problem)
+  }
+
   database.write(request, caller, (state, tx) => {
     viewer = access.writer_for(tx)
-    entry = make(access.organ(state, viewer, id))
+    entry = match draft {
+      :made(made) => made
+      :refused(problem) => fail problem
+    }
+
+    if not entry.fits(access.organ(state, viewer, id)) {
+      fail error.bad_request("names a pipe that has just been removed", code: "no_pipe")
+    }
 
     // An entry with a mistyped year would stay the latest, and hide all the real ones.
     if entry.at > tx.now + clock_allowance {

@@ -629,6 +629,47 @@ test "when a pipe is read and removed at the same time, only one of the two succ
   })
 }
 
+test "a post that's retried gets its first reply, even if its stop or its organ is gone" {
+  with_server(() => {
+    ann = sign_up("ann")
+    organ = add_organ(ann)
+    with_key = ann.with_header("idempotency-key", "k")
+    first = adjust(with_key, organ, after_march, `{"stop": "Flute 4"}`)
+    expect first.status() == 201
+
+    expect ann.put(organ, samples.organ_json.replace("Flute 4", "Octave Flute")).status() == 200
+    expect adjust(ann, organ, after_march, `{"stop": "Flute 4"}`).status() == 400
+    expect adjust(with_key, organ, after_march, `{"stop": "Flute 4"}`).body == first.body
+
+    expect ann.delete(organ).status() == 204
+    expect adjust(with_key, organ, after_march, `{"stop": "Flute 4"}`).body == first.body
+  })
+}
+
+test "an amendment is put to every entry, wherever it is in the logbook" {
+  position = each(0..3)
+  with_server(() => {
+    flute = add_flute()
+    for i in 0..3 {
+      flute.measure(march, List.filled(if i == position { 5 } else { 4 }, 0.0))
+    }
+
+    expect flute.voicer.put(flute.organ, flute_json(4)).status() == 409
+  })
+}
+
+test "an amendment isn't put to the entries of the voicer's other organs" {
+  with_server(() => {
+    ann = sign_up("ann")
+    organs = List.filled_by(3, _ => add_organ(ann))
+    for other in [0, 2] {
+      expect ann.post("{organs[other]}/readings", oboe_readings).status() == 201
+    }
+
+    expect ann.put(organs[1], flute_json(5)).status() == 200
+  })
+}
+
 fn post_with_key(voicer: TestClient, organ: Str, i: Int) -> Reply {
   voicer.with_header("idempotency-key", "key-{i}").post("{organ}/readings", oboe_readings)
 }

@@ -5,9 +5,9 @@ import json { Json }
 import server/http { Created, Reply, Request, Response, SignedIn }
 import server/private_rows { Private }
 import server/verbs { Verbs }
-import ./access
+import ./access { Viewer }
 import ./organ { Organ }
-import ./state { database }
+import ./state { database, State }
 
 pub fn add_routes(edit router: http.Router<Text>) {
   router.read("GET /organs", list)
@@ -59,16 +59,33 @@ fn show(caller: SignedIn<Text>, request: Request, id: Str) -> OrganReply {
   })
 }
 
+// The id of the last entry before any that doesn't fit the organ, or "" if there's none.
+fn fits_through(state: State, viewer: Viewer, id: Str, organ: Organ) -> Text {
+  var last = ""
+  for row in state.logbook.all().under(viewer.key(id)) {
+    if not viewer.open(row.value()).fits(organ) { break }
+    last = row.key().2
+  }
+
+  last
+}
+
 fn amend(caller: SignedIn<Text>, request: Request, id: Str, organ: Organ) -> Response {
   check_stops(organ)
+
+  // A logbook can be long, so it's gone through before the change, which only looks at the rest.
+  // Entries are never edited, and one that's posted meanwhile has a later id.
+  checked =
+    database.read(request, state => fits_through(state, access.viewer_for(caller), id, organ))
+
   database.write(request, caller, (state, tx) => {
     viewer = access.writer_for(tx)
     _ = access.organ(state, viewer, id)
-    access.each_entry(state, viewer, id, (_, entry) => {
-      if not entry.fits(organ) {
+    for row in state.logbook.all().under(viewer.key(id)).after(viewer.entry_key(id, checked)) {
+      if not viewer.open(row.value()).fits(organ) {
         fail error.conflict("a pipe that's in the logbook can't be removed", code: "pipe_in_use")
       }
-    })
+    }
 
     state.organs.put(viewer.key(id), Private(tx.user_id, organ))
     http.json_of(200, OrganReply { id, organ: Flat(organ) })

@@ -1,0 +1,50 @@
+#!/usr/bin/env python3
+"""Runs organs whose ranks have the longest names through the built server.
+
+It's run as largest.py is.
+"""
+from largest import PIPES, RANKS, call, day, start
+
+
+def describe(ranks, pipes):
+    """Each rank has a stop with a short name, so that posts stay small."""
+    return {
+        "name": "The longest names",
+        "tuning": {"a4_hz": 440, "celsius": 16},
+        "ranks": {
+            rank: {"pipes": pipes, "lowest_note": "C2", "cents_per_degree": 3} for rank in ranks
+        },
+        "stops": {
+            f"{stop}": [{"rank": rank, "last_key": pipes}] for stop, rank in enumerate(ranks)
+        },
+    }
+
+
+def longest_replies(voicer):
+    """Every pipe wanders, and JSON takes two bytes for each byte of its rank's name."""
+    description = describe([f"{number}".ljust(200, '"') for number in range(RANKS)], PIPES)
+    organ = "/organs/" + voicer("POST", "/organs", description, 201)["id"]
+    for number in range(2):
+        for first in range(0, RANKS, 250):
+            readings = [
+                {"stop": f"{stop}", "key": key, "hz": 440 + (number if key % 2 else -number)}
+                for stop in range(first, first + 250)
+                for key in range(1, PIPES + 1)
+            ]
+            body = {"at": day(number), "celsius": 16, "readings": readings}
+            voicer("POST", f"{organ}/readings", body, 201)
+
+    assert len(voicer("GET", f"{organ}/work-list")["jobs"]) == RANKS * PIPES
+
+
+server = start()
+try:
+    token = call("POST", "/join", {"name": "ann", "password": "a long password"})["token"]
+
+    def ann(method, path, body=None, status=200):
+        return call(method, path, body, status, token)
+
+    longest_replies(ann)
+finally:
+    server.kill()
+    server.wait()

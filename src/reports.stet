@@ -1,6 +1,6 @@
 // The routes that tell a voicer about their organ's pipes.
 import json { Json }
-import server/http { Request, SignedIn }
+import server/http { Request, Response, SignedIn }
 import server/verbs { Verbs }
 import ./access
 import ./address { Address, Pipe }
@@ -90,7 +90,8 @@ fn pipes(
 data JobReply { kind: JobKind, rank: Name, cents: ShownCents, pipes: List<PipeReply> }
 data WorkReply is Json { organ: Name, celsius: Celsius, jobs: List<JobReply> }
 
-fn work(caller: SignedIn<Text>, request: Request, id: Str, weather: Weather) -> WorkReply {
+// The list may have every pipe, so its JSON is written in the read too, which can take its time.
+fn work(caller: SignedIn<Text>, request: Request, id: Str, weather: Weather) -> Response {
   database.read(request, state => {
     viewer = access.viewer_for(caller)
     organ = access.organ(state, viewer, id)
@@ -104,7 +105,7 @@ fn work(caller: SignedIn<Text>, request: Request, id: Str, weather: Weather) -> 
       pipes: job.pipes.map(position => pipe_reply(organ, ranks[job.rank], position + 1, celsius)),
     })
 
-    WorkReply { organ: organ.name, celsius, jobs }
+    http.json_of(200, WorkReply { organ: organ.name, celsius, jobs })
   })
 }
 

@@ -3,7 +3,13 @@
 
 It's run as largest.py is.
 """
-from largest import PIPES, RANKS, call, day, start
+import concurrent.futures
+import contextlib
+import io
+
+from largest import MAX_RECORDS, PIPES, RANKS, call, day, start
+
+ENTRIES = 20_000
 
 
 def describe(ranks, pipes):
@@ -37,6 +43,28 @@ def longest_replies(voicer):
     assert len(voicer("GET", f"{organ}/work-list")["jobs"]) == RANKS * PIPES
 
 
+def heaviest_logbook(voicer):
+    """Each rank has one pipe, so every reading is stored with a name of its own."""
+    ranks = [f"{number}".ljust(200, "x") for number in range(MAX_RECORDS // ENTRIES)]
+    description = describe(ranks, 1)
+    organ = "/organs/" + voicer("POST", "/organs", description, 201)["id"]
+    readings = [{"stop": stop, "hz": 440} for stop in description["stops"]]
+
+    def post(number):
+        body = {"at": day(-number), "celsius": 16, "remark": "x" * 2000, "readings": readings}
+        voicer("POST", f"{organ}/readings", body, 201)
+
+    with contextlib.redirect_stdout(io.StringIO()):
+        with concurrent.futures.ThreadPoolExecutor(8) as pool:
+            list(pool.map(post, range(ENTRIES)))
+
+    assert voicer("GET", f"{organ}/work-list")["jobs"] == []
+    assert voicer("GET", f"{organ}/summary")["total"]["steady"] == len(ranks)
+    assert len(voicer("GET", f"{organ}/history?stop=0")["events"]) == ENTRIES
+    voicer("PUT", organ, description)
+    voicer("DELETE", organ, None, 204)
+
+
 server = start()
 try:
     token = call("POST", "/join", {"name": "ann", "password": "a long password"})["token"]
@@ -44,6 +72,7 @@ try:
     def ann(method, path, body=None, status=200):
         return call(method, path, body, status, token)
 
+    heaviest_logbook(ann)
     longest_replies(ann)
 finally:
     server.kill()

@@ -12,7 +12,9 @@ import ./state { database, State }
 pub fn add_routes(edit router: http.Router<Text>) {
   router.read("GET /organs", list)
   router.read("GET /organs/:id", show)
-  router.write("DELETE /organs/:id", delete)
+
+  // A logbook goes in one change, so that none is left in part. The heaviest takes about a second.
+  router.with(http.Options { cpu: 10s }, group => group.write("DELETE /organs/:id", delete))
   router.with(http.Options { max_body: 1 << 20 }, group => {
     // allow(mass-assignment): the voicer supplies every field of an Organ.
     group.write("POST /organs", create)

@@ -176,6 +176,19 @@ pub fn summarize(state: State, viewer: Viewer, id: Str) -> Summary {
       }
   }
 
+  // What's counted is what this organ's own logbook shows, and the counts are returned as they are.
+  claim before summary.summarize(described, assessed) {
+    access.organ(state, viewer, id) returns stored
+      and identical(described, stored)
+      and every rank in assessed {
+        are_findings_of(rank, stored, entry_id => access.entry_in(state, viewer, id, entry_id))
+      }
+  }
+
+  claim if succeeds {
+    any summary.summarize(_, _) returned made { identical(made, result) }
+  }
+
   organ = access.organ(state, viewer, id)
   ranks = assess(state, viewer, id, organ, organ.ranks.keys())
   proof sizes_add_up(ranks, organ)

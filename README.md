@@ -112,8 +112,8 @@ In the work list and the summary:
   its own, whose size is its drift. The pipes that moved with a rank share one job, whose size is
   the largest of their shifts. The largest job is first, and ties are in the organ's order.
 - The summary has a row for each rank, and its total is the number of pipes that the organ has.
-  Each count, for a rank and in all, is the number of pipes in that state. It only says 100 percent
-  if no pipe needs work.
+  Each count, for a rank and in all, is the number of pipes that the organ's own logbook shows to be
+  in that state. It only says 100 percent if no pipe needs work.
 
 For stored data:
 - No route can change another voicer's organs, logbooks or links, edit an entry, or leave an entry
@@ -121,6 +121,10 @@ For stored data:
 - An id only opens an organ of the voicer that it's looked up for, and a link only gives the summary
   of the organ that it's stored with. The compiler checks that stored organs and entries are only
   opened for the signed-in voicer, to count toward their quota, or to make the summary for a link.
+
+For the cost of a post:
+- An adjustment looks up each address once, however often it's repeated. No address is looked up
+  while other writers wait.
 
 ### Where the proofs stop
 - They're about calls that return, so they don't rule out a panic or running out of memory. They
@@ -132,7 +136,8 @@ For stored data:
 - Of readings with the same time, the last in a pipe's history is proved to count. That entries
   reach the history in the order of posting is only tested.
 - The test of whether an amended organ still has an entry's pipes is proved. That every amendment
-  is put to it, and that each key of a stop has a pipe, are only tested.
+  and post is put to it, even when they overlap, and that each key of a stop has a pipe, are only
+  tested.
 
 ### Checked at run time
 A voicer's quotas are checked as each write is saved.
@@ -144,7 +149,10 @@ A voicer's quotas are checked as each write is saved.
   beyond the summary. Scenes are played twice, with a secret changed, and their replies compared.
 - That acknowledged writes outlast crashes, power losses and disk faults, and that nothing but a
   deletion removes them.
+- That the largest requests are answered within the server's limits, and that other voicers' writes
+  don't wait for a slow post or amendment. They do wait for a deletion, which can take a second.
 
 The plain model in src/model.tests is compared with the code on drawn logbooks of whole ranks. It's
 also compared with the server's work list and summary, through deletions, amendments and power
-losses. The scripts in test/ run the largest organ and the fullest logbook.
+losses. The scripts in test/ run the largest organ, the fullest logbook, the longest names and the
+costliest posts. They need a few gigabytes of memory and of disk.

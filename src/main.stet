@@ -11,6 +11,8 @@
 //   stored, and the claims on `work_list.ranked_jobs` and `history.summarize` cover the counting.
 // - Someone reads another voicer's records. The claim below and those in access.stet refuse that.
 // - Someone changes another voicer's records. `State.rules` is proved for every route.
+// - One voicer's slow post or amendment holds up everyone's writes. The last claim below and
+//   test/neighbours.py keep that work out of the store's changes.
 
 import cores
 import settings

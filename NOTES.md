@@ -5,19 +5,13 @@
    can take 1.6 GB of memory, from requests of a few hundred bytes, and its descriptions 0.5 GB
    more. Once memory is three quarters full, every voicer's new records are refused. Joining by
    invitation would stop that, and a quota in bytes would slow it.
-2. **Should a pipe be work if its only reading since it was tuned is far out?** Today it isn't, even
-   if that's 20 cents and months later: it's `unknown` and off pitch, since drift takes two
-   readings. It could be listed as a job of another kind, or an adjustment be taken to leave a pipe
-   in tune.
-3. **Should a pipe that swings be work?** One that's read at 0, +20, -20 and 0 cents is `steady`,
-   since only its first and latest readings count. It could be judged by its widest swing.
-4. **Should an amendment be able to change the note of a pipe that has readings?** Today it can. So
+2. **Should an amendment be able to change the note of a pipe that has readings?** Today it can. So
    adding an octave to the bottom of a rank leaves its readings with the wrong pipes, and the next
    visit shows drifts of 1,200 cents. That could be refused, or readings could follow their notes.
    Until then, enter the new pipes as a rank of their own.
-5. **Should the church be told 100 percent when few pipes can be judged?** Today one steady pipe is
+3. **Should the church be told 100 percent when few pipes can be judged?** Today one steady pipe is
    enough, beside a count of the `unknown` ones. The percentage could wait for most of the organ.
-6. **Should `"pipe": null` in an adjustment mean the whole rank?** Today a null is the same as a
+4. **Should `"pipe": null` in an adjustment mean the whole rank?** Today a null is the same as a
    field that's left out, so a client's slip takes the whole rank off the work list, until that post
    is deleted. It could be refused, though some clients send a null for each field that they don't
    use.
@@ -50,7 +44,8 @@
   Within one post, only that one is kept.
 - A post with any mistake in it saves nothing. A reading's address has to lead to just one pipe.
 - A reading is never refused for being far from its target. A wrong one is undone by deleting its post.
-- A pipe that drifts and comes back is steady. So is one that holds still while its rank moves.
+- Drift takes two readings, so one reading since an adjustment gives `unknown`, however far out it is.
+- A pipe that swings and comes back is steady. So is one that holds still while its rank moves.
 - A pipe with no readings, or with the same one nearest to both dates, counts as not having moved,
   so a rank's shift only shows if more than half of its pipes were read. A rank of one pipe never
   shifts as a whole.

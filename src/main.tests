@@ -460,6 +460,27 @@ test "a reading at the moment of an adjustment has no part in a rank's shift" {
   })
 }
 
+test "one reading since an adjustment gives no verdict, however far out it is" {
+  with_server(() => {
+    flute = add_flute(pipes: 1)
+    flute.measure(march, [0.0])
+    flute.retune(after_march, 1, 1)
+    flute.measure(october, [20.0])
+    expect flute.jobs() == [] and flute.count("unknown") == 1 and flute.count("off_pitch") == 1
+  })
+}
+
+test "a pipe that swings and comes back is steady" {
+  with_server(() => {
+    flute = add_flute(pipes: 1)
+    for (visit, error) in [(march, 0.0), (july, 20.0), (july_noon, -20.0), (october, 0.0)] {
+      flute.measure(visit, [error])
+    }
+
+    expect flute.jobs() == [] and flute.count("steady") == 1
+  })
+}
+
 fn Address.as_json(self) -> json.Writer {
   var fields = json.object()
   if @rank is some(rank) { fields = fields.put("rank", rank) }

@@ -302,7 +302,7 @@ test "the summary counts each pipe once, however many stops share it" {
   })
 }
 
-// An organ with one rank, for the scenes about retuning part of it.
+// An organ with a Flute and seldom more, for the scenes about retuning or amending one rank.
 data Flute { voicer: TestClient, organ: Text }
 
 // A date and time in 2026, and how warm the church is.
@@ -310,34 +310,47 @@ data Visit { at: Str, celsius: Int }
 
 const march = Visit { at: "2026-03-01T10:00:00Z", celsius: 16 }
 const july = Visit { at: "2026-07-01T10:00:00Z", celsius: 24 }
+const cool_july = Visit { at: july.at, celsius: 16 }
 const july_noon = Visit { at: "2026-07-01T12:00:00Z", celsius: 24 }
 const october = Visit { at: "2026-10-01T10:00:00Z", celsius: 16 }
 const after_march = "2026-03-01T11:00:00Z"
 const after_july = "2026-07-01T11:00:00Z"
 
-fn flute_json(pipes: Int) -> Text {
-  description = `
-    {
-      "name": "St Anne's", "tuning": {"a4_hz": 440, "celsius": 16},
-      "ranks": {"Flute": {"pipes": SIZE, "lowest_note": "C2", "cents_per_degree": 3}}
-    }
-    `
+// A rank's name, its number of pipes and its lowest note.
+type Compass = (Str, Int, Str)
 
-  description.replace("SIZE", "{pipes}")
+fn json_with(ranks: [Compass]) -> Text {
+  var described = json.object()
+  for (name, pipes, lowest_note) in ranks {
+    rank = json.object().put("pipes", pipes).put("lowest_note", lowest_note)
+    described = described.object(name, rank.put("cents_per_degree", 3))
+  }
+
+  tuning = json.object().put("a4_hz", 440).put("celsius", 16)
+  json.object()
+    .put("name", "St Anne's")
+    .object("tuning", tuning)
+    .object("ranks", described)
+    .finish()
 }
 
-fn add_flute(pipes: Int = 5) -> Flute {
+fn flute_json(pipes: Int) -> Text { json_with([("Flute", pipes, "C2")]) }
+
+fn add_described(description: Str) -> Flute {
   voicer = sign_up("ann")
-  id = voicer.post("/organs", flute_json(pipes)).text_at("id")
+  id = voicer.post("/organs", description).text_at("id")
   Flute { voicer, organ: "/organs/{id}" }
 }
 
-// Posts how many cents each pipe is from its target, from pipe 1 up. Pipe 34 is A4.
-fn Flute.measure(self, visit: Visit, errors: [F64]) {
+fn add_flute(pipes: Int = 5) -> Flute { add_described(flute_json(pipes)) }
+
+// Posts how many cents each pipe is from its target, from pipe 1 up. That pipe is `above_c2`
+// semitones above C2, which is 33 below A4.
+fn Flute.measure(self, visit: Visit, errors: [F64], rank: Str = "Flute", above_c2: Int = 0) {
   readings = List
     .filled_by(errors.size, i => {
-      cents = F64(100 * (i - 33) + 3 * (visit.celsius - 16)) + errors[i]
-      "\{\"rank\": \"Flute\", \"pipe\": {i + 1}, \"hz\": {440.0 * (cents / 1200.0).exp2()}}"
+      cents = F64(100 * (above_c2 + i - 33) + 3 * (visit.celsius - 16)) + errors[i]
+      "\{\"rank\": \"{rank}\", \"pipe\": {i + 1}, \"hz\": {440.0 * (cents / 1200.0).exp2()}}"
     })
     .join(",")
 
@@ -755,6 +768,59 @@ test "an amendment can't drop a pipe that was read or adjusted, but can drop any
     expect flute.voicer.put(flute.organ, flute_json(5).replace("Flute", "Gamba")).status() == 409
     expect flute.voicer.put(flute.organ, flute_json(3)).status() == 409
     expect flute.voicer.put(flute.organ, flute_json(4)).status() == 200
+  })
+}
+
+// The status, and the error if there is one.
+fn outcome(reply: Reply) -> Text {
+  status = reply.status()
+  if status < 400 { "{status}" } else { "{status} {reply.text_at("error")}" }
+}
+
+fn Flute.amend(self, ranks: [Compass]) -> Reply { @voicer.put(@organ, json_with(ranks)) }
+
+test "a bass octave can't be added below pipes that were read, but can be a rank of its own" {
+  with_server(() => {
+    flute = add_described(json_with([("Flute", 5, "C3")]))
+    flute.measure(march, [0.0; 5], above_c2: 12)
+    as_it_was = flute.voicer.get(flute.organ).body
+
+    refused = flute.amend([("Flute", 17, "C2")])
+    expect outcome(refused) == "409 notes_moved"
+    message = refused.text_at("message")
+    expect message.contains("Flute") and message.contains("the new pipes as a rank of their own")
+    expect flute.voicer.get(flute.organ).body == as_it_was
+
+    expect outcome(flute.amend([("Flute", 5, "C3"), ("Flute bass", 12, "C2")])) == "200"
+    flute.measure(cool_july, [0.0; 5], above_c2: 12)
+    flute.measure(cool_july, [0.0; 12], rank: "Flute bass")
+    expect flute.jobs() == [] and flute.count("steady") == 5 and flute.count("unknown") == 12
+  })
+}
+
+test "a rank that was read can have a new size or a new lowest note, however that's spelled" {
+  with_server(() => {
+    flute = add_described(json_with([("Flute", 5, "C#3")]))
+    flute.measure(march, [0.0; 5], above_c2: 13)
+    expect outcome(flute.amend([("Flute", 4, "C#2")])) == "409 pipe_in_use"
+    expect outcome(flute.amend([("Flute", 17, "Db3")])) == "200"
+    expect outcome(flute.amend([("Flute", 17, "C#2")])) == "200"
+
+    first = flute.voicer.get("{flute.organ}/pipes?rank=Flute&pipe=1")
+    expect first.text_at("pipes.0.note") == "C#2"
+    expect first.json_at("pipes.0.latest.off_cents") == "1200.00"
+  })
+}
+
+test "an adjustment holds its own rank's notes in place, until it's deleted" {
+  with_server(() => {
+    flute = add_described(json_with([("Flute", 5, "C3"), ("Oboe", 5, "C3")]))
+    adjusted = adjust(flute.voicer, flute.organ, march.at, `{"rank": "Flute", "pipe": 1}`)
+    expect outcome(flute.amend([("Flute", 5, "C3"), ("Oboe", 17, "C2")])) == "200"
+    expect outcome(flute.amend([("Flute", 17, "C2"), ("Oboe", 17, "C2")])) == "409 notes_moved"
+
+    expect flute.voicer.delete("{flute.organ}/logbook/{adjusted.text_at("id")}").status() == 204
+    expect outcome(flute.amend([("Flute", 17, "C2"), ("Oboe", 17, "C2")])) == "200"
   })
 }
 

@@ -824,6 +824,122 @@ test "an adjustment holds its own rank's notes in place, until it's deleted" {
   })
 }
 
+const rank_names: [Str; 2] = ["Flute", "Oboe"]
+const spellings: [Str; 4] = ["C#2", "Db2", "C#3", "D3"]
+
+type RankIndex = Int where 0 <= it < 2
+type Spelling = Int where 0 <= it < 4
+type FewPipes = Int where 1 <= it <= 3
+
+data Shape { pipes: FewPipes, lowest: Spelling }
+
+fn Shape.lowest_note(self) -> Text { spellings[@lowest].replace("Db", "C#") }
+
+fn compasses(shapes: [Shape; 2]) -> List<Compass> {
+  List.filled_by(2, i => (rank_names[i], Int(shapes[i].pipes), spellings[shapes[i].lowest]))
+}
+
+type Rebuilding = amend([Shape; 2]) | log(RankIndex, FewPipes, is_reading: Bool) | delete(Size)
+type Rebuildings = List<Rebuilding> where it.size <= 16
+
+// An entry that's about one pipe.
+data Logged { id: Text, rank: RankIndex, pipe: Int }
+
+fn Flute.log(self, rank: RankIndex, pipe: Int, is_reading: Bool) -> Logged {
+  given = "\"rank\": \"{rank_names[rank]}\", \"pipe\": {pipe}"
+  reply = if is_reading {
+    @voicer.post("{@organ}/readings", oboe_readings.replace(`"rank": "Oboe", "pipe": 5`, given))
+  } else {
+    adjust(@voicer, @organ, march.at, "\{{given}}")
+  }
+
+  Logged { id: reply.text_at("id"), rank, pipe }
+}
+
+fn Flute.note_of(self, logged: Logged) -> Text {
+  query = "rank={rank_names[logged.rank]}&pipe={logged.pipe}"
+  @voicer.get("{@organ}/pipes?{query}").text_at("pipes.0.note")
+}
+
+fn due_outcome(was: [Shape; 2], amended: [Shape; 2], logbook: [Logged]) -> Str {
+  if logbook.any(logged => logged.pipe > amended[logged.rank].pipes) { return "409 pipe_in_use" }
+
+  changes_both = logbook.any(logged => {
+    (from, to) = (was[logged.rank], amended[logged.rank])
+    from.pipes != to.pipes and from.lowest_note() != to.lowest_note()
+  })
+
+  if changes_both { "409 notes_moved" } else { "200" }
+}
+
+test "resizing a rank never changes the note of a pipe in its logbook" (steps: Rebuildings) {
+  set_time_limit(120s)
+  with_server(() => {
+    var shapes = [Shape { pipes: 2, lowest: 0 }; 2]
+    flute = add_described(json_with(compasses(shapes)))
+    var logbook: List<Logged> = [flute.log(0, 1, true)]
+    for step in steps {
+      match step {
+        :log(rank, pipe, is_reading) =>
+          logbook.push(flute.log(rank, min(pipe, shapes[rank].pipes), is_reading))
+        :delete(which) => if not logbook.is_empty() {
+          gone = logbook.remove(which % logbook.size)
+          expect flute.voicer.delete("{flute.organ}/logbook/{gone.id}").status() == 204
+        }
+        :amend(amended) => {
+          resized =
+            logbook.filter(logged => shapes[logged.rank].pipes != amended[logged.rank].pipes)
+          notes = resized.map(logged => flute.note_of(logged))
+          reply = flute.amend(compasses(amended))
+          expect resized.map(logged => flute.note_of(logged)) == notes
+          expect outcome(reply) == due_outcome(shapes, amended, logbook)
+          if reply.status() == 200 { shapes = amended }
+        }
+      }
+    }
+  })
+}
+
+// Adds a stop whose keys sound the Flute's pipes from this one up.
+fn with_stop(description: Str, first_pipe: Int, keys: Int) -> Text {
+  draw = json.object().put("rank", "Flute").put("first_pipe", first_pipe).put("last_key", keys)
+  description.replace(`"ranks"`, `"stops": {"Flute 8": [` + draw.finish() + `]}, "ranks"`)
+}
+
+test "a key that's read while a bass octave is added never has its reading put to another note" {
+  with_server(() => {
+    flute = add_described(with_stop(json_with([("Flute", 5, "A4")]), first_pipe: 1, keys: 5))
+    extended = with_stop(json_with([("Flute", 17, "A3")]), first_pipe: 13, keys: 5)
+    in_tune = oboe_readings.replace(
+      `"rank": "Oboe", "pipe": 5, "hz": 554`,
+      `"stop": "Flute 8", "key": 1, "hz": 440`,
+    )
+
+    outcomes = simulate(only: [], () => tasks.map_index(2, i => match i {
+      0 => flute.voicer.post("{flute.organ}/readings", in_tune)
+      else => flute.voicer.put(flute.organ, extended)
+    })).map(reply => outcome(reply))
+
+    expect flute.count("off_pitch") == 0
+    expect outcomes == ["201", "409 notes_moved"]
+      or outcomes == ["409 notes_moved", "200"]
+      or outcomes == ["201", "200"]
+  })
+}
+
+test "of a new size and a new lowest note that are sent at once, the second would change both" {
+  with_server(() => {
+    flute = add_described(json_with([("Flute", 5, "C3")]))
+    flute.measure(march, [0.0; 5], above_c2: 12)
+    outcomes = simulate(only: [], () => tasks.map_index(2, i => match i {
+      0 => flute.amend([("Flute", 17, "C3")])
+      else => flute.amend([("Flute", 5, "C2")])
+    })).map(reply => outcome(reply))
+
+    expect outcomes.sorted() == ["200", "409 notes_moved"]
+  })
+}
+
 // Creates one voicer. The next tests find each route by themselves, and copy these requests.
 fn set_up_customer(name: Str) -> Customer {
   (owner, spare) = (sign_up(name), log_in(name))

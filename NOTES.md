@@ -5,13 +5,9 @@
    can take 1.6 GB of memory, from requests of a few hundred bytes, and its descriptions 0.5 GB
    more. Once memory is three quarters full, every voicer's new records are refused. Joining by
    invitation would stop that, and a quota in bytes would slow it.
-2. **Should an amendment be able to change the note of a pipe that has readings?** Today it can. So
-   adding an octave to the bottom of a rank leaves its readings with the wrong pipes, and the next
-   visit shows drifts of 1,200 cents. That could be refused, or readings could follow their notes.
-   Until then, enter the new pipes as a rank of their own.
-3. **Should the church be told 100 percent when few pipes can be judged?** Today one steady pipe is
+2. **Should the church be told 100 percent when few pipes can be judged?** Today one steady pipe is
    enough, beside a count of the `unknown` ones. The percentage could wait for most of the organ.
-4. **Should `"pipe": null` in an adjustment mean the whole rank?** Today a null is the same as a
+3. **Should `"pipe": null` in an adjustment mean the whole rank?** Today a null is the same as a
    field that's left out, so a client's slip takes the whole rank off the work list, until that post
    is deleted. It could be refused, though some clients send a null for each field that they don't
    use.
@@ -28,6 +24,8 @@
 8. Adjusting some pipes, later than all of their rank's readings, never changes the verdict or the
    rank shift of any other pipe.
 9. What an adjustment did to a pipe's pitch never counts as movement, of that pipe or of its rank.
+10. An amendment that changes the size of a rank never changes the note of a pipe of that rank
+    that's in the logbook.
 
 ## Other rules
 - A pipe that's out of tune but holding still isn't work. It's reported as off pitch, and the
@@ -54,8 +52,8 @@
   with a rank's own job before those of its wanderers.
 - The summary's `percent_steady` leaves out `unknown` pipes, and is rounded down. Its
   `last_measured` leaves out each pipe's readings from before it was last adjusted.
-- Amending an organ reassesses its whole logbook by the new description. Readings stay with their
-  rank's name and pipe number, so a pipe that's in the logbook can't be removed, nor its rank renamed.
+- A post that overlaps an amendment gets 409 `notes_moved` if the amendment has just changed both the
+  size and the lowest note of one of its ranks. It saves nothing, and can be sent again.
 - A rank's pipes are a semitone apart, so a mixture rank that breaks back is entered as one rank for
   each run between breaks. A temperament is shifted as a whole to keep A4 at `a4_hz`.
 - Temperatures have up to two decimal places and are from -50 to 70 °C. Offsets, tolerances and

@@ -65,6 +65,19 @@ An **organ** has a `name` and these fields. Those in brackets are optional.
   twelfth has C2 and 3.
 - (`stops`), by name: runs of keys, each with a `rank`, (`first_key`), `last_key` and (`first_pipe`).
 
+## Amending an organ
+The whole logbook is reassessed by the new description. Readings stay with their rank's name and
+pipe number, so these get 409 and save nothing:
+- `pipe_in_use`: removing a pipe that's in the logbook, or renaming its rank.
+- `notes_moved`: otherwise, changing both the `lowest_note` and the number of `pipes` of a rank that
+  has any reading or adjustment. To add a bass octave, enter the new pipes as a rank of their own.
+  Another spelling of the same note is no change.
+
+**A new `lowest_note` alone is taken as correcting a slip in the description,** so the rank's old
+readings are then judged against the new notes. The service can't tell that from pipes that were
+really moved or added. So don't add a bass octave in two amendments, one for the size and one for
+the note: both are accepted, and the next visit shows drift that never happened.
+
 ## How a pipe is judged
 Its target is its pitch in the tuning scheme, plus its rank's offset, plus `cents_per_degree` for
 each degree above the scheme's temperature. Its **drift** is the change in its distance from that
@@ -135,9 +148,9 @@ For the cost of a post:
   it's given into its reply, is only tested. That includes the frequency to tune a pipe to.
 - Of readings with the same time, the last in a pipe's history is proved to count. That entries
   reach the history in the order of posting is only tested.
-- The test of whether an amended organ still has an entry's pipes is proved. That every amendment
-  and post is put to it, even when they overlap, and that each key of a stop has a pipe, are only
-  tested.
+- Two tests of an amendment are proved: whether the organ still has an entry's pipes, and whether a
+  rank that's resized keeps its notes. That every amendment is put to them for its whole logbook, and
+  every post that overlaps one, is only tested. So is that each key of a stop has a pipe.
 
 ### Checked at run time
 A voicer's quotas are checked as each write is saved.

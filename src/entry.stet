@@ -45,6 +45,15 @@ pub fn Entry.pipes_adjusted(self) -> Size { @adjusted.map((_, pipes) => pipes.si
 
 pub fn Entry.pipes_read(self) -> Size { @readings.map((_, pipes) => pipes.size).sum() }
 
+// The ranks that the entry is about.
+pub fn Entry.ranks(self) -> List<Name> {
+  claim every pipe: Pipe {
+    if @adjusts(pipe) or @reading_of(pipe) is not none { result.has(pipe.rank) }
+  }
+
+  @readings.keys() + @adjusted.keys()
+}
+
 // Whether the organ has every pipe that the entry is about.
 pub fn Entry.fits(self, organ: Organ) -> Bool {
   claim result == every name: Name {

@@ -38,7 +38,7 @@ fn entry_reply(id: Str, entry: Entry) -> EntryReply {
 // How far a voicer's clock may be ahead of the server's.
 const clock_allowance = 5m
 
-type Draft = made(Entry) | refused(error.Error)
+type Draft = made(Entry, from: Organ) | refused(error.Error)
 
 // Saves the entry that `make` builds from the organ. That can take a while, so it's done before the
 // change. A refusal waits for the change, so that a retry of a saved post still gets its first
@@ -51,20 +51,25 @@ fn add_entry(
 ) -> Response {
   draft = database.read(request, state => {
     organ = access.organ(state, access.viewer_for(caller), id)
-    Draft.made(make(organ))
+    Draft.made(make(organ), from: organ)
   }) catch problem {
     Draft.refused(problem)
   }
 
   database.write(request, caller, (state, tx) => {
     viewer = access.writer_for(tx)
-    entry = match draft {
-      :made(made) => made
+    (entry, made_from) = match draft {
+      :made(made, from) => (made, from)
       :refused(problem) => fail problem
     }
 
-    if not entry.fits(access.organ(state, viewer, id)) {
+    organ = access.organ(state, viewer, id)
+    if not entry.fits(organ) {
       fail error.bad_request("names a pipe that has just been removed", code: "no_pipe")
+    }
+
+    if made_from.renumbered_rank(organ, entry.ranks()) is not none {
+      fail error.conflict("names a rank whose notes have just been moved", code: "notes_moved")
     }
 
     // An entry with a mistyped year would stay the latest, and hide all the real ones.

@@ -7,6 +7,8 @@
 //   `findings.retuning_spares_other_pipes` and `findings.only_own_changes_count` rule those out.
 // - A reading or an adjustment misses its pipe, or reaches another. The claims in address.stet,
 //   logbook.stet and history.stet follow it from the post to the finding.
+// - Resizing a rank leaves its readings with other notes. `Organ.renumbered_rank` is proved to find
+//   that, for an amendment and for a post that overlaps one.
 // - A shared pipe is counted twice. address.stet turns stops and keys into pipes before anything is
 //   stored, and the claims on `work_list.ranked_jobs` and `history.summarize` cover the counting.
 // - Someone reads another voicer's records. The claim below and those in access.stet refuse that.

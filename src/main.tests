@@ -692,6 +692,19 @@ test "an amendment is put to every entry, wherever it is in the logbook" {
   })
 }
 
+test "a rank's notes are held by any entry, but a removed pipe in any other is reported first" {
+  position = each(0..3)
+  with_server(() => {
+    flute = add_described(json_with([("Flute", 5, "C2"), ("Oboe", 5, "C2")]))
+    for i in 0..3 {
+      flute.measure(march, [0.0; 5], rank: if i == position { "Flute" } else { "Oboe" })
+    }
+
+    expect outcome(flute.amend([("Flute", 17, "C1"), ("Oboe", 5, "C2")])) == "409 notes_moved"
+    expect outcome(flute.amend([("Flute", 17, "C1"), ("Oboe", 4, "C2")])) == "409 pipe_in_use"
+  })
+}
+
 test "an amendment isn't put to the entries of the voicer's other organs" {
   with_server(() => {
     ann = sign_up("ann")

@@ -82,6 +82,29 @@ pub fn Organ.can_sound(self, draw: Draw) -> Bool {
 
 pub fn Rank.note(self, number: PipeNumber) -> Note { Note { midi: @lowest_note.midi + number - 1 } }
 
+// For the claims, whether each pipe that the rank keeps has the note that it had, if it's resized.
+pub spec fn Organ.keeps_notes(self, amended: Organ, name: Name) -> Bool {
+  was = @ranks.get(name) else return true
+  now = amended.ranks.get(name) else return true
+  was.pipes == now.pipes or every i in 0..min(was.pipes, now.pipes) {
+    was.lowest_note.midi + i == now.lowest_note.midi + i
+  }
+}
+
+// The first of these ranks to which the amendment gives both another size and another lowest note.
+// Its pipes' numbers would pass to other pipes, where a new lowest note alone only corrects a slip.
+pub fn Organ.renumbered_rank(self, amended: Organ, names: [Name]) -> Name? {
+  claim (result is none) == every name in names { @keeps_notes(amended, name) }
+  claim if result is some(name) { names.has(name) and not @keeps_notes(amended, name) }
+
+  names.first_where(name => {
+    @ranks.get(name) is some(was)
+      and amended.ranks.get(name) is some(now)
+      and was.pipes != now.pipes
+      and was.lowest_note != now.lowest_note
+  })
+}
+
 fn Tuning.tempering(self, note: Note) -> Cents { pitch.exact(@temperament[note.degree()]) }
 
 // The temperament is moved as a whole so that A4 is at `a4_hz`, whichever note its table is from.

@@ -6,7 +6,7 @@ import server/http { Created, Reply, Request, Response, SignedIn }
 import server/private_rows { Private }
 import server/verbs { Verbs }
 import ./access { Viewer }
-import ./organ { Organ }
+import ./organ { Name, Organ }
 import ./state { database, State }
 
 pub fn add_routes(edit router: http.Router<Text>) {
@@ -61,15 +61,35 @@ fn show(caller: SignedIn<Text>, request: Request, id: Str) -> OrganReply {
   })
 }
 
-// The id of the last entry before any that doesn't fit the organ, or "" if there's none.
-fn fits_through(state: State, viewer: Viewer, id: Str, organ: Organ) -> Text {
-  var last = ""
-  for row in state.logbook.all().under(viewer.key(id)) {
-    if not viewer.open(row.value()).fits(organ) { break }
-    last = row.key().2
+// How far an amendment has been put to the logbook, and the ranks that those entries are about.
+data Checked { last_entry: Text = "", ranks: Set<Name> = Set() }
+
+// Goes on through the logbook, and returns false if it stops at an entry that doesn't fit.
+fn Checked.go_on(edit self, state: State, viewer: Viewer, id: Str, amended: Organ) -> Bool {
+  for row in state.logbook.all().under(viewer.key(id)).after(viewer.entry_key(id, @last_entry)) {
+    entry = viewer.open(row.value())
+    if not entry.fits(amended) { return false }
+    @ranks.extend(entry.ranks())
+    @last_entry = row.key().2
   }
 
-  last
+  true
+}
+
+fn check_amendment(state: State, viewer: Viewer, id: Str, amended: Organ, take checked: Checked) {
+  stored = access.organ(state, viewer, id)
+  if not checked.go_on(state, viewer, id, amended) {
+    fail error.conflict("a pipe that's in the logbook can't be removed", code: "pipe_in_use")
+  }
+
+  if stored.renumbered_rank(amended, checked.ranks.keys()) is some(name) {
+    problem = error.conflict(
+      "can't change both its size and its lowest note, so enter the new pipes as a rank of their own",
+      code: "notes_moved",
+    )
+
+    fail error.with_field(problem, "ranks.{name}")
+  }
 }
 
 fn amend(caller: SignedIn<Text>, request: Request, id: Str, organ: Organ) -> Response {
@@ -77,18 +97,15 @@ fn amend(caller: SignedIn<Text>, request: Request, id: Str, organ: Organ) -> Res
 
   // A logbook can be long, so it's gone through before the change, which only looks at the rest.
   // Entries are never edited, and one that's posted meanwhile has a later id.
-  checked =
-    database.read(request, state => fits_through(state, access.viewer_for(caller), id, organ))
+  checked = database.read(request, state => {
+    var so_far = Checked {}
+    _ = so_far.go_on(state, access.viewer_for(caller), id, organ)
+    so_far
+  })
 
   database.write(request, caller, (state, tx) => {
     viewer = access.writer_for(tx)
-    _ = access.organ(state, viewer, id)
-    for row in state.logbook.all().under(viewer.key(id)).after(viewer.entry_key(id, checked)) {
-      if not viewer.open(row.value()).fits(organ) {
-        fail error.conflict("a pipe that's in the logbook can't be removed", code: "pipe_in_use")
-      }
-    }
-
+    check_amendment(state, viewer, id, organ, checked)
     state.organs.put(viewer.key(id), Private(tx.user_id, organ))
     http.json_of(200, OrganReply { id, organ: Flat(organ) })
   })

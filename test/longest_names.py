@@ -62,6 +62,8 @@ def heaviest_logbook(voicer):
     assert voicer("GET", f"{organ}/summary")["total"]["steady"] == len(ranks)
     assert len(voicer("GET", f"{organ}/history?stop=0")["events"]) == ENTRIES
     voicer("PUT", organ, description)
+    description["ranks"][ranks[-1]].update(pipes=13, lowest_note="C1")
+    assert ranks[-1] in voicer("PUT", organ, description, 409)["message"]
     voicer("DELETE", organ, None, 204)
 
 

@@ -953,6 +953,50 @@ test "of a new size and a new lowest note that are sent at once, the second woul
   })
 }
 
+// Pipes 3 and 40 have wandered, and the stop "Flute 8" sounds all 61.
+fn add_flute_with_wanderers() -> Flute {
+  flute = add_described(with_stop(flute_json(61), first_pipe: 1, keys: 61))
+  flute.measure(march, [0.0; 61])
+  var errors = [0.0; 61]
+  errors[2] = 9.0
+  errors[39] = -12.0
+  flute.measure(cool_july, errors)
+  flute
+}
+
+test "a null pipe or key doesn't take a whole rank off the work list" {
+  with_server(() => {
+    flute = add_flute_with_wanderers()
+    slips = [
+      (`{"rank": "Flute", "pipe": 3}, {"rank": "Flute", "pipe": null}`, "pipes[1].pipe"),
+      (`{"stop": "Flute 8", "key": null}`, "pipes[0].key"),
+    ]
+
+    for (pipes, field) in slips {
+      reply = adjust(flute.voicer, flute.organ, after_july, pipes)
+      expect reply.status() == 400 and reply.text_at("field") == field
+    }
+
+    expect flute.voicer.get("{flute.organ}/logbook").int_at("entries.size") == 2
+    expect flute.jobs() == ["wanderer -12.00 [40]", "wanderer 9.00 [3]"]
+  })
+}
+
+test "any other null in an address counts as a field that's left out" {
+  with_server(() => {
+    flute = add_flute_with_wanderers()
+    cases = [
+      (`{"rank": "Flute", "pipe": 3, "stop": null, "key": null}`, 1),
+      (`{"stop": "Flute 8", "key": 40, "rank": null, "pipe": null}`, 1),
+      (`{"rank": "Flute", "stop": null}`, 61),
+    ]
+
+    for (pipes, count) in cases {
+      expect adjust(flute.voicer, flute.organ, after_july, pipes).int_at("pipes_adjusted") == count
+    }
+  })
+}
+
 // Creates one voicer. The next tests find each route by themselves, and copy these requests.
 fn set_up_customer(name: Str) -> Customer {
   (owner, spare) = (sign_up(name), log_in(name))

@@ -1,4 +1,5 @@
 // These tests run the real server on a simulated network, disk and clock.
+import arrays
 import json
 import tasks
 import server/access_test { Customer }
@@ -994,6 +995,56 @@ test "any other null in an address counts as a field that's left out" {
     for (pipes, count) in cases {
       expect adjust(flute.voicer, flute.organ, after_july, pipes).int_at("pipes_adjusted") == count
     }
+  })
+}
+
+type Sent = left_out | as_null | as_value
+
+// An address of pipe 2 of the Flute, with its rank, pipe, stop and key each sent in one way.
+fn address_sent(ways: [Sent; 4]) -> Text {
+  fields = [("rank", `"Flute"`), ("pipe", "2"), ("stop", `"Flute 8"`), ("key", "2")]
+  members = numbers(0, 3).filter(i => ways[i] is not :left_out).map(i => {
+    (name, value) = fields[i]
+    "\"{name}\": {if ways[i] is :as_null { "null" } else { value }}"
+  })
+
+  "\{{members.join(", ")}}"
+}
+
+test "however an address is sent, it only adjusts a whole rank or stop by leaving out its number" {
+  with_server(() => {
+    flute = add_described(with_stop(flute_json(5), first_pipe: 1, keys: 5))
+    var saved = 0
+    for choice in 0..81 {
+      ways = arrays.map([1, 3, 9, 27], place => Sent.all[choice / place % 3])
+      [_, pipe, stop, key] = ways
+      (number, field) = if stop is :as_value { (key, "key") } else { (pipe, "pipe") }
+
+      sent = address_sent(ways)
+      reply = adjust(flute.voicer, flute.organ, march.at, sent)
+      if reply.status() == 201 {
+        expect reply.int_at("pipes_adjusted") == if number is :left_out { 5 } else { 1 }
+        saved += 1
+      }
+
+      // It's compared with the same address without its nulls, and then sent as a repeat of that.
+      plain =
+        address_sent(arrays.map(ways, way => if way is :as_null { Sent.left_out } else { way }))
+      expected = adjust(flute.voicer, flute.organ, march.at, plain)
+      if expected.status() == 201 { saved += 1 }
+      if number is not :as_null {
+        expect outcome(reply) == outcome(expected)
+        continue
+      }
+
+      expect reply.status() == 400 and reply.text_at("field") == "pipes[0].{field}"
+      if expected.status() == 201 {
+        repeated = adjust(flute.voicer, flute.organ, march.at, "{plain}, {sent}")
+        expect repeated.status() == 400 and repeated.text_at("field") == "pipes[1].{field}"
+      }
+    }
+
+    expect flute.voicer.get("{flute.organ}/logbook?limit=200").int_at("entries.size") == saved
   })
 }
 

@@ -7,10 +7,6 @@
    invitation would stop that, and a quota in bytes would slow it.
 2. **Should the church be told 100 percent when few pipes can be judged?** Today one steady pipe is
    enough, beside a count of the `unknown` ones. The percentage could wait for most of the organ.
-3. **Should `"pipe": null` in an adjustment mean the whole rank?** Today a null is the same as a
-   field that's left out, so a client's slip takes the whole rank off the work list, until that post
-   is deleted. It could be refused, though some clients send a null for each field that they don't
-   use.
 
 ## Rules that must always hold
 1. A change that temperature explains never puts a pipe on the work list.

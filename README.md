@@ -56,6 +56,10 @@ An **address** is a `rank` and perhaps a `pipe`, or a `stop` and perhaps a `key`
 stop to pick out one rank of a mixture. Pipes and keys are numbered from 1, at the bottom. Send a
 write with an `idempotency-key` header to make it safe to retry.
 
+To adjust a whole rank or stop, leave the number out. An adjustment gets 400, and saves nothing, for
+`"pipe": null` in an address that has no stop, or `"key": null` in one that has a stop. Any other
+null counts as a field that's left out.
+
 An **organ** has a `name` and these fields. Those in brackets are optional.
 - `tuning`: `a4_hz`, the `celsius` at which it stands at that pitch, and (`temperament`), which is
   how many cents each note from C to B is from equal temperament.
@@ -104,6 +108,8 @@ since it was adjusted is further from its target than the tolerance.
 From a post to a pipe's history:
 - An address gives exactly the pipes that it leads to, each once. An adjustment's entry has those
   pipes and no others. A post of readings keeps each pipe's last one, with its own temperature.
+- An adjustment never takes a null `pipe` for a whole rank, or a null `key` for a whole stop. Reading
+  an address and its nulls from the post is only tested.
 - A pipe is judged by all that its organ's logbook says about it, and by nothing else.
 - Its target is made of the scheme's pitch for its note, the scheme's temperature, and its rank's
   harmonic, offset and response.

@@ -6,7 +6,7 @@ import server/http { Created, Reply, Request, Response, SignedIn }
 import server/private_rows { Private }
 import server/verbs { Verbs }
 import ./access
-import ./address { Address, Pipe }
+import ./address { Address, Mistake, Pipe, SentAddress }
 import ./entry { Entry, Measurement, Remark }
 import ./organ { Organ }
 import ./pitch { Celsius, Hertz }
@@ -137,18 +137,30 @@ fn add_readings(caller: SignedIn<Text>, request: Request, id: Str, new: NewReadi
   add_entry(caller, request, id, organ => new.entry(organ))
 }
 
-type SomeAddresses = List<Address> where not it.is_empty(), "can't be empty"
+type SomeAddresses = List<SentAddress> where not it.is_empty(), "can't be empty"
 data NewAdjustment is Json { at: Moment, remark: Remark = "", pipes: SomeAddresses }
 
 fn NewAdjustment.entry(self, organ: Organ) -> Entry {
   claim if fails {
-    any given in @pipes { address.pipes_at(organ, given) fails _ }
+    any sent in @pipes {
+      sent.null_number() is not none or address.pipes_at(organ, sent.without_nulls()) fails _
+    }
+  }
+
+  // A null never stands for a whole rank or stop.
+  claim if succeeds {
+    every sent in @pipes {
+      given = sent.without_nulls()
+      if given.pipe is none and given.key is none {
+        if given.stop is none { sent.pipe is none } else { sent.key is none }
+      }
+    }
   }
 
   claim if succeeds { result.at == @at and result.readings.is_empty() }
   claim if succeeds {
     every pipe: Pipe {
-      result.adjusts(pipe) == any given in @pipes { given.leads_to(organ, pipe) }
+      result.adjusts(pipe) == any sent in @pipes { sent.without_nulls().leads_to(organ, pipe) }
     }
   }
 
@@ -156,13 +168,23 @@ fn NewAdjustment.entry(self, organ: Organ) -> Entry {
   claim before address.pipes_at(_, given) { address.pipes_at(_, given) never called }
 
   var entry = Entry { at: @at, remark: @remark }, seen = Set<Address>()
-  for index, given in @pipes {
+  for index, sent in @pipes {
     invariant every pipe: Pipe {
-      entry.adjusts(pipe) == any earlier in @pipes[..index] { earlier.leads_to(organ, pipe) }
+      entry.adjusts(pipe)
+        == any earlier in @pipes[..index] { earlier.without_nulls().leads_to(organ, pipe) }
     }
 
-    invariant every each: Address { seen.has(each) == @pipes[..index].has(each) }
+    invariant every each: Address {
+      seen.has(each) == any earlier in @pipes[..index] { earlier.without_nulls() == each }
+    }
 
+    invariant every each: Address { seen.has(each) or address.pipes_at(_, each) never called }
+
+    if sent.null_number() is some(field) {
+      fail Mistake.null_number.error("pipes[{index}].{field}")
+    }
+
+    given = sent.without_nulls()
     if not seen.add(given) { continue }
     pipes = address.pipes_at(organ, given) catch mistake { fail mistake.error("pipes[{index}]") }
     spec before = entry

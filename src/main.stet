@@ -7,6 +7,7 @@
 //   `findings.retuning_spares_other_pipes` and `findings.only_own_changes_count` rule those out.
 // - A reading or an adjustment misses its pipe, or reaches another. The claims in address.stet,
 //   logbook.stet and history.stet follow it from the post to the finding.
+// - A client's stray null adjusts a whole rank. A claim on `NewAdjustment.entry` rules that out.
 // - Resizing a rank leaves its readings with other notes. `Organ.renumbered_rank` is proved to find
 //   that, for an amendment and for a post that overlaps one.
 // - A shared pipe is counted twice. address.stet turns stops and keys into pipes before anything is

@@ -345,13 +345,21 @@ fn add_described(description: Str) -> Flute {
 
 fn add_flute(pipes: Int = 5) -> Flute { add_described(flute_json(pipes)) }
 
-// Posts how many cents each pipe is from its target, from pipe 1 up. That pipe is `above_c2`
-// semitones above C2, which is 33 below A4.
-fn Flute.measure(self, visit: Visit, errors: [F64], rank: Str = "Flute", above_c2: Int = 0) {
+// Posts how many cents each pipe is from its target, after the lowest `skipped`. Pipe 1 is
+// `above_c2` semitones above C2, which is 33 below A4.
+fn Flute.measure(
+  self,
+  visit: Visit,
+  errors: [F64],
+  rank: Str = "Flute",
+  above_c2: Int = 0,
+  skipped: Int = 0,
+) {
   readings = List
     .filled_by(errors.size, i => {
-      cents = F64(100 * (above_c2 + i - 33) + 3 * (visit.celsius - 16)) + errors[i]
-      "\{\"rank\": \"{rank}\", \"pipe\": {i + 1}, \"hz\": {440.0 * (cents / 1200.0).exp2()}}"
+      pipe = skipped + i + 1
+      cents = F64(100 * (above_c2 + pipe - 34) + 3 * (visit.celsius - 16)) + errors[i]
+      "\{\"rank\": \"{rank}\", \"pipe\": {pipe}, \"hz\": {440.0 * (cents / 1200.0).exp2()}}"
     })
     .join(",")
 
@@ -809,6 +817,7 @@ test "a bass octave can't be added below pipes that were read, but can be a rank
     flute.measure(cool_july, [0.0; 5], above_c2: 12)
     flute.measure(cool_july, [0.0; 12], rank: "Flute bass")
     expect flute.jobs() == [] and flute.count("steady") == 5 and flute.count("unknown") == 12
+    expect flute.voicer.get("{flute.organ}/summary").json_at("percent_steady") == "null"
   })
 }
 
@@ -1045,6 +1054,23 @@ test "however an address is sent, it only adjusts a whole rank or stop by leavin
     }
 
     expect flute.voicer.get("{flute.organ}/logbook?limit=200").int_at("entries.size") == saved
+  })
+}
+
+test "the church gets no percentage until more than half of the pipes can be judged" {
+  with_server(() => {
+    flute = add_flute(pipes: 60)
+    link = make_link(flute.voicer, flute.organ)
+    flute.measure(march, [0.0; 60])
+    flute.measure(cool_july, [0.0; 30])
+    at_half = flute.voicer.get("{flute.organ}/summary")
+    expect at_half.int_at("total.steady") == 30 and at_half.int_at("total.unknown") == 30
+    expect at_half.json_at("percent_steady") == "null"
+      and anonymous().get(link).body == at_half.body
+
+    flute.measure(Visit { at: after_july, celsius: 16 }, [9.0], skipped: 30)
+    past_half = flute.voicer.get("{flute.organ}/summary")
+    expect past_half.int_at("percent_steady") == 96 and anonymous().get(link).body == past_half.body
   })
 }
 

@@ -52,5 +52,6 @@ test "the work list and the summary agree with a plain model" (
 
   found = summarize(state, viewer, "organ")
   rows = found.ranks.map(rank => row(rank.rank, rank.tally.value)) + [row("total", found.total)]
-  expect rows == model.summary(steps, tolerance)
+  percent = found.percent_steady.map(number => "{number}") else "null"
+  expect rows + [percent] == model.summary(steps, tolerance)
 }

@@ -558,7 +558,8 @@ fn summary_rows(summary: Reply) -> List<Text> {
     "{summary.text_at("ranks.{i}.rank")} {fields.map(field => summary.int_at("ranks.{i}.{field}"))}"
   })
 
-  rows + ["total {fields.map(field => summary.int_at("total.{field}"))}"]
+  total = "total {fields.map(field => summary.int_at("total.{field}"))}"
+  rows + [total, summary.json_at("percent_steady")]
 }
 
 type Event =

@@ -196,9 +196,17 @@ fn counts(pipes: [Judged]) -> List<Int> {
   [pipes.size] + by_verdict + [pipes.count(pipe => pipe.is_off_pitch)]
 }
 
-// The counts for each rank and then for the organ, in the order that a summary has them.
+fn percent_steady(pipes: [Judged]) -> Text {
+  judged = pipes.filter(pipe => pipe.verdict != "unknown")
+  if judged.size <= pipes.size / 2 { return "null" }
+  "{100 * judged.count(pipe => pipe.verdict == "steady") / judged.size}"
+}
+
+// The counts for each rank and then for the organ, in the order that a summary has them, and then
+// the percentage.
 pub fn summary(steps: [Step], tolerance: Int) -> List<Text> {
   ranks = Rank.all.map(rank => judge_rank(steps, rank, tolerance))
   rows = Rank.all.map(rank => "{rank.title} {counts(ranks[Int(rank)])}")
-  rows + ["total {counts(ranks.flat_map(pipes => pipes))}"]
+  all_pipes = ranks.flat_map(pipes => pipes)
+  rows + ["total {counts(all_pipes)}", percent_steady(all_pipes)]
 }

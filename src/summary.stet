@@ -96,6 +96,13 @@ pub fn summarize(organ: Organ, ranks: [RankFindings]) -> Summary {
       and result.ranks[i].tally.value.is_of(ranks[i].findings, tolerance)
   }
 
+  // The church is given a percentage unless half or more of the pipes can't be judged.
+  claim (result.percent_steady is none) == (result.total.unknown * 2 >= result.total.pipes)
+  claim if result.percent_steady is some(percent) {
+    judged = result.total.pipes - result.total.unknown
+    percent * judged <= result.total.steady * 100 < (percent + 1) * judged
+  }
+
   // The church is only told 100 percent if no pipe needs work.
   claim if result.percent_steady == 100 {
     every rank in ranks {

@@ -5,8 +5,6 @@
    can take 1.6 GB of memory, from requests of a few hundred bytes, and its descriptions 0.5 GB
    more. Once memory is three quarters full, every voicer's new records are refused. Joining by
    invitation would stop that, and a quota in bytes would slow it.
-2. **Should the church be told 100 percent when few pipes can be judged?** Today one steady pipe is
-   enough, beside a count of the `unknown` ones. The percentage could wait for most of the organ.
 
 ## Rules that must always hold
 1. A change that temperature explains never puts a pipe on the work list.
@@ -22,6 +20,7 @@
 9. What an adjustment did to a pipe's pitch never counts as movement, of that pipe or of its rank.
 10. An amendment that changes the size of a rank never changes the note of a pipe of that rank
     that's in the logbook.
+11. The church is never given a percentage while half or more of the organ's pipes can't be judged.
 
 ## Other rules
 - A pipe that's out of tune but holding still isn't work. It's reported as off pitch, and the
@@ -46,8 +45,7 @@
 - Where a rank's pipes have seen different shifts, having been adjusted at different times, its job
   gives the largest. Jobs of the same size are in the order of the organ's ranks and pipes,
   with a rank's own job before those of its wanderers.
-- The summary's `percent_steady` leaves out `unknown` pipes, and is rounded down. Its
-  `last_measured` leaves out each pipe's readings from before it was last adjusted.
+- The summary's `last_measured` leaves out each pipe's readings from before it was last adjusted.
 - A post that overlaps an amendment gets 409 `notes_moved` if the amendment has just changed both the
   size and the lowest note of one of its ranks. It saves nothing, and can be sent again.
 - A rank's pipes are a semitone apart, so a mixture rank that breaks back is entered as one rank for

@@ -103,6 +103,9 @@ adds nothing, so read a pipe shortly before and after you retune it.
 The job that has moved furthest comes first. A pipe is also **off pitch** if its latest reading
 since it was adjusted is further from its target than the tolerance.
 
+The summary's `percent_steady` is null unless more than half of the organ's pipes have a verdict
+other than `unknown`. Then it's the share of those that are `steady`, rounded down.
+
 ## What's proved, and what's tested
 ### Proved
 From a post to a pipe's history:
@@ -132,7 +135,9 @@ In the work list and the summary:
   the largest of their shifts. The largest job is first, and ties are in the organ's order.
 - The summary has a row for each rank, and its total is the number of pipes that the organ has.
   Each count, for a rank and in all, is the number of pipes that the organ's own logbook shows to be
-  in that state. It only says 100 percent if no pipe needs work.
+  in that state.
+- The summary has a percentage just when more than half of the pipes can be judged. It's the share
+  of those that are steady, rounded down, and is only 100 if no pipe needs work.
 
 For stored data:
 - No route can change another voicer's organs, logbooks or links, edit an entry, or leave an entry
@@ -162,7 +167,7 @@ For the cost of a post:
 A voicer's quotas are checked as each write is saved.
 
 ### Only tested
-- The summary's words, its `last_measured`, and any percentage below 100.
+- The summary's words, and its `last_measured`.
 - A pipe's `history`, the logbook's pages, and replacing or withdrawing a link.
 - That no count or refusal gives away another voicer's records, and that the church learns nothing
   beyond the summary. Scenes are played twice, with a secret changed, and their replies compared.

@@ -12,6 +12,8 @@
 //   that, for an amendment and for a post that overlaps one.
 // - A shared pipe is counted twice. address.stet turns stops and keys into pipes before anything is
 //   stored, and the claims on `work_list.ranked_jobs` and `history.summarize` cover the counting.
+// - The church is given a percentage while half or more of the pipes can't be judged. A claim on
+//   `summary.summarize` rules that out.
 // - Someone reads another voicer's records. The claim below and those in access.stet refuse that.
 // - Someone changes another voicer's records. `State.rules` is proved for every route.
 // - One voicer's slow post or amendment holds up everyone's writes. The last claim below and

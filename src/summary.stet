@@ -41,12 +41,13 @@ fn tally(findings: [Finding], tolerance: Cents) -> Tally {
   }
 }
 
-// Of the pipes that can be judged. It's rounded down, so that 100 means all of them.
+// Of the pipes that can be judged, if that's more than half of them. It's rounded down, so that 100
+// means all of those.
 fn Tally.percent_steady(self) -> Int? {
-  claim (result == 100) == (@steady > 0 and @wandering + @moved_with_rank == 0)
+  claim (result == 100) == (@steady * 2 > @pipes and @wandering + @moved_with_rank == 0)
 
   judged = @steady + @wandering + @moved_with_rank
-  if judged == 0 { none } else { @steady * 100 / judged }
+  if judged * 2 <= @pipes { none } else { @steady * 100 / judged }
 }
 
 fn Tally.in_words(self) -> Text {

@@ -5,7 +5,8 @@ import tasks
 import server/access_test { Customer }
 import server/request_search
 import server/scenarios {
-  Reply, TestClient, anonymous, as_user, day, kill, power_loss, start, wait,
+  Reply, TestClient, anonymous, as_user, checkpoint, count_files_containing, day, kill, power_loss,
+  start, start_command, wait,
 }
 import server/two_worlds
 import ./address { Address }
@@ -1166,4 +1167,59 @@ test "an old session needs the password to delete the account" {
     expect ann.delete("/me").status() == 403
     expect ann.call("DELETE", "/me", `{"password":"ann password"}`).status() == 204
   })
+}
+
+const join_code = "sixteen-feet-open"
+
+// Asks to join with the password that `log_in` uses. The code is JSON, and none leaves it out.
+fn join_with(name: Str, code: Str?) -> Reply {
+  fields = "\"name\": \"{name}\", \"password\": \"{name} password\""
+  anonymous()
+    .post("/join", if code is some(sent) { "\{{fields}, \"code\": {sent}}" } else { "\{{fields}}" })
+}
+
+fn can_log_in(name: Str) -> Bool {
+  anonymous().post("/login", "name={name}&password={name}+password", :form).status() == 200
+}
+
+test "once a join code is set, joining needs it, and logging in doesn't" {
+  with_server(() => {
+    expect join_with("ann", none).status() == 200
+
+    since = checkpoint()
+    start(["JOIN_CODE={join_code}"])
+    expect can_log_in("ann")
+
+    refusals = [
+      join_with("bob", none),
+      join_with("bob", `"Sixteen-feet-open"`),
+      join_with("ann", `"wrong"`),
+    ]
+
+    expect refusals.all(reply => outcome(reply) == "403 wrong_code")
+    expect refusals.all(reply => reply.body == refusals[0].body and not reply.contains(join_code))
+    expect not can_log_in("bob")
+
+    joined = join_with("bob", json.quote(join_code))
+    expect as_user("bob").with_login(joined).get("/organs").status() == 200
+    expect not joined.contains(join_code)
+    expect since.places_reached(join_code) == [] and count_files_containing(join_code) == 0
+
+    start(["JOIN_CODE=thirty-two-feet-stopped"])
+    expect can_log_in("bob") and join_with("cy", json.quote(join_code)).status() == 403
+  })
+}
+
+test "the server doesn't start with a join code of fewer than 16 characters" {
+  code = each("eight-feet-open", "", "flûte-à-bec-été")
+  scenarios.run(main, autostart: false, settings: ["JOIN_CODE={code}"], () => {
+    ended = start_command("")
+    expect ended.wait_for_exit(10s) == 2 and ended.stdout() == ""
+    expect ended.stderr().contains("JOIN_CODE")
+    expect code == "" or not ended.stderr().contains(code)
+  })
+}
+
+test "without the setting, anyone may join, whatever code they send" {
+  with_server(() => expect join_with("ann", each(`"wrong"`, "16")).status() == 200)
 }

@@ -1223,3 +1223,47 @@ test "the server doesn't start with a join code of fewer than 16 characters" {
 test "without the setting, anyone may join, whatever code they send" {
   with_server(() => expect join_with("ann", each(`"wrong"`, "16")).status() == 200)
 }
+
+// It has just 16 characters, and some that a form, JSON or a trim would change.
+const odd_code = ` é+%41"\&code=x `
+
+// What a stranger might send in place of the code.
+type Guess = nothing | not_text | text(Text) | first_of(Size) | last_of(Size) | longer(Char) | upper
+
+fn Guess.as_json(self) -> Text? {
+  letters = odd_code.char_list().map(letter => "{letter}")
+  match self {
+    :nothing => none
+    :not_text => "[{json.quote(odd_code)}]"
+    :text(text) => json.quote(text)
+    :first_of(count) => json.quote(letters.first_items(count % 16).join(""))
+    :last_of(count) => json.quote(letters.last_items(count % 16).join(""))
+    :longer(letter) => json.quote("{odd_code}{letter}")
+    :upper => json.quote(odd_code.upper_ascii())
+  }
+}
+
+test "nothing but the join code gets an account, or shows which names are taken" (guess: Guess) {
+  set_time_limit(120s)
+  scenarios.run(main, settings: ["JOIN_CODE={odd_code}"], () => {
+    expect join_with("ann", json.quote(odd_code)).status() == 200
+    (taken, free) = (join_with("ann", guess.as_json()), join_with("bob", guess.as_json()))
+    expect not can_log_in("bob")
+    expect outcome(free) == "403 wrong_code" and taken.status() == 403 and taken.body == free.body
+  })
+}
+
+test "the join code is checked before anything else in the request, and can be sent in a form" {
+  scenarios.run(main, settings: ["JOIN_CODE={odd_code}"], () => {
+    bodies = ["", "\{", "[]", "\{}", `{"code": null}`, `{"code": 16}`, `{"code": "\u0000"}`]
+    for body in bodies {
+      expect outcome(anonymous().post("/join", body)) == "403 wrong_code"
+    }
+
+    with_key = anonymous().with_header("idempotency-key", "k")
+    form = "name=ann&password=ann+password"
+    expect with_key.post("/join", "{form}&code={odd_code.percent_encode()}", :form).status() == 200
+    expect outcome(with_key.post("/join", form, :form)) == "403 wrong_code"
+    expect outcome(join_with("ann", json.quote(odd_code))) == "409 taken"
+  })
+}

@@ -1,10 +1,7 @@
 # Notes
 
 ## Open questions about the spec
-1. **Should anyone be able to join, with quotas this large?** They can today. One account's logbooks
-   can take 1.6 GB of memory, from requests of a few hundred bytes, and its descriptions 0.5 GB
-   more. Once memory is three quarters full, every voicer's new records are refused. Joining by
-   invitation would stop that, and a quota in bytes would slow it.
+None.
 
 ## Rules that must always hold
 1. A change that temperature explains never puts a pipe on the work list.
@@ -21,12 +18,15 @@
 10. An amendment that changes the size of a rank never changes the note of a pipe of that rank
     that's in the logbook.
 11. The church is never given a percentage while half or more of the organ's pipes can't be judged.
+12. While a join code is set, nobody gets an account without it.
 
 ## Other rules
 - A pipe that's out of tune but holding still isn't work. It's reported as off pitch, and the
   summary counts it.
 - An organ's tolerance is 3 cents, unless its voicer sets another.
 - A temperature response is a straight line, in cents per °C.
+- While a join code is set, it's checked before the name and the password, and a body that can't be
+  read counts as having no code. Without the setting, a `code` is ignored.
 - An organ belongs to the voicer who registered it. The church has no account, and reads the summary
   through a link that the voicer gives it and can withdraw.
 - Readings and adjustments count by their `at`, whatever order they're posted in. An `at` more than

@@ -6,7 +6,17 @@ summary of stability. NOTES.md has the rules.
 
 ## Running it
 Build it with `stet build`, and run `tmp/main`. It listens on `HOST` and `PORT` (127.0.0.1:8080),
-and keeps its data in the folder `DATA` (data/). This example needs curl and python3.
+and keeps its data in the folder `DATA` (data/).
+
+**Set `JOIN_CODE` before strangers can reach the service.** Without it anyone may join, and one
+account within its quotas can take about 2 GB of memory. Once memory is three quarters full, every
+voicer's new records are refused.
+- With it, `POST /join` needs a `code` that's exactly the same. A wrong one, or none, gets 403
+  `wrong_code`, whether or not the name is taken. Guesses aren't slowed, so choose a random code.
+- If it's set but has fewer than 16 characters, or is empty, the server says so and doesn't start.
+- Voicers who have already joined log in as before, whatever the code is now.
+
+This example has no join code, and needs curl and python3.
 
 ```sh
 field() { python3 -c "import json, sys; print(json.load(sys.stdin)['$1'])"; }
@@ -37,7 +47,7 @@ curl -s 127.0.0.1:8080$(send $organ/church-link '{}' | field path)
 ## Routes
 | Route | What it does |
 |-|-|
-| `POST /join`, `POST /login` | Take a `name` and a `password`, and return the `token` for the other routes |
+| `POST /join`, `POST /login` | Take a `name` and a `password`, and return the `token` for the other routes. Joining also takes the `code`, if one is set |
 | `POST /logout`, `DELETE /me` | End the session, or delete the voicer and all their records |
 | `POST /organs`, `GET /organs` | Register an organ, or list yours |
 | `GET`, `PUT`, `DELETE /organs/:id` | Show, amend or delete one |
@@ -146,6 +156,11 @@ For stored data:
   of the organ that it's stored with. The compiler checks that stored organs and entries are only
   opened for the signed-in voicer, to count toward their quota, or to make the summary for a link.
 
+For joining:
+- Only `POST /join` signs anyone up, and only after the join code's check has passed. While there's
+  a code, the check only passes for a text with the same SHA-256 hash. Joining is only left open if
+  there's no `JOIN_CODE` in the environment, not even an empty one.
+
 For the cost of a post:
 - An adjustment looks up each address once, however often it's repeated. No address is looked up
   while other writers wait.
@@ -171,6 +186,8 @@ A voicer's quotas are checked as each write is saved.
 - A pipe's `history`, the logbook's pages, and replacing or withdrawing a link.
 - That no count or refusal gives away another voicer's records, and that the church learns nothing
   beyond the summary. Scenes are played twice, with a secret changed, and their replies compared.
+- That the hash which is checked is that of `JOIN_CODE`, that the right code is accepted and a short
+  setting isn't, and that no reply, log or file shows the code.
 - That acknowledged writes outlast crashes, power losses and disk faults, and that nothing but a
   deletion removes them.
 - That the largest requests are answered within the server's limits, and that other voicers' writes
@@ -179,4 +196,5 @@ A voicer's quotas are checked as each write is saved.
 The plain model in src/model.tests is compared with the code on drawn logbooks of whole ranks. It's
 also compared with the server's work list and summary, through deletions, amendments and power
 losses. The scripts in test/ run the largest organ, the fullest logbook, the longest names and the
-costliest posts. They need a few gigabytes of memory and of disk.
+costliest posts, and try `JOIN_CODE` in a real environment. They need a few gigabytes of memory and
+of disk.

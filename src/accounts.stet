@@ -1,8 +1,10 @@
 // Signing up, logging in and leaving.
+import settings
 import server/account
 import server/http { Anyone, NoLimit, Request, Response, SignedIn }
 import server/members
 import server/verbs { Verbs }
+import ./joining
 import ./state { database, State }
 
 pub fn add_routes(edit router: http.Router<Text>) {
@@ -18,8 +20,12 @@ pub fn add_routes(edit router: http.Router<Text>) {
   members.on_removed(edit router, database, State.remove_member)
 }
 
-// server/members limits the rate of these two itself.
+// server/members limits the rate of sign-ups and logins itself.
 fn join(_: Anyone<NoLimit>, request: Request) -> Response {
+  claim before members.sign_up_by_name(_, _) { joining.Policy.check returned _ }
+
+  // This comes first, or the sign-up's 409 would tell a stranger which names are taken.
+  settings.Given<joining.Policy>.get().check(request)
   members.sign_up_by_name(request, database)
 }
 

@@ -16,12 +16,15 @@
 //   `summary.summarize` rules that out.
 // - Someone reads another voicer's records. The claim below and those in access.stet refuse that.
 // - Someone changes another voicer's records. `State.rules` is proved for every route.
+// - Someone joins without the join code. The claims in joining.stet, on `accounts.join` and below
+//   rule that out.
 // - One voicer's slow post or amendment holds up everyone's writes. The last claim below and
 //   test/neighbours.py keep that work out of the store's changes.
 
 import cores
 import settings
 import system
+import server/account
 import server/auth
 import server/config
 import server/http
@@ -32,6 +35,7 @@ import ./access
 import ./accounts
 import ./address
 import ./church
+import ./joining
 import ./logbook
 import ./organs
 import ./reports
@@ -45,6 +49,10 @@ claim never uses private_rows.read_as except [
   access.writer_for,
   access.summary_for_link,
 ]
+
+// Only `accounts.join` signs anyone up, and it claims to check the join code first. package.stet
+// rules out the library's other ways to make an account.
+claim never uses account.sign_up_with_rules except [accounts.join]
 
 // Finding an address's pipes can take a while, and every other writer waits for a change. So it's
 // only ever done in a read.
@@ -63,7 +71,8 @@ fn sign_in(request: http.SignInRequest) -> auth.SignIn<Text> {
   members.identify_caller(request, database.members())
 }
 
-// HOSTS lists the names that the server answers to, and DATA is the folder for its data.
+// HOSTS lists the names that the server answers to, DATA is the folder for its data, and JOIN_CODE
+// is what a new voicer has to send.
 fn main() {
   system.private_file_modes()  // so that this machine's other users can't read what it saves
   host = settings.host("HOST") else "127.0.0.1"
@@ -76,7 +85,8 @@ fn main() {
 
   // Check the settings first, since opening the data may upgrade it, and that can't be undone.
   http_config.validate(host)
-  with saved_state.Store = database.open() {
+  policy = joining.Policy.from_settings()
+  with saved_state.Store = database.open(), settings.Given = settings.give(policy) {
     // Up to four cores serve requests, and share the store.
     cores.each(config.core_count(port), _ => {
       http.serve(

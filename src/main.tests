@@ -1210,13 +1210,13 @@ test "once a join code is set, joining needs it, and logging in doesn't" {
   })
 }
 
+// A scene takes an empty setting to mean that it's unset, so test/join_code.py tries that one.
 test "the server doesn't start with a join code of fewer than 16 characters" {
-  code = each("eight-feet-open", "", "flûte-à-bec-été")
+  code = each("eight-feet-open", "flûte-à-bec-été")
   scenarios.run(main, autostart: false, settings: ["JOIN_CODE={code}"], () => {
     ended = start_command("")
     expect ended.wait_for_exit(10s) == 2 and ended.stdout() == ""
-    expect ended.stderr().contains("JOIN_CODE")
-    expect code == "" or not ended.stderr().contains(code)
+    expect ended.stderr().contains("JOIN_CODE") and not ended.stderr().contains(code)
   })
 }
 

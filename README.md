@@ -68,7 +68,7 @@ write with an `idempotency-key` header to make it safe to retry.
 
 To adjust a whole rank or stop, leave the number out. An adjustment gets 400, and saves nothing, for
 `"pipe": null` in an address that has no stop, or `"key": null` in one that has a stop. Any other
-null counts as a field that's left out.
+null in an address counts as a field that's left out.
 
 An **organ** has a `name` and these fields. Those in brackets are optional.
 - `tuning`: `a4_hz`, the `celsius` at which it stands at that pitch, and (`temperament`), which is

@@ -10,6 +10,6 @@ limits src/main.stet
   nobody may use saved_state.Tx.skip_proof
   // So that nobody gets an account without the join code.
   nobody may use members.add_account, members.sign_up_as_guest, members.sign_up_with_identity
-  nobody may use members.add_admin_from_env, members.add_admin_from_env_with
+  nobody may use members.add_admin_from_env, members.add_admin_from_env_with, server/password_reset
   // So that no other module can show it.
   only src/joining may use settings.Secret.expose

@@ -22,7 +22,7 @@ pub fn add_routes(edit router: http.Router<Text>) {
 
 // server/members limits the rate of sign-ups and logins itself.
 fn join(_: Anyone<NoLimit>, request: Request) -> Response {
-  claim before members.sign_up_by_name(_, _) { joining.Policy.check returned _ }
+  claim before account.sign_up_with_rules(_, _, _, _, _) { joining.Policy.check returned _ }
 
   // This comes first, or the sign-up's 409 would tell a stranger which names are taken.
   settings.Given<joining.Policy>.get().check(request)

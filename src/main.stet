@@ -14,7 +14,7 @@
 //   stored, and the claims on `work_list.ranked_jobs` and `history.summarize` cover the counting.
 // - The church is given a percentage while half or more of the pipes can't be judged. A claim on
 //   `summary.summarize` rules that out.
-// - Someone reads another voicer's records. The claim below and those in access.stet refuse that.
+// - Someone reads another voicer's records. The first claim below and access.stet's refuse that.
 // - Someone changes another voicer's records. `State.rules` is proved for every route.
 // - Someone joins without the join code. The claims in joining.stet, on `accounts.join` and below
 //   rule that out.

@@ -1,5 +1,4 @@
 // These tests run the real server on a simulated network, disk and clock.
-import arrays
 import json
 import tasks
 import server/access_test { Customer }
@@ -1012,7 +1011,7 @@ test "any other null in an address counts as a field that's left out" {
 type Sent = left_out | as_null | as_value
 
 // An address of pipe 2 of the Flute, with its rank, pipe, stop and key each sent in one way.
-fn address_sent(ways: [Sent; 4]) -> Text {
+fn address_sent(ways: [Sent]) -> Text {
   fields = [("rank", `"Flute"`), ("pipe", "2"), ("stop", `"Flute 8"`), ("key", "2")]
   members = numbers(0, 3).filter(i => ways[i] is not :left_out).map(i => {
     (name, value) = fields[i]
@@ -1027,8 +1026,8 @@ test "however an address is sent, it only adjusts a whole rank or stop by leavin
     flute = add_described(with_stop(flute_json(5), first_pipe: 1, keys: 5))
     var saved = 0
     for choice in 0..81 {
-      ways = arrays.map([1, 3, 9, 27], place => Sent.all[choice / place % 3])
-      [_, pipe, stop, key] = ways
+      ways = [1, 3, 9, 27].map(place => Sent.all[choice / place % 3])
+      (pipe, stop, key) = (ways[1], ways[2], ways[3])
       (number, field) = if stop is :as_value { (key, "key") } else { (pipe, "pipe") }
 
       sent = address_sent(ways)
@@ -1039,8 +1038,7 @@ test "however an address is sent, it only adjusts a whole rank or stop by leavin
       }
 
       // It's compared with the same address without its nulls, and then sent as a repeat of that.
-      plain =
-        address_sent(arrays.map(ways, way => if way is :as_null { Sent.left_out } else { way }))
+      plain = address_sent(ways.map(way => if way is :as_null { Sent.left_out } else { way }))
       expected = adjust(flute.voicer, flute.organ, march.at, plain)
       if expected.status() == 201 { saved += 1 }
       if number is not :as_null {

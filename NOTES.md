@@ -19,6 +19,10 @@ None.
     that's in the logbook.
 11. The church is never given a percentage while half or more of the organ's pipes can't be judged.
 12. While a join code is set, nobody gets an account without it.
+13. Adjusting pipes, later than all of the organ's readings, never changes its track record.
+14. A change that temperature explains, or an intended offset, never makes a lapse, and no slip is
+    measured across an adjustment.
+15. Every pipe on the work list has a slip since it was last adjusted.
 
 ## Other rules
 - A pipe that's out of tune but holding still isn't work. It's reported as off pitch, and the
@@ -38,7 +42,8 @@ None.
 - A post with any mistake in it saves nothing. A reading's address has to lead to just one pipe.
 - A reading is never refused for being far from its target. A wrong one is undone by deleting its post.
 - Drift takes two readings, so one reading since an adjustment gives `unknown`, however far out it is.
-- A pipe that swings and comes back is steady. So is one that holds still while its rank moves.
+- A pipe that swings and comes back is steady, and only its track record shows the slips. One that
+  holds still while its rank moves is steady too.
 - A pipe with no readings, or with the same one nearest to both dates, counts as not having moved,
   so a rank's shift only shows if more than half of its pipes were read. A rank of one pipe never
   shifts as a whole.
@@ -46,6 +51,11 @@ None.
   gives the largest. Jobs of the same size are in the order of the organ's ranks and pipes,
   with a rank's own job before those of its wanderers.
 - The summary's `last_measured` leaves out each pipe's readings from before it was last adjusted.
+- A reading that isn't used has no part in a track record either: it shows no lapse, doesn't say how
+  far off its rank was found, and doesn't end the default period.
+- An empty `from` or `to` counts as left out. A `from` that's later than the default `to` isn't
+  refused: its period is empty, so every pipe is `untried`.
+- Lapses are compared before they're rounded, so two that show as the same size may not be a tie.
 - A post that overlaps an amendment gets 409 `notes_moved` if the amendment has just changed both the
   size and the lowest note of one of its ranks. It saves nothing, and can be sent again.
 - A rank's pipes are a semitone apart, so a mixture rank that breaks back is entered as one rank for

@@ -1,7 +1,7 @@
-import ./drift { Reading }
+import ./drawn { Mistuning, Position, RankSize, Step, rank_for, whole_cents }
 import ./model
-import ./pitch { Celsius, Pitch }
-import ./samples { flue, on, pipe }
+import ./pitch { Pitch }
+import ./samples { on, pipe }
 
 fn verdicts(pipes: [History]) -> Text {
   assess_rank(pipes, 3).map(finding => finding.verdict.name).join(" ")
@@ -55,60 +55,11 @@ test "a rank's pipes needn't be read at the same moments" {
   expect verdicts(pipes).count("moved_with_rank") == 3
 }
 
-// The rest of these tests draw a rank's logbook. It has few pipes and days, so that steps often
-// meet.
-type RankSize = Int where 1 <= it <= 5
-type Position = Int where 0 <= it < 5
-type Day = Int where 0 <= it <= 8
-type Warmth = Int where -5 <= it <= 35
-type Mistuning = Int where -9 <= it <= 9
-
-// A reading is made up from how far the pipe really is from where it should be. In a survey, that's
-// an amount for the whole rank plus one for each pipe.
-type Action =
-  | survey(Warmth, Mistuning, [Mistuning; 5])
-  | measure(Position, Warmth, Mistuning)
-  | adjust(Position)
-
-data Step { day: Day, action: Action }
-
-// The pipe's temperature and true mistuning, if this step reads it.
-fn Step.reading_of(self, position: Int) -> (Int, Int)? {
-  match @action {
-    :survey(warmth, common, own) => (warmth, common + own[position])
-    :measure(measured, warmth, mistuning) if measured == position => (warmth, mistuning)
-    else => none
-  }
-}
-
-fn Step.adjusts(self, position: Int) -> Bool { @action is :adjust(which) and which == position }
-
-fn whole_cents(cents: Int) -> Cents { Cents.units(cents * 100_000) }
-
-fn rank_for(size: RankSize, steps: [Step]) -> List<History> {
-  List.filled_by(size, position => History {
-    target: flue,
-    readings: steps.filter_map(step => {
-      (warmth, mistuning) = try step.reading_of(position)
-      pitch = whole_cents(mistuning + 3 * (warmth - 16))
-      Reading { at: on(step.day), pitch, celsius: Celsius.units(warmth * 100) }
-    }),
-    adjustments: steps.filter(step => step.adjusts(position)).map(step => on(step.day)),
-  })
-}
-
 test "each pipe's verdict, drift and rank shift agree with a plain model" (
   size: RankSize,
   steps: List<Step>,
 ) {
-  diaries = List.filled_by(
-    size,
-    position => model.diary(
-      steps.filter_map(step => (step.day, (try step.reading_of(position)).1)),
-      steps.filter(step => step.adjusts(position)).map(step => step.day),
-    ),
-  )
-
+  diaries = drawn.diaries_for(size, steps)
   for position, finding in assess_rank(rank_for(size, steps), 3) {
     expected = model.judge(diaries[position], diaries, 3)
     expect finding.verdict.name == expected.verdict
@@ -125,7 +76,7 @@ test "adjusting some pipes after the last reading changes nothing for the others
   before = assess_rank(rank_for(size, steps), 3)
   var pipes = rank_for(size, steps)
   for position, edit history in pipes {
-    if retuned.has(position) { history.adjustments.push(on(9)) }
+    if retuned.has(position) { history.adjustments.push(drawn.after_every_step()) }
   }
 
   for position, finding in assess_rank(pipes, 3) {

@@ -1,5 +1,5 @@
 // How far one pipe has moved by itself, once temperature and its adjustments are taken out.
-part movement
+part movement, observations
 
 import ./organ { Target }
 import ./pitch { Celsius, Cents, Pitch }

@@ -157,6 +157,42 @@ pub fn judge(pipe: Diary, rank: [Diary], tolerance: Int) -> Judged {
   Judged { verdict, drift, shift, is_off_pitch }
 }
 
+// Its kind is "held" if it shows no lapse.
+pub data Trial { time: Int, kind: Str = "held", cents: Int = 0 }
+
+// The diary's times are in any unit, and `day` of them make 24 hours.
+pub fn trials(pipe: Diary, tolerance: Int, day: Int) -> List<Trial> {
+  var found = List<Trial>()
+
+  // The readings between one adjustment and the next.
+  for run in pipe.known.chunks_by(((time, _)) => pipe.adjusted.count(each => each < time)) {
+    (start, left_at) = run[0]
+    earlier = pipe.adjusted.filter(adjusted => adjusted < start)
+    if not earlier.is_empty() and earlier.all(adjusted => start - adjusted >= day) {
+      found.push(
+        if left_at.abs() > tolerance {
+          Trial { time: start, kind: "found_off", cents: left_at }
+        } else {
+          Trial { time: start }
+        }
+      )
+    }
+
+    var baseline = run[0]
+    for (time, mistuning) in run[1..] {
+      cents = mistuning - baseline.1
+      if cents.abs() > tolerance {
+        found.push(Trial { time, kind: "slip", cents })
+        baseline = (time, mistuning)
+      } else {
+        found.push(Trial { time })
+      }
+    }
+  }
+
+  found
+}
+
 fn judge_rank(steps: [Step], rank: Rank, tolerance: Int) -> List<Judged> {
   diaries = List.filled_by(
     rank.size,

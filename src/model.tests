@@ -158,7 +158,7 @@ pub fn judge(pipe: Diary, rank: [Diary], tolerance: Int) -> Judged {
 }
 
 // Its kind is "held" if it shows no lapse.
-pub data Trial { time: Int, kind: Str = "held", cents: Int = 0 }
+pub data Trial { time: Int, kind: Str = "held", cents: Int = 0, from: Int = 0 }
 
 // The diary's times are in any unit, and `day` of them make 24 hours.
 pub fn trials(pipe: Diary, tolerance: Int, day: Int) -> List<Trial> {
@@ -182,7 +182,7 @@ pub fn trials(pipe: Diary, tolerance: Int, day: Int) -> List<Trial> {
     for (time, mistuning) in run[1..] {
       cents = mistuning - baseline.1
       if cents.abs() > tolerance {
-        found.push(Trial { time, kind: "slip", cents })
+        found.push(Trial { time, kind: "slip", cents, from: baseline.0 })
         baseline = (time, mistuning)
       } else {
         found.push(Trial { time })
@@ -191,6 +191,16 @@ pub fn trials(pipe: Diary, tolerance: Int, day: Int) -> List<Trial> {
   }
 
   found
+}
+
+pub fn Trial.whose(self, rank: [Diary], tolerance: Int, day: Int) -> Str {
+  shift = shift_of(rank.map(other => if @kind == "slip" {
+    other.move(@from, @time)
+  } else {
+    other.known.first_where(((time, _)) => (time - @time).abs() <= day)?.1 else 0
+  }))
+
+  if (@cents - shift).abs() <= min(tolerance, shift.abs()) { "rank" } else { "own" }
 }
 
 fn judge_rank(steps: [Step], rank: Rank, tolerance: Int) -> List<Judged> {

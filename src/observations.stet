@@ -4,8 +4,8 @@ part of drift
 // What a reading is for. The first after an adjustment is `both`, unless it's only the check on it.
 pub type Role = baseline | trial | both
 
-// A reading that counts. `off` is how sharp the pipe was of its target.
-pub data Observation { at: Moment, off: Cents, role: Role }
+// A reading that counts, with its point's `off` and its mark's `moved`.
+pub data Observation { at: Moment, off: Cents, moved: Cents, role: Role }
 
 // A reading that's sooner than this after an adjustment shows how the pipe was left.
 const check_time = 24h
@@ -23,10 +23,12 @@ fn role(adjustments: [Moment], previous: Moment?, at: Moment) -> Role {
 // Oldest first.
 pub fn History.observations(self) -> List<Observation> {
   points = @points()
+  marks = @marks(points)
   adjustments = @adjustments.sorted()
   List.filled_by(points.size, i => Observation {
     at: points[i].at,
     off: points[i].off,
+    moved: marks[i].moved,
     role: role(adjustments, points.get(i - 1)?.at, points[i].at),
   })
 }

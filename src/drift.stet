@@ -1,7 +1,7 @@
 // How far one pipe has moved by itself, once temperature and its adjustments are taken out.
 part movement, observations
 
-import ./organ { Target }
+import ./organ { Name, Target }
 import ./pitch { Celsius, Cents, Pitch }
 
 pub data Reading { at: Moment, pitch: Pitch, celsius: Celsius }

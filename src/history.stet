@@ -4,7 +4,7 @@ part history_proofs
 import server/http
 import ./access { Viewer }
 import ./address { Pipe }
-import ./drift { History, Reading }
+import ./drift { History, ObservedRank, Reading }
 import ./entry { Entry, Measurement }
 import ./findings { RankFindings }
 import ./organ { Name, Organ, PipeNumber, max_pipes_in_rank }
@@ -163,6 +163,18 @@ pub fn assess(
     name,
     findings: findings.assess_rank(histories[name], organ.tolerance()),
   })
+}
+
+// The readings that count, of each pipe in these ranks, which the organ has to have.
+pub fn observe(
+  state: State,
+  viewer: Viewer,
+  id: Str,
+  organ: Organ,
+  ranks: [Name],
+) -> List<ObservedRank> {
+  histories = sort_logbook(state, viewer, id, organ, ranks)
+  ranks.map(name => ObservedRank { name, pipes: histories[name].map(pipe => pipe.observations()) })
 }
 
 pub fn summarize(state: State, viewer: Viewer, id: Str) -> Summary {

@@ -1074,6 +1074,85 @@ test "the church gets no percentage until more than half of the pipes can be jud
   })
 }
 
+const visit_a = Visit { at: "2025-03-01T10:00:00Z", celsius: 16 }
+const visit_b = Visit { at: "2025-09-01T10:00:00Z", celsius: 16 }
+const visit_c = Visit { at: "2026-03-01T10:00:00Z", celsius: 16 }
+const visit_d = Visit { at: "2026-09-01T10:00:00Z", celsius: 16 }
+
+fn Visit.an_hour_later(self) -> Text { @at.replace("T10", "T11") }
+
+fn add_flute_from_c3() -> Flute { add_described(json_with([("Flute", 5, "C3")])) }
+
+fn Flute.read(self, visit: Visit, errors: [F64]) { @measure(visit, errors, above_c2: 12) }
+
+// Pipe 1 swings, pipe 2 creeps, and pipe 3 drops at the last visit.
+fn add_restless_flute() -> Flute {
+  flute = add_flute_from_c3()
+  flute.read(visit_a, [0.0; 5])
+  flute.read(visit_b, [20.0, 2.0, 0.0, 0.0, 0.0])
+  flute.read(visit_c, [-20.0, 4.0, 0.0, 0.0, 0.0])
+  flute.read(visit_d, [0.0, 6.0, -9.0, 0.0, 0.0])
+  flute
+}
+
+// The rank rises, is retuned, and is found flat. Pipe 5 goes its own way both times.
+fn add_shifting_flute() -> Flute {
+  flute = add_flute_from_c3()
+  flute.read(visit_a, [0.0; 5])
+  flute.read(visit_b, [8.0, 8.0, 8.0, 8.0, 20.0])
+  flute.retune(visit_b.an_hour_later(), 1, 5)
+  flute.read(visit_c, [-7.0, -7.0, -7.0, 0.0, 15.0])
+  flute
+}
+
+// The lapse of each event in a pipe's history, or "-" if it has no such field.
+fn Flute.lapses(self, pipe: Int) -> List<Text> {
+  reply = json.parse(@voicer.get("{@organ}/history?rank=Flute&pipe={pipe}").body)
+  var shown = List<Text>()
+  for event in reply.at("events").items() {
+    lapse = event.at("lapse")
+    shown.push(
+      if event.json().contains(`"lapse"`) {
+        "{lapse.at("kind").text()} {lapse.at("cents").json()} {lapse.at("whose").text()}"
+      } else {
+        "-"
+      }
+    )
+  }
+
+  shown
+}
+
+test "a pipe's history shows each slip, though its verdict may be steady" {
+  with_server(() => {
+    flute = add_restless_flute()
+    expect flute.lapses(1) == ["-", "slip 20.00 own", "slip -40.00 own", "slip 20.00 own"]
+    expect flute.lapses(2) == ["-", "-", "slip 4.00 own", "-"]
+    expect flute.voicer.get("{flute.organ}/pipes?rank=Flute").text_at("pipes.0.verdict") == "steady"
+    expect flute.jobs() == ["wanderer -9.00 [3]", "wanderer 6.00 [2]"]
+  })
+}
+
+test "a pipe's history says which lapses were its rank's" {
+  with_server(() => {
+    flute = add_shifting_flute()
+    expect flute.lapses(1) == ["-", "slip 8.00 rank", "-", "found_off -7.00 rank"]
+    expect flute.lapses(5) == ["-", "slip 20.00 own", "-", "found_off 15.00 own"]
+  })
+}
+
+test "of readings with the same time, only the one that counts shows a lapse" {
+  with_server(() => {
+    flute = add_flute_from_c3()
+    for (visit, error) in [(visit_b, 30.0), (visit_b, 9.0), (visit_a, 0.0), (visit_c, 50.0)] {
+      flute.read(visit, [error])
+    }
+
+    flute.retune(visit_c.at, 1, 1)
+    expect flute.lapses(1) == ["-", "-", "slip 9.00 own", "-", "-"]
+  })
+}
+
 // Creates one voicer. The next tests find each route by themselves, and copy these requests.
 fn set_up_customer(name: Str) -> Customer {
   (owner, spare) = (sign_up(name), log_in(name))

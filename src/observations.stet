@@ -7,6 +7,8 @@ pub type Role = baseline | trial | both
 // A reading that counts, with its point's `off` and its mark's `moved`.
 pub data Observation { at: Moment, off: Cents, moved: Cents, role: Role }
 
+pub data ObservedRank { name: Name, pipes: List<List<Observation>> }  // Pipe 1 is first.
+
 // A reading that's sooner than this after an adjustment shows how the pipe was left.
 const check_time = 24h
 

@@ -4,12 +4,14 @@ import server/http { Request, Response, SignedIn }
 import server/verbs { Verbs }
 import ./access
 import ./address { Address, Pipe }
-import ./drift
+import ./blame { Survey, Whose }
+import ./drift { ObservedRank }
 import ./entry { Entry }
 import ./findings { RankFindings, Verdict }
 import ./history
+import ./lapses { LapseKind }
 import ./organ { Name, Organ, PipeNumber, Target }
-import ./pitch { Celsius, Hertz, Note, ShownCents, ShownHertz, shown_cents }
+import ./pitch { Celsius, Cents, Hertz, Note, ShownCents, ShownHertz, shown_cents }
 import ./state { database }
 import ./work_list { JobKind }
 
@@ -109,7 +111,9 @@ fn work(caller: SignedIn<Text>, request: Request, id: Str, weather: Weather) -> 
   })
 }
 
-// It has `hz`, `celsius` and `off_cents` if it's a reading.
+data LapseReply { kind: LapseKind, cents: ShownCents, whose: Whose }
+
+// It has `hz`, `celsius` and `off_cents` if it's a reading, and `lapse` if it shows one.
 data EventReply {
   entry: Text,
   at: Moment,
@@ -117,6 +121,7 @@ data EventReply {
   hz: Hertz? = none,
   celsius: Celsius? = none,
   off_cents: ShownCents? = none,
+  lapse: LapseReply? = none,
 }
 
 type EventKind = reading | adjustment
@@ -135,6 +140,24 @@ fn event_in(entry_id: Str, entry: Entry, pipe: Pipe, target: Target) -> EventRep
     hz: measurement.hz,
     celsius: measurement.celsius,
     off_cents: shown_cents(drift.point(target, history.reading(entry.at, measurement)).off),
+  }
+}
+
+// The events are oldest first. Of readings with the same time, the last is the one that counts.
+fn add_lapses(
+  edit events: List<EventReply>,
+  rank: ObservedRank,
+  pipe: PipeNumber,
+  tolerance: Cents,
+) {
+  survey = Survey(rank.pipes, rank.pipes[pipe - 1..pipe], tolerance)
+  for lapse in lapses.find(rank.pipes[pipe - 1], tolerance) {
+    last = events.partition_point(event => event.at <= lapse.at) - 1
+    events[last].lapse = LapseReply {
+      kind: lapse.kind,
+      cents: shown_cents(lapse.cents),
+      whose: survey.whose(lapse),
+    }
   }
 }
 
@@ -157,6 +180,8 @@ fn pipe_history(
     })
 
     events.sort_by(event => event.at)
+    rank = history.observe(state, viewer, id, organ, [pipe.rank])[0]
+    add_lapses(edit events, rank, pipe.number, organ.tolerance())
     HistoryReply { rank: pipe.rank, pipe: pipe.number, events }
   })
 }

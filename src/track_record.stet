@@ -1,0 +1,115 @@
+// How well each pipe has held its tuning over a period, however often it has been retuned.
+import format { Flat }
+import json { Json }
+import ./blame { Survey }
+import ./drift { Observation, ObservedRank }
+import ./lapses
+import ./organ { Name }
+import ./pitch { Cents }
+
+const default_length = 24h * 1_095
+
+// So many lapses of its own mean that a pipe won't stay tuned.
+const too_many = 3
+
+// The times after `from`, up to and including `to`. An end is only none if there are no readings.
+pub data Period { from: Moment? = none, to: Moment? = none }
+
+fn Period.has(self, at: Moment) -> Bool {
+  @from is some(from) and @to is some(to) and from < at <= to
+}
+
+fn Period.with_defaults(self, ranks: [ObservedRank]) -> Period {
+  to = @to else ranks.flat_map(rank => rank.pipes.filter_map(pipe => pipe.last()?.at)).max()
+  Period { from: @from else to.map(end => end - default_length), to }
+}
+
+pub type Standing = wont_stay_tuned | lapsed | held | untried
+
+// The counts and the worst are of the pipe's own lapses in the period.
+pub data PipeRecord { standing: Standing, slips: Size, found_off: Size, worst: Cents? }
+
+pub data RankRecord { name: Name, pipes: List<PipeRecord> }  // Pipe 1 is first.
+pub data TrackRecord { period: Period, ranks: List<RankRecord> }
+
+fn assess_pipe(
+  pipe: [Observation],
+  survey: Survey,
+  period: Period,
+  tolerance: Cents,
+) -> PipeRecord {
+  in_period = lapses.find(pipe, tolerance).filter(lapse => period.has(lapse.at))
+  own = in_period.filter(lapse => survey.whose(lapse) is :own)
+  standing: Standing = if own.size >= too_many {
+    :wont_stay_tuned
+  } else if not in_period.is_empty() {
+    :lapsed
+  } else if pipe.any(reading => reading.role is not :baseline and period.has(reading.at)) {
+    :held
+  } else {
+    :untried
+  }
+
+  PipeRecord {
+    standing,
+    slips: own.count(lapse => lapse.kind is :slip),
+    found_off: own.count(lapse => lapse.kind is :found_off),
+    worst: own.max_by(lapse => lapse.cents.abs())?.cents,
+  }
+}
+
+fn assess_rank(rank: ObservedRank, period: Period, tolerance: Cents) -> RankRecord {
+  survey = Survey(rank.pipes, rank.pipes, tolerance)
+  pipes = rank.pipes.map(pipe => assess_pipe(pipe, survey, period, tolerance))
+  RankRecord { name: rank.name, pipes }
+}
+
+// It takes all of an organ's ranks. An end of the period that isn't given gets its default.
+pub fn assess(ranks: [ObservedRank], given: Period, tolerance: Cents) -> TrackRecord {
+  period = given.with_defaults(ranks)
+  TrackRecord { period, ranks: ranks.map(rank => assess_rank(rank, period, tolerance)) }
+}
+
+pub data Counts { wont_stay_tuned: Size, lapsed: Size, held: Size, untried: Size }
+
+fn counts(pipes: [PipeRecord]) -> Counts {
+  Counts {
+    wont_stay_tuned: pipes.count(pipe => pipe.standing is :wont_stay_tuned),
+    lapsed: pipes.count(pipe => pipe.standing is :lapsed),
+    held: pipes.count(pipe => pipe.standing is :held),
+    untried: pipes.count(pipe => pipe.standing is :untried),
+  }
+}
+
+pub data RankCounts { rank: Name, counts: Flat<Counts> }
+
+// The part of a track record that names no pipe.
+pub data Overview { from: Moment?, to: Moment?, total: Counts, ranks: List<RankCounts> }
+pub Overview is Json { writes_null = true }
+
+pub fn TrackRecord.overview(self) -> Overview {
+  Overview {
+    from: @period.from,
+    to: @period.to,
+    total: counts(@ranks.flat_map(rank => rank.pipes)),
+    ranks: @ranks.map(rank => RankCounts { rank: rank.name, counts: Flat(counts(rank.pipes)) }),
+  }
+}
+
+// `rank` and `pipe` are positions in the track record.
+pub data Listed { rank: Size, pipe: Size, lapses: Size, worst: Cents }
+
+// The pipes with lapses of their own. Most lapses come first, then the largest worst, and then the
+// organ's order.
+pub fn TrackRecord.listed(self) -> List<Listed> {
+  var listed = List<Listed>()
+  for rank, records in @ranks {
+    for pipe, record in records.pipes {
+      worst = record.worst else continue
+      listed.push(Listed { rank, pipe, lapses: record.slips + record.found_off, worst })
+    }
+  }
+
+  listed.sort_by(each => (-each.lapses, -each.worst.units.abs()))
+  listed
+}

@@ -1,0 +1,56 @@
+import ./drift { History }
+import ./pitch { Pitch }
+import ./samples { on, pipe }
+
+fn record_of(ranks: [List<History>], given: Period = Period {}) -> TrackRecord {
+  observed = ranks.map(pipes => {
+    ObservedRank { name: "Flute", pipes: pipes.map(history => history.observations()) }
+  })
+
+  assess(observed, given, 3)
+}
+
+fn alone(pitches: [Pitch], given: Period = Period {}) -> PipeRecord {
+  record_of([[pipe(pitches)]], given).ranks[0].pipes[0]
+}
+
+test "a pipe's standing is the first that fits" {
+  expect alone([0, 9, 0, 9]).standing is :wont_stay_tuned
+  expect alone([0, 9, 0, 0]).standing is :lapsed
+  expect alone([9, 9]).standing is :held and alone([9]).standing is :untried
+}
+
+test "a rank's lapses don't make its pipes ones that won't stay tuned" {
+  record = record_of([List.filled(2, pipe([0, 9, 0, 9]))])
+  expect record.overview().total.lapsed == 2 and record.listed().is_empty()
+}
+
+expect alone([0, 9, 0]).worst == 9 and alone([0, -9, 0]).worst == -9
+
+test "the period only selects, so a slip may be from a baseline before it" {
+  expect alone([0, 2, 4, 9], Period { from: on(20), to: on(30) })
+    == PipeRecord { standing: :lapsed, slips: 1, found_off: 0, worst: 4 }
+}
+
+test "the default period ends at the latest reading that counts, of any rank" {
+  cut_short = History { ..pipe([0, 0, 0, 0]), adjustments: [on(40)] }
+  expect record_of([[pipe([0])], [pipe([]), cut_short], [pipe([0, 0])]]).period
+    == Period { from: on(30 - 1095), to: on(30) }
+}
+
+test "a default is none only if there's nothing to go on" {
+  expect record_of([[pipe([])]], Period { from: on(5) }).period == Period { from: on(5) }
+  expect record_of([[pipe([])]], Period { to: on(1095) }).period.from == on(0)
+  expect alone([0, 9], Period { from: on(99) }).standing is :untried
+}
+
+test "the list has most lapses first, then the largest worst, and then the organ's order" {
+  ranks: List<List<History>> = [
+    [pipe([0, 5]), pipe([0, 0]), pipe([0, -5])],
+    [pipe([0, 5])],
+    [pipe([0, -20]), pipe([0, 4, 0])],
+  ]
+
+  expect record_of(ranks).listed().map(each => (each.rank, each.pipe))
+    == [(2, 1), (2, 0), (0, 0), (0, 2), (1, 0)]
+}

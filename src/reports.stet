@@ -1,4 +1,6 @@
 // The routes that tell a voicer about their organ's pipes.
+import error
+import format { Flat }
 import json { Json }
 import server/http { Request, Response, SignedIn }
 import server/verbs { Verbs }
@@ -13,6 +15,7 @@ import ./lapses { LapseKind }
 import ./organ { Name, Organ, PipeNumber, Target }
 import ./pitch { Celsius, Cents, Hertz, Note, ShownCents, ShownHertz, shown_cents }
 import ./state { database }
+import ./track_record { Overview, Period, Standing }
 import ./work_list { JobKind }
 
 pub fn add_routes(edit router: http.Router<Text>) {
@@ -20,6 +23,7 @@ pub fn add_routes(edit router: http.Router<Text>) {
     group.read("GET /organs/:id/pipes", pipes)
     group.read("GET /organs/:id/work-list", work)
     group.read("GET /organs/:id/history", pipe_history)
+    group.read("GET /organs/:id/track-record", show_track_record)
   })
 }
 
@@ -183,5 +187,50 @@ fn pipe_history(
     rank = history.observe(state, viewer, id, organ, [pipe.rank])[0]
     add_lapses(edit events, rank, pipe.number, organ.tolerance())
     HistoryReply { rank: pipe.rank, pipe: pipe.number, events }
+  })
+}
+
+data Dates is http.Query { from: Moment? = none, to: Moment? = none }
+
+data RecordReply {
+  rank: Name,
+  pipe: PipeNumber,
+  note: Note,
+  standing: Standing,
+  slips: Int,
+  found_off: Int,
+  worst_cents: ShownCents,
+}
+
+data TrackRecordReply is Json { overview: Flat<Overview>, pipes: List<RecordReply> }
+
+// As with the work list, its JSON is written in the read.
+fn show_track_record(caller: SignedIn<Text>, request: Request, id: Str, dates: Dates) -> Response {
+  if dates.from is some(from) and dates.to is some(to) and from > to {
+    fail error.with_field(error.bad_request("can't be later than to"), "from")
+  }
+
+  database.read(request, state => {
+    viewer = access.viewer_for(caller)
+    organ = access.organ(state, viewer, id)
+    ranks = history.observe(state, viewer, id, organ, organ.ranks.keys())
+    record =
+      track_record.assess(ranks, Period { from: dates.from, to: dates.to }, organ.tolerance())
+
+    pipes = record.listed().map(listed => {
+      rank = record.ranks[listed.rank]
+      found = rank.pipes[listed.pipe]
+      RecordReply {
+        rank: rank.name,
+        pipe: listed.pipe + 1,
+        note: organ.ranks[rank.name].note(listed.pipe + 1),
+        standing: found.standing,
+        slips: found.slips,
+        found_off: found.found_off,
+        worst_cents: shown_cents(listed.worst),
+      }
+    })
+
+    http.json_of(200, TrackRecordReply { overview: Flat(record.overview()), pipes })
   })
 }

@@ -11,6 +11,7 @@ import ./organ { Name, Organ, PipeNumber, max_pipes_in_rank }
 import ./pitch
 import ./state { State }
 import ./summary { Summary }
+import ./track_record { Period }
 
 // For the routes that assess an organ. The largest takes about a second.
 pub const limits = http.Options { memory: 512 << 20, slow: :cut }
@@ -140,6 +141,17 @@ fn sort_logbook(state: State, viewer: Viewer, id: Str, organ: Organ, ranks: [Nam
   histories
 }
 
+fn findings_in(histories: Histories, organ: Organ, ranks: [Name]) -> List<RankFindings> {
+  ranks.map(name => RankFindings {
+    name,
+    findings: findings.assess_rank(histories[name], organ.tolerance()),
+  })
+}
+
+fn observations_in(histories: Histories, ranks: [Name]) -> List<ObservedRank> {
+  ranks.map(name => ObservedRank { name, pipes: histories[name].map(pipe => pipe.observations()) })
+}
+
 // What the logbook shows about each pipe in these ranks, which the organ has to have.
 pub fn assess(
   state: State,
@@ -158,11 +170,7 @@ pub fn assess(
     are_findings_of(rank, organ, entry_id => access.entry_in(state, viewer, id, entry_id))
   }
 
-  histories = sort_logbook(state, viewer, id, organ, ranks)
-  ranks.map(name => RankFindings {
-    name,
-    findings: findings.assess_rank(histories[name], organ.tolerance()),
-  })
+  findings_in(sort_logbook(state, viewer, id, organ, ranks), organ, ranks)
 }
 
 // The readings that count, of each pipe in these ranks, which the organ has to have.
@@ -173,8 +181,7 @@ pub fn observe(
   organ: Organ,
   ranks: [Name],
 ) -> List<ObservedRank> {
-  histories = sort_logbook(state, viewer, id, organ, ranks)
-  ranks.map(name => ObservedRank { name, pipes: histories[name].map(pipe => pipe.observations()) })
+  observations_in(sort_logbook(state, viewer, id, organ, ranks), ranks)
 }
 
 pub fn summarize(state: State, viewer: Viewer, id: Str) -> Summary {
@@ -189,7 +196,7 @@ pub fn summarize(state: State, viewer: Viewer, id: Str) -> Summary {
   }
 
   // What's counted is what this organ's own logbook shows, and the counts are returned as they are.
-  claim before summary.summarize(described, assessed) {
+  claim before summary.summarize(described, assessed, _) {
     access.organ(state, viewer, id) returns stored
       and identical(described, stored)
       and every rank in assessed {
@@ -198,11 +205,15 @@ pub fn summarize(state: State, viewer: Viewer, id: Str) -> Summary {
   }
 
   claim if succeeds {
-    any summary.summarize(_, _) returned made { identical(made, result) }
+    any summary.summarize(_, _, _) returned made { identical(made, result) }
   }
 
   organ = access.organ(state, viewer, id)
-  ranks = assess(state, viewer, id, organ, organ.ranks.keys())
+  names = organ.ranks.keys()
+  histories = sort_logbook(state, viewer, id, organ, names)
+  ranks = findings_in(histories, organ, names)
   proof sizes_add_up(ranks, organ)
-  summary.summarize(organ, ranks)
+
+  record = track_record.assess(observations_in(histories, names), Period {}, organ.tolerance())
+  summary.summarize(organ, ranks, record.overview())
 }

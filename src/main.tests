@@ -1157,6 +1157,16 @@ fn Flute.track_record(self, query: Str = "") -> Reply {
   @voicer.get("{@organ}/track-record{query}")
 }
 
+fn Flute.church_summary(self, query: Str = "") -> Reply {
+  anonymous().get(make_link(@voicer, @organ) + query)
+}
+
+// All that a summary should have of a track record.
+fn without_pipes(record: Reply) -> Text {
+  fields: [Str] = ["from", "to", "total", "ranks"]
+  "\{{fields.map(field => "\"{field}\":{record.json_at(field)}").join(",")}}"
+}
+
 fn standings(wont_stay_tuned: Int = 0, lapsed: Int = 0, held: Int = 0, untried: Int = 0) -> Text {
   json.object()
     .put("wont_stay_tuned", wont_stay_tuned)
@@ -1194,6 +1204,12 @@ test "a pipe that's found off and retuned at every visit won't stay tuned" {
 
     flute.retune("2026-09-01T12:00:00Z", 1, 5)
     expect flute.track_record().body == record.body
+
+    summary = flute.church_summary()
+    expect summary.int_at("total.unknown") == 5
+    expect summary.json_at("track_record") == without_pipes(record)
+    expect summary.text_at("in_words")
+      == "The organ has 5 pipes. Not yet measured enough to tell: 5. Won't stay tuned: 1."
   })
 }
 
@@ -1234,6 +1250,35 @@ test "a track record is refused for a bad period, and to anyone but its voicer" 
 
     expect sign_up("bo").get("{flute.organ}/track-record").status() == 404
     expect anonymous().get("{flute.organ}/track-record").status() == 401
+  })
+}
+
+test "a summary is for the default period, whatever is asked for" {
+  with_server(() => {
+    flute = add_restless_flute()
+    expected = without_pipes(flute.track_record())
+    for query in ["?to={visit_c.at}", "?from={visit_d.at}&to={visit_c.at}", "?from=yesterday"] {
+      expect flute.church_summary(query).json_at("track_record") == expected
+      expect flute.voicer.get("{flute.organ}/summary{query}").json_at("track_record") == expected
+    }
+  })
+}
+
+test "a summary is still answered if its period starts before the year 0" {
+  with_server(() => {
+    flute = add_flute_from_c3()
+    flute.read(Visit { at: "0001-01-01T00:00:00Z", celsius: 16 }, [0.0])
+    expect flute.church_summary().text_at("track_record.from") == "-000002-01-02T00:00:00.000Z"
+  })
+}
+
+test "an amendment reassesses the track record" {
+  with_server(() => {
+    flute = add_restless_flute()
+    lenient = json_with([("Flute", 5, "C3")]).replace(`"ranks"`, `"tolerance_cents": 25, "ranks"`)
+    expect flute.voicer.put(flute.organ, lenient).status() == 200
+    expect flute.track_record().json_at("total") == standings(held: 5)
+    expect flute.church_summary().json_at("track_record.total") == standings(held: 5)
   })
 }
 
@@ -1288,6 +1333,7 @@ test "old lapses fall out of the default period, and a deletion reassesses them"
 
     expect flute.track_record().text_at("from") == "2023-03-02T10:00:00.000Z"
     expect flute.track_record().json_at("total") == standings(held: 5)
+    expect not flute.church_summary().text_at("in_words").contains("Won't stay tuned")
 
     since_2019 = "?from=2019-01-01T10:00:00Z"
     expect listed(flute.track_record(since_2019)) == ["1 wont_stay_tuned 3 0 12.00"]
@@ -1304,6 +1350,7 @@ test "an empty logbook has no period, and every pipe is untried" {
     record = flute.track_record()
     expect record.json_at("from") == "null" and record.json_at("to") == "null"
     expect record.json_at("total") == standings(untried: 5) and listed(record) == []
+    expect flute.church_summary().json_at("track_record") == without_pipes(record)
   })
 }
 

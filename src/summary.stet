@@ -5,6 +5,7 @@ import json { Json }
 import ./findings { Finding, RankFindings }
 import ./organ { Name, Organ, Tolerance }
 import ./pitch { Cents }
+import ./track_record { Overview }
 
 // The four verdicts add up to `pipes`. A pipe with any of them may be off pitch as well.
 pub data Tally {
@@ -50,13 +51,14 @@ fn Tally.percent_steady(self) -> Int? {
   if judged * 2 <= @pipes { none } else { @steady * 100 / judged }
 }
 
-fn Tally.in_words(self) -> Text {
+fn Tally.in_words(self, wont_stay_tuned: Size) -> Text {
   parts = [
     (@steady, "Holding steady"),
     (@wandering, "Drifting alone"),
     (@moved_with_rank, "Shifted with a whole rank"),
     (@unknown, "Not yet measured enough to tell"),
     (@off_pitch, "Out of tune when last measured"),
+    (wont_stay_tuned, "Won't stay tuned"),
   ]
 
   var words = "The organ has {@pipes.with_noun("pipe", "pipes")}."
@@ -77,11 +79,12 @@ pub data Summary {
   last_measured: Moment?,  // The latest reading of any pipe since that pipe was adjusted.
   total: Tally,
   ranks: List<RankSummary>,
+  track_record: Overview,
 }
 
 pub Summary is Json { writes_null = true }
 
-pub fn summarize(organ: Organ, ranks: [RankFindings]) -> Summary {
+pub fn summarize(organ: Organ, ranks: [RankFindings], track_record: Overview) -> Summary {
   claim result.total.pipes == ranks.sum(rank => rank.findings.size)
   claim result.total.pipes
     == result.total.steady
@@ -120,7 +123,7 @@ pub fn summarize(organ: Organ, ranks: [RankFindings]) -> Summary {
 
   Summary {
     organ: organ.name,
-    in_words: total.in_words(),
+    in_words: total.in_words(track_record.total.wont_stay_tuned),
     percent_steady: total.percent_steady(),
     tolerance_cents: organ.tolerance_cents,
     last_measured: all_pipes.filter_map(finding => finding.latest?.at).max(),
@@ -129,6 +132,7 @@ pub fn summarize(organ: Organ, ranks: [RankFindings]) -> Summary {
       rank: rank.name,
       tally: Flat(tally(rank.findings, organ.tolerance())),
     }),
+    track_record,
   }
 }
 

@@ -1,4 +1,4 @@
-// Compares the whole path from a logbook to a work list and a summary with the slow model.
+// Compares the whole path from a logbook to its reports with the slow model.
 import server/private_rows { Private }
 import server/saved_state
 import ./address
@@ -6,6 +6,7 @@ import ./model { Step }
 import ./pitch { Celsius, GivenCents }
 import ./samples
 import ./summary { Tally }
+import ./track_record { Counts }
 import ./work_list
 
 fn entry_for(organ: Organ, step: Step) -> Entry {
@@ -27,10 +28,8 @@ fn row(title: Str, tally: Tally) -> Text {
   "{title} {[pipes, steady, wandering, moved_with_rank, unknown, off_pitch]}"
 }
 
-test "the work list and the summary agree with a plain model" (
-  steps: List<Step>,
-  tolerance: model.Tolerance,
-) {
+// Stores the sample organ and its logbook for Ann, with the id "organ".
+fn stored(steps: [Step], tolerance: model.Tolerance) -> (State, Viewer, Organ) {
   organ = Organ { ..samples.organ(), tolerance_cents: GivenCents.units(tolerance * 1000) }
   viewer = access.writer_for(saved_state.fake_tx("ann", Moment.epoch()))
   var state = State {}
@@ -42,6 +41,14 @@ test "the work list and the summary agree with a plain model" (
     )
   }
 
+  (state, viewer, organ)
+}
+
+test "the work list and the summary agree with a plain model" (
+  steps: List<Step>,
+  tolerance: model.Tolerance,
+) {
+  (state, viewer, organ) = stored(steps, tolerance)
   ranks = assess(state, viewer, "organ", organ, organ.ranks.keys())
   jobs = work_list.ranked_jobs(ranks).map(job => {
     numbers = job.pipes.map(position => position + 1)
@@ -54,4 +61,34 @@ test "the work list and the summary agree with a plain model" (
   rows = found.ranks.map(rank => row(rank.rank, rank.tally.value)) + [row("total", found.total)]
   percent = found.percent_steady.map(number => "{number}") else "null"
   expect rows + [percent] == model.summary(steps, tolerance)
+}
+
+fn standings_row(title: Str, counts: Counts) -> Text {
+  "{title} {[counts.wont_stay_tuned, counts.lapsed, counts.held, counts.untried]}"
+}
+
+test "the track record for any period agrees with a plain model" (
+  steps: List<Step>,
+  tolerance: model.Tolerance,
+  from: model.Day?,
+  to: model.Day?,
+) {
+  (state, viewer, organ) = stored(steps, tolerance)
+  given = Period { from: from.map(day => samples.on(day)), to: to.map(day => samples.on(day)) }
+  ranks = observe(state, viewer, "organ", organ, organ.ranks.keys())
+  record = track_record.assess(ranks, given, organ.tolerance())
+
+  overview = record.overview()
+  period =
+    [overview.from, overview.to].map(end => end.map(at => "{samples.day_of(at)}") else "null")
+  rows = overview.ranks.map(rank => standings_row(rank.rank, rank.counts.value))
+  pipes = record.listed().map(listed => {
+    rank = record.ranks[listed.rank]
+    found = rank.pipes[listed.pipe]
+    lapses = "{found.slips} {found.found_off} {pitch.shown_cents(listed.worst)}"
+    "{rank.name} {listed.pipe + 1} {found.standing} {lapses}"
+  })
+
+  expect [period.join(" ")] + rows + [standings_row("total", overview.total)] + pipes
+    == model.track_record(steps, tolerance, from.map(day => Int(day)), to.map(day => Int(day)))
 }

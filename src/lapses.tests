@@ -7,7 +7,7 @@ import ./samples { on, pipe }
 // Each lapse's kind, day and size, with a tolerance of 3 cents.
 fn lapses_of(history: History) -> List<Text> {
   find(history.observations(), 3).map(lapse => {
-    "{lapse.kind} {(lapse.at - on(0)) / 24h} {lapse.cents.text().without_trailing_zeros()}"
+    "{lapse.kind} {samples.day_of(lapse.at)} {lapse.cents.text().without_trailing_zeros()}"
   })
 }
 

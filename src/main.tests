@@ -1,6 +1,7 @@
 // These tests run the real server on a simulated network, disk and clock.
 import json
 import tasks
+import time
 import server/access_test { Customer }
 import server/request_search
 import server/scenarios {
@@ -562,6 +563,24 @@ fn summary_rows(summary: Reply) -> List<Text> {
   rows + [total, summary.json_at("percent_steady")]
 }
 
+// The track record's rows, as the model writes them.
+fn track_record_rows(record: Reply) -> List<Text> {
+  period = ["from", "to"].map(end => {
+    time.parse(record.json_at(end).replace(`"`, "")).map(at => "{samples.day_of(at)}") else "null"
+  })
+
+  fields: [Str] = ["wont_stay_tuned", "lapsed", "held", "untried"]
+  ranks = List.filled_by(record.int_at("ranks.size"), i => {
+    "{record.text_at("ranks.{i}.rank")} {fields.map(field => record.int_at("ranks.{i}.{field}"))}"
+  })
+
+  total = "total {fields.map(field => record.int_at("total.{field}"))}"
+  var pipes = listed(record)
+  for i, edit pipe in pipes { pipe.insert(0, "{record.text_at("pipes.{i}.rank")} ") }
+
+  [period.join(" ")] + ranks + [total] + pipes
+}
+
 type Event =
   | post(Step)
   | post_to_another_organ(Step)
@@ -605,7 +624,11 @@ test "the server agrees with a plain model, whatever is deleted or amended" (eve
 
       expect ann.get("{organ}/logbook").int_at("entries.size") == ids.size
       expect listed_jobs(ann, organ) == model.work_list(steps, tolerance)
-      expect summary_rows(anonymous().get(link)) == model.summary(steps, tolerance)
+
+      (summary, record) = (anonymous().get(link), ann.get("{organ}/track-record"))
+      expect summary_rows(summary) == model.summary(steps, tolerance)
+      expect track_record_rows(record) == model.track_record(steps, tolerance)
+      expect summary.json_at("track_record") == without_pipes(record)
     }
   })
 }

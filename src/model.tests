@@ -203,15 +203,18 @@ pub fn Trial.whose(self, rank: [Diary], tolerance: Int, day: Int) -> Str {
   if (@cents - shift).abs() <= min(tolerance, shift.abs()) { "rank" } else { "own" }
 }
 
-fn judge_rank(steps: [Step], rank: Rank, tolerance: Int) -> List<Judged> {
-  diaries = List.filled_by(
+fn diaries_of(steps: [Step], rank: Rank) -> List<Diary> {
+  List.filled_by(
     rank.size,
     i => diary(
       steps.filter_map(step => (step.day, (try step.reading_of(rank, i + 1)).1)),
       steps.filter(step => step.adjusts(rank, i + 1)).map(step => step.day),
     ),
   )
+}
 
+fn judge_rank(steps: [Step], rank: Rank, tolerance: Int) -> List<Judged> {
+  diaries = diaries_of(steps, rank)
   diaries.map(pipe => judge(pipe, diaries, tolerance))
 }
 
@@ -255,4 +258,51 @@ pub fn summary(steps: [Step], tolerance: Int) -> List<Text> {
   rows = Rank.all.map(rank => "{rank.title} {counts(ranks[Int(rank)])}")
   all_pipes = ranks.flat_map(pipes => pipes)
   rows + ["total {counts(all_pipes)}", percent_steady(all_pipes)]
+}
+
+fn standing(trials: [Trial], own: [Trial]) -> Str {
+  if own.size >= 3 { return "wont_stay_tuned" }
+  if trials.any(trial => trial.kind != "held") { return "lapsed" }
+  if trials.is_empty() { "untried" } else { "held" }
+}
+
+// The period's days, the counts for each rank and for the organ, and then each listed pipe.
+pub fn track_record(
+  steps: [Step],
+  tolerance: Int,
+  given_from: Int? = none,
+  given_to: Int? = none,
+) -> List<Text> {
+  ranks = Rank.all.map(rank => diaries_of(steps, rank))
+  days = ranks.flat_map(pipes => pipes.flat_map(pipe => pipe.known.map(((day, _)) => day)))
+  to = given_to else days.max()
+  from = given_from else to.map(day => day - 1095)
+
+  names: [Str] = ["wont_stay_tuned", "lapsed", "held", "untried"]
+  var rows: List<Text> = [[from, to].map(end => end.map(day => "{day}") else "null").join(" ")]
+  var all_pipes = List<Str>(), listed = List<(Int, Int, Text)>()
+  for rank in Rank.all {
+    var standings = List<Str>()
+    for i, pipe in ranks[Int(rank)] {
+      in_period = trials(pipe, tolerance, day: 1).filter(trial => {
+        from is some(start) and to is some(end) and start < trial.time <= end
+      })
+
+      own = in_period.filter(trial => {
+        trial.kind != "held" and trial.whose(ranks[Int(rank)], tolerance, day: 1) == "own"
+      })
+
+      standings.push(standing(in_period, own))
+      worst = own.sorted_by(trial => (-trial.cents.abs(), trial.time)).first()?.cents else continue
+      slips = own.count(trial => trial.kind == "slip")
+      row = "{rank.title} {i + 1} {standings[i]} {slips} {own.size - slips} {worst}.00"
+      listed.push((own.size, worst.abs(), row))
+    }
+
+    rows.push("{rank.title} {names.map(name => standings.count(each => each == name))}")
+    all_pipes.append(standings)
+  }
+
+  rows.push("total {names.map(name => all_pipes.count(each => each == name))}")
+  rows + listed.sorted_by(((lapses, worst, _)) => (-lapses, -worst)).map(each => each.2)
 }

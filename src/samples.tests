@@ -35,6 +35,8 @@ pub const flue = Target { scheme: 0, celsius: 16, offset: 0, response: 3 }
 
 pub fn on(day: Int) -> Moment { Moment.epoch() + 24h * day }
 
+pub fn day_of(at: Moment) -> Int { (at - Moment.epoch()) / 24h }
+
 // A pipe that was read on days 10, 20, 30 and so on, at an even temperature.
 pub fn pipe(pitches: [Pitch]) -> History {
   readings = List.filled_by(pitches.size, i => {

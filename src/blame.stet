@@ -28,8 +28,9 @@ fn sweep(
 ) -> Rows {
   var rows = Rows(), next = List.filled(rank.size, Size(0))
   for date in dates.keys().sorted() {
+    start = date - lead
     for i, pipe in rank {
-      while next[i] < pipe.size and date - pipe[next[i]].at > lead { next[i] += 1 }
+      while next[i] < pipe.size and pipe[next[i]].at < start { next[i] += 1 }
     }
 
     rows[date] = List.filled_by(rank.size, i => figure(rank[i], next[i], date))
@@ -72,19 +73,21 @@ pub fn Survey.new(
   }
 }
 
-// Whether a drift of this size is `moved_with_rank`, given the move of each pipe in the rank. The
-// shift has to be within the tolerance of the drift, and at least half of it.
-fn is_shared(drift: Cents, pipes: Size, move: pure fn(Size) -> Cents, tolerance: Cents) -> Bool {
-  (size, sign) = (drift.units.abs(), drift.units.sign())
-  (least, most) = (max(size - tolerance.units, size.ceil_div(2)), size + tolerance.units)
-  var far_enough = 0, too_far = 0
-  for i in 0..pipes {
-    along = move(i).units * sign
-    far_enough += Int(along >= least)
-    too_far += Int(along > most)
+// Whether a drift that's beyond the tolerance is `moved_with_rank`, given the move of each pipe in
+// the rank. The shift has to be within the tolerance of the drift, and at least half of it.
+fn is_shared(drift: Cents, moves: [Cents], tolerance: Cents) -> Bool {
+  if moves.size < 2 { return false }
+
+  margin = min(tolerance, Cents.units(drift.units.abs() / 2))
+  (far_enough, too_far) = if drift > 0 {
+    (least, most) = (drift - margin, drift + tolerance)
+    (moves.count(move => move >= least), moves.count(move => move > most))
+  } else {
+    (least, most) = (drift + margin, drift - tolerance)
+    (moves.count(move => move <= least), moves.count(move => move < most))
   }
 
-  pipes > 1 and far_enough * 2 > pipes and too_far * 2 <= pipes
+  far_enough * 2 > moves.size and too_far * 2 <= moves.size
 }
 
 // The lapse has to be one that the survey covers.
@@ -92,12 +95,9 @@ pub fn Survey.whose(self, lapse: Lapse) -> Whose {
   is_ranks = match lapse.kind {
     :slip => {
       (before, after) = (@moved[lapse.from], @moved[lapse.at])
-      is_shared(lapse.cents, after.size, i => after[i] - before[i], @tolerance)
+      is_shared(lapse.cents, List.filled_by(after.size, i => after[i] - before[i]), @tolerance)
     }
-    :found_off => {
-      off = @off[lapse.at]
-      is_shared(lapse.cents, off.size, i => off[i], @tolerance)
-    }
+    :found_off => is_shared(lapse.cents, @off[lapse.at], @tolerance)
   }
 
   if is_ranks { :rank } else { :own }

@@ -13,8 +13,9 @@ import ./state { State }
 import ./summary { Summary }
 import ./track_record { Period }
 
-// For the routes that assess an organ. The largest takes about a second.
-pub const limits = http.Options { memory: 512 << 20, slow: :cut }
+// For the routes that assess an organ. The largest takes about a second, and several if every
+// reading is a lapse. A request that's past `cpu` goes on, unless the server is busy.
+pub const limits = http.Options { memory: 512 << 20, cpu: 2s, slow: :cut }
 
 // By rank. Pipe 1 is first in each list.
 type Histories = Map<Name, List<History>>

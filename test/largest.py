@@ -95,6 +95,7 @@ def main():
 
         jobs = voicer("GET", f"{organ}/work-list")["jobs"]
         assert len(jobs) == RANKS * PIPES and abs(jobs[0]["cents"]) == 30
+        assert len(voicer("GET", f"{organ}/track-record")["pipes"]) == RANKS * PIPES
         link = voicer("POST", f"{organ}/church-link", None, 201)["path"]
         total = call("GET", link)["total"]
         assert total["pipes"] == total["wandering"] == RANKS * PIPES

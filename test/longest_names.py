@@ -41,6 +41,7 @@ def longest_replies(voicer):
             voicer("POST", f"{organ}/readings", body, 201)
 
     assert len(voicer("GET", f"{organ}/work-list")["jobs"]) == RANKS * PIPES
+    assert len(voicer("GET", f"{organ}/track-record")["pipes"]) == RANKS * PIPES
 
 
 def heaviest_logbook(voicer):
@@ -60,6 +61,7 @@ def heaviest_logbook(voicer):
 
     assert voicer("GET", f"{organ}/work-list")["jobs"] == []
     assert voicer("GET", f"{organ}/summary")["total"]["steady"] == len(ranks)
+    assert voicer("GET", f"{organ}/track-record")["total"]["held"] == len(ranks)
     assert len(voicer("GET", f"{organ}/history?stop=0")["events"]) == ENTRIES
     voicer("PUT", organ, description)
     description["ranks"][ranks[-1]].update(pipes=13, lowest_note="C1")

@@ -1,9 +1,9 @@
 // Telling a pipe's own lapses from those of its whole rank.
 //
 // Every reading in a logbook may be a lapse, each with dates of its own. So where findings.stet
-// searches and sorts the rank for each drift, this sweeps it once, and then only counts.
+// searches and sorts the rank for each drift, this goes through it once in time order, and counts.
 import ./drift { Observation }
-import ./lapses { Lapse }
+import ./lapses { Lapse, LapseKind }
 import ./pitch { Cents }
 
 pub type Whose = own | rank
@@ -11,65 +11,52 @@ pub type Whose = own | rank
 // How far either side of a trial a reading can be, and still show how the rank was found.
 const visit_time = 24h
 
-// For each date, a figure for each pipe of the rank.
-type Rows = Map<Moment, List<Cents>>
+// What a pipe shows at one date, and at each later one up to `until`, which is in microseconds.
+data Figure { cents: Cents, until: Int = Int.max_value() }
 
-// How far each pipe of a rank had moved at the dates of some slips, and how far it was from its
-// target at the times that some pipes were found off.
-pub type Survey { moved: Rows, off: Rows, tolerance: Cents }
+// How far the pipe had moved by its reading that's nearest to the date, the earlier in a tie.
+fn moved_near(pipe: [Observation], date: Moment) -> Figure {
+  next = pipe.partition_point(reading => reading.at < date)
+  is_earlier = next == pipe.size or (next > 0 and date - pipe[next - 1].at <= pipe[next].at - date)
+  nearest = if is_earlier { next - 1 } else { next }
 
-// `figure` is given a pipe, the position of its first reading that's at most `lead` before the
-// date, and the date.
-fn sweep(
-  rank: [List<Observation>],
-  dates: Set<Moment>,
-  lead: Duration,
-  figure: pure fn([Observation], Size, Moment) -> Cents,
-) -> Rows {
-  var rows = Rows(), next = List.filled(rank.size, Size(0))
-  for date in dates.keys().sorted() {
-    start = date - lead
-    for i, pipe in rank {
-      while next[i] < pipe.size and pipe[next[i]].at < start { next[i] += 1 }
-    }
+  reading = pipe.get(nearest) else return Figure { cents: 0 }
+  following = pipe.get(nearest + 1) else return Figure { cents: reading.moved }
+  Figure { cents: reading.moved, until: (reading.at.micros() + following.at.micros()).floor_div(2) }
+}
 
-    rows[date] = List.filled_by(rank.size, i => figure(rank[i], next[i], date))
+// How far off the pipe was at its earliest reading that's within `visit_time` of the date.
+fn off_near(pipe: [Observation], date: Moment) -> Figure {
+  earliest = pipe.partition_point(reading => date - reading.at > visit_time)
+  reading = pipe.get(earliest) else return Figure { cents: 0 }
+  if reading.at - date > visit_time {
+    return Figure { cents: 0, until: reading.at.micros() - visit_time.micros() - 1 }
   }
 
-  rows
+  Figure { cents: reading.off, until: reading.at.micros() + visit_time.micros() }
 }
 
-// By the reading that's nearest to the date, and the earlier in a tie.
-fn moved_near(pipe: [Observation], next: Size, date: Moment) -> Cents {
-  before = pipe.get(next - 1) else return pipe.get(next)?.moved else 0
-  after = pipe.get(next) else return before.moved
-  if date - before.at <= after.at - date { before.moved } else { after.moved }
+// Each pipe's figure for one kind of lapse, at a date that only goes forward.
+type Gauge { kind: LapseKind, date: Int = Int.min_value(), cents: List<Cents>, until: List<Int> }
+
+fn Gauge.new(kind: LapseKind, pipes: Size) -> Gauge {
+  Gauge { kind, cents: List.filled(pipes, 0), until: List.filled(pipes, Int.min_value()) }
 }
 
-fn off_near(pipe: [Observation], next: Size, date: Moment) -> Cents {
-  if pipe.get(next) is some(reading) and reading.at - date <= visit_time { reading.off } else { 0 }
-}
+fn Gauge.advance(edit self, rank: [List<Observation>], date: Moment) {
+  require date.micros() >= @date
 
-// It covers the lapses of the suspects, which are some or all of the rank's pipes.
-pub fn Survey.new(
-  rank: [List<Observation>],
-  suspects: [List<Observation>],
-  tolerance: Cents,
-) -> Survey {
-  var slipped = Set<Moment>(), found_off = Set<Moment>()
-  for pipe in suspects {
-    for lapse in lapses.find(pipe, tolerance) {
-      match lapse.kind {
-        :slip => slipped.extend([lapse.from, lapse.at])
-        :found_off => _ = found_off.add(lapse.at)
-      }
+  if date.micros() == @date { return }
+  @date = date.micros()
+  for i, pipe in rank {
+    if @until[i] >= @date { continue }
+    figure = match @kind {
+      :slip => moved_near(pipe, date)
+      :found_off => off_near(pipe, date)
     }
-  }
 
-  Survey {
-    moved: sweep(rank, slipped, 0s, moved_near),
-    off: sweep(rank, found_off, visit_time, off_near),
-    tolerance,
+    @cents[i] = figure.cents
+    @until[i] = figure.until
   }
 }
 
@@ -90,15 +77,64 @@ fn is_shared(drift: Cents, moves: [Cents], tolerance: Cents) -> Bool {
   far_enough * 2 > moves.size and too_far * 2 <= moves.size
 }
 
-// The lapse has to be one that the survey covers.
-pub fn Survey.whose(self, lapse: Lapse) -> Whose {
-  is_ranks = match lapse.kind {
-    :slip => {
-      (before, after) = (@moved[lapse.from], @moved[lapse.at])
-      is_shared(lapse.cents, List.filled_by(after.size, i => after[i] - before[i]), @tolerance)
-    }
-    :found_off => is_shared(lapse.cents, @off[lapse.at], @tolerance)
+// When a pipe's next lapse needs a look at the rank. A slip needs one at each end.
+data Turn { date: Moment, pipe: Size }
+
+fn is_sooner(one: Turn, other: Turn) -> Bool { one.date < other.date }
+
+// Takes any of each pipe's lapses, oldest first, and returns whose they are, in the same order.
+pub fn judge(
+  rank: [List<Observation>],
+  asked: [List<Lapse>],
+  tolerance: Cents,
+) -> List<List<Whose>> {
+  var turns = Heap<Turn>()
+  for pipe, found in asked {
+    if found.first() is some(lapse) { turns.push(Turn { date: lapse.from, pipe }, is_sooner) }
   }
 
-  if is_ranks { :rank } else { :own }
+  var moved = Gauge(:slip, rank.size), off = Gauge(:found_off, rank.size)
+  var at_baseline = asked.map(_ => List<Cents>()), judged = asked.map(_ => List<Whose>())
+  while turns.pop(is_sooner) is some(turn) {
+    pipe = turn.pipe
+    lapse = asked[pipe][judged[pipe].size]
+    if lapse.kind is :slip and at_baseline[pipe].is_empty() {
+      moved.advance(rank, lapse.from)
+      at_baseline[pipe].extend(moved.cents)
+      turns.push(Turn { date: lapse.at, pipe }, is_sooner)
+      continue
+    }
+
+    is_ranks = match lapse.kind {
+      :slip => {
+        moved.advance(rank, lapse.at)
+        (before, after) = (at_baseline[pipe], moved.cents)
+        is_shared(lapse.cents, List.filled_by(rank.size, i => after[i] - before[i]), tolerance)
+      }
+      :found_off => {
+        off.advance(rank, lapse.at)
+        is_shared(lapse.cents, off.cents, tolerance)
+      }
+    }
+
+    judged[pipe].push(if is_ranks { :rank } else { :own })
+    at_baseline[pipe].clear()
+    if asked[pipe].get(judged[pipe].size) is some(next) {
+      turns.push(Turn { date: next.from, pipe }, is_sooner)
+    }
+  }
+
+  judged
+}
+
+// The same, for the lapses of the pipe at this position.
+pub fn judge_pipe(
+  rank: [List<Observation>],
+  pipe: Size,
+  found: [Lapse],
+  tolerance: Cents,
+) -> List<Whose> {
+  var asked = rank.map(_ => List<Lapse>())
+  asked[pipe].extend(found)
+  judge(rank, asked, tolerance)[pipe]
 }

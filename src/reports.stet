@@ -6,7 +6,7 @@ import server/http { Request, Response, SignedIn }
 import server/verbs { Verbs }
 import ./access
 import ./address { Address, Pipe }
-import ./blame { Survey, Whose }
+import ./blame { Whose }
 import ./drift { ObservedRank }
 import ./entry { Entry }
 import ./findings { RankFindings, Verdict }
@@ -154,13 +154,14 @@ fn add_lapses(
   pipe: PipeNumber,
   tolerance: Cents,
 ) {
-  survey = Survey(rank.pipes, rank.pipes[pipe - 1..pipe], tolerance)
-  for lapse in lapses.find(rank.pipes[pipe - 1], tolerance) {
+  found = lapses.find(rank.pipes[pipe - 1], tolerance)
+  whose = blame.judge_pipe(rank.pipes, pipe - 1, found, tolerance)
+  for i, lapse in found {
     last = events.partition_point(event => event.at <= lapse.at) - 1
     events[last].lapse = LapseReply {
       kind: lapse.kind,
       cents: shown_cents(lapse.cents),
-      whose: survey.whose(lapse),
+      whose: whose[i],
     }
   }
 }

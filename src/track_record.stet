@@ -1,9 +1,9 @@
 // How well each pipe has held its tuning over a period, however often it has been retuned.
 import format { Flat }
 import json { Json }
-import ./blame { Survey }
+import ./blame { Whose }
 import ./drift { Observation, ObservedRank }
-import ./lapses
+import ./lapses { Lapse }
 import ./organ { Name }
 import ./pitch { Cents }
 
@@ -32,14 +32,18 @@ pub data PipeRecord { standing: Standing, slips: Size, found_off: Size, worst: C
 pub data RankRecord { name: Name, pipes: List<PipeRecord> }  // Pipe 1 is first.
 pub data TrackRecord { period: Period, ranks: List<RankRecord> }
 
+// `in_period` is the pipe's lapses in the period, and `whose` says whose each of them is.
 fn assess_pipe(
   pipe: [Observation],
-  survey: Survey,
   period: Period,
-  tolerance: Cents,
+  in_period: [Lapse],
+  whose: [Whose],
 ) -> PipeRecord {
-  in_period = lapses.find(pipe, tolerance).filter(lapse => period.has(lapse.at))
-  own = in_period.filter(lapse => survey.whose(lapse) is :own)
+  var own = List<Lapse>()
+  for i, lapse in in_period {
+    if whose[i] is :own { own.push(lapse) }
+  }
+
   standing: Standing = if own.size >= too_many {
     :wont_stay_tuned
   } else if not in_period.is_empty() {
@@ -59,8 +63,9 @@ fn assess_pipe(
 }
 
 fn assess_rank(rank: ObservedRank, period: Period, tolerance: Cents) -> RankRecord {
-  survey = Survey(rank.pipes, rank.pipes, tolerance)
-  pipes = rank.pipes.map(pipe => assess_pipe(pipe, survey, period, tolerance))
+  found = rank.pipes.map(pipe => lapses.find(pipe, tolerance).filter(lapse => period.has(lapse.at)))
+  whose = blame.judge(rank.pipes, found, tolerance)
+  pipes = List.filled_by(found.size, i => assess_pipe(rank.pipes[i], period, found[i], whose[i]))
   RankRecord { name: rank.name, pipes }
 }
 

@@ -1,5 +1,5 @@
 #!/usr/bin/env python3
-"""Asks for the track record that takes the most memory, in which every trial is a lapse.
+"""Asks for the track record of the most readings that a rank can have, when each trial is a lapse.
 
 It's run as largest.py is.
 """
@@ -8,7 +8,7 @@ from many_lapses import ENTRIES, after, check_total, organ_with, reading, run
 
 
 def deepest(voicer):
-    """The most readings that a rank can have, and the rest of the quota in another."""
+    """The rest of the quota goes in a second rank."""
     pipes = [("0", pipe + 1) for pipe in range(PIPES)]
     pipes += [("1", pipe + 1) for pipe in range(MAX_RECORDS // ENTRIES - PIPES)]
     swings = [[reading(*each, 20 * ((each[1] + odd) % 2)) for each in pipes] for odd in range(2)]

@@ -9,11 +9,42 @@ pub data Observation { at: Moment, off: Cents, moved: Cents, role: Role }
 
 pub data ObservedRank { name: Name, pipes: List<List<Observation>> }  // Pipe 1 is first.
 
+// The role of the reading at `at`, which follows one at `previous`, as README.md describes it.
+pub spec fn History.role_of(self, previous: Moment?, at: Moment) -> Role {
+  follows_adjustment = any adjusted in @adjustments {
+    adjusted < at and if previous is some(before) { before <= adjusted }
+  }
+
+  if not follows_adjustment {
+    return if previous is none { :baseline } else { :trial }
+  }
+
+  if any adjusted in @adjustments { 0s < at - adjusted < 24h } { :baseline } else { :both }
+}
+
+// Whether there's an observation for each of the pipe's moments, and it's true of that moment.
+pub spec fn History.has_observations(self, pipe: [Observation]) -> Bool {
+  moments = @moments()
+  pipe.size == moments.size and every i in 0..pipe.size {
+    pipe[i].at == moments[i]
+      and pipe[i].off.units == @sharpness_at(moments[i])
+      and pipe[i].moved.units == @moved_by(i)
+      and pipe[i].role == @role_of(moments.get(i - 1), moments[i])
+  }
+}
+
 // A reading that's sooner than this after an adjustment shows how the pipe was left.
 const check_time = 24h
 
 // The adjustments are in order, and `previous` is the time of the pipe's reading before this one.
 fn role(adjustments: [Moment], previous: Moment?, at: Moment) -> Role {
+  claim every history: History {
+    if adjustments.is_sorted()
+        and every each: Moment { adjustments.has(each) == history.adjustments.has(each) } {
+      result == history.role_of(previous, at)
+    }
+  }
+
   adjusted = adjustments.get(adjustments.partition_point(each => each < at) - 1)
   if adjusted is some(latest) and not (previous is some(before) and latest < before) {
     return if at - latest < check_time { :baseline } else { :both }
@@ -24,13 +55,46 @@ fn role(adjustments: [Moment], previous: Moment?, at: Moment) -> Role {
 
 // Oldest first.
 pub fn History.observations(self) -> List<Observation> {
+  claim @has_observations(result)
+
   points = @points()
+  proof points_are_at_moments(self, points)
   marks = @marks(points)
   adjustments = @adjustments.sorted()
-  List.filled_by(points.size, i => Observation {
-    at: points[i].at,
-    off: points[i].off,
-    moved: marks[i].moved,
-    role: role(adjustments, points.get(i - 1)?.at, points[i].at),
+  roles = List.filled_by(points.size, i => role(adjustments, points.get(i - 1)?.at, points[i].at))
+  prove every i in 0..points.size { roles[i] == @role_of(points.get(i - 1)?.at, points[i].at) }
+  prove every i in 0..points.size { points.get(i - 1)?.at == @moments().get(i - 1) }
+
+  List.filled_by(points.size, i => {
+    Observation { at: points[i].at, off: points[i].off, moved: marks[i].moved, role: roles[i] }
   })
+}
+
+// A track record is made from these alone, so retuning after the last reading can't change it.
+pub proof fn retuning_keeps_the_observations(before: History, after: History) {
+  require after.is_retuning_of(before)
+  claim after.observations() == before.observations()
+
+  if before.observations() returns was and after.observations() returns now {
+    same_observations(before, after, was, now)
+  }
+}
+
+proof fn same_observations(
+  before: History,
+  after: History,
+  was: [Observation],
+  now: [Observation],
+) {
+  require after.is_retuning_of(before), before.has_observations(was), after.has_observations(now)
+  claim now == was
+
+  retuning_keeps_the_steps(before, after)
+  prove every i in 0..was.size { now[i].moved == was[i].moved } by { same_sum(after, before, i) }
+  prove every i in 0..was.size {
+    any reading in before.readings { reading.at == was[i].at }
+  }
+
+  prove every i in 0..was.size { now[i].role == was[i].role }
+  prove every i in 0..was.size { now[i].off == was[i].off }
 }

@@ -2,8 +2,11 @@
 //
 // Every reading in a logbook may be a lapse, each with dates of its own. So where findings.stet
 // searches and sorts the rank for each drift, this goes through it once in time order, and counts.
-import ./drift { Observation }
-import ./lapses { Lapse, LapseKind }
+part blame_proofs
+
+import ./drift { History, Observation }
+import ./findings
+import ./lapses { Lapse, LapseKind, are_in_time_order }
 import ./pitch { Cents }
 
 pub type Whose = own | rank
@@ -16,6 +19,9 @@ data Figure { cents: Cents, until: Int = Int.max_value() }
 
 // How far the pipe had moved by its reading that's nearest to the date, the earlier in a tie.
 fn moved_near(pipe: [Observation], date: Moment) -> Figure {
+  proved require are_in_time_order(pipe)
+  claim result.is_of(:slip, pipe, date)
+
   next = pipe.partition_point(reading => reading.at < date)
   is_earlier = next == pipe.size or (next > 0 and date - pipe[next - 1].at <= pipe[next].at - date)
   nearest = if is_earlier { next - 1 } else { next }
@@ -27,6 +33,9 @@ fn moved_near(pipe: [Observation], date: Moment) -> Figure {
 
 // How far off the pipe was at its earliest reading that's within `visit_time` of the date.
 fn off_near(pipe: [Observation], date: Moment) -> Figure {
+  proved require are_in_time_order(pipe)
+  claim result.is_of(:found_off, pipe, date)
+
   earliest = pipe.partition_point(reading => date - reading.at > visit_time)
   reading = pipe.get(earliest) else return Figure { cents: 0 }
   if reading.at - date > visit_time {
@@ -45,10 +54,15 @@ fn Gauge.new(kind: LapseKind, pipes: Size) -> Gauge {
 
 fn Gauge.advance(edit self, rank: [List<Observation>], date: Moment) {
   require date.micros() >= @date
+  proved require @is_of(rank), @is_up_to_date(), every pipe in rank { are_in_time_order(pipe) }
+  claim @is_of(rank) and @is_up_to_date() and @kind == old @kind
+  claim are_figures_at(@cents, @kind, rank, date)
 
   if date.micros() == @date { return }
   @date = date.micros()
   for i, pipe in rank {
+    invariant @is_of(rank) and every done in 0..i { @until[done] >= @date }
+
     if @until[i] >= @date { continue }
     figure = match @kind {
       :slip => moved_near(pipe, date)
@@ -63,6 +77,13 @@ fn Gauge.advance(edit self, rank: [List<Observation>], date: Moment) {
 // Whether a drift that's beyond the tolerance is `moved_with_rank`, given the move of each pipe in
 // the rank. The shift has to be within the tolerance of the drift, and at least half of it.
 fn is_shared(drift: Cents, moves: [Cents], tolerance: Cents) -> Bool {
+  claim every shift: Int {
+    if 0 <= tolerance.units < drift.units.abs()
+        and findings.is_shift_of(moves.map(move => move.units), shift) {
+      result == (findings.due_verdict(drift.units, shift, tolerance.units) is :moved_with_rank)
+    }
+  }
+
   if moves.size < 2 { return false }
 
   margin = min(tolerance, Cents.units(drift.units.abs() / 2))
@@ -88,6 +109,10 @@ pub fn judge(
   asked: [List<Lapse>],
   tolerance: Cents,
 ) -> List<List<Whose>> {
+  proved require every pipe in rank { are_in_time_order(pipe) }
+  claim result.size == asked.size
+  claim every i in 0..asked.size { are_due(result[i], asked[i], rank, tolerance.units) }
+
   var turns = Heap<Turn>()
   for pipe, found in asked {
     if found.first() is some(lapse) { turns.push(Turn { date: lapse.from, pipe }, is_sooner) }
@@ -96,6 +121,16 @@ pub fn judge(
   var moved = Gauge(:slip, rank.size), off = Gauge(:found_off, rank.size)
   var at_baseline = asked.map(_ => List<Cents>()), judged = asked.map(_ => List<Whose>())
   while turns.pop(is_sooner) is some(turn) {
+    invariant moved.is_of(rank) and moved.is_up_to_date() and moved.kind is :slip
+    invariant off.is_of(rank) and off.is_up_to_date() and off.kind is :found_off
+    invariant judged.size == asked.size and at_baseline.size == asked.size
+    invariant every i in 0..asked.size { are_due(judged[i], asked[i], rank, tolerance.units) }
+    invariant every i in 0..asked.size {
+      at_baseline[i].is_empty()
+        or (asked[i].get(judged[i].size) is some(next)
+          and are_figures_at(at_baseline[i], :slip, rank, next.from))
+    }
+
     pipe = turn.pipe
     lapse = asked[pipe][judged[pipe].size]
     if lapse.kind is :slip and at_baseline[pipe].is_empty() {
@@ -134,6 +169,9 @@ pub fn judge_pipe(
   found: [Lapse],
   tolerance: Cents,
 ) -> List<Whose> {
+  proved require every each in rank { are_in_time_order(each) }
+  claim are_due(result, found, rank, tolerance.units)
+
   var asked = rank.map(_ => List<Lapse>())
   asked[pipe].extend(found)
   judge(rank, asked, tolerance)[pipe]

@@ -7,6 +7,7 @@ import ./address { Pipe }
 import ./drift { History, ObservedRank, Reading }
 import ./entry { Entry, Measurement }
 import ./findings { RankFindings }
+import ./lapses
 import ./organ { Name, Organ, PipeNumber, max_pipes_in_rank }
 import ./pitch
 import ./state { State }
@@ -150,6 +151,10 @@ fn findings_in(histories: Histories, organ: Organ, ranks: [Name]) -> List<RankFi
 }
 
 fn observations_in(histories: Histories, ranks: [Name]) -> List<ObservedRank> {
+  claim every rank in result {
+    every pipe in rank.pipes { lapses.are_in_time_order(pipe) }
+  }
+
   ranks.map(name => ObservedRank { name, pipes: histories[name].map(pipe => pipe.observations()) })
 }
 
@@ -182,6 +187,10 @@ pub fn observe(
   organ: Organ,
   ranks: [Name],
 ) -> List<ObservedRank> {
+  claim every rank in result {
+    every pipe in rank.pipes { lapses.are_in_time_order(pipe) }
+  }
+
   observations_in(sort_logbook(state, viewer, id, organ, ranks), ranks)
 }
 

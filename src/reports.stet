@@ -154,6 +154,8 @@ fn add_lapses(
   pipe: PipeNumber,
   tolerance: Cents,
 ) {
+  proved require every each in rank.pipes { lapses.are_in_time_order(each) }
+
   found = lapses.find(rank.pipes[pipe - 1], tolerance)
   whose = blame.judge_pipe(rank.pipes, pipe - 1, found, tolerance)
   for i, lapse in found {

@@ -3,7 +3,7 @@ import format { Flat }
 import json { Json }
 import ./blame { Whose }
 import ./drift { Observation, ObservedRank }
-import ./lapses { Lapse }
+import ./lapses { Lapse, are_in_time_order }
 import ./organ { Name }
 import ./pitch { Cents }
 
@@ -63,6 +63,8 @@ fn assess_pipe(
 }
 
 fn assess_rank(rank: ObservedRank, period: Period, tolerance: Cents) -> RankRecord {
+  proved require every pipe in rank.pipes { are_in_time_order(pipe) }
+
   found = rank.pipes.map(pipe => lapses.find(pipe, tolerance).filter(lapse => period.has(lapse.at)))
   whose = blame.judge(rank.pipes, found, tolerance)
   pipes = List.filled_by(found.size, i => assess_pipe(rank.pipes[i], period, found[i], whose[i]))
@@ -71,6 +73,10 @@ fn assess_rank(rank: ObservedRank, period: Period, tolerance: Cents) -> RankReco
 
 // It takes all of an organ's ranks. An end of the period that isn't given gets its default.
 pub fn assess(ranks: [ObservedRank], given: Period, tolerance: Cents) -> TrackRecord {
+  proved require every rank in ranks {
+    every pipe in rank.pipes { are_in_time_order(pipe) }
+  }
+
   period = given.with_defaults(ranks)
   TrackRecord { period, ranks: ranks.map(rank => assess_rank(rank, period, tolerance)) }
 }

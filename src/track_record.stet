@@ -1,4 +1,6 @@
 // How well each pipe has held its tuning over a period, however often it has been retuned.
+part track_record_proofs
+
 import format { Flat }
 import json { Json }
 import ./blame { Whose }
@@ -12,7 +14,8 @@ const default_length = 24h * 1_095
 // So many lapses of its own mean that a pipe won't stay tuned.
 const too_many = 3
 
-// The times after `from`, up to and including `to`. An end is only none if there are no readings.
+// The times after `from`, up to and including `to`. An end is none if it wasn't given, and stays
+// so if its default has nothing to go on.
 pub data Period { from: Moment? = none, to: Moment? = none }
 
 fn Period.has(self, at: Moment) -> Bool {
@@ -20,6 +23,12 @@ fn Period.has(self, at: Moment) -> Bool {
 }
 
 fn Period.with_defaults(self, ranks: [ObservedRank]) -> Period {
+  proved require every rank in ranks {
+    every pipe in rank.pipes { are_in_time_order(pipe) }
+  }
+
+  claim result.is_for(self, ranks)
+
   to = @to else ranks.flat_map(rank => rank.pipes.filter_map(pipe => pipe.last()?.at)).max()
   Period { from: @from else to.map(end => end - default_length), to }
 }
@@ -39,8 +48,12 @@ fn assess_pipe(
   in_period: [Lapse],
   whose: [Whose],
 ) -> PipeRecord {
+  claim result.sums_up(pipe, period, in_period, whose)
+
   var own = List<Lapse>()
   for i, lapse in in_period {
+    invariant i <= whose.size and own == own_among(in_period, whose, i)
+
     if whose[i] is :own { own.push(lapse) }
   }
 
@@ -64,6 +77,7 @@ fn assess_pipe(
 
 fn assess_rank(rank: ObservedRank, period: Period, tolerance: Cents) -> RankRecord {
   proved require every pipe in rank.pipes { are_in_time_order(pipe) }
+  claim if tolerance >= 0 { result.is_of(rank, period, tolerance.units) }
 
   found = rank.pipes.map(pipe => lapses.find(pipe, tolerance).filter(lapse => period.has(lapse.at)))
   whose = blame.judge(rank.pipes, found, tolerance)
@@ -75,6 +89,14 @@ fn assess_rank(rank: ObservedRank, period: Period, tolerance: Cents) -> RankReco
 pub fn assess(ranks: [ObservedRank], given: Period, tolerance: Cents) -> TrackRecord {
   proved require every rank in ranks {
     every pipe in rank.pipes { are_in_time_order(pipe) }
+  }
+
+  claim result.period.is_for(given, ranks)
+  claim result.ranks.size == ranks.size
+  claim every i in 0..ranks.size {
+    if tolerance >= 0 {
+      result.ranks[i].is_of(ranks[i], result.period, tolerance.units)
+    }
   }
 
   period = given.with_defaults(ranks)
@@ -99,6 +121,13 @@ pub data Overview { from: Moment?, to: Moment?, total: Counts, ranks: List<RankC
 pub Overview is Json { writes_null = true }
 
 pub fn TrackRecord.overview(self) -> Overview {
+  claim result.from == @period.from and result.to == @period.to
+  claim result.total.are_of(@ranks.flat_map(rank => rank.pipes))
+  claim result.ranks.size == @ranks.size
+  claim every i in 0..@ranks.size {
+    result.ranks[i].rank == @ranks[i].name and result.ranks[i].counts.value.are_of(@ranks[i].pipes)
+  }
+
   Overview {
     from: @period.from,
     to: @period.to,

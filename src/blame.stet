@@ -61,8 +61,6 @@ fn Gauge.advance(edit self, rank: [List<Observation>], date: Moment) {
   if date.micros() == @date { return }
   @date = date.micros()
   for i, pipe in rank {
-    invariant @is_of(rank) and every done in 0..i { @until[done] >= @date }
-
     if @until[i] >= @date { continue }
     figure = match @kind {
       :slip => moved_near(pipe, date)

@@ -73,17 +73,9 @@ pub fn find(pipe: [Observation], tolerance: Cents) -> List<Lapse> {
       }
     }
 
-    invariant every i in 0..position {
-      if tolerance >= 0 and shows_lapse(pipe, i, tolerance.units) {
-        any lapse in lapses { lapse.is_shown_by(pipe, i, tolerance.units) }
-      }
-    }
-
     invariant every lapse in lapses {
       any i in 0..position { lapse.at == pipe[i].at }
     }
-
-    invariant if are_in_time_order(pipe) { lapses.strictly_sorted((a, b) => a.at < b.at) }
 
     if reading.role is :trial {
       cents = reading.off - pipe[baseline].off

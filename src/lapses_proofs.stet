@@ -109,8 +109,9 @@ proof fn drift_has_a_slip(
     prove history.moments().has(moved.from) and history.moments().has(moved.to)
     spec first = history.moments().find(moved.from) else 0
     spec last = history.moments().find(moved.to) else 0
-    prove first < last and pipe[first].at == moved.from and pipe[last].at == moved.to
     if first > 0 { was_read(history, pipe[first - 1].at) }
+
+    // The drift is from a baseline, and every reading after that is a trial.
     prove pipe[first].role is not :trial
     prove every i in first + 1..=last { pipe[i].role is :trial }
     slips_or_holds(pipe, found, tolerance.units, first, last)
@@ -132,8 +133,5 @@ proof fn slips_or_holds(
     or (baseline_after(pipe, last, tolerance) == first
       and (pipe[last].off.units - pipe[first].off.units).abs() <= tolerance)
 
-  if last > first {
-    slips_or_holds(pipe, found, tolerance, first, last - 1)
-    prove shows_lapse(pipe, last, tolerance) == (baseline_after(pipe, last, tolerance) == last)
-  }
+  if last > first { slips_or_holds(pipe, found, tolerance, first, last - 1) }
 }

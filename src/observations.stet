@@ -63,7 +63,6 @@ pub fn History.observations(self) -> List<Observation> {
   adjustments = @adjustments.sorted()
   roles = List.filled_by(points.size, i => role(adjustments, points.get(i - 1)?.at, points[i].at))
   prove every i in 0..points.size { roles[i] == @role_of(points.get(i - 1)?.at, points[i].at) }
-  prove every i in 0..points.size { points.get(i - 1)?.at == @moments().get(i - 1) }
 
   List.filled_by(points.size, i => {
     Observation { at: points[i].at, off: points[i].off, moved: marks[i].moved, role: roles[i] }

@@ -1,8 +1,8 @@
 # Pipes That Won't Stay Tuned
 
 An HTTP service that keeps pitch readings for every organ pipe, removes the effect of temperature
-and picks out the pipes that really drift. It gives the voicer a ranked work list, and the church a
-summary of stability. NOTES.md has the rules.
+and picks out the pipes that really drift. It gives the voicer a ranked work list and a track
+record that outlasts tuning, and the church a summary of stability. NOTES.md has the rules.
 
 ## Running it
 Build it with `stet build`, and run `tmp/main`. It listens on `HOST` and `PORT` (127.0.0.1:8080),
@@ -57,7 +57,8 @@ curl -s 127.0.0.1:8080$(send $organ/church-link '{}' | field path)
 | `DELETE /organs/:id/logbook/:entry_id` | Removes one that was a mistake |
 | `GET /organs/:id/work-list?celsius=` | The jobs, with the frequency to tune each pipe to at that temperature |
 | `GET /organs/:id/pipes?ADDRESS&celsius=` | The state of each pipe at an address |
-| `GET /organs/:id/history?ADDRESS` | One pipe's readings and adjustments |
+| `GET /organs/:id/history?ADDRESS` | One pipe's readings and adjustments, and the `lapse` that a reading shows |
+| `GET /organs/:id/track-record?from=&to=` | How well the pipes have held their tuning, and those with lapses of their own |
 | `GET /organs/:id/summary` | The summary of stability |
 | `POST`, `DELETE /organs/:id/church-link` | Make a link to the summary, in place of any earlier one, or withdraw it |
 | `GET /summaries/:token` | The summary, for whoever has the link |
@@ -116,6 +117,42 @@ since it was adjusted is further from its target than the tolerance.
 The summary's `percent_steady` is null unless more than half of the organ's pipes have a verdict
 other than `unknown`. Then it's the share of those that are `steady`, rounded down.
 
+## The track record
+A verdict starts again at each adjustment, and only looks at two readings. The track record looks
+at every reading that counts, oldest first, as a distance from the pipe's target. A pipe's first
+reading is its **baseline**, as is the first after each adjustment.
+
+| Reading | It's a **trial** | It shows a **lapse** |
+|-|-|-|
+| The first after an adjustment | Unless the pipe was adjusted less than 24 hours before | `found_off`, if the trial is more than the tolerance from its target |
+| Any that isn't a baseline | Always | `slip`, if it's more than the tolerance from the baseline. It's then the new baseline |
+
+A lapse is the **rank's** if the table of verdicts gives `moved_with_rank` for its size, and is
+otherwise the pipe's **own**. For a slip, the shift is the rank's from the old baseline to the trial.
+For `found_off`, it's the furthest that more than half of the rank's pipes were from their targets
+in one direction, each by its earliest reading within 24 hours either side, or 0 if it has none.
+
+The **period** holds the trials after `from`, up to and including `to`, which are times such as
+2026-03-01T10:00:00Z. By default it's the 1,095 days up to the organ's latest reading that counts,
+and a default with nothing to go on is null. A malformed time, or a given `from` that's later than a
+given `to`, gets 400. A pipe's **standing** is the first of these that fits.
+
+| Standing | In the period, it has |
+|-|-|
+| `wont_stay_tuned` | Three or more lapses of its own |
+| `lapsed` | Any lapse |
+| `held` | Any trial |
+| `untried` | No trial |
+
+The reply has `from`, `to`, and how many pipes have each standing, in `total` and for each of `ranks`.
+Its `pipes` are those with lapses of their own in the period, with how many were `slips` and
+`found_off`, and the `worst_cents`, which is the earliest in a tie. Most lapses come first, then the
+largest worst, and then the organ's order. The summary's `track_record` has all but `pipes`, always
+for the default period, and its words end with how many won't stay tuned, if any.
+
+Old readings are judged by today's description. So if you retune a rank to a new offset and amend
+the organ to match, its earlier readings may show as found off.
+
 ## What's proved, and what's tested
 ### Proved
 From a post to a pipe's history:
@@ -149,6 +186,17 @@ In the work list and the summary:
 - The summary has a percentage just when more than half of the pipes can be judged. It's the share
   of those that are steady, rounded down, and is only 100 if no pipe needs work.
 
+In the track record, for any readings and adjustments of the pipes:
+- Which readings are trials, which show a lapse, its kind and size, and whose it is, are as "The
+  track record" says. So are the period, each pipe's standing, its counts and its worst lapse, and
+  how many pipes have each standing.
+- A pipe only slips if it moved by more than the tolerance, beyond what temperature explains, between
+  two readings with no adjustment between them. It's only found off if it was further than the
+  tolerance from its target, with its offset and at its temperature.
+- Every pipe that needs work has a slip since it was last adjusted.
+- Adjusting a pipe, later than all of its readings, changes nothing that the track record is told
+  about it.
+
 For stored data:
 - No route can change another voicer's organs, logbooks or links, edit an entry, or leave an entry
   or a link without its organ. Each write is also checked for those as it's saved.
@@ -172,6 +220,8 @@ For the cost of a post:
   tested.
 - They end before the replies. That each route passes on the right organ and ranks, and writes what
   it's given into its reply, is only tested. That includes the frequency to tune a pipe to.
+- That the track record is given each pipe's own readings under its rank's name, and that a summary
+  has the one for the default period, is only tested.
 - Of readings with the same time, the last in a pipe's history is proved to count. That entries
   reach the history in the order of posting is only tested.
 - Two tests of an amendment are proved: whether the organ still has an entry's pipes, and whether a
@@ -183,7 +233,8 @@ A voicer's quotas are checked as each write is saved.
 
 ### Only tested
 - The summary's words, and its `last_measured`.
-- A pipe's `history`, the logbook's pages, and replacing or withdrawing a link.
+- Which pipes a track record lists, and in what order.
+- A pipe's `history` and the lapses in it, the logbook's pages, and replacing or withdrawing a link.
 - That no count or refusal gives away another voicer's records, and that the church learns nothing
   beyond the summary. Scenes are played twice, with a secret changed, and their replies compared.
 - That the hash which is checked is that of `JOIN_CODE`, that the right code is accepted and a short
@@ -194,7 +245,8 @@ A voicer's quotas are checked as each write is saved.
   don't wait for a slow post or amendment. They do wait for a deletion, which can take a second.
 
 The plain model in src/model.tests is compared with the code on drawn logbooks of whole ranks. It's
-also compared with the server's work list and summary, through deletions, amendments and power
-losses. The scripts in test/ run the largest organ, the fullest logbook, the longest names and the
-costliest posts, and try `JOIN_CODE` in a real environment. They need a few gigabytes of memory and
-of disk.
+also compared with the server's work list, track record and summary, through deletions, amendments
+and power losses. The scripts in test/ run the largest organ, the fullest logbook, the longest names,
+the costliest posts and the most lapses, and try `JOIN_CODE` in a real environment. They check that
+each report on 6,100 pipes at 50 visits takes under a second. They need a few gigabytes of memory
+and of disk.

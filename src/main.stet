@@ -5,6 +5,10 @@
 //   on `findings.assess_rank` rule those out.
 // - Retuning some pipes changes the verdict on others, or counts as a shift of their rank.
 //   `findings.retuning_spares_other_pipes` and `findings.only_own_changes_count` rule those out.
+// - Temperature, an offset or an adjustment makes a slip, or a pipe needs work without one.
+//   `lapses.every_lapse_is_real` and `lapses.work_has_a_slip` rule those out.
+// - Retuning after the last reading changes the track record. That's made from observations alone,
+//   and `drift.retuning_keeps_the_observations` says that they stay the same.
 // - A reading or an adjustment misses its pipe, or reaches another. The claims in address.stet,
 //   logbook.stet and history.stet follow it from the post to the finding.
 // - A client's stray null adjusts a whole rank. A claim on `NewAdjustment.entry` rules that out.

@@ -66,3 +66,4 @@ None.
 - An organ has up to 1,000 ranks of 128 pipes, and 2,000 stops of 64 runs. Its description may take
   1 MiB, and a post 4 MiB. A voicer may keep 200 organs, 20,000 posts, and 4,000,000 readings or
   adjustments of a pipe. One address may ask for 120 summaries a minute by link.
+- A report that isn't ready in 30 seconds gets 504, as when dozens of the largest are asked for at once.

@@ -14,9 +14,10 @@ import ./state { State }
 import ./summary { Summary }
 import ./track_record { Period }
 
-// For the routes that assess an organ. The largest takes about a second, and several if every
-// reading is a lapse. A request that's past `cpu` goes on, unless the server is busy.
-pub const limits = http.Options { memory: 512 << 20, cpu: 2s, slow: :cut }
+// For the routes that assess an organ. The largest takes a few seconds, in a read that gives other
+// requests their turns. A read may pass `cpu`, but gets 500 if it does so just as it ends. So `cpu`
+// is out of reach, and it's the server's time limit that stops a report.
+pub const limits = http.Options { memory: 512 << 20, cpu: 60s }
 
 // By rank. Pipe 1 is first in each list.
 type Histories = Map<Name, List<History>>

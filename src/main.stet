@@ -75,17 +75,17 @@ fn sign_in(request: http.SignInRequest) -> auth.SignIn<Text> {
   members.identify_caller(request, database.members())
 }
 
+const http_config = http.Config {
+  max_body: 65_536,
+  logged_params: ["id"],  // The log shows each write's :id, so it mustn't be a secret.
+}
+
 // HOSTS lists the names that the server answers to, DATA is the folder for its data, and JOIN_CODE
 // is what a new voicer has to send.
 fn main() {
   system.private_file_modes()  // so that this machine's other users can't read what it saves
   host = settings.host("HOST") else "127.0.0.1"
   port = settings.port("PORT") else 8080
-
-  http_config = http.Config {
-    max_body: 65_536,
-    logged_params: ["id"],  // The log shows each write's :id, so it mustn't be a secret.
-  }
 
   // Check the settings first, since opening the data may upgrade it, and that can't be undone.
   http_config.validate(host)

@@ -10,6 +10,7 @@ import server/scenarios {
 }
 import server/two_worlds
 import ./address { Address }
+import ./history
 import ./model { Step }
 import ./samples
 
@@ -1375,6 +1376,12 @@ test "an empty logbook has no period, and every pipe is untried" {
     expect record.json_at("total") == standings(untried: 5) and listed(record) == []
     expect flute.church_summary().json_at("track_record") == without_pipes(record)
   })
+}
+
+// A scene can't show the 500 that this prevents, which depends on real CPU time.
+test "a report runs out of time before it can reach its CPU limit" {
+  cpu = history.limits.cpu else http_config.cpu
+  expect cpu > (history.limits.time_limit else http_config.time_limit)
 }
 
 // Creates one voicer. The next tests find each route by themselves, and copy these requests.

@@ -1,7 +1,10 @@
 # Notes
 
 ## Open questions about the spec
-None.
+- Should a repair that's later than all of the organ's readings count, if `to` is set later still?
+  The ticket for repairs says so, but a repair is an adjustment, and rule 13 says that such a one
+  never changes the track record. Rule 13 is kept, so the repair counts once any pipe of the organ
+  has been read at its time or later. The default period and the summary are the same either way.
 
 ## Rules that must always hold
 1. A change that temperature explains never puts a pipe on the work list.
@@ -23,6 +26,8 @@ None.
 14. A change that temperature explains, or an intended offset, never makes a lapse, and no slip is
     measured across an adjustment.
 15. Every pipe on the work list has a slip since it was last adjusted.
+16. Verdicts and the work list are the same whether or not an adjustment is marked as a repair.
+17. Marking an adjustment as a repair never hides a lapse that comes after it.
 
 ## Other rules
 - A pipe that's out of tune but holding still isn't work. It's reported as off pitch, and the
@@ -52,7 +57,10 @@ None.
   with a rank's own job before those of its wanderers.
 - The summary's `last_measured` leaves out each pipe's readings from before it was last adjusted.
 - A reading that isn't used has no part in a track record either: it shows no lapse, doesn't say how
-  far off its rank was found, and doesn't end the default period.
+  far off its rank was found, and doesn't end the default period. But it's one of the organ's
+  readings for rule 13.
+- In a track record, a pipe starts afresh at its latest repair up to and including `to`. Its earlier
+  readings still count toward its rank's shift, so no other pipe's record changes.
 - An empty `from` or `to` counts as left out. A `from` that's later than the default `to` isn't
   refused: its period is empty, so every pipe is `untried`.
 - Lapses are compared before they're rounded, so two that show as the same size may not be a tie.

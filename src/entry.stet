@@ -13,6 +13,7 @@ pub data Entry {
   remark: Remark,
   readings: Map<Name, Map<PipeNumber, Measurement>> = Map(),  // by rank and pipe
   adjusted: Map<Name, Set<PipeNumber>> = Map(),
+  is_repair: Bool = false,  // Whether the adjusted pipes were mended too.
 }
 
 // If the entry already has a reading of this pipe, as through another stop, this one replaces it.
@@ -39,6 +40,11 @@ pub fn Entry.reading_of(self, pipe: Pipe) -> Measurement? {
 
 pub fn Entry.adjusts(self, pipe: Pipe) -> Bool {
   @adjusted.get(pipe.rank) is some(numbers) and numbers.has(pipe.number)
+}
+
+// A reply only has the field `repair` if it's true.
+pub fn Entry.shown_repair(self) -> Bool? {
+  if @is_repair { true } else { none }
 }
 
 pub fn Entry.pipes_adjusted(self) -> Size { @adjusted.map((_, pipes) => pipes.size).sum() }

@@ -23,7 +23,14 @@ pub fn add_routes(edit router: http.Router<Text>) {
   })
 }
 
-data EntryReply is Json { id: Text, at: Moment, remark: Text, pipes_read: Int, pipes_adjusted: Int }
+data EntryReply is Json {
+  id: Text,
+  at: Moment,
+  remark: Text,
+  pipes_read: Int,
+  pipes_adjusted: Int,
+  repair: Bool?,
+}
 
 fn entry_reply(id: Str, entry: Entry) -> EntryReply {
   EntryReply {
@@ -32,6 +39,7 @@ fn entry_reply(id: Str, entry: Entry) -> EntryReply {
     remark: entry.remark,
     pipes_read: entry.pipes_read(),
     pipes_adjusted: entry.pipes_adjusted(),
+    repair: entry.shown_repair(),
   }
 }
 
@@ -138,7 +146,13 @@ fn add_readings(caller: SignedIn<Text>, request: Request, id: Str, new: NewReadi
 }
 
 type SomeAddresses = List<SentAddress> where not it.is_empty(), "can't be empty"
-data NewAdjustment is Json { at: Moment, remark: Remark = "", pipes: SomeAddresses }
+
+data NewAdjustment is Json {
+  at: Moment,
+  remark: Remark = "",
+  repair: Bool = false,
+  pipes: SomeAddresses,
+}
 
 fn NewAdjustment.entry(self, organ: Organ) -> Entry {
   claim if fails {
@@ -157,7 +171,10 @@ fn NewAdjustment.entry(self, organ: Organ) -> Entry {
     }
   }
 
-  claim if succeeds { result.at == @at and result.readings.is_empty() }
+  claim if succeeds {
+    result.at == @at and result.is_repair == @repair and result.readings.is_empty()
+  }
+
   claim if succeeds {
     every pipe: Pipe {
       result.adjusts(pipe) == any sent in @pipes { sent.without_nulls().leads_to(organ, pipe) }
@@ -167,7 +184,7 @@ fn NewAdjustment.entry(self, organ: Organ) -> Entry {
   // One address can lead to thousands of pipes, so repeating it mustn't repeat the work.
   claim before address.pipes_at(_, given) { address.pipes_at(_, given) never called }
 
-  var entry = Entry { at: @at, remark: @remark }, seen = Set<Address>()
+  var entry = Entry { at: @at, remark: @remark, is_repair: @repair }, seen = Set<Address>()
   for index, sent in @pipes {
     invariant every pipe: Pipe {
       entry.adjusts(pipe)

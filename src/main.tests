@@ -1378,6 +1378,82 @@ test "an empty logbook has no period, and every pipe is untried" {
   })
 }
 
+// These come before visits A to D, to make the six that the scenes about repairs go through.
+const spring_2024 = Visit { at: "2024-03-01T10:00:00Z", celsius: 16 }
+const autumn_2024 = Visit { at: "2024-09-01T10:00:00Z", celsius: 16 }
+
+fn Flute.read_first(self, visit: Visit, error: F64) { @read(visit, [error, 0.0, 0.0, 0.0, 0.0]) }
+
+// Adjusts the lowest pipes. `repair` is JSON, and none leaves it out.
+fn Flute.mend(self, at: Str, pipes: Int = 1, repair: Str? = "true") -> Reply {
+  addresses = numbers(1, pipes).map(pipe => "\{\"rank\": \"Flute\", \"pipe\": {pipe}}").join(",")
+  fields = "\"at\": \"{at}\", \"pipes\": [{addresses}]"
+  body = if repair is some(sent) { "\{{fields}, \"repair\": {sent}}" } else { "\{{fields}}" }
+  @voicer.post("{@organ}/adjustments", body)
+}
+
+// Pipe 1 swings until visit B, and is then mended and checked. It also returns the mending's reply.
+fn add_mended_flute(repair: Str? = "true") -> (Flute, Reply) {
+  flute = add_flute_from_c3()
+  for (visit, error) in [
+    (spring_2024, 0.0),
+    (autumn_2024, 20.0),
+    (visit_a, -20.0),
+    (visit_b, 10.0),
+  ] {
+    flute.read_first(visit, error)
+  }
+
+  mended = flute.mend(visit_b.an_hour_later(), repair: repair)
+  expect mended.status() == 201
+  flute.read(Visit { at: "2025-09-01T12:00:00Z", celsius: 16 }, [0.0])
+  (flute, mended)
+}
+
+fn Flute.logbook(self) -> Reply { @voicer.get("{@organ}/logbook") }
+
+fn Flute.history(self, pipe: Int) -> Reply {
+  @voicer.get("{@organ}/history?rank=Flute&pipe={pipe}")
+}
+
+test "a repair is marked in its reply, the logbook and its pipe's history, and nothing else is" {
+  with_server(() => {
+    (flute, mended) = add_mended_flute()
+    expect mended.json_at("repair") == "true" and mended.int_at("pipes_adjusted") == 1
+
+    (logbook, events) = (flute.logbook(), flute.history(1))
+    expect logbook.json_at("entries.1") == mended.body and logbook.body.count("repair") == 1
+    expect events.text_at("events.4.kind") == "adjustment"
+    expect events.json_at("events.4.repair") == "true" and events.body.count("repair") == 1
+    expect not flute.history(2).contains("repair")
+  })
+}
+
+test "an adjustment isn't a repair unless it says so" {
+  repair: Str? = each(some("false"), none)
+  with_server(() => {
+    (flute, mended) = add_mended_flute(repair)
+    expect [mended, flute.logbook(), flute.history(1)].all(reply => not reply.contains("repair"))
+    expect listed(flute.track_record()) == ["1 wont_stay_tuned 3 0 -40.00"]
+  })
+}
+
+test "a repair has to be true or false, and readings can't be one" {
+  with_server(() => {
+    flute = add_flute_from_c3()
+    for sent in [`"yes"`, `"true"`, "1", "0", "null", "[true]"] {
+      reply = flute.mend(visit_a.at, repair: sent)
+      expect reply.status() == 400 and reply.text_at("field") == "repair"
+    }
+
+    marked =
+      oboe_readings.replace("Oboe", "Flute").replace(`"celsius"`, `"repair": true, "celsius"`)
+    reply = flute.voicer.post("{flute.organ}/readings", marked)
+    expect reply.status() == 400 and reply.text_at("field") == "repair"
+    expect flute.logbook().int_at("entries.size") == 0
+  })
+}
+
 // A scene can't show the 500 that this prevents, which depends on real CPU time.
 test "a report runs out of time before it can reach its CPU limit" {
   cpu = history.limits.cpu else http_config.cpu
@@ -1392,6 +1468,8 @@ fn set_up_customer(name: Str) -> Customer {
   _ = owner.put(organ, description)
   _ = owner.post("{organ}/readings", oboe_readings)
   _ = adjust(owner, organ, "2027-01-03T10:00:00Z", `{"rank": "Oboe", "pipe": 1}`)
+  repair = `{"at": "2027-01-02T10:00:00Z", "repair": true, "pipes": [{"rank": "Oboe", "pipe": 5}]}`
+  _ = owner.post("{organ}/adjustments", repair)
   _ = owner.get("{organ}/pipes?rank=Flute&pipe=1&celsius=20")
   _ = owner.get(make_link(owner, organ))
   _ = owner.get("{organ}/history?rank=Oboe&pipe=5")

@@ -117,7 +117,8 @@ fn work(caller: SignedIn<Text>, request: Request, id: Str, weather: Weather) -> 
 
 data LapseReply { kind: LapseKind, cents: ShownCents, whose: Whose }
 
-// It has `hz`, `celsius` and `off_cents` if it's a reading, and `lapse` if it shows one.
+// It has `hz`, `celsius` and `off_cents` if it's a reading, `lapse` if it shows one, and `repair`
+// if it's an adjustment that was marked as one.
 data EventReply {
   entry: Text,
   at: Moment,
@@ -126,6 +127,7 @@ data EventReply {
   celsius: Celsius? = none,
   off_cents: ShownCents? = none,
   lapse: LapseReply? = none,
+  repair: Bool? = none,
 }
 
 type EventKind = reading | adjustment
@@ -133,7 +135,12 @@ data HistoryReply is Json { rank: Name, pipe: PipeNumber, events: List<EventRepl
 
 fn event_in(entry_id: Str, entry: Entry, pipe: Pipe, target: Target) -> EventReply? {
   if entry.adjusts(pipe) {
-    return EventReply { entry: entry_id, at: entry.at, kind: :adjustment }
+    return EventReply {
+      entry: entry_id,
+      at: entry.at,
+      kind: :adjustment,
+      repair: entry.shown_repair(),
+    }
   }
 
   measurement = try entry.reading_of(pipe)

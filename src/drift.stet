@@ -7,8 +7,13 @@ import ./pitch { Celsius, Cents, Pitch }
 pub data Reading { at: Moment, pitch: Pitch, celsius: Celsius }
 
 // All that's known of one pipe. The lists are in the order of posting, which may not be that of
-// time.
-pub data History { target: Target, readings: List<Reading> = [], adjustments: List<Moment> = [] }
+// time. A repair is among the adjustments too.
+pub data History {
+  target: Target,
+  readings: List<Reading> = [],
+  adjustments: List<Moment> = [],
+  repairs: List<Moment> = [],
+}
 
 // These say what the claims mean, and are in the units of Cents.
 pub spec fn History.is_since_adjustment(self, at: Moment) -> Bool {

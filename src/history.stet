@@ -69,7 +69,7 @@ fn add_entry(edit histories: Histories, entry: Entry) {
     )
 
     edit pipes = histories.get(rank) else continue
-    add_adjustments(edit pipes, entry.at, numbers)
+    add_adjustments(edit pipes, entry.at, numbers, entry.is_repair)
   }
 }
 
@@ -94,7 +94,12 @@ fn add_readings(edit pipes: List<History>, at: Moment, measurements: Map<PipeNum
   }
 }
 
-fn add_adjustments(edit pipes: List<History>, at: Moment, numbers: Set<PipeNumber>) {
+fn add_adjustments(
+  edit pipes: List<History>,
+  at: Moment,
+  numbers: Set<PipeNumber>,
+  is_repair: Bool,
+) {
   claim pipes.size == (old pipes).size
   claim every i in 0..min(pipes.size, max_pipes_in_rank) {
     extends(pipes[i], (old pipes)[i], at, none, numbers.has(i + 1))
@@ -106,6 +111,7 @@ fn add_adjustments(edit pipes: List<History>, at: Moment, numbers: Set<PipeNumbe
     }
 
     pipes[number - 1].adjustments.push(at)
+    if is_repair { pipes[number - 1].repairs.push(at) }
   }
 }
 
@@ -151,12 +157,24 @@ fn findings_in(histories: Histories, organ: Organ, ranks: [Name]) -> List<RankFi
   })
 }
 
+// The time of the latest reading in these ranks, whether or not it counts.
+fn last_read(histories: Histories, ranks: [Name]) -> Moment? {
+  ranks
+    .flat_map(name => histories[name].filter_map(pipe => pipe.readings.max_by(each => each.at)?.at))
+    .max()
+}
+
 fn observations_in(histories: Histories, ranks: [Name]) -> List<ObservedRank> {
   claim every rank in result {
     every pipe in rank.pipes { lapses.are_in_time_order(pipe) }
   }
 
-  ranks.map(name => ObservedRank { name, pipes: histories[name].map(pipe => pipe.observations()) })
+  last = last_read(histories, ranks)
+  ranks.map(name => ObservedRank {
+    name,
+    pipes: histories[name].map(pipe => pipe.observations()),
+    repairs: histories[name].map(pipe => pipe.observed_repairs(last)),
+  })
 }
 
 // What the logbook shows about each pipe in these ranks, which the organ has to have.
@@ -180,7 +198,8 @@ pub fn assess(
   findings_in(sort_logbook(state, viewer, id, organ, ranks), organ, ranks)
 }
 
-// The readings that count, of each pipe in these ranks, which the organ has to have.
+// The readings and the repairs that count, of each pipe in these ranks, which the organ has to
+// have. A track record needs all of its ranks.
 pub fn observe(
   state: State,
   viewer: Viewer,

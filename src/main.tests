@@ -1454,6 +1454,88 @@ test "a repair has to be true or false, and readings can't be one" {
   })
 }
 
+test "a repaired pipe is untried, for the church too" {
+  with_server(() => {
+    (flute, _) = add_mended_flute()
+    (record, summary) = (flute.track_record(), flute.church_summary())
+    expect record.json_at("total") == standings(held: 4, untried: 1) and listed(record) == []
+    expect record.json_at("ranks")
+      == `[{"rank":"Flute","wont_stay_tuned":0,"lapsed":0,"held":4,"untried":1}]`
+    expect summary.json_at("track_record") == without_pipes(record)
+    expect not summary.text_at("in_words").contains("Won't stay tuned")
+  })
+}
+
+test "a repaired pipe earns a new record, and its old one is still there to see" {
+  with_server(() => {
+    (flute, mended) = add_mended_flute()
+    flute.read_first(visit_c, 0.0)
+    expect flute.track_record().json_at("total") == standings(held: 5)
+
+    flute.read_first(visit_d, 5.0)
+    expect listed(flute.track_record()) == ["1 lapsed 1 0 5.00"]
+    expect flute.jobs() == ["wanderer 5.00 [1]"]
+    expect flute.lapses(1).filter(lapse => lapse != "-")
+      == ["slip 20.00 own", "slip -40.00 own", "slip 30.00 own", "slip 5.00 own"]
+    expect flute.history(1).json_at("events.4.repair") == "true"
+
+    kill()
+    start([])
+    expect listed(flute.track_record("?to={visit_b.at}")) == ["1 wont_stay_tuned 3 0 -40.00"]
+    at_repair = flute.track_record("?to={visit_b.an_hour_later()}")
+    expect at_repair.json_at("total") == standings(held: 4, untried: 1) and listed(at_repair) == []
+
+    expect flute.voicer.delete("{flute.organ}/logbook/{mended.text_at("id")}").status() == 204
+    expect listed(flute.track_record()) == ["1 wont_stay_tuned 5 0 -40.00"]
+  })
+}
+
+test "the latest repair goes by its time, and a later adjustment doesn't take its place" {
+  with_server(() => {
+    flute = add_flute_from_c3()
+    for visit in [spring_2024, autumn_2024, visit_a, visit_b, visit_c] {
+      flute.read_first(visit, 12.0)
+    }
+
+    for visit in [visit_a, spring_2024] { expect flute.mend(visit.an_hour_later()).status() == 201 }
+    flute.retune(visit_b.an_hour_later(), 1, 1)
+    expect listed(flute.track_record()) == ["1 lapsed 0 2 12.00"]
+    expect listed(flute.track_record("?to={visit_a.at}")) == ["1 lapsed 0 1 12.00"]
+  })
+}
+
+test "repairing most of a shifted rank doesn't put its shift down to the other pipes" {
+  with_server(() => {
+    flute = add_flute_from_c3()
+    flute.read(spring_2024, [0.0; 5])
+    flute.read(autumn_2024, [8.0; 5])
+    expect flute.mend(autumn_2024.an_hour_later(), pipes: 3).status() == 201
+    flute.read(visit_a, [0.0, 0.0, 0.0, 8.0, 8.0])
+
+    record = flute.track_record()
+    expect record.json_at("total") == standings(lapsed: 2, held: 3) and listed(record) == []
+    expect flute.jobs() == ["rank_shift 8.00 [4, 5]"]
+  })
+}
+
+test "a repair that's later than all of the organ's readings changes nothing until the next" {
+  with_server(() => {
+    flute = add_described(json_with([("Flute", 5, "C3"), ("Oboe", 5, "C2")]))
+    for (visit, error) in [(visit_a, 0.0), (visit_b, 20.0), (visit_c, -20.0), (visit_d, 10.0)] {
+      flute.read_first(visit, error)
+    }
+
+    (later, repaired_at) = ("?to=2027-01-01T00:00:00Z", visit_d.an_hour_later())
+    before = [flute.track_record().body, flute.track_record(later).body]
+    expect flute.mend(repaired_at).status() == 201
+    expect [flute.track_record().body, flute.track_record(later).body] == before
+
+    // Any reading will do, even of another rank, or one that isn't used.
+    flute.measure(Visit { at: repaired_at, celsius: 16 }, [0.0], rank: each("Flute", "Oboe"))
+    expect flute.track_record(later).json_at("total") == standings(held: 4, untried: 6)
+  })
+}
+
 // A scene can't show the 500 that this prevents, which depends on real CPU time.
 test "a report runs out of time before it can reach its CPU limit" {
   cpu = history.limits.cpu else http_config.cpu

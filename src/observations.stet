@@ -7,7 +7,8 @@ pub type Role = baseline | trial | both
 // A reading that counts, with its point's `off` and its mark's `moved`.
 pub data Observation { at: Moment, off: Cents, moved: Cents, role: Role }
 
-pub data ObservedRank { name: Name, pipes: List<List<Observation>> }  // Pipe 1 is first.
+// Pipe 1 is first in both lists.
+pub data ObservedRank { name: Name, pipes: List<List<Observation>>, repairs: List<List<Moment>> }
 
 // The role of the reading at `at`, which follows one at `previous`, as README.md describes it.
 pub spec fn History.role_of(self, previous: Moment?, at: Moment) -> Role {
@@ -69,7 +70,13 @@ pub fn History.observations(self) -> List<Observation> {
   })
 }
 
-// A track record is made from these alone, so retuning after the last reading can't change it.
+// `last_read` is the time of the organ's latest reading. An adjustment that's later than that never
+// changes a track record, even if it's a repair.
+pub fn History.observed_repairs(self, last_read: Moment?) -> List<Moment> {
+  @repairs.filter(at => last_read is some(last) and at <= last)
+}
+
+// Retuning after a pipe's last reading doesn't change its observations.
 pub proof fn retuning_keeps_the_observations(before: History, after: History) {
   require after.is_retuning_of(before)
   claim after.observations() == before.observations()

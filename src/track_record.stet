@@ -22,6 +22,12 @@ fn Period.has(self, at: Moment) -> Bool {
   @from is some(from) and @to is some(to) and from < at <= to
 }
 
+// A pipe starts afresh at its latest repair that's no later than the period's end.
+fn Period.since_repair(self, repairs: [Moment]) -> Period {
+  repaired = repairs.filter(at => @to is some(end) and at <= end).max() else return self
+  Period { from: @from.map(start => max(start, repaired)), to: @to }
+}
+
 fn Period.with_defaults(self, ranks: [ObservedRank]) -> Period {
   proved require every rank in ranks {
     every pipe in rank.pipes { are_in_time_order(pipe) }
@@ -35,7 +41,7 @@ fn Period.with_defaults(self, ranks: [ObservedRank]) -> Period {
 
 pub type Standing = wont_stay_tuned | lapsed | held | untried
 
-// The counts and the worst are of the pipe's own lapses in the period.
+// The counts and the worst are of the pipe's own lapses in the period, since it was repaired.
 pub data PipeRecord { standing: Standing, slips: Size, found_off: Size, worst: Cents? }
 
 pub data RankRecord { name: Name, pipes: List<PipeRecord> }  // Pipe 1 is first.
@@ -79,9 +85,14 @@ fn assess_rank(rank: ObservedRank, period: Period, tolerance: Cents) -> RankReco
   proved require every pipe in rank.pipes { are_in_time_order(pipe) }
   claim if tolerance >= 0 { result.is_of(rank, period, tolerance.units) }
 
-  found = rank.pipes.map(pipe => lapses.find(pipe, tolerance).filter(lapse => period.has(lapse.at)))
+  periods = rank.repairs.map(repairs => period.since_repair(repairs))
+  found = List.filled_by(rank.pipes.size, i => {
+    lapses.find(rank.pipes[i], tolerance).filter(lapse => periods[i].has(lapse.at))
+  })
+
   whose = blame.judge(rank.pipes, found, tolerance)
-  pipes = List.filled_by(found.size, i => assess_pipe(rank.pipes[i], period, found[i], whose[i]))
+  pipes =
+    List.filled_by(found.size, i => assess_pipe(rank.pipes[i], periods[i], found[i], whose[i]))
   RankRecord { name: rank.name, pipes }
 }
 

@@ -4,7 +4,11 @@ import ./samples { on, pipe }
 
 fn record_of(ranks: [List<History>], given: Period = Period {}) -> TrackRecord {
   observed = ranks.map(pipes => {
-    ObservedRank { name: "Flute", pipes: pipes.map(history => history.observations()) }
+    ObservedRank {
+      name: "Flute",
+      pipes: pipes.map(history => history.observations()),
+      repairs: pipes.map(history => history.repairs),
+    }
   })
 
   assess(observed, given, 3)
@@ -42,6 +46,28 @@ test "a default is none only if there's nothing to go on" {
   expect record_of([[pipe([])]], Period { from: on(5) }).period == Period { from: on(5) }
   expect record_of([[pipe([])]], Period { to: on(1095) }).period.from == on(0)
   expect alone([0, 9], Period { from: on(99) }).standing is :untried
+}
+
+// It's read on days 10 to 50, and each of its readings but the first shows a lapse.
+fn repaired(days: [Int], given: Period = Period {}) -> PipeRecord {
+  repairs = days.map(day => on(day))
+  history = History { ..pipe([0, 30, -20, 9, -5]), adjustments: repairs, repairs }
+  record_of([[history]], given).ranks[0].pipes[0]
+}
+
+test "a pipe starts afresh at its latest repair, whichever was posted last" {
+  expect repaired(each([15, 35], [35, 15]))
+    == PipeRecord { standing: :lapsed, slips: 1, found_off: 1, worst: -14 }
+}
+
+test "a repair counts if it's no later than the period's end" {
+  expect repaired([45], Period { to: on(45) }).standing is :untried
+  expect repaired([45], Period { to: on(45) - 1us }).standing is :wont_stay_tuned
+}
+
+test "a repair that's before the period doesn't lengthen it" {
+  expect repaired([15], Period { from: on(40) })
+    == PipeRecord { standing: :lapsed, slips: 1, found_off: 0, worst: -14 }
 }
 
 test "the list has most lapses first, then the largest worst, and then the organ's order" {

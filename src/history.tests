@@ -6,7 +6,7 @@ import ./model { Step }
 import ./pitch { Celsius, GivenCents }
 import ./samples
 import ./summary { Tally }
-import ./track_record { Counts }
+import ./track_record { Counts, TrackRecord }
 import ./work_list
 
 fn entry_for(organ: Organ, step: Step) -> Entry {
@@ -17,6 +17,7 @@ fn entry_for(organ: Organ, step: Step) -> Entry {
   }
 
   if step.adjusted() is some(given) {
+    entry.is_repair = step.is_repair
     for pipe in address.pipes_at(organ, given) { entry.add_adjusted(pipe) }
   }
 
@@ -67,17 +68,21 @@ fn standings_row(title: Str, counts: Counts) -> Text {
   "{title} {[counts.wont_stay_tuned, counts.lapsed, counts.held, counts.untried]}"
 }
 
+fn record_for(steps: [Step], tolerance: model.Tolerance, from: Int?, to: Int?) -> TrackRecord {
+  (state, viewer, organ) = stored(steps, tolerance)
+  given = Period { from: from.map(day => samples.on(day)), to: to.map(day => samples.on(day)) }
+  ranks = observe(state, viewer, "organ", organ, organ.ranks.keys())
+  track_record.assess(ranks, given, organ.tolerance())
+}
+
 test "the track record for any period agrees with a plain model" (
   steps: List<Step>,
   tolerance: model.Tolerance,
   from: model.Day?,
   to: model.Day?,
 ) {
-  (state, viewer, organ) = stored(steps, tolerance)
-  given = Period { from: from.map(day => samples.on(day)), to: to.map(day => samples.on(day)) }
-  ranks = observe(state, viewer, "organ", organ, organ.ranks.keys())
-  record = track_record.assess(ranks, given, organ.tolerance())
-
+  (from_day, to_day) = (from.map(day => Int(day)), to.map(day => Int(day)))
+  record = record_for(steps, tolerance, from_day, to_day)
   overview = record.overview()
   period =
     [overview.from, overview.to].map(end => end.map(at => "{samples.day_of(at)}") else "null")
@@ -90,5 +95,43 @@ test "the track record for any period agrees with a plain model" (
   })
 
   expect [period.join(" ")] + rows + [standings_row("total", overview.total)] + pipes
-    == model.track_record(steps, tolerance, from.map(day => Int(day)), to.map(day => Int(day)))
+    == model.track_record(steps, tolerance, from_day, to_day)
+}
+
+fn findings_for(steps: [Step]) -> List<RankFindings> {
+  (state, viewer, organ) = stored(steps, 3)
+  assess(state, viewer, "organ", organ, organ.ranks.keys())
+}
+
+test "no finding depends on which adjustments are repairs" (steps: List<Step>) {
+  expect findings_for(steps) == findings_for(steps.map(step => Step { ..step, is_repair: false }))
+}
+
+test "marking a repair changes nothing after it, and nothing of another rank" (
+  steps: List<Step>,
+  day: model.Day,
+  rank: model.Rank,
+) {
+  plain = Step { day, action: :adjust_rank(rank), is_repair: false }
+  marked = record_for(steps + [Step { ..plain, is_repair: true }], 3, none, none)
+  whole = record_for(steps + [plain], 3, none, none)
+  since = record_for(steps + [plain], 3, day, none)
+
+  has_begun = whole.period.to is some(end) and samples.on(day) <= end
+  expect marked.period == whole.period
+  for i, found in marked.ranks {
+    expect found == if i == Int(rank) and has_begun { since.ranks[i] } else { whole.ranks[i] }
+  }
+}
+
+test "a repair that's later than every reading changes no period's track record" (
+  steps: List<Step>,
+  rank: model.Rank,
+  from: model.Day?,
+) {
+  earlier = steps.filter(step => step.day < 5)
+  repair = Step { day: 5, action: :adjust_rank(rank), is_repair: true }
+  (from_day, to_day) = (from.map(day => Int(day)), each(none, some(5), some(99)))
+  expect record_for(earlier + [repair], 3, from_day, to_day)
+    == record_for(earlier, 3, from_day, to_day)
 }

@@ -519,7 +519,9 @@ fn Address.as_json(self) -> json.Writer {
 fn post_step(voicer: TestClient, organ: Str, step: Step) -> Text {
   at = "{samples.on(step.day)}"
   if step.adjusted() is some(given) {
-    return adjust(voicer, organ, at, given.as_json().finish()).text_at("id")
+    fields = "\"at\": \"{at}\", \"pipes\": [{given.as_json().finish()}]"
+    body = "\{{fields}, \"repair\": {step.is_repair}}"
+    return voicer.post("{organ}/adjustments", body).text_at("id")
   }
 
   taken = step.samples()
@@ -599,7 +601,7 @@ test "the server agrees with a plain model, whatever is deleted or amended" (eve
     link = make_link(ann, organ)
 
     // Every pipe has a first reading, so that a few events are enough to make work.
-    first = Step { day: 0, action: :survey(16, [0; 5], [0; 5]) }
+    first = Step { day: 0, action: :survey(16, [0; 5], [0; 5]), is_repair: false }
     var steps: List<Step> = [first], ids: List<Text> = [post_step(ann, organ, first)], tolerance = 3
     for event in events {
       match event {

@@ -47,7 +47,8 @@ pub type Action =
   | adjust_rank(Rank)
   | adjust_mixture(Place)
 
-pub data Step { day: Day, action: Action }
+// `is_repair` only matters to an adjustment.
+pub data Step { day: Day, action: Action, is_repair: Bool }
 
 pub data Sample { address: Address, rank: Rank, pipe: Int, warmth: Int, mistuning: Int }
 
@@ -266,6 +267,18 @@ fn standing(trials: [Trial], own: [Trial]) -> Str {
   if trials.is_empty() { "untried" } else { "held" }
 }
 
+// The day of the pipe's latest repair by `to`, unless nothing in the organ has been read since.
+fn fresh_start(steps: [Step], rank: Rank, pipe: Int, to: Int?) -> Int? {
+  repairs = steps.filter(step => {
+    step.is_repair
+      and step.adjusts(rank, pipe)
+      and (to is some(end) and step.day <= end)
+      and steps.any(other => other.adjusted() is none and other.day >= step.day)
+  })
+
+  repairs.map(step => Int(step.day)).max()
+}
+
 // The period's days, the counts for each rank and for the organ, and then each listed pipe.
 pub fn track_record(
   steps: [Step],
@@ -284,8 +297,10 @@ pub fn track_record(
   for rank in Rank.all {
     var standings = List<Str>()
     for i, pipe in ranks[Int(rank)] {
+      repaired = fresh_start(steps, rank, i + 1, to)
       in_period = trials(pipe, tolerance, day: 1).filter(trial => {
-        from is some(start) and to is some(end) and start < trial.time <= end
+        is_forgotten = repaired is some(day) and trial.time < day
+        not is_forgotten and from is some(start) and to is some(end) and start < trial.time <= end
       })
 
       own = in_period.filter(trial => {

@@ -44,6 +44,7 @@ fn add_entry(edit histories: Histories, entry: Entry) {
     entry.at,
     pipe => entry.reading_of(pipe),
     pipe => entry.adjusts(pipe),
+    entry.is_repair,
   )
 
   for rank, measurements in entry.readings {
@@ -53,6 +54,7 @@ fn add_entry(edit histories: Histories, entry: Entry) {
       entry.at,
       pipe => if _rest.has(pipe.rank) { none } else { entry.reading_of(pipe) },
       _ => false,
+      entry.is_repair,
     )
 
     edit pipes = histories.get(rank) else continue
@@ -66,6 +68,7 @@ fn add_entry(edit histories: Histories, entry: Entry) {
       entry.at,
       pipe => entry.reading_of(pipe),
       pipe => entry.adjusts(pipe) and not _rest.has(pipe.rank),
+      entry.is_repair,
     )
 
     edit pipes = histories.get(rank) else continue
@@ -76,7 +79,7 @@ fn add_entry(edit histories: Histories, entry: Entry) {
 fn add_readings(edit pipes: List<History>, at: Moment, measurements: Map<PipeNumber, Measurement>) {
   claim pipes.size == (old pipes).size
   claim every i in 0..min(pipes.size, max_pipes_in_rank) {
-    extends(pipes[i], (old pipes)[i], at, measurements.get(i + 1), false)
+    extends(pipes[i], (old pipes)[i], at, measurements.get(i + 1), false, false)
   }
 
   for number, measurement in measurements {
@@ -86,6 +89,7 @@ fn add_readings(edit pipes: List<History>, at: Moment, measurements: Map<PipeNum
         (old pipes)[i],
         at,
         if _rest.has(i + 1) { none } else { measurements.get(i + 1) },
+        false,
         false,
       )
     }
@@ -102,12 +106,19 @@ fn add_adjustments(
 ) {
   claim pipes.size == (old pipes).size
   claim every i in 0..min(pipes.size, max_pipes_in_rank) {
-    extends(pipes[i], (old pipes)[i], at, none, numbers.has(i + 1))
+    extends(pipes[i], (old pipes)[i], at, none, numbers.has(i + 1), is_repair)
   }
 
   for number in numbers {
     invariant every i in 0..min(pipes.size, max_pipes_in_rank) {
-      extends(pipes[i], (old pipes)[i], at, none, numbers.has(i + 1) and not _rest.has(i + 1))
+      extends(
+        pipes[i],
+        (old pipes)[i],
+        at,
+        none,
+        numbers.has(i + 1) and not _rest.has(i + 1),
+        is_repair,
+      )
     }
 
     pipes[number - 1].adjustments.push(at)

@@ -12,16 +12,18 @@ spec fn is_reading_of(found: Reading, at: Moment, measurement: Measurement) -> B
     and found.pitch == pitch.of_hertz(measurement.hz)
 }
 
-// Whether `now` is `was`, with any measurement and any adjustment added at the end.
+// Whether `now` is `was`, with any measurement and any adjustment or repair added at the end.
 spec fn extends(
   now: History,
   was: History,
   at: Moment,
   measurement: Measurement?,
   is_adjusted: Bool,
+  is_repair: Bool,
 ) -> Bool {
   now.target == was.target
     and now.adjustments == (if is_adjusted { was.adjustments + [at] } else { was.adjustments })
+    and now.repairs == (if is_adjusted and is_repair { was.repairs + [at] } else { was.repairs })
     and match measurement {
       some(measured) => now.readings.last() is some(last)
         and is_reading_of(last, at, measured)
@@ -37,11 +39,12 @@ spec fn all_extend(
   at: Moment,
   measurement: fn(Pipe) -> Measurement?,
   is_adjusted: fn(Pipe) -> Bool,
+  is_repair: Bool,
 ) -> Bool {
   (every rank: Name { now.get(rank)?.size == was.get(rank)?.size }) and every pipe: Pipe {
     if history_in(was, pipe) is some(before) {
       history_in(now, pipe) is some(after)
-        and extends(after, before, at, measurement(pipe), is_adjusted(pipe))
+        and extends(after, before, at, measurement(pipe), is_adjusted(pipe), is_repair)
     }
   }
 }
@@ -67,6 +70,11 @@ spec fn is_history_of(
     and (every at: Moment {
       history.adjustments.has(at) == any id: Text {
         entries(id) is some(entry) and entry.at == at and entry.adjusts(pipe)
+      }
+    })
+    and (every at: Moment {
+      history.repairs.has(at) == any id: Text {
+        entries(id) is some(entry) and entry.at == at and entry.adjusts(pipe) and entry.is_repair
       }
     })
     and every found: Reading {
@@ -109,6 +117,7 @@ proof fn one_more_entry(
     entry.at,
     pipe => entry.reading_of(pipe),
     pipe => entry.adjusts(pipe),
+    entry.is_repair,
   )
   claim are_histories_of(now, organ, each => done.with_entry(id, entry).get(each))
 
@@ -133,7 +142,7 @@ proof fn one_more_for_pipe(
   entry: Entry,
 ) {
   require is_history_of(was, pipe, organ, each => done.get(each)), not done.has(id)
-  require extends(now, was, entry.at, entry.reading_of(pipe), entry.adjusts(pipe))
+  require extends(now, was, entry.at, entry.reading_of(pipe), entry.adjusts(pipe), entry.is_repair)
   claim is_history_of(now, pipe, organ, each => done.with_entry(id, entry).get(each))
 
   prove identical(done.with_entry(id, entry).get(id), some(entry))

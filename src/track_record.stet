@@ -24,6 +24,8 @@ fn Period.has(self, at: Moment) -> Bool {
 
 // A pipe starts afresh at its latest repair that's no later than the period's end.
 fn Period.since_repair(self, repairs: [Moment]) -> Period {
+  claim result.is_fresh_part_of(self, repairs)
+
   repaired = repairs.filter(at => @to is some(end) and at <= end).max() else return self
   Period { from: @from.map(start => max(start, repaired)), to: @to }
 }

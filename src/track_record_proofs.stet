@@ -24,6 +24,15 @@ spec fn Period.holds(self, at: Moment) -> Bool {
   @from is some(start) and start < at and @to is some(end) and at <= end
 }
 
+// Whether it holds the times in `whole` that no repair comes after, by the end of `whole`.
+spec fn Period.is_fresh_part_of(self, whole: Period, repairs: [Moment]) -> Bool {
+  every at: Moment {
+    @holds(at)
+      == (whole.holds(at)
+        and every repair in repairs { not (whole.to is some(end) and at <= repair <= end) })
+  }
+}
+
 // Those of the first `count` lapses that are the pipe's own.
 spec fn own_among(found: [Lapse], whose: [Whose], count: Int) -> [Lapse] {
   if not (0 < count <= min(found.size, whose.size)) { return [] }
@@ -65,19 +74,33 @@ spec fn PipeRecord.sums_up(
     and @found_off == own.count(lapse => lapse.kind is :found_off)
 }
 
-// Whether each pipe's record follows from those of all its lapses that are in the period.
+// Whether each pipe's record follows from those of all its lapses that are in the period, and
+// since it was repaired.
 pub spec fn RankRecord.is_of(self, rank: ObservedRank, period: Period, tolerance: Int) -> Bool {
   opaque
   @name == rank.name and @pipes.size == rank.pipes.size and every i in 0..@pipes.size {
-    any found: List<Lapse> {
-      in_period = found.filter(lapse => period.holds(lapse.at))
-      lapses.are_lapses_of(found, rank.pipes[i], tolerance)
-        and found.strictly_sorted((a, b) => a.at < b.at)
-        and any whose: List<Whose> {
-          blame.are_due(whose, in_period, rank.pipes, tolerance)
-            and @pipes[i].sums_up(rank.pipes[i], period, in_period, whose)
-        }
+    rank.repairs.get(i) is some(repairs) and any fresh: Period {
+      fresh.is_fresh_part_of(period, repairs)
+        and @pipes[i].is_of(rank.pipes[i], rank, fresh, tolerance)
     }
+  }
+}
+
+spec fn PipeRecord.is_of(
+  self,
+  pipe: [Observation],
+  rank: ObservedRank,
+  period: Period,
+  tolerance: Int,
+) -> Bool {
+  any found: List<Lapse> {
+    in_period = found.filter(lapse => period.holds(lapse.at))
+    lapses.are_lapses_of(found, pipe, tolerance)
+      and found.strictly_sorted((a, b) => a.at < b.at)
+      and any whose: List<Whose> {
+        blame.are_due(whose, in_period, rank.pipes, tolerance)
+          and @sums_up(pipe, period, in_period, whose)
+      }
   }
 }
 

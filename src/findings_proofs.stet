@@ -42,6 +42,22 @@ pub proof fn only_own_changes_count(
   same_shift(one, other, was, now)
 }
 
+// No finding depends on which adjustments are repairs, and the work list is made from those alone.
+pub proof fn repairs_change_no_finding(
+  plain: [History],
+  marked: [History],
+  tolerance: Cents,
+  pipe: Size,
+) {
+  require pipe < plain.size, marked.size == plain.size
+  require every i in 0..plain.size { marked[i].is_same_but_for_repairs(plain[i]) }
+  claim assess_rank(marked, tolerance)[pipe] == assess_rank(plain, tolerance)[pipe]
+
+  prove every i in 0..plain.size { marked[i].has_same_own_changes(plain[i]) }
+
+  only_own_changes_count(plain, marked, tolerance, pipe)
+}
+
 proof fn same_drift(one: History, other: History, was: Finding, now: Finding, tolerance: Cents) {
   require other.has_same_own_changes(one)
   require was.is_true_of(one, tolerance), now.is_true_of(other, tolerance)

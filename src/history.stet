@@ -170,6 +170,8 @@ fn findings_in(histories: Histories, organ: Organ, ranks: [Name]) -> List<RankFi
 
 // The time of the latest reading in these ranks, whether or not it counts.
 fn last_read(histories: Histories, ranks: [Name]) -> Moment? {
+  claim is_last_read(result, histories, ranks)
+
   ranks
     .flat_map(name => histories[name].filter_map(pipe => pipe.readings.max_by(each => each.at)?.at))
     .max()
@@ -179,6 +181,9 @@ fn observations_in(histories: Histories, ranks: [Name]) -> List<ObservedRank> {
   claim every rank in result {
     every pipe in rank.pipes { lapses.are_in_time_order(pipe) }
   }
+
+  claim result.size == ranks.size
+  claim every i in 0..ranks.size { is_observed_from(result[i], ranks[i], histories, ranks) }
 
   last = last_read(histories, ranks)
   ranks.map(name => ObservedRank {

@@ -175,3 +175,38 @@ proof fn sizes_add_up(ranks: [RankFindings], organ: Organ) {
 
   claim ranks.sum(rank => rank.findings.size) == organ.ranks.values().sum(rank => rank.pipes)
 }
+
+// Whether any pipe of these ranks was read at this time or later.
+spec fn is_read_since(histories: Histories, ranks: [Name], at: Moment) -> Bool {
+  any name in ranks {
+    histories.get(name) is some(pipes) and any pipe in pipes {
+      any reading in pipe.readings { at <= reading.at }
+    }
+  }
+}
+
+spec fn is_last_read(last: Moment?, histories: Histories, ranks: [Name]) -> Bool {
+  every at: Moment {
+    is_read_since(histories, ranks, at) == (last is some(end) and at <= end)
+  }
+}
+
+// Whether each pipe has its own observations, and just those of its repairs that aren't later than
+// all the readings of these ranks.
+spec fn is_observed_from(
+  rank: ObservedRank,
+  name: Name,
+  histories: Histories,
+  ranks: [Name],
+) -> Bool {
+  rank.name == name
+    and histories.get(name) is some(pipes)
+    and rank.pipes.size == pipes.size
+    and rank.repairs.size == pipes.size
+    and every i in 0..pipes.size {
+      pipes[i].has_observations(rank.pipes[i]) and every at: Moment {
+        rank.repairs[i].has(at)
+          == (pipes[i].repairs.has(at) and is_read_since(histories, ranks, at))
+      }
+    }
+}

@@ -80,6 +80,10 @@ pub spec fn History.is_retuning_of(self, before: History) -> Bool {
     }
 }
 
+pub spec fn History.is_same_but_for_repairs(self, other: History) -> Bool {
+  @target == other.target and @readings == other.readings and @adjustments == other.adjustments
+}
+
 // What a pipe has done is still known after it's retuned.
 pub proof fn retuning_keeps_the_steps(before: History, after: History) {
   require after.is_retuning_of(before)

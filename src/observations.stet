@@ -73,6 +73,10 @@ pub fn History.observations(self) -> List<Observation> {
 // `last_read` is the time of the organ's latest reading. An adjustment that's later than that never
 // changes a track record, even if it's a repair.
 pub fn History.observed_repairs(self, last_read: Moment?) -> List<Moment> {
+  claim every at: Moment {
+    result.has(at) == (@repairs.has(at) and last_read is some(last) and at <= last)
+  }
+
   @repairs.filter(at => last_read is some(last) and at <= last)
 }
 
@@ -84,6 +88,14 @@ pub proof fn retuning_keeps_the_observations(before: History, after: History) {
   if before.observations() returns was and after.observations() returns now {
     same_observations(before, after, was, now)
   }
+}
+
+// So marking a repair changes no lapse, nor whose it is, of this pipe or of any other.
+pub proof fn repairs_keep_the_observations(plain: History, marked: History) {
+  require marked.is_same_but_for_repairs(plain)
+  claim marked.observations() == plain.observations()
+
+  retuning_keeps_the_observations(plain, marked)
 }
 
 proof fn same_observations(

@@ -110,3 +110,15 @@ pub spec fn Counts.are_of(self, pipes: [PipeRecord]) -> Bool {
     and @lapsed == pipes.count(pipe => pipe.standing is :lapsed)
     and @held == pipes.count(pipe => pipe.standing is :held)
 }
+
+// Marking one more repair of a pipe makes no difference to whether a later trial counts.
+pub proof fn a_repair_hides_nothing_later(
+  period: Period,
+  plain: [Moment],
+  marked: [Moment],
+  repair: Moment,
+  trial: Moment,
+) {
+  require repair < trial, every at: Moment { marked.has(at) == (at == repair or plain.has(at)) }
+  claim period.since_repair(marked).has(trial) == period.since_repair(plain).has(trial)
+}

@@ -53,8 +53,6 @@ pub proof fn repairs_change_no_finding(
   require every i in 0..plain.size { marked[i].is_same_but_for_repairs(plain[i]) }
   claim assess_rank(marked, tolerance)[pipe] == assess_rank(plain, tolerance)[pipe]
 
-  prove every i in 0..plain.size { marked[i].has_same_own_changes(plain[i]) }
-
   only_own_changes_count(plain, marked, tolerance, pipe)
 }
 

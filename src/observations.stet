@@ -94,8 +94,6 @@ pub proof fn retuning_keeps_the_observations(before: History, after: History) {
 pub proof fn repairs_keep_the_observations(plain: History, marked: History) {
   require marked.is_same_but_for_repairs(plain)
   claim marked.observations() == plain.observations()
-
-  retuning_keeps_the_observations(plain, marked)
 }
 
 proof fn same_observations(

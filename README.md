@@ -52,7 +52,7 @@ curl -s 127.0.0.1:8080$(send $organ/church-link '{}' | field path)
 | `POST /organs`, `GET /organs` | Register an organ, or list yours |
 | `GET`, `PUT`, `DELETE /organs/:id` | Show, amend or delete one |
 | `POST /organs/:id/readings` | Takes `at`, `celsius`, a `remark` if you like, and `readings`. Each is an address and `hz`, and may have its own `celsius` |
-| `POST /organs/:id/adjustments` | Takes `at`, a `remark` if you like, and `pipes`, a list of addresses |
+| `POST /organs/:id/adjustments` | Takes `at`, a `remark` if you like, and `pipes`, a list of addresses. `"repair": true` marks it as a repair |
 | `GET /organs/:id/logbook?limit=&from=` | Lists those posts, the last first. Pass a page's `next` as `from` |
 | `DELETE /organs/:id/logbook/:entry_id` | Removes one that was a mistake |
 | `GET /organs/:id/work-list?celsius=` | The jobs, with the frequency to tune each pipe to at that temperature |
@@ -150,6 +150,15 @@ Its `pipes` are those with lapses of their own in the period, with how many were
 largest worst, and then the organ's order. The summary's `track_record` has all but `pipes`, always
 for the default period, and its words end with how many won't stay tuned, if any.
 
+A **repair** is an adjustment that's posted with `"repair": true`. Anything there but true or false
+gets 400. A pipe starts afresh at its latest repair up to and including `to`: its earlier trials and
+their lapses don't count, so it's `untried` until its next trial. An earlier `to` still shows how it
+behaved before, its history shows every lapse, and deleting the repair undoes it. A repair has
+`"repair": true` in its reply, the logbook and its pipes' histories, and nothing else has that field.
+
+Like any adjustment, a repair that's later than all of the organ's readings doesn't change the track
+record, whatever `to` is. So read the pipe after its repair, and its fresh start shows at once.
+
 Old readings are judged by today's description. So if you retune a rank to a new offset and amend
 the organ to match, its earlier readings may show as found off.
 
@@ -160,6 +169,8 @@ From a post to a pipe's history:
   pipes and no others. A post of readings keeps each pipe's last one, with its own temperature.
 - An adjustment never takes a null `pipe` for a whole rank, or a null `key` for a whole stop. Reading
   an address and its nulls from the post is only tested.
+- An adjustment's entry is a repair just when its `repair` is true. Reading that from the post is
+  only tested.
 - A pipe is judged by all that its organ's logbook says about it, and by nothing else.
 - Its target is made of the scheme's pitch for its note, the scheme's temperature, and its rank's
   harmonic, offset and response.
@@ -173,6 +184,7 @@ For any readings and adjustments of a rank's pipes:
   far an adjustment turned any pipe of the rank.
 - Adjusting some pipes, later than all their readings, never changes the verdict, the drift or the
   rank's shift of any other pipe.
+- No verdict, drift or shift depends on which adjustments are repairs.
 - A pipe is never put down to a rank that didn't move, or that moved the other way.
 - A pipe that's always read at its target is neither work nor off pitch.
 
@@ -188,14 +200,16 @@ In the work list and the summary:
 
 In the track record, for any readings and adjustments of the pipes:
 - Which readings are trials, which show a lapse, its kind and size, and whose it is, are as "The
-  track record" says. So are the period, each pipe's standing, its counts and its worst lapse, and
-  how many pipes have each standing.
+  track record" says. So are the period, each pipe's standing, its counts and its worst lapse since
+  its repair, and how many pipes have each standing.
 - A pipe only slips if it moved by more than the tolerance, beyond what temperature explains, between
   two readings with no adjustment between them. It's only found off if it was further than the
   tolerance from its target, with its offset and at its temperature.
 - Every pipe that needs work has a slip since it was last adjusted.
 - Adjusting a pipe, later than all of its readings, changes nothing that the track record is told
-  about it.
+  about those readings. It's told of a repair unless that's later than all of the organ's readings.
+- Marking a repair changes nothing that the track record is told about any reading, and makes no
+  difference to whether a later trial counts.
 
 For stored data:
 - No route can change another voicer's organs, logbooks or links, edit an entry, or leave an entry
@@ -220,8 +234,8 @@ For the cost of a post:
   tested.
 - They end before the replies. That each route passes on the right organ and ranks, and writes what
   it's given into its reply, is only tested. That includes the frequency to tune a pipe to.
-- That the track record is given each pipe's own readings under its rank's name, and that a summary
-  has the one for the default period, is only tested.
+- That the track record is given all of the organ's ranks, each with what the logbook says of it, and
+  that a summary has the one for the default period, is only tested.
 - Of readings with the same time, the last in a pipe's history is proved to count. That entries
   reach the history in the order of posting is only tested.
 - Two tests of an amendment are proved: whether the organ still has an entry's pipes, and whether a
@@ -235,6 +249,7 @@ A voicer's quotas are checked as each write is saved.
 - The summary's words, and its `last_measured`.
 - Which pipes a track record lists, and in what order.
 - A pipe's `history` and the lapses in it, the logbook's pages, and replacing or withdrawing a link.
+- Which replies have `repair`, and that a store from before there were repairs opens with none.
 - That no count or refusal gives away another voicer's records, and that the church learns nothing
   beyond the summary. Scenes are played twice, with a secret changed, and their replies compared.
 - That the hash which is checked is that of `JOIN_CODE`, that the right code is accepted and a short
@@ -247,6 +262,6 @@ A voicer's quotas are checked as each write is saved.
 The plain model in src/model.tests is compared with the code on drawn logbooks of whole ranks. It's
 also compared with the server's work list, track record and summary, through deletions, amendments
 and power losses. The scripts in test/ run the largest organ, the fullest logbook, the longest names,
-the costliest posts and the most lapses, and try `JOIN_CODE` in a real environment. They check that
-each report on 6,100 pipes at 50 visits takes under a second. They need a few gigabytes of memory
-and of disk.
+the costliest posts, the most lapses and the most repairs, and try `JOIN_CODE` in a real environment.
+They check that each report on 6,100 pipes at 50 visits takes under a second. They need a few
+gigabytes of memory and of disk.

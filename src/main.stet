@@ -7,8 +7,12 @@
 //   `findings.retuning_spares_other_pipes` and `findings.only_own_changes_count` rule those out.
 // - Temperature, an offset or an adjustment makes a slip, or a pipe needs work without one.
 //   `lapses.every_lapse_is_real` and `lapses.work_has_a_slip` rule those out.
-// - Retuning after the last reading changes the track record. That's made from observations alone,
-//   and `drift.retuning_keeps_the_observations` says that they stay the same.
+// - Retuning after the last reading changes the track record. That's made from observations, which
+//   `drift.retuning_keeps_the_observations` says stay the same, and from repairs, of which
+//   `history.observations_in` claims to pass on none that late.
+// - Marking a repair changes a verdict, or hides a later lapse.
+//   `findings.repairs_change_no_finding`, `drift.repairs_keep_the_observations` and
+//   `track_record.a_repair_hides_nothing_later` rule those out.
 // - A reading or an adjustment misses its pipe, or reaches another. The claims in address.stet,
 //   logbook.stet and history.stet follow it from the post to the finding.
 // - A client's stray null adjusts a whole rank. A claim on `NewAdjustment.entry` rules that out.

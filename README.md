@@ -164,14 +164,13 @@ the organ to match, its earlier readings may show as found off.
 
 ## What's proved, and what's tested
 ### Proved
-From a post to a pipe's history:
+For posts, and the pipes that they're about:
 - An address gives exactly the pipes that it leads to, each once. An adjustment's entry has those
   pipes and no others. A post of readings keeps each pipe's last one, with its own temperature.
-- An adjustment never takes a null `pipe` for a whole rank, or a null `key` for a whole stop. Reading
-  an address and its nulls from the post is only tested.
-- An adjustment's entry is a repair just when its `repair` is true. Reading that from the post is
-  only tested.
-- A pipe is judged by all that its organ's logbook says about it, and by nothing else.
+- An adjustment never takes a null `pipe` for a whole rank, or a null `key` for a whole stop.
+- An adjustment's entry is a repair just when its `repair` is true.
+- Verdicts go by every reading and adjustment that the organ's logbook has for the rank, and by no
+  others.
 - Its target is made of the scheme's pitch for its note, the scheme's temperature, and its rank's
   harmonic, offset and response.
 
@@ -200,16 +199,17 @@ In the work list and the summary:
 
 In the track record, for any readings and adjustments of the pipes:
 - Which readings are trials, which show a lapse, its kind and size, and whose it is, are as "The
-  track record" says. So are the period, each pipe's standing, its counts and its worst lapse since
-  its repair, and how many pipes have each standing.
+  track record" says. So are the period, each pipe's standing, `slips`, `found_off` and worst lapse,
+  and how many pipes have each standing.
+- A pipe starts afresh at its latest repair up to `to`, leaving out any repair that's later than all
+  of the organ's readings.
 - A pipe only slips if it moved by more than the tolerance, beyond what temperature explains, between
   two readings with no adjustment between them. It's only found off if it was further than the
   tolerance from its target, with its offset and at its temperature.
 - Every pipe that needs work has a slip since it was last adjusted.
-- Adjusting a pipe, later than all of its readings, changes nothing that the track record is told
-  about those readings. It's told of a repair unless that's later than all of the organ's readings.
-- Marking a repair changes nothing that the track record is told about any reading, and makes no
-  difference to whether a later trial counts.
+- Adjusting a pipe, later than all of its readings, changes no trial or lapse, nor whose a lapse is.
+- Marking an adjustment as a repair changes none of those either, and never stops a later trial or
+  lapse from counting.
 
 For stored data:
 - No route can change another voicer's organs, logbooks or links, edit an entry, or leave an entry
@@ -220,8 +220,8 @@ For stored data:
 
 For joining:
 - Only `POST /join` signs anyone up, and only after the join code's check has passed. While there's
-  a code, the check only passes for a text with the same SHA-256 hash. Joining is only left open if
-  there's no `JOIN_CODE` in the environment, not even an empty one.
+  a code, the check only passes if what was sent has the code's SHA-256 hash. Joining is only left
+  open if `JOIN_CODE` isn't set at all.
 
 For the cost of a post:
 - An adjustment looks up each address once, however often it's repeated. No address is looked up
@@ -232,15 +232,18 @@ For the cost of a post:
   take the store and signing in on trust.
 - They start from cents. Turning hertz or a harmonic into cents, and cents back into hertz, is only
   tested.
-- They end before the replies. That each route passes on the right organ and ranks, and writes what
-  it's given into its reply, is only tested. That includes the frequency to tune a pipe to.
-- That the track record is given all of the organ's ranks, each with what the logbook says of it, and
-  that a summary has the one for the default period, is only tested.
-- Of readings with the same time, the last in a pipe's history is proved to count. That entries
-  reach the history in the order of posting is only tested.
-- Two tests of an amendment are proved: whether the organ still has an entry's pipes, and whether a
-  rank that's resized keeps its notes. That every amendment is put to them for its whole logbook, and
-  every post that overlaps one, is only tested. So is that each key of a stop has a pipe.
+- They start once a request has been read. Reading its fields, such as an address, a null, `repair`
+  or a date, is only tested. So is that the entry made from a post is saved unchanged, in the right
+  organ's logbook.
+- They end before the replies. That each route asks about the right organ and ranks, and reports
+  the answer unchanged, is only tested. That includes the frequency to tune a pipe to.
+- That a track record goes by the organ's own logbook, all of its ranks, its tolerance and the dates
+  that were asked for is only tested. So is that the summary shows the one for the default period.
+- Where two posts have readings of a pipe with the same `at`, that the later post counts is only
+  tested.
+- The checks behind `pipe_in_use` and `notes_moved` are proved to be right. That they're made for
+  every amendment, against the whole logbook, and for every post that overlaps an amendment, is only
+  tested. So is that each key of a stop has a pipe.
 
 ### Checked at run time
 A voicer's quotas are checked as each write is saved.

@@ -3,20 +3,56 @@ import json
 import tasks
 import time
 import server/access_test { Customer }
+import server/private_rows { Private }
 import server/request_search
+import server/rules
 import server/scenarios {
   Reply, TestClient, anonymous, as_user, checkpoint, count_files_containing, day, kill, power_loss,
-  start, start_command, wait,
+  run_command, start, start_command, wait,
 }
 import server/two_worlds
 import ./address { Address }
+import ./entry { Entry }
 import ./history
 import ./model { Step }
 import ./samples
 
 with scenarios
 
-fn with_server(scenario: fn()) { scenarios.run(main, scenario) }
+fn with_server(scenario: fn()) {
+  scenarios.run(main, other_programs: redate_last_entry, scenario)
+}
+
+// A program that edits the store while the server is down. It moves the only voicer's last entry to
+// the time in AT.
+fn redate_last_entry(_name: Str) -> u8 {
+  at = time.parse(Env.get("AT") else "") else return 2
+  store = database.open() catch _ { return 1 }
+  operator = store.operator()
+  with saved_state.Store = take store {
+    database.change(rules.no_caller(), (state, tx) => {
+      (voicer, organ, id) = state.logbook.all().keys().max_by(key => key.2) else panic("it has one")
+      tx.act_for(operator, voicer)
+      stored = state.logbook.get((voicer, organ, id)) else panic("that's its key")
+      moved = Entry { ..access.writer_for(tx).open(stored), at }
+      state.logbook.remove((voicer, organ, id))
+      state.logbook.insert((voicer, organ, tx.new_id()), Private(voicer, moved))
+    }) catch _ {
+      return 1
+    }
+  }
+
+  0
+}
+
+// Stores a post with no check of its time. An older build let a pipe be read and adjusted at the
+// same moment, so a logbook may have such pairs. `post` is given the time to use.
+fn store_as_old(at: Str, post: fn(Str)) {
+  post("2000-01-01T00:00:00Z")
+  kill()
+  expect run_command("AT={at}", program: "redate").exit_code == 0
+  start([])
+}
 
 fn sign_up(name: Str) -> TestClient {
   as_user(name).with_login(anonymous().post("/join", "name={name}&password={name}+password", :form))
@@ -478,7 +514,7 @@ test "a reading at the moment of an adjustment has no part in a rank's shift" {
     flute = add_flute()
     flute.measure(march, [0.0; 5])
     flute.measure(july, [8.0; 5])
-    flute.retune(july.at, 1, 3)
+    store_as_old(july.at, at => flute.retune(at, 1, 3))
     expect flute.jobs() == ["wanderer 8.00 [4]", "wanderer 8.00 [5]"]
     for pipe in 4..=5 { expect flute.drift_and_shift(pipe) == "8.00 0.00" }
   })
@@ -1174,7 +1210,7 @@ test "of readings with the same time, only the one that counts shows a lapse" {
       flute.read(visit, [error])
     }
 
-    flute.retune(visit_c.at, 1, 1)
+    store_as_old(visit_c.at, at => flute.retune(at, 1, 1))
     expect flute.lapses(1) == ["-", "-", "slip 9.00 own", "-", "-"]
   })
 }
@@ -1320,7 +1356,10 @@ test "the first reading after an adjustment is only a trial from 24 hours later"
   with_server(() => {
     flute = add_flute_from_c3()
     flute.retune(visit_a.at, 1, 5)
-    flute.measure(visit_a, [30.0], above_c2: 12, skipped: 2)
+    store_as_old(visit_a.at, at => {
+      flute.measure(Visit { at, celsius: 16 }, [30.0], above_c2: 12, skipped: 2)
+    })
+
     flute.read(Visit { at: "2025-03-02T09:59:00Z", celsius: 16 }, [9.0])
     flute.measure(
       Visit { at: "2025-03-02T10:00:00Z", celsius: 16 },
@@ -1533,7 +1572,8 @@ test "a repair that's later than all of the organ's readings changes nothing unt
     expect [flute.track_record().body, flute.track_record(later).body] == before
 
     // Any reading will do, even of another rank, or one that isn't used.
-    flute.measure(Visit { at: repaired_at, celsius: 16 }, [0.0], rank: each("Flute", "Oboe"))
+    rank = each("Flute", "Oboe")
+    store_as_old(repaired_at, at => flute.measure(Visit { at, celsius: 16 }, [0.0], rank: rank))
     expect flute.track_record(later).json_at("total") == standings(held: 4, untried: 6)
   })
 }

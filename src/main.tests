@@ -385,14 +385,14 @@ fn add_flute(pipes: Int = 5) -> Flute { add_described(flute_json(pipes)) }
 
 // Posts how many cents each pipe is from its target, after the lowest `skipped`. Pipe 1 is
 // `above_c2` semitones above C2, which is 33 below A4.
-fn Flute.measure(
+fn Flute.post_readings(
   self,
   visit: Visit,
   errors: [F64],
   rank: Str = "Flute",
   above_c2: Int = 0,
   skipped: Int = 0,
-) {
+) -> Reply {
   readings = List
     .filled_by(errors.size, i => {
       pipe = skipped + i + 1
@@ -402,7 +402,19 @@ fn Flute.measure(
     .join(",")
 
   body = "\{\"at\": \"{visit.at}\", \"celsius\": {visit.celsius}, \"readings\": [{readings}]}"
-  expect @voicer.post("{@organ}/readings", body).status() == 201
+  @voicer.post("{@organ}/readings", body)
+}
+
+// The same, for a post that has to be saved.
+fn Flute.measure(
+  self,
+  visit: Visit,
+  errors: [F64],
+  rank: Str = "Flute",
+  above_c2: Int = 0,
+  skipped: Int = 0,
+) {
+  expect @post_readings(visit, errors, rank, above_c2, skipped).status() == 201
 }
 
 fn numbers(first: Int, last: Int) -> List<Int> { List.filled_by(last - first + 1, i => first + i) }
@@ -1575,6 +1587,73 @@ test "a repair that's later than all of the organ's readings changes nothing unt
     rank = each("Flute", "Oboe")
     store_as_old(repaired_at, at => flute.measure(Visit { at, celsius: 16 }, [0.0], rank: rank))
     expect flute.track_record(later).json_at("total") == standings(held: 4, untried: 6)
+  })
+}
+
+// The number of the Flute's pipe that a post was refused for, if it got `same_time`.
+fn clashing_pipe(reply: Reply) -> Int? {
+  if outcome(reply) != "409 same_time" { return none }
+  message = reply.text_at("message")
+  expect message.contains("an earlier or later time")
+  numbers(1, 5).first_where(pipe => message.contains("Flute pipe {pipe}"))
+}
+
+fn Flute.adjust(self, at: Str, pipes: Str) -> Reply { adjust(@voicer, @organ, at, pipes) }
+
+fn Flute.state_of(self, pipe: Int) -> Reply { @voicer.get("{@organ}/pipes?rank=Flute&pipe={pipe}") }
+
+test "a pipe can't be adjusted at the moment that it was read, so its slip still shows" {
+  with_server(() => {
+    flute = add_flute_from_c3()
+    flute.read_first(visit_a, 0.0)
+    flute.read_first(visit_b, 30.0)
+    expect clashing_pipe(flute.mend(visit_b.at, repair: none)) == 1
+    expect clashing_pipe(flute.mend(visit_b.at)) == 1
+    expect clashing_pipe(flute.adjust(visit_b.at, `{"rank": "Flute"}`)) is not none
+    expect clashing_pipe(flute.mend("2025-09-01T12:00:00+02:00", repair: none)) == 1
+    expect flute.logbook().int_at("entries.size") == 2 and flute.jobs() == ["wanderer 30.00 [1]"]
+
+    flute.retune("2025-09-01T10:01:00Z", 1, 1)
+    record = flute.track_record()
+    expect record.json_at("total") == standings(lapsed: 1, held: 4)
+    expect listed(record) == ["1 lapsed 1 0 30.00"]
+  })
+}
+
+test "a pipe can't be read at the moment that it was adjusted, until that's deleted" {
+  with_server(() => {
+    flute = add_flute_from_c3()
+    second = `{"rank": "Flute", "pipe": 2}`
+    adjusted = flute.adjust(visit_a.at, second)
+    kill()
+    start([])
+    expect clashing_pipe(flute.post_readings(visit_a, [0.0; 5], above_c2: 12)) == 2
+    expect flute.logbook().int_at("entries.size") == 1
+
+    flute.read(visit_a, [0.0])
+    flute.measure(visit_a, [0.0; 3], above_c2: 12, skipped: 2)
+    for saved in [adjusted, flute.adjust(visit_a.at, second)] {
+      expect clashing_pipe(flute.post_readings(visit_a, [0.0], above_c2: 12, skipped: 1)) == 2
+      expect flute.voicer.delete("{flute.organ}/logbook/{saved.text_at("id")}").status() == 204
+    }
+
+    flute.measure(visit_a, [0.0], above_c2: 12, skipped: 1)
+    another = "/organs/" + flute.voicer.post("/organs", flute_json(5)).text_at("id")
+    expect adjust(flute.voicer, another, visit_a.at, second).status() == 201
+  })
+}
+
+test "a pair that's already stored stays unused, and its post's other pipes are still held to it" {
+  with_server(() => {
+    flute = add_flute_from_c3()
+    flute.read_first(visit_a, 0.0)
+    flute.read_first(visit_b, 30.0)
+    store_as_old(visit_b.at, at => flute.retune(at, 1, 1))
+    expect flute.state_of(1).text_at("pipes.0.verdict") == "unknown"
+    expect flute.track_record().json_at("total") == standings(held: 4, untried: 1)
+
+    expect clashing_pipe(flute.adjust(visit_b.at, `{"rank": "Flute", "pipe": 2}`)) == 2
+    flute.retune(visit_b.an_hour_later(), 2, 2)
   })
 }
 

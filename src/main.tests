@@ -562,14 +562,14 @@ fn Address.as_json(self) -> json.Writer {
   fields
 }
 
-// Returns the entry's id. On odd days, each reading has its own temperature and the post's is
-// wrong.
-fn post_step(voicer: TestClient, organ: Str, step: Step) -> Text {
-  at = "{samples.on(step.day)}"
+fn Step.at(self) -> Text { "{samples.on(@day)}" }
+
+// On odd days, each reading has its own temperature and the post's is wrong.
+fn post_step(voicer: TestClient, organ: Str, step: Step, at: Str) -> Reply {
   if step.adjusted() is some(given) {
     fields = "\"at\": \"{at}\", \"pipes\": [{given.as_json().finish()}]"
     body = "\{{fields}, \"repair\": {step.is_repair}}"
-    return voicer.post("{organ}/adjustments", body).text_at("id")
+    return voicer.post("{organ}/adjustments", body)
   }
 
   taken = step.samples()
@@ -581,7 +581,7 @@ fn post_step(voicer: TestClient, organ: Str, step: Step) -> Text {
 
   celsius = if has_own_celsius { 70 } else { taken[0].warmth }
   body = "\{\"at\": \"{at}\", \"celsius\": {celsius}, \"readings\": [{readings.join(",")}]}"
-  voicer.post("{organ}/readings", body).text_at("id")
+  voicer.post("{organ}/readings", body)
 }
 
 // The jobs, as the model writes them. It also checks what each pipe is to be tuned to.
@@ -634,6 +634,7 @@ fn track_record_rows(record: Reply) -> List<Text> {
 
 type Event =
   | post(Step)
+  | post_as_old(Step)
   | post_to_another_organ(Step)
   | delete_entry(Size)
   | set_tolerance(model.Tolerance)
@@ -650,14 +651,26 @@ test "the server agrees with a plain model, whatever is deleted or amended" (eve
 
     // Every pipe has a first reading, so that a few events are enough to make work.
     first = Step { day: 0, action: :survey(16, [0; 5], [0; 5]), is_repair: false }
-    var steps: List<Step> = [first], ids: List<Text> = [post_step(ann, organ, first)], tolerance = 3
+    var steps: List<Step> = [first], tolerance = 3
+    var ids: List<Text> = [post_step(ann, organ, first, first.at()).text_at("id")]
     for event in events {
       match event {
         :post(step) => {
-          ids.push(post_step(ann, organ, step))
+          (reply, clashes) = (post_step(ann, organ, step, step.at()), step.clashes(steps))
+          if clashes.is_empty() {
+            ids.push(reply.text_at("id"))
+            steps.push(step)
+          } else {
+            expect outcome(reply) == "409 same_time"
+            expect clashes.any(pipe => reply.text_at("message").contains("{pipe} "))
+          }
+        }
+        :post_as_old(step) => {
+          store_as_old(step.at(), at => expect post_step(ann, organ, step, at).status() == 201)
+          ids.push(ann.get("{organ}/logbook").text_at("entries.0.id"))
           steps.push(step)
         }
-        :post_to_another_organ(step) => _ = post_step(ann, another, step)
+        :post_to_another_organ(step) => _ = post_step(ann, another, step, step.at())
         :delete_entry(which) => if not ids.is_empty() {
           _ = steps.remove(which % ids.size)
           expect ann.delete("{organ}/logbook/{ids.remove(which % ids.size)}").status() == 204
@@ -1654,6 +1667,30 @@ test "a pair that's already stored stays unused, and its post's other pipes are 
 
     expect clashing_pipe(flute.adjust(visit_b.at, `{"rank": "Flute", "pipe": 2}`)) == 2
     flute.retune(visit_b.an_hour_later(), 2, 2)
+  })
+}
+
+test "however posts and a deletion overlap, no pipe is read and adjusted at the same moment" {
+  with_server(() => {
+    flute = add_flute_from_c3()
+    mistake = flute.mend(visit_a.at).text_at("id")
+    outcomes = simulate(only: [], () => tasks.map_index(5, i => match i {
+      0 => flute.post_readings(visit_a, [0.0; 2], above_c2: 12)
+      1 => flute.adjust(visit_a.at, `{"rank": "Flute", "pipe": 2}, {"rank": "Flute", "pipe": 3}`)
+      2 => flute.post_readings(visit_a, [0.0; 2], above_c2: 12, skipped: 2)
+      3 => flute.adjust(visit_a.at, `{"rank": "Flute", "pipe": 5}`)
+      else => flute.voicer.delete("{flute.organ}/logbook/{mistake}")
+    })).map(reply => outcome(reply))
+
+    for pipe in 1..=5 {
+      events = flute.history(pipe)
+      expect not (events.contains(`"reading"`) and events.contains(`"adjustment"`))
+    }
+
+    // A post is only refused for one that was saved.
+    expect outcomes[1..3].sorted() == ["201", "409 same_time"] and outcomes[3..] == ["201", "204"]
+    expect outcomes[0] == "409 same_time" or outcomes[..2] == ["201", "409 same_time"]
+    expect flute.logbook().int_at("entries.size") == outcomes.count(each => each == "201")
   })
 }
 

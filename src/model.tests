@@ -106,6 +106,25 @@ fn Step.adjusts(self, rank: Rank, pipe: Int) -> Bool {
   }
 }
 
+// The pipes that the step would leave with a reading and an adjustment on the same day, after these
+// others. It's refused if there are any.
+pub fn Step.clashes(self, others: [Step]) -> List<Text> {
+  var pipes = List<Text>()
+  for rank in Rank.all {
+    for pipe in 1..=rank.size {
+      has_other_kind = others.any(other => {
+        other.day == @day
+          and ((@adjusts(rank, pipe) and other.reading_of(rank, pipe) is not none)
+            or (other.adjusts(rank, pipe) and @reading_of(rank, pipe) is not none))
+      })
+
+      if has_other_kind { pipes.push("{rank.title} pipe {pipe}") }
+    }
+  }
+
+  pipes
+}
+
 // One pipe's true mistuning on each day that it's known, oldest first, and when it was adjusted.
 pub data Diary { known: List<(Int, Int)>, adjusted: List<Int> }
 

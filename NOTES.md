@@ -28,6 +28,8 @@
 15. Every pipe on the work list has a slip since it was last adjusted.
 16. Verdicts and the work list are the same whether or not an adjustment is marked as a repair.
 17. Marking an adjustment as a repair never hides a lapse that comes after it.
+18. No new post gives a pipe a reading and an adjustment at the same moment, even when two posts
+    arrive at once.
 
 ## Other rules
 - A pipe that's out of tune but holding still isn't work. It's reported as off pitch, and the
@@ -40,8 +42,7 @@
   through a link that the voicer gives it and can withdraw.
 - Readings and adjustments count by their `at`, whatever order they're posted in. An `at` more than
   five minutes ahead of the server's clock is refused.
-- A reading with the very same `at` as an adjustment of its pipe could be from either side of it, so
-  it's kept but isn't used. Give the check after an adjustment a later time.
+- A post only gets `same_time` if it wouldn't get 400 or `notes_moved`.
 - Of several readings of a pipe with the same `at`, as through two stops, the last posted counts.
   Within one post, only that one is kept.
 - A post with any mistake in it saves nothing. A reading's address has to lead to just one pipe.

@@ -71,6 +71,12 @@ To adjust a whole rank or stop, leave the number out. An adjustment gets 400, an
 `"pipe": null` in an address that has no stop, or `"key": null` in one that has a stop. Any other
 null in an address counts as a field that's left out.
 
+**A pipe can't be read and adjusted at the very same moment,** since nobody could tell which came
+first. A post gets 409 `same_time`, and saves nothing, if one of its pipes already has the other kind
+at its `at`. The message names one such pipe. So give an adjustment a later time than the readings
+that led to it, and its check a later one still. A logbook may have such pairs from before this
+limit. They stay, but their readings aren't used.
+
 An **organ** has a `name` and these fields. Those in brackets are optional.
 - `tuning`: `a4_hz`, the `celsius` at which it stands at that pitch, and (`temperament`), which is
   how many cents each note from C to B is from equal temperament.
@@ -244,6 +250,8 @@ For the cost of a post:
 - The checks behind `pipe_in_use` and `notes_moved` are proved to be right. That they're made for
   every amendment, against the whole logbook, and for every post that overlaps an amendment, is only
   tested. So is that each key of a stop has a pipe.
+- The comparison of two entries behind `same_time` is proved to be right. That each post is put to
+  every entry with its time, even one that's saved meanwhile, is only tested.
 
 ### Checked at run time
 A voicer's quotas are checked as each write is saved.

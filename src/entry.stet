@@ -42,6 +42,49 @@ pub fn Entry.adjusts(self, pipe: Pipe) -> Bool {
   @adjusted.get(pipe.rank) is some(numbers) and numbers.has(pipe.number)
 }
 
+// For the claims, whether one of the entries reads the pipe at the moment that the other adjusts
+// it.
+pub spec fn Entry.clashes_with(self, other: Entry, pipe: Pipe) -> Bool {
+  @at == other.at
+    and ((@reading_of(pipe) is not none and other.adjusts(pipe))
+      or (@adjusts(pipe) and other.reading_of(pipe) is not none))
+}
+
+// Finds such a pipe. It goes through the pipes of `stored`, so that however large this entry is,
+// the quota of records limits the work for a whole logbook.
+pub fn Entry.clash(self, stored: Entry) -> Pipe? {
+  claim if result is some(pipe) { @clashes_with(stored, pipe) }
+  claim if result is none {
+    every pipe: Pipe { not @clashes_with(stored, pipe) }
+  }
+
+  if @at != stored.at { return none }
+
+  for rank, measurements in stored.readings {
+    invariant every pipe: Pipe {
+      _rest.has(pipe.rank) or not (@adjusts(pipe) and stored.reading_of(pipe) is not none)
+    }
+
+    numbers = @adjusted.get(rank) else continue
+    for number, _ in measurements {
+      if numbers.has(number) { return Pipe { rank, number } }
+    }
+  }
+
+  for rank, numbers in stored.adjusted {
+    invariant every pipe: Pipe {
+      _rest.has(pipe.rank) or not (stored.adjusts(pipe) and @reading_of(pipe) is not none)
+    }
+
+    measurements = @readings.get(rank) else continue
+    for number in numbers {
+      if measurements.has(number) { return Pipe { rank, number } }
+    }
+  }
+
+  none
+}
+
 // A reply only has the field `repair` if it's true.
 pub fn Entry.shown_repair(self) -> Bool? {
   if @is_repair { true } else { none }

@@ -15,6 +15,8 @@
 //   `track_record.a_repair_hides_nothing_later` rule those out.
 // - A reading or an adjustment misses its pipe, or reaches another. The claims in address.stet,
 //   logbook.stet and history.stet follow it from the post to the finding.
+// - A post gives a pipe a reading and an adjustment at one moment. `logbook.add_entry` saves every
+//   post, and looks for that in the same change, by `Entry.clash`, which is proved to find it.
 // - A client's stray null adjusts a whole rank. A claim on `NewAdjustment.entry` rules that out.
 // - Resizing a rank leaves its readings with other notes. `Organ.renumbered_rank` is proved to find
 //   that, for an amendment and for a post that overlaps one.

@@ -14,12 +14,18 @@ const max_records = 4_000_000
 pub type OrganKey = (Text, Text)        // The voicer and the organ's id.
 pub type EntryKey = (Text, Text, Text)  // The voicer, the organ's id and the entry's id.
 
-pub data LogbookIndexes { records: store.Index<Text> }
+pub data LogbookIndexes {
+  records: store.Index<Text>,
+  read_at: store.Index<(Text, Text, Moment)>,  // by the voicer, the organ's id and the time
+  adjusted_at: store.Index<(Text, Text, Moment)>,
+}
 
 pub LogbookIndexes is store.Indexes<EntryKey, Private<Entry>> {
   fn add_keys(edit self, key: EntryKey, stored: Private<Entry>) {
     entry = stored.read_for_index(@records)
     @records.add_amount(key.0, entry.pipes_read() + entry.pipes_adjusted())
+    if not entry.readings.is_empty() { @read_at.add((key.0, key.1, entry.at)) }
+    if not entry.adjusted.is_empty() { @adjusted_at.add((key.0, key.1, entry.at)) }
   }
 }
 

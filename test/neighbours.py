@@ -57,11 +57,25 @@ try:
     for _ in range(25):
         adjust([{"rank": name} for name in plain["ranks"]], 201)
 
+    # Cy has adjusted all but the top pipes many times at one moment, and then reads the top ones.
+    cy = join("cy")
+    below = {name: [{"rank": name, "last_key": PIPES - 1}] for name in plain["ranks"]}
+    theirs = "/organs/" + call("POST", "/organs", {**plain, "stops": below}, 201, cy)["id"]
+    for _ in range(31):
+        body = {"at": day(0), "pipes": [{"stop": stop} for stop in below]}
+        call("POST", f"{theirs}/adjustments", body, 201, cy)
+
+    def read_top_pipes():
+        readings = [{"rank": name, "pipe": PIPES, "hz": 440} for name in plain["ranks"]]
+        body = {"at": day(0), "celsius": 16, "readings": readings}
+        call("POST", f"{theirs}/readings", body, 201, cy)
+
     every_stop = [{"stop": stop} for stop in stops]
     slow_writes = {
         "an adjustment of every stop": lambda: adjust(every_stop, 201),
         "one with a mistake at its end": lambda: adjust(every_stop + [{"stop": "Tuba"}], 400),
         "an amendment": lambda: call("PUT", hers, plain, 200, ann),
+        "readings at the time of many adjustments": read_top_pipes,
     }
     with contextlib.redirect_stdout(io.StringIO()):
         held_up_by = [

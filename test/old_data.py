@@ -26,6 +26,10 @@ try:
     [pipe] = call("GET", f"{organ}/track-record", token=token)["pipes"]
     assert (pipe["standing"], pipe["slips"], pipe["worst_cents"]) == ("wont_stay_tuned", 3, -40)
 
+    # An old entry's time is taken, as a new one's is.
+    at_a_reading = {"at": entries[0]["at"], "pipes": [{"rank": "Flute", "pipe": 1}]}
+    assert call("POST", f"{organ}/adjustments", at_a_reading, 409, token)["error"] == "same_time"
+
     # A repair can be kept beside the old entries.
     repair = {"at": "2025-09-01T11:30:00Z", "repair": True, "pipes": [{"rank": "Flute", "pipe": 1}]}
     saved = call("POST", f"{organ}/adjustments", repair, 201, token)

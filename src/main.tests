@@ -1694,6 +1694,58 @@ test "however posts and a deletion overlap, no pipe is read and adjusted at the 
   })
 }
 
+// Reads these pipes in tune, at 16 °C.
+fn Flute.read_in_tune(self, at: Str, first: Int, last: Int) {
+  errors = List.filled(last - first + 1, 0.0)
+  @measure(Visit { at, celsius: 16 }, errors, above_c2: 12, skipped: first - 1)
+}
+
+fn Flute.verdicts(self) -> List<Text> {
+  found = @voicer.get("{@organ}/pipes?rank=Flute")
+  List.filled_by(found.int_at("pipes.size"), i => found.text_at("pipes.{i}.verdict"))
+}
+
+fn Flute.percent_steady(self) -> Text {
+  summary = @voicer.get("{@organ}/summary")
+  expect @church_summary().body == summary.body
+  summary.json_at("percent_steady")
+}
+
+test "reading shared pipes twice at one visit doesn't show that they hold their tune" {
+  with_server(() => {
+    flute = add_described(json_with([("Flute", 73, "C3")]))
+    flute.read_in_tune(visit_a.at, 1, 61)
+    flute.read_in_tune("2025-03-01T10:20:00Z", 13, 73)
+    expect flute.count("unknown") == 73 and flute.percent_steady() == "null"
+    expect flute.track_record().json_at("total") == standings(untried: 73)
+    expect flute.drift_and_shift(13) == "0.00 0.00"
+
+    flute.read_in_tune(visit_b.at, 1, 73)
+    expect flute.count("steady") == 73 and flute.percent_steady() == "100"
+    expect flute.track_record().json_at("total") == standings(held: 73)
+  })
+}
+
+test "a pipe takes 24 hours to be steady or to have held, but can wander at once" {
+  with_server(() => {
+    flute = add_flute_from_c3()
+    flute.read(visit_a, [0.0; 5])
+    flute.read(Visit { at: "2025-03-01T10:20:00Z", celsius: 16 }, [9.0])
+    flute.read_in_tune("2025-03-02T09:59:00Z", 2, 3)
+    flute.read_in_tune("2025-03-02T10:00:00Z", 3, 4)
+    expect flute.verdicts() == ["wandering", "unknown", "steady", "steady", "unknown"]
+    expect flute.percent_steady() == "66"
+
+    record = flute.track_record()
+    expect record.json_at("total") == standings(lapsed: 1, held: 2, untried: 2)
+    expect listed(record) == ["1 lapsed 1 0 9.00"]
+
+    flute.retune(visit_b.at, 1, 1)
+    for at in ["2025-09-01T11:00:00Z", "2025-09-01T11:20:00Z"] { flute.read_in_tune(at, 1, 1) }
+    expect flute.verdicts()[0] == "unknown" and flute.percent_steady() == "null"
+  })
+}
+
 // A scene can't show the 500 that this prevents, which depends on real CPU time.
 test "a report runs out of time before it can reach its CPU limit" {
   cpu = history.limits.cpu else http_config.cpu

@@ -24,7 +24,7 @@ pub fn Finding.is_off_pitch(self, tolerance: Cents) -> Bool {
 
 pub spec fn Finding.needs_work(self) -> Bool { @verdict is :wandering | :moved_with_rank }
 
-// The verdict on a pipe that has a drift, by the table in README.md.
+// The verdict on a drift, by the table in README.md, if it's over long enough to be `steady`.
 pub spec fn due_verdict(drift: Int, shift: Int, tolerance: Int) -> Verdict {
   if -tolerance <= drift <= tolerance { return :steady }
   if (drift - shift).abs() <= min(tolerance, shift.abs()) { :moved_with_rank } else { :wandering }
@@ -58,7 +58,11 @@ pub spec fn Finding.is_true_of(self, pipe: History, tolerance: Cents) -> Bool {
     some(drift) => pipe.has_drift(drift)
       and pipe.is_spanned_by(drift.from, drift.to)
       and @needs_work() == (drift.cents.units.abs() > tolerance.units)
-      and @verdict == due_verdict(drift.cents.units, @rank_shift.units, tolerance.units)
+      and if drift.cents.units.abs() <= tolerance.units and drift.to - drift.from < 24h {
+        @verdict is :unknown
+      } else {
+        @verdict == due_verdict(drift.cents.units, @rank_shift.units, tolerance.units)
+      }
     none => @verdict is :unknown and @rank_shift == 0 and every first in pipe.readings {
       every last in pipe.readings {
         not (pipe.is_since_adjustment(first.at) and first.at < last.at)
@@ -140,6 +144,17 @@ pub fn assess_rank(pipes: [History], tolerance: Cents) -> List<Finding> {
           pipes[i].unexplained(first, last).abs() > tolerance.units
             and first.at < last.at
             and every adjusted in pipes[i].adjustments { not (first.at <= adjusted <= last.at) }
+        }
+      }
+    }
+  }
+
+  // No pipe is called steady on readings that span less than 24 hours.
+  claim every i in 0..pipes.size {
+    if result[i].verdict is :steady {
+      any first in pipes[i].readings {
+        any last in pipes[i].readings {
+          pipes[i].is_since_adjustment(first.at) and last.at - first.at >= 24h
         }
       }
     }

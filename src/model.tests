@@ -159,15 +159,16 @@ fn shift_of(moves: [Int]) -> Int {
 
 pub data Judged { verdict: Str, drift: Int = 0, shift: Int = 0, is_off_pitch: Bool }
 
-pub fn judge(pipe: Diary, rank: [Diary], tolerance: Int) -> Judged {
-  since = pipe.known.filter(((day, _)) => pipe.adjusted.all(adjusted => adjusted < day))
+// The diary's times are in any unit, and `day` of them make 24 hours.
+pub fn judge(pipe: Diary, rank: [Diary], tolerance: Int, day: Int) -> Judged {
+  since = pipe.known.filter(((time, _)) => pipe.adjusted.all(adjusted => adjusted < time))
   is_off_pitch = since.last() is some((_, mistuning)) and mistuning.abs() > tolerance
   if since.size < 2 { return Judged { verdict: "unknown", is_off_pitch } }
 
   ((from, first), (to, latest)) = (since[0], since[since.size - 1])
   (drift, shift) = (latest - first, shift_of(rank.map(other => other.move(from, to))))
   verdict = if drift.abs() <= tolerance {
-    "steady"
+    if to - from >= day { "steady" } else { "unknown" }
   } else if (drift - shift).abs() <= min(tolerance, shift.abs()) {
     "moved_with_rank"
   } else {
@@ -180,7 +181,6 @@ pub fn judge(pipe: Diary, rank: [Diary], tolerance: Int) -> Judged {
 // Its kind is "held" if it shows no lapse.
 pub data Trial { time: Int, kind: Str = "held", cents: Int = 0, from: Int = 0 }
 
-// The diary's times are in any unit, and `day` of them make 24 hours.
 pub fn trials(pipe: Diary, tolerance: Int, day: Int) -> List<Trial> {
   var found = List<Trial>()
 
@@ -204,7 +204,7 @@ pub fn trials(pipe: Diary, tolerance: Int, day: Int) -> List<Trial> {
       if cents.abs() > tolerance {
         found.push(Trial { time, kind: "slip", cents, from: baseline.0 })
         baseline = (time, mistuning)
-      } else {
+      } else if time - start >= day {
         found.push(Trial { time })
       }
     }
@@ -235,7 +235,7 @@ fn diaries_of(steps: [Step], rank: Rank) -> List<Diary> {
 
 fn judge_rank(steps: [Step], rank: Rank, tolerance: Int) -> List<Judged> {
   diaries = diaries_of(steps, rank)
-  diaries.map(pipe => judge(pipe, diaries, tolerance))
+  diaries.map(pipe => judge(pipe, diaries, tolerance, day: 1))
 }
 
 // Each job's kind, rank, pipes and cents, in order.
@@ -280,7 +280,7 @@ pub fn summary(steps: [Step], tolerance: Int) -> List<Text> {
   rows + ["total {counts(all_pipes)}", percent_steady(all_pipes)]
 }
 
-fn standing(trials: [Trial], own: [Trial]) -> Str {
+pub fn standing(trials: [Trial], own: [Trial]) -> Str {
   if own.size >= 3 { return "wont_stay_tuned" }
   if trials.any(trial => trial.kind != "held") { return "lapsed" }
   if trials.is_empty() { "untried" } else { "held" }

@@ -1,4 +1,6 @@
+import ./drawn { HalfDay, RankSize, Step, moment }
 import ./drift { History }
+import ./model
 import ./pitch { Pitch }
 import ./samples { on, pipe }
 
@@ -79,4 +81,24 @@ test "the list has most lapses first, then the largest worst, and then the organ
 
   expect record_of(ranks).listed().map(each => (each.rank, each.pipe))
     == [(2, 1), (2, 0), (0, 0), (0, 2), (1, 0)]
+}
+
+test "each pipe's standing agrees with a plain model, with readings half a day apart" (
+  size: RankSize,
+  steps: List<Step>,
+  from: HalfDay?,
+  to: HalfDay,
+) {
+  diaries = drawn.diaries_for(size, steps)
+  given = Period { from: from.map(start => moment(start)), to: moment(to) }
+  for position, record in record_of([drawn.rank_for(size, steps)], given).ranks[0].pipes {
+    in_period = model.trials(diaries[position], 3, day: 2).filter(trial => {
+      not (from is some(start) and trial.time <= start) and trial.time <= to
+    })
+
+    own = in_period.filter(
+      trial => trial.kind != "held" and trial.whose(diaries, 3, day: 2) == "own"
+    )
+    expect record.standing.name == model.standing(in_period, own)
+  }
 }

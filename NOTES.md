@@ -30,6 +30,7 @@
 17. Marking an adjustment as a repair never hides a lapse that comes after it.
 18. No new post gives a pipe a reading and an adjustment at the same moment, even when two posts
     arrive at once.
+19. No pipe is called steady on readings that span less than 24 hours.
 
 ## Other rules
 - A pipe that's out of tune but holding still isn't work. It's reported as off pitch, and the
@@ -48,8 +49,8 @@
 - A post with any mistake in it saves nothing. A reading's address has to lead to just one pipe.
 - A reading is never refused for being far from its target. A wrong one is undone by deleting its post.
 - Drift takes two readings, so one reading since an adjustment gives `unknown`, however far out it is.
-- A pipe that swings and comes back is steady, and only its track record shows the slips. One that
-  holds still while its rank moves is steady too.
+- A pipe that swings and comes back is steady, given 24 hours, and only its track record shows the
+  slips. One that holds still while its rank moves is steady too.
 - A pipe with no readings, or with the same one nearest to both dates, counts as not having moved,
   so a rank's shift only shows if more than half of its pipes were read. A rank of one pipe never
   shifts as a whole.

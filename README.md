@@ -112,10 +112,13 @@ adds nothing, so read a pipe shortly before and after you retune it.
 
 | Verdict | When | On the work list |
 |-|-|-|
-| `unknown` | It hasn't been read twice since it was adjusted | No |
-| `steady` | Its drift is within the tolerance | No |
+| `unknown` | It hasn't been read twice since it was adjusted, or its drift is within the tolerance but over less than 24 hours | No |
+| `steady` | Its drift is within the tolerance, over 24 hours or more | No |
 | `moved_with_rank` | The rest of its drift, after the rank's shift, is within the tolerance and no larger than that shift | In one `rank_shift` job for the rank |
 | `wandering` | Any other drift | In a `wanderer` job |
+
+Drift beyond the tolerance is work however soon it shows, and an `unknown` pipe's `drift` is shown if
+it has one.
 
 The job that has moved furthest comes first. A pipe is also **off pitch** if its latest reading
 since it was adjusted is further from its target than the tolerance.
@@ -131,7 +134,7 @@ reading is its **baseline**, as is the first after each adjustment.
 | Reading | It's a **trial** | It shows a **lapse** |
 |-|-|-|
 | The first after an adjustment | Unless the pipe was adjusted less than 24 hours before | `found_off`, if the trial is more than the tolerance from its target |
-| Any that isn't a baseline | Always | `slip`, if it's more than the tolerance from the baseline. It's then the new baseline |
+| Any that isn't a baseline | If it shows a slip, or is 24 hours or more after the pipe's first reading, or its first since it was adjusted | `slip`, if it's more than the tolerance from the baseline. It's then the new baseline |
 
 A lapse is the **rank's** if the table of verdicts gives `moved_with_rank` for its size, and is
 otherwise the pipe's **own**. For a slip, the shift is the rank's from the old baseline to the trial.
@@ -191,6 +194,7 @@ For any readings and adjustments of a rank's pipes:
   rank's shift of any other pipe.
 - No verdict, drift or shift depends on which adjustments are repairs.
 - A pipe is never put down to a rank that didn't move, or that moved the other way.
+- A pipe is only steady if two of its readings since it was last adjusted are 24 hours or more apart.
 - A pipe that's always read at its target is neither work nor off pitch.
 
 In the work list and the summary:

@@ -5,7 +5,11 @@ import ./drift { Drift, History, Point, Run, Track }
 import ./organ { Name }
 import ./pitch { Cents }
 
-// A pipe is `unknown` until it has been read twice since it was last adjusted.
+// How long a pipe has to hold still, for that to show that it holds its tune.
+pub const holding_time = 24h
+
+// A pipe is `unknown` until it has drifted, or held still for that long, since it was last
+// adjusted.
 pub type Verdict = unknown | steady | moved_with_rank | wandering
 
 pub data Finding {
@@ -111,9 +115,12 @@ fn rank_shift(rank: [Track], during: Drift) -> Cents {
 
 // A pipe that has held still is steady whatever its rank did. One that hasn't is put down to its
 // rank if that accounts for at least half of its drift, and for all but the tolerance.
-fn verdict(drift: Cents, shift: Cents, tolerance: Cents) -> Verdict {
-  if drift.abs() <= tolerance { return :steady }
-  own = (drift - shift).abs()
+fn verdict(drift: Drift, shift: Cents, tolerance: Cents) -> Verdict {
+  if drift.cents.abs() <= tolerance {
+    return if drift.to - drift.from >= holding_time { :steady } else { :unknown }
+  }
+
+  own = (drift.cents - shift).abs()
   if own <= tolerance and own <= shift.abs() { :moved_with_rank } else { :wandering }
 }
 
@@ -121,7 +128,7 @@ fn assess_pipe(run: Run, rank: [Track], tolerance: Cents) -> Finding {
   drift = run.drift()
   shift = drift.map(during => rank_shift(rank, during)) else 0
   Finding {
-    verdict: if drift is some(moved) { verdict(moved.cents, shift, tolerance) } else { :unknown },
+    verdict: if drift is some(moved) { verdict(moved, shift, tolerance) } else { :unknown },
     latest: run.latest(),
     drift,
     rank_shift: shift,

@@ -3,6 +3,7 @@
 // What must never happen, and what stops it:
 // - Temperature, an adjustment or an intended offset makes work, or real drift doesn't. The claims
 //   on `findings.assess_rank` rule those out.
+// - A pipe is called steady on less than 24 hours of readings. A claim there rules that out too.
 // - Retuning some pipes changes the verdict on others, or counts as a shift of their rank.
 //   `findings.retuning_spares_other_pipes` and `findings.only_own_changes_count` rule those out.
 // - Temperature, an offset or an adjustment makes a slip, or a pipe needs work without one.

@@ -2,6 +2,7 @@
 part of drift
 
 // What a reading is for. The first after an adjustment is `both`, unless it's only the check on it.
+// A `trial` may show a slip at any time, but `track_record.was_tried` says if it can show a hold.
 pub type Role = baseline | trial | both
 
 // A reading that counts, with its point's `off` and its mark's `moved`.

@@ -102,3 +102,24 @@ test "each pipe's standing agrees with a plain model, with readings half a day a
     expect record.standing.name == model.standing(in_period, own)
   }
 }
+
+// Its readings are at these times after day 10.
+fn read_after(
+  readings: [(Duration, Pitch)],
+  adjusted: [Duration] = [],
+  from: Duration = -1h,
+) -> Standing {
+  var history = pipe(readings.map(((_, pitch)) => pitch))
+  for i, edit reading in history.readings { reading.at = on(10) + readings[i].0 }
+  history.adjustments = adjusted.map(after => on(10) + after)
+  record_of([[history]], Period { from: on(10) + from }).ranks[0].pipes[0].standing
+}
+
+test "the 24 hours are from the first reading since an adjustment, and not from a slip" {
+  expect read_after([(0h, 0), (24h - 1us, 0)]) is :untried
+  expect read_after([(0h, 0), (24h, 0)]) is :held
+  expect read_after([(0h, 0), (23h, 9), (24h, 9)], from: 23h) is :held
+  expect read_after([(0h, 0), (48h, 0), (71h, 0)], adjusted: [47h]) is :untried
+  expect read_after([(0h, 0), (1h, 0)], adjusted: [-24h]) is :held
+  expect read_after([(0h, 0), (1h, 0)], adjusted: [-24h], from: 0h) is :untried
+}

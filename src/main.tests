@@ -1746,6 +1746,49 @@ test "a pipe takes 24 hours to be steady or to have held, but can wander at once
   })
 }
 
+// "Mix" sounds three ranks at each key. "Broken" breaks back after key 2, and has two ranks at
+// key 3. "Doubled" has two runs of one rank.
+fn add_mixtures() -> Flute {
+  stops = `
+    "stops": {
+      "Flute 8": [{"rank": "Flute", "last_key": 5}],
+      "Mix": [
+        {"rank": "Flute", "last_key": 5}, {"rank": "II", "last_key": 5}, {"rank": "III", "last_key": 5}
+      ],
+      "Broken": [{"rank": "II", "last_key": 3}, {"rank": "III", "first_key": 3, "last_key": 5}],
+      "Doubled": [{"rank": "II", "last_key": 5}, {"rank": "II", "last_key": 3, "first_pipe": 3}]
+    },
+    "ranks"
+    `
+
+  ranks = json_with([("Flute", 5, "C3"), ("II", 5, "C3"), ("III", 5, "C3")])
+  add_described(ranks.replace(`"ranks"`, stops))
+}
+
+test "a null rank doesn't adjust every rank of a mixture" {
+  with_server(() => {
+    flute = add_mixtures()
+    slips = [
+      (`{"stop": "Mix", "key": 1, "rank": null}`, "pipes[0].rank"),
+      (`{"stop": "Mix", "rank": null}`, "pipes[0].rank"),
+      (`{"stop": "Mix", "key": 1}, {"stop": "Mix", "key": 1, "rank": null}`, "pipes[1].rank"),
+    ]
+
+    for (pipes, field) in slips {
+      reply = flute.adjust(visit_a.at, pipes)
+      expect reply.status() == 400 and reply.text_at("field") == field
+    }
+
+    expect flute.logbook().int_at("entries.size") == 0
+    for (pipes, count) in [
+      (`{"stop": "Mix", "key": 1}`, 3),
+      (`{"stop": "Flute 8", "key": 2, "rank": null}`, 1),
+    ] {
+      expect flute.adjust(visit_a.at, pipes).int_at("pipes_adjusted") == count
+    }
+  })
+}
+
 // A scene can't show the 500 that this prevents, which depends on real CPU time.
 test "a report runs out of time before it can reach its CPU limit" {
   cpu = history.limits.cpu else http_config.cpu

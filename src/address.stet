@@ -17,16 +17,17 @@ pub data Address {
 
 pub Address is http.Query
 
-// An address as an adjustment sends it, where a null number isn't the same as one that's left out.
+// An address as an adjustment sends it, where a null isn't always the same as a field that's left
+// out.
 pub data SentAddress {
-  rank: Name? = none,
+  rank: Name?? = none,
   pipe: PipeNumber?? = none,
   stop: Name? = none,
   key: KeyNumber?? = none,
 }
 
 pub fn SentAddress.without_nulls(self) -> Address {
-  Address { rank: @rank, pipe: @pipe else none, stop: @stop, key: @key else none }
+  Address { rank: @rank else none, pipe: @pipe else none, stop: @stop, key: @key else none }
 }
 
 // The field that would pick one pipe or key, if it's null.
@@ -73,6 +74,14 @@ pub spec fn Address.leads_to(self, organ: Organ, pipe: Pipe) -> Bool {
       and (@pipe is none or @pipe == pipe.number)
       and organ.ranks.get(pipe.rank) is some(rank)
       and pipe.number <= rank.pipes
+  }
+}
+
+pub spec fn Address.leads_to_several_ranks(self, organ: Organ) -> Bool {
+  any one: Pipe {
+    any other: Pipe {
+      @leads_to(organ, one) and @leads_to(organ, other) and one.rank != other.rank
+    }
   }
 }
 

@@ -209,6 +209,13 @@ fn NewAdjustment.entry(self, organ: Organ) -> Entry {
     }
   }
 
+  // Nor does it stand for several ranks.
+  claim if succeeds {
+    every sent in @pipes {
+      not (sent.rank is some(none) and sent.without_nulls().leads_to_several_ranks(organ))
+    }
+  }
+
   claim if succeeds {
     result.at == @at and result.is_repair == @repair and result.readings.is_empty()
   }

@@ -1789,6 +1789,33 @@ test "a null rank doesn't adjust every rank of a mixture" {
   })
 }
 
+test "whatever a stop sounds, its rank can be null just when that leads to one rank" {
+  with_server(() => {
+    flute = add_mixtures()
+    for stop in ["Flute 8", "Mix", "Broken", "Doubled"] {
+      for key in 0..=5 {
+        (fields, query) = ("\"stop\": \"{stop}\"", "stop={stop.percent_encode()}")
+        (plain, found) = if key == 0 {
+          (fields, flute.voicer.get("{flute.organ}/pipes?{query}"))
+        } else {
+          ("{fields}, \"key\": {key}", flute.voicer.get("{flute.organ}/pipes?{query}&key={key}"))
+        }
+
+        ranks = List.filled_by(found.int_at("pipes.size"), i => found.text_at("pipes.{i}.rank"))
+        with_null = "\{{plain}, \"rank\": null}"
+        for (position, pipes) in [(0, with_null), (1, "\{{plain}}, {with_null}")] {
+          reply = flute.adjust(visit_a.at, pipes)
+          if Set.of(ranks).size == 1 {
+            expect reply.int_at("pipes_adjusted") == ranks.size
+          } else {
+            expect reply.status() == 400 and reply.text_at("field") == "pipes[{position}].rank"
+          }
+        }
+      }
+    }
+  })
+}
+
 // A scene can't show the 500 that this prevents, which depends on real CPU time.
 test "a report runs out of time before it can reach its CPU limit" {
   cpu = history.limits.cpu else http_config.cpu

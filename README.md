@@ -68,8 +68,9 @@ stop to pick out one rank of a mixture. Pipes and keys are numbered from 1, at t
 write with an `idempotency-key` header to make it safe to retry.
 
 To adjust a whole rank or stop, leave the number out. An adjustment gets 400, and saves nothing, for
-`"pipe": null` in an address that has no stop, or `"key": null` in one that has a stop. Any other
-null in an address counts as a field that's left out.
+`"pipe": null` in an address that has no stop, or `"key": null` in one that has a stop. So does
+`"rank": null` beside a stop, if the address leads to pipes of more than one rank. Leave `rank` out to
+mean them all. Any other null in an address counts as a field that's left out.
 
 **A pipe can't be read and adjusted at the very same moment,** since nobody could tell which came
 first. A post gets 409 `same_time`, and saves nothing, if one of its pipes already has the other kind
@@ -176,7 +177,8 @@ the organ to match, its earlier readings may show as found off.
 For posts, and the pipes that they're about:
 - An address gives exactly the pipes that it leads to, each once. An adjustment's entry has those
   pipes and no others. A post of readings keeps each pipe's last one, with its own temperature.
-- An adjustment never takes a null `pipe` for a whole rank, or a null `key` for a whole stop.
+- An adjustment never takes a null `pipe` for a whole rank, a null `key` for a whole stop, or a null
+  `rank` for several ranks.
 - An adjustment's entry is a repair just when its `repair` is true.
 - Verdicts go by every reading and adjustment that the organ's logbook has for the rank, and by no
   others.

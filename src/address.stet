@@ -43,6 +43,7 @@ pub table Mistake | reason: Literal {
   incomplete      | "needs a rank, or a stop"
   mixed_up        | "takes a pipe with a rank, or a key with a stop"
   null_number     | "can't be null, so give a number, or leave it out to mean them all"
+  null_rank       | "can't be null here, so name one rank, or leave it out to mean them all"
   unknown_rank    | "names a rank that the organ doesn't have"
   unknown_stop    | "names a stop that the organ doesn't have"
   no_pipe         | "doesn't lead to any pipe"

@@ -195,7 +195,9 @@ data NewAdjustment is Json {
 fn NewAdjustment.entry(self, organ: Organ) -> Entry {
   claim if fails {
     any sent in @pipes {
-      sent.null_number() is not none or address.pipes_at(organ, sent.without_nulls()) fails _
+      sent.null_number() is not none
+        or address.pipes_at(organ, sent.without_nulls()) fails _
+        or (sent.rank is some(none) and sent.without_nulls().leads_to_several_ranks(organ))
     }
   }
 
@@ -229,7 +231,8 @@ fn NewAdjustment.entry(self, organ: Organ) -> Entry {
   // One address can lead to thousands of pipes, so repeating it mustn't repeat the work.
   claim before address.pipes_at(_, given) { address.pipes_at(_, given) never called }
 
-  var entry = Entry { at: @at, remark: @remark, is_repair: @repair }, seen = Set<Address>()
+  var entry = Entry { at: @at, remark: @remark, is_repair: @repair }
+  var seen = Set<Address>(), of_several_ranks = Set<Address>()
   for index, sent in @pipes {
     invariant every pipe: Pipe {
       entry.adjusts(pipe)
@@ -241,21 +244,30 @@ fn NewAdjustment.entry(self, organ: Organ) -> Entry {
     }
 
     invariant every each: Address { seen.has(each) or address.pipes_at(_, each) never called }
+    invariant every each: Address {
+      of_several_ranks.has(each) == (seen.has(each) and each.leads_to_several_ranks(organ))
+    }
 
     if sent.null_number() is some(field) {
       fail Mistake.null_number.error("pipes[{index}].{field}")
     }
 
     given = sent.without_nulls()
-    if not seen.add(given) { continue }
-    pipes = address.pipes_at(organ, given) catch mistake { fail mistake.error("pipes[{index}]") }
-    spec before = entry
-    for done, pipe in pipes {
-      invariant every other: Pipe {
-        entry.adjusts(other) == (before.adjusts(other) or pipes[..done].has(other))
-      }
+    if seen.add(given) {
+      pipes = address.pipes_at(organ, given) catch mistake { fail mistake.error("pipes[{index}]") }
+      if pipes.any(pipe => pipe.rank != pipes[0].rank) { of_several_ranks.add(given) }
+      spec before = entry
+      for done, pipe in pipes {
+        invariant every other: Pipe {
+          entry.adjusts(other) == (before.adjusts(other) or pipes[..done].has(other))
+        }
 
-      entry.add_adjusted(pipe)
+        entry.add_adjusted(pipe)
+      }
+    }
+
+    if sent.rank is some(none) and of_several_ranks.has(given) {
+      fail Mistake.null_rank.error("pipes[{index}].rank")
     }
   }
 

@@ -18,7 +18,8 @@
 //   logbook.stet and history.stet follow it from the post to the finding.
 // - A post gives a pipe a reading and an adjustment at one moment. `logbook.add_entry` saves every
 //   post, and looks for that in the same change, by `Entry.clash`, which is proved to find it.
-// - A client's stray null adjusts a whole rank. A claim on `NewAdjustment.entry` rules that out.
+// - A client's stray null adjusts a whole rank, or every rank of a mixture. The claims on
+//   `NewAdjustment.entry` rule those out.
 // - Resizing a rank leaves its readings with other notes. `Organ.renumbered_rank` is proved to find
 //   that, for an amendment and for a post that overlaps one.
 // - A shared pipe is counted twice. address.stet turns stops and keys into pipes before anything is

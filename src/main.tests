@@ -1816,6 +1816,24 @@ test "whatever a stop sounds, its rank can be null just when that leads to one r
   })
 }
 
+test "a rank's sharp pipes and its flat ones have a job each" {
+  (at_b, at_c, expected) = each(
+    (20.0, 12.0, ["rank_shift 12.00 [3, 4, 5]", "rank_shift -8.00 [1, 2]"]),
+    (16.0, 8.0, ["rank_shift 8.00 [3, 4, 5]", "rank_shift -8.00 [1, 2]"]),
+    (13.0, 5.0, ["rank_shift -8.00 [1, 2]", "rank_shift 5.00 [3, 4, 5]"]),
+  )
+
+  with_server(() => {
+    flute = add_flute_from_c3()
+    flute.read(visit_a, [0.0; 5])
+    flute.read(visit_b, [at_b; 5])
+    flute.retune(visit_b.an_hour_later(), 1, 2)
+    flute.read_in_tune("2025-09-01T12:00:00Z", 1, 2)
+    flute.read(visit_c, [-8.0, -8.0, at_c, at_c, at_c])
+    expect flute.jobs().join("; ") == expected.join("; ") and flute.count("moved_with_rank") == 5
+  })
+}
+
 // A scene can't show the 500 that this prevents, which depends on real CPU time.
 test "a report runs out of time before it can reach its CPU limit" {
   cpu = history.limits.cpu else http_config.cpu

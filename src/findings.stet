@@ -12,13 +12,19 @@ pub const holding_time = 24h
 // adjusted.
 pub type Verdict = unknown | steady | moved_with_rank | wandering
 
-pub data Finding {
-  verdict: Verdict,
-  latest: Point?,
-  drift: Drift?,
-  rank_shift: Cents,  // How far the whole rank moved over the time of `drift`.
-  times_adjusted: Size,
+pub type Finding {
+  pub readonly verdict: Verdict,
+  pub readonly latest: Point?,
+  pub readonly drift: Drift?,
+  pub readonly rank_shift: Cents,  // How far the whole rank moved over the time of `drift`.
+  pub readonly times_adjusted: Size,
 }
+  // A pipe is never put down to a rank that didn't move, or that moved the other way.
+  claim if @verdict is :moved_with_rank {
+    @drift is some(drift)
+      and drift.cents.units.sign() == @rank_shift.units.sign()
+      and @rank_shift != 0
+  }
 
 pub data RankFindings { name: Name, findings: List<Finding> }  // Pipe 1 is first.
 
@@ -171,15 +177,6 @@ pub fn assess_rank(pipes: [History], tolerance: Cents) -> List<Finding> {
   claim every i in 0..pipes.size {
     if tolerance >= 0 and every reading in pipes[i].readings { pipes[i].sharpness(reading) == 0 } {
       not result[i].needs_work() and not result[i].is_off_pitch(tolerance)
-    }
-  }
-
-  // A pipe is never put down to a rank that didn't move, or that moved the other way.
-  claim every finding in result {
-    if finding.verdict is :moved_with_rank {
-      finding.drift is some(drift)
-        and drift.cents.units.sign() == finding.rank_shift.units.sign()
-        and finding.rank_shift != 0
     }
   }
 

@@ -242,18 +242,21 @@ fn judge_rank(steps: [Step], rank: Rank, tolerance: Int) -> List<Judged> {
 pub fn work_list(steps: [Step], tolerance: Int) -> List<Text> {
   var jobs = List<(Int, Text)>()
   for rank in Rank.all {
-    var moved = List<Int>(), largest = 0, wanderers = List<(Int, Text)>()
-    for i, pipe in judge_rank(steps, rank, tolerance) {
-      if pipe.verdict == "wandering" {
-        wanderers.push((pipe.drift, "wanderer {rank.title} [{i + 1}]"))
-      } else if pipe.verdict == "moved_with_rank" {
+    pipes = judge_rank(steps, rank, tolerance)
+    for is_sharp in [true, false] {
+      var moved = List<Int>(), largest = 0
+      for i, pipe in pipes {
+        if pipe.verdict != "moved_with_rank" or (pipe.drift > 0) != is_sharp { continue }
         moved.push(i + 1)
         if pipe.shift.abs() > largest.abs() { largest = pipe.shift }
       }
+
+      if not moved.is_empty() { jobs.push((largest, "rank_shift {rank.title} {moved}")) }
     }
 
-    if not moved.is_empty() { jobs.push((largest, "rank_shift {rank.title} {moved}")) }
-    jobs.append(wanderers)
+    for i, pipe in pipes {
+      if pipe.verdict == "wandering" { jobs.push((pipe.drift, "wanderer {rank.title} [{i + 1}]")) }
+    }
   }
 
   jobs.sorted_by(((cents, _)) => -cents.abs()).map(((cents, job)) => "{job} {cents}.00")

@@ -119,6 +119,13 @@ pub fn ranked_jobs(ranks: [RankFindings]) -> List<Job> {
     job.rank < ranks.size and job.is_true_of(ranks[job.rank].findings)
   }
 
+  // Every pipe in a job has drifted in the direction that the job gives.
+  claim every job in result {
+    every pipe in job.pipes {
+      ranks[job.rank].findings[pipe].drift?.cents.units.sign() == job.cents.units.sign()
+    }
+  }
+
   // A rank has at most one job of its own.
   claim every j in 0..result.size {
     every i in 0..j {

@@ -31,6 +31,7 @@
 18. No new post gives a pipe a reading and an adjustment at the same moment, even when two posts
     arrive at once.
 19. No pipe is called steady on readings that span less than 24 hours.
+20. Every pipe in a job has drifted in the direction that the job gives.
 
 ## Other rules
 - A pipe that's out of tune but holding still isn't work. It's reported as off pitch, and the
@@ -54,9 +55,6 @@
 - A pipe with no readings, or with the same one nearest to both dates, counts as not having moved,
   so a rank's shift only shows if more than half of its pipes were read. A rank of one pipe never
   shifts as a whole.
-- Where a rank's pipes have seen different shifts, having been adjusted at different times, its job
-  gives the largest. Jobs of the same size are in the order of the organ's ranks and pipes,
-  with a rank's own job before those of its wanderers.
 - The summary's `last_measured` leaves out each pipe's readings from before it was last adjusted.
 - A reading that isn't used has no part in a track record either: it shows no lapse, doesn't say how
   far off its rank was found, and doesn't end the default period. But it's one of the organ's
@@ -65,7 +63,8 @@
   readings still count toward its rank's shift, so no other pipe's record changes.
 - An empty `from` or `to` counts as left out. A `from` that's later than the default `to` isn't
   refused: its period is empty, so every pipe is `untried`.
-- Lapses are compared before they're rounded, so two that show as the same size may not be a tie.
+- Jobs and lapses are compared before they're rounded, so two that show as the same size may not be
+  a tie.
 - A post that overlaps an amendment gets 409 `notes_moved` if the amendment has just changed both the
   size and the lowest note of one of its ranks. It saves nothing, and can be sent again.
 - A rank's pipes are a semitone apart, so a mixture rank that breaks back is entered as one rank for

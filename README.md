@@ -115,14 +115,18 @@ adds nothing, so read a pipe shortly before and after you retune it.
 |-|-|-|
 | `unknown` | It hasn't been read twice since it was adjusted, or its drift is within the tolerance but over less than 24 hours | No |
 | `steady` | Its drift is within the tolerance, over 24 hours or more | No |
-| `moved_with_rank` | The rest of its drift, after the rank's shift, is within the tolerance and no larger than that shift | In one `rank_shift` job for the rank |
+| `moved_with_rank` | The rest of its drift, after the rank's shift, is within the tolerance and no larger than that shift | In the rank's `rank_shift` job for sharp pipes, or its one for flat pipes, as it drifted |
 | `wandering` | Any other drift | In a `wanderer` job |
 
 Drift beyond the tolerance is work however soon it shows, and an `unknown` pipe's `drift` is shown if
 it has one.
 
-The job that has moved furthest comes first. A pipe is also **off pitch** if its latest reading
-since it was adjusted is further from its target than the tolerance.
+A `rank_shift` job gives the largest shift among its own pipes, and isn't listed if it has none. The
+job that has moved furthest comes first. Ties are in the order of the organ's ranks, and a rank has
+its sharp job first, then its flat one, and then its wanderers from the bottom up.
+
+A pipe is also **off pitch** if its latest reading since it was adjusted is further from its target
+than the tolerance.
 
 The summary's `percent_steady` is null unless more than half of the organ's pipes have a verdict
 other than `unknown`. Then it's the share of those that are `steady`, rounded down.
@@ -201,8 +205,9 @@ For any readings and adjustments of a rank's pipes:
 
 In the work list and the summary:
 - The work list names each pipe that needs work exactly once, and no other. A wanderer has a job of
-  its own, whose size is its drift. The pipes that moved with a rank share one job, whose size is
-  the largest of their shifts. The largest job is first, and ties are in the organ's order.
+  its own, whose size is its drift. The pipes that moved one way with a rank share one job, whose
+  size is the largest of their shifts. The largest job is first, and ties are in the order above.
+- Every pipe in a job has drifted in the direction that the job gives.
 - The summary has a row for each rank, and its total is the number of pipes that the organ has.
   Each count, for a rank and in all, is the number of pipes that the organ's own logbook shows to be
   in that state.

@@ -22,8 +22,7 @@ pub type Finding {
   // A pipe is never put down to a rank that didn't move, or that moved the other way.
   claim if @verdict is :moved_with_rank {
     @drift is some(drift)
-      and drift.cents.units.sign() == @rank_shift.units.sign()
-      and @rank_shift != 0
+      and ((drift.cents > 0 and @rank_shift > 0) or (drift.cents < 0 and @rank_shift < 0))
   }
 
 pub data RankFindings { name: Name, findings: List<Finding> }  // Pipe 1 is first.

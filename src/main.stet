@@ -24,6 +24,8 @@
 //   that, for an amendment and for a post that overlaps one.
 // - A shared pipe is counted twice. address.stet turns stops and keys into pipes before anything is
 //   stored, and the claims on `work_list.ranked_jobs` and `history.summarize` cover the counting.
+// - A job says sharp of a pipe that drifted flat. A claim on `work_list.ranked_jobs` rules that
+//   out.
 // - The church is given a percentage while half or more of the pipes can't be judged. A claim on
 //   `summary.summarize` rules that out.
 // - Someone reads another voicer's records. The first claim below and access.stet's refuse that.

@@ -1,5 +1,6 @@
-// The voicer's work list: a job for each wandering pipe, and one for each rank that has shifted.
-import ./findings { Finding, RankFindings, Verdict }
+// The voicer's work list: a job for each wandering pipe, and one for each direction in which a
+// rank has shifted.
+import ./findings { Finding, RankFindings }
 import ./pitch { Cents }
 
 pub type JobKind = wanderer | rank_shift
@@ -26,14 +27,15 @@ spec fn Job.is_true_of(self, findings: [Finding]) -> Bool {
     :rank_shift => (any pipe in @pipes { findings[pipe].rank_shift == @cents })
       and every pipe in @pipes {
         findings[pipe].verdict is :moved_with_rank
+          and (findings[pipe].rank_shift > 0) == (@cents > 0)
           and findings[pipe].rank_shift.units.abs() <= @cents.units.abs()
       }
   }
 }
 
-// A rank's own job comes before those of its wanderers.
+// A rank's sharp job comes first, then its flat one, and then those of its wanderers.
 spec fn Job.place_in_rank(self) -> Int {
-  if @kind is :wanderer and @pipes.size > 0 { @pipes[0] } else { -1 }
+  if @kind is :wanderer and @pipes.size > 0 { @pipes[0] } else if @cents > 0 { -2 } else { -1 }
 }
 
 spec fn Job.is_earlier_in_organ(self, other: Job) -> Bool {
@@ -46,16 +48,23 @@ spec fn are_in_organ_order(jobs: [Job]) -> Bool {
   }
 }
 
-fn with_verdict(findings: [Finding], verdict: Verdict) -> List<Size> {
-  claim every pipe in result { pipe < findings.size and findings[pipe].verdict == verdict }
+fn has_shifted(finding: Finding, is_sharp: Bool) -> Bool {
+  finding.verdict is :moved_with_rank and (finding.rank_shift > 0) == is_sharp
+}
+
+fn shifted_pipes(findings: [Finding], is_sharp: Bool) -> List<Size> {
+  claim every pipe in result {
+    pipe < findings.size and has_shifted(findings[pipe], is_sharp)
+  }
+
   claim every pipe: Int {
     result.count(each => each == pipe)
-      == Int(0 <= pipe < findings.size and findings[pipe].verdict == verdict)
+      == Int(0 <= pipe < findings.size and has_shifted(findings[pipe], is_sharp))
   }
 
   var positions = List<Size>()
   for position, finding in findings {
-    if finding.verdict == verdict { positions.push(position) }
+    if has_shifted(finding, is_sharp) { positions.push(position) }
   }
 
   positions
@@ -66,10 +75,10 @@ fn wanderer_job(rank: Size, pipe: Size, finding: Finding) -> Job {
   Job { kind: :wanderer, rank, pipes: [pipe], cents: drift.cents }
 }
 
-// Pipes that were adjusted at different times have seen different parts of the rank's shift. The
-// job is for the largest.
-fn rank_job(rank: Size, findings: [Finding]) -> Job? {
-  pipes = with_verdict(findings, :moved_with_rank)
+// Pipes that were adjusted at different times have seen different parts of the rank's shift, which
+// may go opposite ways. The job is for those that went one way, and gives the largest.
+fn rank_job(rank: Size, findings: [Finding], is_sharp: Bool) -> Job? {
+  pipes = shifted_pipes(findings, is_sharp)
   furthest = try pipes.max_by(pipe => findings[pipe].rank_shift.abs())
   Job { kind: :rank_shift, rank, pipes, cents: findings[furthest].rank_shift }
 }
@@ -84,7 +93,8 @@ fn jobs_in_rank(rank: Size, findings: [Finding]) -> List<Job> {
   }
 
   var jobs = List<Job>()
-  if rank_job(rank, findings) is some(job) { jobs.push(job) }
+  if rank_job(rank, findings, is_sharp: true) is some(job) { jobs.push(job) }
+  if rank_job(rank, findings, is_sharp: false) is some(job) { jobs.push(job) }
   for position, finding in findings {
     invariant every job in jobs {
       job.rank == rank and job.is_true_of(findings) and job.place_in_rank() < position
@@ -126,10 +136,13 @@ pub fn ranked_jobs(ranks: [RankFindings]) -> List<Job> {
     }
   }
 
-  // A rank has at most one job of its own.
+  // A rank has at most one job of its own in each direction.
   claim every j in 0..result.size {
     every i in 0..j {
-      result[i].rank != result[j].rank or result[i].kind is :wanderer or result[j].kind is :wanderer
+      result[i].rank != result[j].rank
+        or result[i].kind is :wanderer
+        or result[j].kind is :wanderer
+        or (result[i].cents > 0) != (result[j].cents > 0)
     }
   }
 

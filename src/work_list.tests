@@ -1,12 +1,16 @@
-import ./samples
+import ./drift { History }
+import ./samples { on, pipe }
 import ./pitch { Pitch }
 
-// Describes the work list for ranks whose pipes have moved by these amounts.
-fn work_after(moves: [List<Pitch>]) -> List<Text> {
-  ranks = moves.map(rank => samples.rank_after(rank))
+fn work_for(ranks: [RankFindings]) -> List<Text> {
   ranked_jobs(ranks).map(job => {
     "{job.kind} {job.rank} {job.pipes} {job.cents.text().without_trailing_zeros()}"
   })
+}
+
+// Describes the work list for ranks whose pipes have moved by these amounts.
+fn work_after(moves: [List<Pitch>]) -> List<Text> {
+  work_for(moves.map(rank => samples.rank_after(rank)))
 }
 
 expect work_after([]).is_empty() and work_after([[0, 1, -2]]).is_empty()
@@ -26,3 +30,10 @@ test "ties stay in the organ's order" {
 }
 
 expect work_after([[8, 0, 8]]) == ["rank_shift 0 [0, 2] 8"]
+
+test "of a rank's jobs of one size, the sharp is first, then the flat, and then its wanderers" {
+  (left, retuned) = (pipe([0, 16, 8]), History { ..pipe([0, 0, -8]), adjustments: [on(15)] })
+  pipes = [pipe([0, 0, -8]), retuned, left, left, left]
+  expect work_for([RankFindings { name: "Flute", findings: findings.assess_rank(pipes, 3) }])
+    == ["rank_shift 0 [2, 3, 4] 8", "rank_shift 0 [1] -8", "wanderer 0 [0] -8"]
+}

@@ -1834,6 +1834,35 @@ test "a rank's sharp pipes and its flat ones have a job each" {
   })
 }
 
+fn refuses_name(reply: Reply, name: Str) -> Bool {
+  reply.status() == 400
+    and reply.text_at("field") == name
+    and reply.text_at("message").contains(name)
+}
+
+test "a misspelt name in a query is refused, but not in the church's link" {
+  with_server(() => {
+    flute = add_flute_from_c3()
+    slips = [
+      ("work-list?celcius=22", "celcius"),
+      ("work-list?celcius=", "celcius"),
+      ("pipes?rank=Flute&pipe=1&celcius=22", "celcius"),
+      ("history?rank=Flute&pipe=1&celsius=22", "celsius"),
+      ("track-record?form=2026-01-01T00:00:00Z", "form"),
+      ("logbook?limt=1", "limt"),
+    ]
+
+    for (path, name) in slips {
+      expect refuses_name(flute.voicer.get("{flute.organ}/{path}"), name)
+    }
+
+    warm = flute.voicer.get("{flute.organ}/pipes?rank=Flute&pipe=1&celsius=22")
+    expect warm.json_at("pipes.0.target_hz") == "132.1800"
+    expect flute.track_record("?from=&to=").status() == 200
+    expect flute.church_summary("?utm_source=newsletter").status() == 200
+  })
+}
+
 // A scene can't show the 500 that this prevents, which depends on real CPU time.
 test "a report runs out of time before it can reach its CPU limit" {
   cpu = history.limits.cpu else http_config.cpu

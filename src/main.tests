@@ -1863,6 +1863,62 @@ test "a misspelt name in a query is refused, but not in the church's link" {
   })
 }
 
+// What README.md says of each route's query. `needs` is enough for it to answer.
+table Report   | path: Str       | needs: Str          | takes: Str {
+  work_list    | "/work-list"    | ""                  | "celsius"
+  pipes        | "/pipes"        | "rank=Flute&pipe=1" | "rank pipe stop key celsius"
+  history      | "/history"      | "rank=Flute&pipe=1" | "rank pipe stop key"
+  track_record | "/track-record" | ""                  | "from to"
+  logbook      | "/logbook"      | ""                  | "from limit"
+}
+
+// Each name that any route takes, and slips that look like them.
+fn names_to_try() -> List<Text> {
+  names = Set.of(Report.all.flat_map(report => report.takes.words().map(name => copy name))).keys()
+  names.flat_map(name => [name, name.upper_ascii(), name[1..], "{name}[]", "{name} "])
+}
+
+test "a route refuses just the names that it doesn't take, however they're sent" {
+  report = each(Report.all)
+  with_server(() => {
+    flute = add_flute_from_c3()
+    for name in names_to_try() + ["", "id", "address", "é"] {
+      sent = name.percent_encode()
+      queries = ["{sent}=1&{report.needs}", "{report.needs}&{sent}=", "{report.needs}&&{sent}=%26"]
+      for query in queries {
+        reply = flute.voicer.get("{flute.organ}{report.path}?{query}")
+        if report.takes.words().has(name) {
+          expect outcome(reply) != "400 unknown_name"
+        } else {
+          expect outcome(reply) == "400 unknown_name" and (name == "" or refuses_name(reply, name))
+        }
+      }
+    }
+
+    expect refuses_name(flute.voicer.get("{flute.organ}{report.path}?alone"), "alone")
+    escaped = report.needs.replace("rank", "r%61nk")
+    expect flute.voicer.get("{flute.organ}{report.path}?&{escaped}&").status() == 200
+  })
+}
+
+test "every other route ignores its query" {
+  with_server(() => {
+    (flute, query) = (add_flute_from_c3(), "?celcius=22&limit=x")
+    for path in [
+      "/organs",
+      flute.organ,
+      "{flute.organ}/summary",
+      make_link(flute.voicer, flute.organ),
+    ] {
+      expect flute.voicer.get(path + query).body == flute.voicer.get(path).body
+    }
+
+    readings = oboe_readings.replace("Oboe", "Flute")
+    entry = flute.voicer.post("{flute.organ}/readings{query}", readings).text_at("id")
+    expect flute.voicer.delete("{flute.organ}/logbook/{entry}{query}").status() == 204
+  })
+}
+
 // A scene can't show the 500 that this prevents, which depends on real CPU time.
 test "a report runs out of time before it can reach its CPU limit" {
   cpu = history.limits.cpu else http_config.cpu

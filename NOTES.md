@@ -61,6 +61,7 @@
   readings for rule 13.
 - In a track record, a pipe starts afresh at its latest repair up to and including `to`. Its earlier
   readings still count toward its rank's shift, so no other pipe's record changes.
+- A query's unknown name is reported before any bad value in it.
 - An empty `from` or `to` counts as left out. A `from` that's later than the default `to` isn't
   refused: its period is empty, so every pipe is `untried`.
 - Jobs and lapses are compared before they're rounded, so two that show as the same size may not be

@@ -63,6 +63,9 @@ curl -s 127.0.0.1:8080$(send $organ/church-link '{}' | field path)
 | `POST`, `DELETE /organs/:id/church-link` | Make a link to the summary, in place of any earlier one, or withdraw it |
 | `GET /summaries/:token` | The summary, for whoever has the link |
 
+The logbook, work list, pipes, history and track record give 400 `unknown_name` for a name in the
+query that they don't take, even with an empty value, and say which. Other routes ignore their query.
+
 An **address** is a `rank` and perhaps a `pipe`, or a `stop` and perhaps a `key`. Add a `rank` to a
 stop to pick out one rank of a mixture. Pipes and keys are numbered from 1, at the bottom. Send a
 write with an `idempotency-key` header to make it safe to retry.
@@ -270,6 +273,7 @@ A voicer's quotas are checked as each write is saved.
 ### Only tested
 - The summary's words, and its `last_measured`.
 - Which pipes a track record lists, and in what order.
+- That a query's unknown names are refused.
 - A pipe's `history` and the lapses in it, the logbook's pages, and replacing or withdrawing a link.
 - Which replies have `repair`, and that a store from before there were repairs opens with none.
 - That no count or refusal gives away another voicer's records, and that the church learns nothing

@@ -2,7 +2,7 @@
 import error
 import format { Flat }
 import json { Json }
-import server/http { Created, Reply, Request, Response, SignedIn }
+import server/http { Created, Later, Reply, Request, Response, SignedIn }
 import server/private_rows { Private }
 import server/verbs { Verbs }
 import ./access { Viewer }
@@ -10,6 +10,7 @@ import ./address { Address, Mistake, Pipe, SentAddress }
 import ./entry { Entry, Measurement, Remark }
 import ./organ { Organ }
 import ./pitch { Celsius, Hertz }
+import ./query
 import ./state { database, State }
 
 pub fn add_routes(edit router: http.Router<Text>) {
@@ -290,7 +291,8 @@ data LogbookReply { entries: List<EntryReply>, next: Text? }
 LogbookReply is Json { writes_null = true }
 
 // The entry that was posted last comes first.
-fn list(caller: SignedIn<Text>, request: Request, id: Str, wanted: Wanted) -> LogbookReply {
+fn list(caller: SignedIn<Text>, request: Request, id: Str, sent: Later<Wanted>) -> LogbookReply {
+  wanted = query.read(request, sent)
   database.read(request, state => {
     viewer = access.viewer_for(caller)
     _ = access.organ(state, viewer, id)

@@ -26,6 +26,7 @@
 //   stored, and the claims on `work_list.ranked_jobs` and `history.summarize` cover the counting.
 // - A job says sharp of a pipe that drifted flat. A claim on `work_list.ranked_jobs` rules that
 //   out.
+// - A misspelt name in a query is ignored. Each route that has a query gets it from `query.read`.
 // - The church is given a percentage while half or more of the pipes can't be judged. A claim on
 //   `summary.summarize` rules that out.
 // - Someone reads another voicer's records. The first claim below and access.stet's refuse that.

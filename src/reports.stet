@@ -2,7 +2,7 @@
 import error
 import format { Flat }
 import json { Json }
-import server/http { Request, Response, SignedIn }
+import server/http { Later, Request, Response, SignedIn }
 import server/verbs { Verbs }
 import ./access
 import ./address { Address, Pipe }
@@ -14,6 +14,7 @@ import ./history
 import ./lapses { LapseKind }
 import ./organ { Name, Organ, PipeNumber, Target }
 import ./pitch { Celsius, Cents, Hertz, Note, ShownCents, ShownHertz, shown_cents }
+import ./query
 import ./state { database }
 import ./track_record { Overview, Period, Standing }
 import ./work_list { JobKind }
@@ -73,13 +74,11 @@ fn pipe_reply(organ: Organ, rank: RankFindings, number: PipeNumber, celsius: Cel
   }
 }
 
-fn pipes(
-  caller: SignedIn<Text>,
-  request: Request,
-  id: Str,
-  wanted: Address,
-  weather: Weather,
-) -> PipesReply {
+data PipesQuery is http.Query { wanted: Flat<Address>, weather: Flat<Weather> }
+
+fn pipes(caller: SignedIn<Text>, request: Request, id: Str, sent: Later<PipesQuery>) -> PipesReply {
+  given = query.read(request, sent)
+  (wanted, weather) = (given.wanted.value, given.weather.value)
   database.read(request, state => {
     viewer = access.viewer_for(caller)
     organ = access.organ(state, viewer, id)
@@ -97,7 +96,8 @@ data JobReply { kind: JobKind, rank: Name, cents: ShownCents, pipes: List<PipeRe
 data WorkReply is Json { organ: Name, celsius: Celsius, jobs: List<JobReply> }
 
 // The list may have every pipe, so its JSON is written in the read too, which can take its time.
-fn work(caller: SignedIn<Text>, request: Request, id: Str, weather: Weather) -> Response {
+fn work(caller: SignedIn<Text>, request: Request, id: Str, sent: Later<Weather>) -> Response {
+  weather = query.read(request, sent)
   database.read(request, state => {
     viewer = access.viewer_for(caller)
     organ = access.organ(state, viewer, id)
@@ -180,8 +180,9 @@ fn pipe_history(
   caller: SignedIn<Text>,
   request: Request,
   id: Str,
-  wanted: Address,
+  sent: Later<Address>,
 ) -> HistoryReply {
+  wanted = query.read(request, sent)
   database.read(request, state => {
     viewer = access.viewer_for(caller)
     organ = access.organ(state, viewer, id)
@@ -215,7 +216,13 @@ data RecordReply {
 data TrackRecordReply is Json { overview: Flat<Overview>, pipes: List<RecordReply> }
 
 // As with the work list, its JSON is written in the read.
-fn show_track_record(caller: SignedIn<Text>, request: Request, id: Str, dates: Dates) -> Response {
+fn show_track_record(
+  caller: SignedIn<Text>,
+  request: Request,
+  id: Str,
+  sent: Later<Dates>,
+) -> Response {
+  dates = query.read(request, sent)
   if dates.from is some(from) and dates.to is some(to) and from > to {
     fail error.with_field(error.bad_request("can't be later than to"), "from")
   }

@@ -1,10 +1,7 @@
 # Notes
 
 ## Open questions about the spec
-- Should a repair that's later than all of the organ's readings count, if `to` is set later still?
-  The ticket for repairs says so, but a repair is an adjustment, and rule 13 says that such a one
-  never changes the track record. Rule 13 is kept, so the repair counts once any pipe of the organ
-  has been read at its time or later. The default period and the summary are the same either way.
+None.
 
 ## Rules that must always hold
 1. A change that temperature explains never puts a pipe on the work list.
@@ -22,7 +19,8 @@
     that's in the logbook.
 11. The church is never given a percentage while half or more of the organ's pipes can't be judged.
 12. While a join code is set, nobody gets an account without it.
-13. Adjusting pipes, later than all of the organ's readings, never changes its track record.
+13. Adjusting pipes, later than all of the organ's readings, never changes its track record. That
+    goes for a repair too, whatever `to` is.
 14. A change that temperature explains, or an intended offset, never makes a lapse, and no slip is
     measured across an adjustment.
 15. Every pipe on the work list has a slip since it was last adjusted.
@@ -55,6 +53,7 @@
 - A pipe with no readings, or with the same one nearest to both dates, counts as not having moved,
   so a rank's shift only shows if more than half of its pipes were read. A rank of one pipe never
   shifts as a whole.
+- A verdict never expires, however old its readings are.
 - The summary's `last_measured` leaves out each pipe's readings from before it was last adjusted.
 - A reading that isn't used has no part in a track record either: it shows no lapse, doesn't say how
   far off its rank was found, and doesn't end the default period. But it's one of the organ's

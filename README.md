@@ -9,8 +9,8 @@ Build it with `stet build`, and run `tmp/main`. It listens on `HOST` and `PORT` 
 and keeps its data in the folder `DATA` (data/).
 
 **Set `JOIN_CODE` before strangers can reach the service.** Without it anyone may join, and one
-account within its quotas can take about 2 GB of memory. Once memory is three quarters full, every
-voicer's new records are refused.
+account within its quotas can take about 2 GB of memory, and more with the replies that are kept
+for its idempotency keys. Once memory is three quarters full, every voicer's new records are refused.
 - With it, `POST /join` needs a `code` that's exactly the same. A wrong one, or none, gets 403
   `wrong_code`, whether or not the name is taken. Guesses aren't slowed, so choose a random code.
 - If it's set but has fewer than 16 characters, or is empty, the server says so and doesn't start.

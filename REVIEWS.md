@@ -1,5 +1,8 @@
 # Reviews
 
+The owner has settled questions 1 to 15 below. Numbers 3, 6, 8 and 12 were faults, and have been
+mended. The rest stay as the program answers them.
+
 ## 2027-01-09, of d7814d2
 **No bug was found.** All of this was tried on the built server.
 - 1,500 random logbooks agreed with a model that was written afresh from README.md and NOTES.md, in

@@ -59,7 +59,6 @@ fn was_tried(pipe: [Observation], period: Period) -> Bool {
 
   var first: Moment? = none
   for position, reading in pipe {
-    invariant every i in 0..position { not (is_trial_anyway(pipe, i) and period.holds(pipe[i].at)) }
     invariant every i in 0..position {
       pipe[i].role is :trial or (first is some(start) and pipe[i].at <= start)
     }

@@ -12,18 +12,13 @@ pub const holding_time = 24h
 // adjusted.
 pub type Verdict = unknown | steady | moved_with_rank | wandering
 
-pub type Finding {
-  pub readonly verdict: Verdict,
-  pub readonly latest: Point?,
-  pub readonly drift: Drift?,
-  pub readonly rank_shift: Cents,  // How far the whole rank moved over the time of `drift`.
-  pub readonly times_adjusted: Size,
+pub data Finding {
+  verdict: Verdict,
+  latest: Point?,
+  drift: Drift?,
+  rank_shift: Cents,  // How far the whole rank moved over the time of `drift`.
+  times_adjusted: Size,
 }
-  // A pipe is never put down to a rank that didn't move, or that moved the other way.
-  claim if @verdict is :moved_with_rank {
-    @drift is some(drift)
-      and ((drift.cents > 0 and @rank_shift > 0) or (drift.cents < 0 and @rank_shift < 0))
-  }
 
 pub data RankFindings { name: Name, findings: List<Finding> }  // Pipe 1 is first.
 
@@ -32,6 +27,15 @@ pub fn Finding.is_off_pitch(self, tolerance: Cents) -> Bool {
 }
 
 pub spec fn Finding.needs_work(self) -> Bool { @verdict is :wandering | :moved_with_rank }
+
+// Whether the pipe is only put down to its rank if that moved, and moved the same way.
+pub spec fn Finding.agrees_with_shift(self) -> Bool {
+  if @verdict is :moved_with_rank {
+    @drift is some(drift)
+      and drift.cents.units.sign() == @rank_shift.units.sign()
+      and @rank_shift != 0
+  }
+}
 
 // The verdict on a drift, by the table in README.md, if it's over long enough to be `steady`.
 pub spec fn due_verdict(drift: Int, shift: Int, tolerance: Int) -> Verdict {
@@ -118,8 +122,8 @@ fn rank_shift(rank: [Track], during: Drift) -> Cents {
   majority_move(moves)
 }
 
-// A pipe that has held still is steady whatever its rank did. One that hasn't is put down to its
-// rank if that accounts for at least half of its drift, and for all but the tolerance.
+// A pipe that has held still long enough is steady whatever its rank did. One that has moved is put
+// down to its rank if that accounts for at least half of its drift, and for all but the tolerance.
 fn verdict(drift: Drift, shift: Cents, tolerance: Cents) -> Verdict {
   if drift.cents.abs() <= tolerance {
     return if drift.to - drift.from >= holding_time { :steady } else { :unknown }
@@ -178,6 +182,9 @@ pub fn assess_rank(pipes: [History], tolerance: Cents) -> List<Finding> {
       not result[i].needs_work() and not result[i].is_off_pitch(tolerance)
     }
   }
+
+  // A pipe is never put down to a rank that didn't move, or that moved the other way.
+  claim every finding in result { finding.agrees_with_shift() }
 
   tracks = pipes.map(history => history.track())
   prove are_tracks_of(tracks, pipes)

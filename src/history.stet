@@ -211,6 +211,10 @@ pub fn assess(
     are_findings_of(rank, organ, entry_id => access.entry_in(state, viewer, id, entry_id))
   }
 
+  claim every rank in result {
+    every finding in rank.findings { finding.agrees_with_shift() }
+  }
+
   findings_in(sort_logbook(state, viewer, id, organ, ranks), organ, ranks)
 }
 

@@ -119,6 +119,10 @@ fn jobs_in_rank(rank: Size, findings: [Finding]) -> List<Job> {
 
 // Whatever has moved furthest comes first. Ties are in the order of the organ's ranks and pipes.
 pub fn ranked_jobs(ranks: [RankFindings]) -> List<Job> {
+  proved require every rank in ranks {
+    every finding in rank.findings { finding.agrees_with_shift() }
+  }
+
   claim every rank in 0..ranks.size {
     every pipe: Int {
       times_listed(result, rank, pipe) == times_due(ranks[rank].findings, pipe)

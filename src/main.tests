@@ -16,10 +16,11 @@ import ./entry { Entry }
 import ./history
 import ./model { Step }
 import ./samples
+import ./scenes/helpers { Compass, numbers, outcome, sign_up }
 
 with scenarios
 
-fn with_server(scenario: fn()) {
+pub fn with_server(scenario: fn()) {
   scenarios.run(main, other_programs: redate_last_entry, scenario)
 }
 
@@ -52,10 +53,6 @@ fn store_as_old(at: Str, post: fn(Str)) {
   kill()
   expect run_command("AT={at}", program: "redate").exit_code == 0
   start([])
-}
-
-fn sign_up(name: Str) -> TestClient {
-  as_user(name).with_login(anonymous().post("/join", "name={name}&password={name}+password", :form))
 }
 
 fn log_in(name: Str) -> TestClient {
@@ -355,9 +352,6 @@ const october = Visit { at: "2026-10-01T10:00:00Z", celsius: 16 }
 const after_march = "2026-03-01T11:00:00Z"
 const after_july = "2026-07-01T11:00:00Z"
 
-// A rank's name, its number of pipes and its lowest note.
-type Compass = (Str, Int, Str)
-
 fn json_with(ranks: [Compass]) -> Text {
   var described = json.object()
   for (name, pipes, lowest_note) in ranks {
@@ -416,8 +410,6 @@ fn Flute.measure(
 ) {
   expect @post_readings(visit, errors, rank, above_c2, skipped).status() == 201
 }
-
-fn numbers(first: Int, last: Int) -> List<Int> { List.filled_by(last - first + 1, i => first + i) }
 
 fn Flute.retune(self, at: Str, first: Int, last: Int) {
   pipes = numbers(first, last).map(pipe => "\{\"rank\": \"Flute\", \"pipe\": {pipe}}")
@@ -881,12 +873,6 @@ test "an amendment can't drop a pipe that was read or adjusted, but can drop any
   })
 }
 
-// The status, and the error if there is one.
-fn outcome(reply: Reply) -> Text {
-  status = reply.status()
-  if status < 400 { "{status}" } else { "{status} {reply.text_at("error")}" }
-}
-
 fn Flute.amend(self, ranks: [Compass]) -> Reply { @voicer.put(@organ, json_with(ranks)) }
 
 test "a bass octave can't be added below pipes that were read, but can be a rank of its own" {
@@ -1048,99 +1034,6 @@ test "of a new size and a new lowest note that are sent at once, the second woul
     })).map(reply => outcome(reply))
 
     expect outcomes.sorted() == ["200", "409 notes_moved"]
-  })
-}
-
-// Pipes 3 and 40 have wandered, and the stop "Flute 8" sounds all 61.
-fn add_flute_with_wanderers() -> Flute {
-  flute = add_described(with_stop(flute_json(61), first_pipe: 1, keys: 61))
-  flute.measure(march, [0.0; 61])
-  var errors = [0.0; 61]
-  errors[2] = 9.0
-  errors[39] = -12.0
-  flute.measure(cool_july, errors)
-  flute
-}
-
-test "a null pipe or key doesn't take a whole rank off the work list" {
-  with_server(() => {
-    flute = add_flute_with_wanderers()
-    slips = [
-      (`{"rank": "Flute", "pipe": 3}, {"rank": "Flute", "pipe": null}`, "pipes[1].pipe"),
-      (`{"stop": "Flute 8", "key": null}`, "pipes[0].key"),
-    ]
-
-    for (pipes, field) in slips {
-      reply = adjust(flute.voicer, flute.organ, after_july, pipes)
-      expect reply.status() == 400 and reply.text_at("field") == field
-    }
-
-    expect flute.voicer.get("{flute.organ}/logbook").int_at("entries.size") == 2
-    expect flute.jobs() == ["wanderer -12.00 [40]", "wanderer 9.00 [3]"]
-  })
-}
-
-test "any other null in an address counts as a field that's left out" {
-  with_server(() => {
-    flute = add_flute_with_wanderers()
-    cases = [
-      (`{"rank": "Flute", "pipe": 3, "stop": null, "key": null}`, 1),
-      (`{"stop": "Flute 8", "key": 40, "rank": null, "pipe": null}`, 1),
-      (`{"rank": "Flute", "stop": null}`, 61),
-    ]
-
-    for (pipes, count) in cases {
-      expect adjust(flute.voicer, flute.organ, after_july, pipes).int_at("pipes_adjusted") == count
-    }
-  })
-}
-
-type Sent = left_out | as_null | as_value
-
-// An address of pipe 2 of the Flute, with its rank, pipe, stop and key each sent in one way.
-fn address_sent(ways: [Sent]) -> Text {
-  fields = [("rank", `"Flute"`), ("pipe", "2"), ("stop", `"Flute 8"`), ("key", "2")]
-  members = numbers(0, 3).filter(i => ways[i] is not :left_out).map(i => {
-    (name, value) = fields[i]
-    "\"{name}\": {if ways[i] is :as_null { "null" } else { value }}"
-  })
-
-  "\{{members.join(", ")}}"
-}
-
-test "however an address is sent, it only adjusts a whole rank or stop by leaving out its number" {
-  with_server(() => {
-    flute = add_described(with_stop(flute_json(5), first_pipe: 1, keys: 5))
-    var saved = 0
-    for choice in 0..81 {
-      ways = [1, 3, 9, 27].map(place => Sent.all[choice / place % 3])
-      (pipe, stop, key) = (ways[1], ways[2], ways[3])
-      (number, field) = if stop is :as_value { (key, "key") } else { (pipe, "pipe") }
-
-      sent = address_sent(ways)
-      reply = adjust(flute.voicer, flute.organ, march.at, sent)
-      if reply.status() == 201 {
-        expect reply.int_at("pipes_adjusted") == if number is :left_out { 5 } else { 1 }
-        saved += 1
-      }
-
-      // It's compared with the same address without its nulls, and then sent as a repeat of that.
-      plain = address_sent(ways.map(way => if way is :as_null { Sent.left_out } else { way }))
-      expected = adjust(flute.voicer, flute.organ, march.at, plain)
-      if expected.status() == 201 { saved += 1 }
-      if number is not :as_null {
-        expect outcome(reply) == outcome(expected)
-        continue
-      }
-
-      expect reply.status() == 400 and reply.text_at("field") == "pipes[0].{field}"
-      if expected.status() == 201 {
-        repeated = adjust(flute.voicer, flute.organ, march.at, "{plain}, {sent}")
-        expect repeated.status() == 400 and repeated.text_at("field") == "pipes[1].{field}"
-      }
-    }
-
-    expect flute.voicer.get("{flute.organ}/logbook?limit=200").int_at("entries.size") == saved
   })
 }
 
@@ -1743,76 +1636,6 @@ test "a pipe takes 24 hours to be steady or to have held, but can wander at once
     flute.retune(visit_b.at, 1, 1)
     for at in ["2025-09-01T11:00:00Z", "2025-09-01T11:20:00Z"] { flute.read_in_tune(at, 1, 1) }
     expect flute.verdicts()[0] == "unknown" and flute.percent_steady() == "null"
-  })
-}
-
-// "Mix" sounds three ranks at each key. "Broken" breaks back after key 2, and has two ranks at
-// key 3. "Doubled" has two runs of one rank.
-fn add_mixtures() -> Flute {
-  stops = `
-    "stops": {
-      "Flute 8": [{"rank": "Flute", "last_key": 5}],
-      "Mix": [
-        {"rank": "Flute", "last_key": 5}, {"rank": "II", "last_key": 5}, {"rank": "III", "last_key": 5}
-      ],
-      "Broken": [{"rank": "II", "last_key": 3}, {"rank": "III", "first_key": 3, "last_key": 5}],
-      "Doubled": [{"rank": "II", "last_key": 5}, {"rank": "II", "last_key": 3, "first_pipe": 3}]
-    },
-    "ranks"
-    `
-
-  ranks = json_with([("Flute", 5, "C3"), ("II", 5, "C3"), ("III", 5, "C3")])
-  add_described(ranks.replace(`"ranks"`, stops))
-}
-
-test "a null rank doesn't adjust every rank of a mixture" {
-  with_server(() => {
-    flute = add_mixtures()
-    slips = [
-      (`{"stop": "Mix", "key": 1, "rank": null}`, "pipes[0].rank"),
-      (`{"stop": "Mix", "rank": null}`, "pipes[0].rank"),
-      (`{"stop": "Mix", "key": 1}, {"stop": "Mix", "key": 1, "rank": null}`, "pipes[1].rank"),
-    ]
-
-    for (pipes, field) in slips {
-      reply = flute.adjust(visit_a.at, pipes)
-      expect reply.status() == 400 and reply.text_at("field") == field
-    }
-
-    expect flute.logbook().int_at("entries.size") == 0
-    for (pipes, count) in [
-      (`{"stop": "Mix", "key": 1}`, 3),
-      (`{"stop": "Flute 8", "key": 2, "rank": null}`, 1),
-    ] {
-      expect flute.adjust(visit_a.at, pipes).int_at("pipes_adjusted") == count
-    }
-  })
-}
-
-test "whatever a stop sounds, its rank can be null just when that leads to one rank" {
-  with_server(() => {
-    flute = add_mixtures()
-    for stop in ["Flute 8", "Mix", "Broken", "Doubled"] {
-      for key in 0..=5 {
-        (fields, query) = ("\"stop\": \"{stop}\"", "stop={stop.percent_encode()}")
-        (plain, found) = if key == 0 {
-          (fields, flute.voicer.get("{flute.organ}/pipes?{query}"))
-        } else {
-          ("{fields}, \"key\": {key}", flute.voicer.get("{flute.organ}/pipes?{query}&key={key}"))
-        }
-
-        ranks = List.filled_by(found.int_at("pipes.size"), i => found.text_at("pipes.{i}.rank"))
-        with_null = "\{{plain}, \"rank\": null}"
-        for (position, pipes) in [(0, with_null), (1, "\{{plain}}, {with_null}")] {
-          reply = flute.adjust(visit_a.at, pipes)
-          if Set.of(ranks).size == 1 {
-            expect reply.int_at("pipes_adjusted") == ranks.size
-          } else {
-            expect reply.status() == 400 and reply.text_at("field") == "pipes[{position}].rank"
-          }
-        }
-      }
-    }
   })
 }
 

@@ -3,47 +3,23 @@ import json
 import tasks
 import time
 import server/access_test { Customer }
-import server/private_rows { Private }
 import server/request_search
-import server/rules
 import server/scenarios {
   Reply, TestClient, anonymous, as_user, checkpoint, count_files_containing, day, kill, power_loss,
   run_command, start, start_command, wait,
 }
 import server/two_worlds
 import ./address { Address }
-import ./entry { Entry }
 import ./history
 import ./model { Step }
 import ./samples
 import ./scenes/helpers { Compass, numbers, outcome, sign_up }
+import ./scenes/old_posts
 
 with scenarios
 
 pub fn with_server(scenario: fn()) {
-  scenarios.run(main, other_programs: redate_last_entry, scenario)
-}
-
-// A program that edits the store while the server is down. It moves the only voicer's last entry to
-// the time in AT.
-fn redate_last_entry(_name: Str) -> u8 {
-  at = time.parse(Env.get("AT") else "") else return 2
-  store = database.open() catch _ { return 1 }
-  operator = store.operator()
-  with saved_state.Store = take store {
-    database.change(rules.no_caller(), (state, tx) => {
-      (voicer, organ, id) = state.logbook.all().keys().max_by(key => key.2) else panic("it has one")
-      tx.act_for(operator, voicer)
-      stored = state.logbook.get((voicer, organ, id)) else panic("that's its key")
-      moved = Entry { ..access.writer_for(tx).open(stored), at }
-      state.logbook.remove((voicer, organ, id))
-      state.logbook.insert((voicer, organ, tx.new_id()), Private(voicer, moved))
-    }) catch _ {
-      return 1
-    }
-  }
-
-  0
+  scenarios.run(main, other_programs: old_posts.redate_last_entry, scenario)
 }
 
 // Stores a post with no check of its time. An older build let a pipe be read and adjusted at the
@@ -435,93 +411,6 @@ fn Flute.drift_and_shift(self, pipe: Int) -> Text {
 
 fn Flute.count(self, verdict: Str) -> Int {
   @voicer.get("{@organ}/summary").int_at("total.{verdict}")
-}
-
-test "the rest of a shifted rank is still one job after half of it is retuned" {
-  is_checked_at_noon = each(true, false)
-  with_server(() => {
-    flute = add_flute(pipes: 61)
-    flute.measure(march, List.filled(61, 0.0))
-    flute.measure(july, List.filled(61, 8.0))
-    flute.retune(after_july, 1, 31)
-    the_rest = "rank_shift 8.00 {numbers(32, 61)}"
-    expect flute.jobs() == [the_rest]
-    expect (flute.count("moved_with_rank"), flute.count("unknown"), flute.count("wandering"))
-      == (30, 31, 0)
-
-    if is_checked_at_noon { flute.measure(july_noon, List.filled(31, 0.0)) }
-    flute.measure(october, List.filled(31, 0.0) + List.filled(30, 8.0))
-    expect flute.jobs() == [the_rest]
-    expect flute.count(if is_checked_at_noon { "steady" } else { "unknown" }) == 31
-  })
-}
-
-test "retuning a few pipes doesn't change the size of their rank's shift" {
-  with_server(() => {
-    flute = add_flute()
-    flute.measure(march, [0.0; 5])
-    flute.measure(july, [7.0, 8.0, 9.0, 10.0, 11.5])
-    flute.retune(after_july, 3, 4)
-    expect flute.jobs() == ["rank_shift 9.00 [1, 2, 5]"]
-  })
-}
-
-test "a wanderer still stands out from a shifted rank that's partly retuned" {
-  with_server(() => {
-    flute = add_flute()
-    flute.measure(march, [0.0; 5])
-    flute.measure(july, [8.0, 8.0, 8.0, 8.0, 20.0])
-    flute.retune(after_july, 1, 3)
-    expect flute.jobs() == ["wanderer 20.00 [5]", "rank_shift 8.00 [4]"]
-    expect flute.drift_and_shift(5) == "20.00 8.00"
-  })
-}
-
-test "a rank's shift adds up what its pipes did before and after they were retuned" {
-  with_server(() => {
-    flute = add_flute()
-    flute.measure(march, [0.0; 5])
-    flute.measure(july, [4.0; 5])
-    flute.retune(after_july, 1, 3)
-    flute.measure(july_noon, [0.0; 3])
-    flute.measure(october, [5.0, 5.0, 5.0, 9.0, 9.0])
-    expect flute.jobs() == ["rank_shift 9.00 [1, 2, 3, 4, 5]"]
-    for pipe in 1..=3 { expect flute.drift_and_shift(pipe) == "5.00 5.00" }
-    for pipe in 4..=5 { expect flute.drift_and_shift(pipe) == "9.00 9.00" }
-  })
-}
-
-test "retuning most of a rank isn't a shift of the rank" {
-  with_server(() => {
-    flute = add_flute()
-    flute.measure(march, [-8.0, -8.0, -8.0, 0.0, 0.0])
-    flute.retune(after_march, 1, 3)
-    flute.measure(july, [0.0, 0.0, 0.0, 8.0, 0.0])
-    expect flute.jobs() == ["wanderer 8.00 [4]"] and flute.drift_and_shift(4) == "8.00 0.00"
-  })
-}
-
-test "a shift that was tuned away doesn't explain a later drift" {
-  with_server(() => {
-    flute = add_flute()
-    flute.measure(march, [0.0; 5])
-    flute.measure(july, [8.0; 5])
-    flute.retune(after_july, 1, 5)
-    flute.measure(july_noon, [0.0; 5])
-    flute.measure(october, [8.0, 0.0, 0.0, 0.0, 0.0])
-    expect flute.jobs() == ["wanderer 8.00 [1]"] and flute.drift_and_shift(1) == "8.00 0.00"
-  })
-}
-
-test "a reading at the moment of an adjustment has no part in a rank's shift" {
-  with_server(() => {
-    flute = add_flute()
-    flute.measure(march, [0.0; 5])
-    flute.measure(july, [8.0; 5])
-    store_as_old(july.at, at => flute.retune(at, 1, 3))
-    expect flute.jobs() == ["wanderer 8.00 [4]", "wanderer 8.00 [5]"]
-    for pipe in 4..=5 { expect flute.drift_and_shift(pipe) == "8.00 0.00" }
-  })
 }
 
 test "one reading since an adjustment gives no verdict, however far out it is" {
@@ -1636,24 +1525,6 @@ test "a pipe takes 24 hours to be steady or to have held, but can wander at once
     flute.retune(visit_b.at, 1, 1)
     for at in ["2025-09-01T11:00:00Z", "2025-09-01T11:20:00Z"] { flute.read_in_tune(at, 1, 1) }
     expect flute.verdicts()[0] == "unknown" and flute.percent_steady() == "null"
-  })
-}
-
-test "a rank's sharp pipes and its flat ones have a job each" {
-  (at_b, at_c, expected) = each(
-    (20.0, 12.0, ["rank_shift 12.00 [3, 4, 5]", "rank_shift -8.00 [1, 2]"]),
-    (16.0, 8.0, ["rank_shift 8.00 [3, 4, 5]", "rank_shift -8.00 [1, 2]"]),
-    (13.0, 5.0, ["rank_shift -8.00 [1, 2]", "rank_shift 5.00 [3, 4, 5]"]),
-  )
-
-  with_server(() => {
-    flute = add_flute_from_c3()
-    flute.read(visit_a, [0.0; 5])
-    flute.read(visit_b, [at_b; 5])
-    flute.retune(visit_b.an_hour_later(), 1, 2)
-    flute.read_in_tune("2025-09-01T12:00:00Z", 1, 2)
-    flute.read(visit_c, [-8.0, -8.0, at_c, at_c, at_c])
-    expect flute.jobs().join("; ") == expected.join("; ") and flute.count("moved_with_rank") == 5
   })
 }
 

@@ -134,3 +134,9 @@ pub fn TestOrgan.jobs(self) -> List<Text> {
 
 // One of the summary's counts for the whole organ.
 pub fn TestOrgan.total(self, count: Str) -> Int { @get("/summary").int_at("total.{count}") }
+
+// A Flute pipe's drift, and its rank's shift over the same dates.
+pub fn TestOrgan.drift_and_shift(self, pipe: Int) -> Text {
+  found = @get("/pipes?rank=Flute&pipe={pipe}")
+  "{found.json_at("pipes.0.drift.cents")} {found.json_at("pipes.0.drift.rank_shift_cents")}"
+}

@@ -13,7 +13,7 @@ import ./address { Address }
 import ./history
 import ./model { Step }
 import ./samples
-import ./scenes/helpers { Compass, numbers, outcome, sign_up }
+import ./scenes/helpers { Compass, listed, numbers, outcome, sign_up, standings, without_pipes }
 import ./scenes/old_posts
 
 with scenarios
@@ -954,26 +954,6 @@ fn add_flute_from_c3() -> Flute { add_described(json_with([("Flute", 5, "C3")]))
 
 fn Flute.read(self, visit: Visit, errors: [F64]) { @measure(visit, errors, above_c2: 12) }
 
-// Pipe 1 swings, pipe 2 creeps, and pipe 3 drops at the last visit.
-fn add_restless_flute() -> Flute {
-  flute = add_flute_from_c3()
-  flute.read(visit_a, [0.0; 5])
-  flute.read(visit_b, [20.0, 2.0, 0.0, 0.0, 0.0])
-  flute.read(visit_c, [-20.0, 4.0, 0.0, 0.0, 0.0])
-  flute.read(visit_d, [0.0, 6.0, -9.0, 0.0, 0.0])
-  flute
-}
-
-// The rank rises, is retuned, and is found flat. Pipe 5 goes its own way both times.
-fn add_shifting_flute() -> Flute {
-  flute = add_flute_from_c3()
-  flute.read(visit_a, [0.0; 5])
-  flute.read(visit_b, [8.0, 8.0, 8.0, 8.0, 20.0])
-  flute.retune(visit_b.an_hour_later(), 1, 5)
-  flute.read(visit_c, [-7.0, -7.0, -7.0, 0.0, 15.0])
-  flute
-}
-
 // The lapse of each event in a pipe's history, or "-" if it has no such field.
 fn Flute.lapses(self, pipe: Int) -> List<Text> {
   reply = json.parse(@voicer.get("{@organ}/history?rank=Flute&pipe={pipe}").body)
@@ -992,238 +972,12 @@ fn Flute.lapses(self, pipe: Int) -> List<Text> {
   shown
 }
 
-test "a pipe's history shows each slip, though its verdict may be steady" {
-  with_server(() => {
-    flute = add_restless_flute()
-    expect flute.lapses(1) == ["-", "slip 20.00 own", "slip -40.00 own", "slip 20.00 own"]
-    expect flute.lapses(2) == ["-", "-", "slip 4.00 own", "-"]
-    expect flute.voicer.get("{flute.organ}/pipes?rank=Flute").text_at("pipes.0.verdict") == "steady"
-    expect flute.jobs() == ["wanderer -9.00 [3]", "wanderer 6.00 [2]"]
-  })
-}
-
-test "a pipe's history says which lapses were its rank's" {
-  with_server(() => {
-    flute = add_shifting_flute()
-    expect flute.lapses(1) == ["-", "slip 8.00 rank", "-", "found_off -7.00 rank"]
-    expect flute.lapses(5) == ["-", "slip 20.00 own", "-", "found_off 15.00 own"]
-  })
-}
-
-test "of readings with the same time, only the one that counts shows a lapse" {
-  with_server(() => {
-    flute = add_flute_from_c3()
-    for (visit, error) in [(visit_b, 30.0), (visit_b, 9.0), (visit_a, 0.0), (visit_c, 50.0)] {
-      flute.read(visit, [error])
-    }
-
-    store_as_old(visit_c.at, at => flute.retune(at, 1, 1))
-    expect flute.lapses(1) == ["-", "-", "slip 9.00 own", "-", "-"]
-  })
-}
-
 fn Flute.track_record(self, query: Str = "") -> Reply {
   @voicer.get("{@organ}/track-record{query}")
 }
 
 fn Flute.church_summary(self, query: Str = "") -> Reply {
   anonymous().get(make_link(@voicer, @organ) + query)
-}
-
-// All that a summary should have of a track record.
-fn without_pipes(record: Reply) -> Text {
-  fields: [Str] = ["from", "to", "total", "ranks"]
-  "\{{fields.map(field => "\"{field}\":{record.json_at(field)}").join(",")}}"
-}
-
-fn standings(wont_stay_tuned: Int = 0, lapsed: Int = 0, held: Int = 0, untried: Int = 0) -> Text {
-  json.object()
-    .put("wont_stay_tuned", wont_stay_tuned)
-    .put("lapsed", lapsed)
-    .put("held", held)
-    .put("untried", untried)
-    .finish()
-}
-
-// Each listed pipe's number, standing, slips, times found off and worst lapse.
-fn listed(record: Reply) -> List<Text> {
-  List.filled_by(record.int_at("pipes.size"), i => {
-    fields: [Str] = ["pipe", "standing", "slips", "found_off", "worst_cents"]
-    fields.map(field => record.json_at("pipes.{i}.{field}").replace(`"`, "")).join(" ")
-  })
-}
-
-test "a pipe that's found off and retuned at every visit won't stay tuned" {
-  with_server(() => {
-    flute = add_flute_from_c3()
-    for visit in [visit_a, visit_b, visit_c, visit_d] {
-      flute.read(visit, [12.0, 0.0, 0.0, 0.0, 0.0])
-      flute.retune(visit.an_hour_later(), 1, 1)
-    }
-
-    expect flute.jobs() == []
-    record = flute.track_record()
-    expect record.text_at("from") == "2023-09-02T10:00:00.000Z"
-    expect record.text_at("to") == "2026-09-01T10:00:00.000Z"
-    expect record.json_at("total") == standings(wont_stay_tuned: 1, held: 4)
-    expect record.json_at("ranks")
-      == `[{"rank":"Flute","wont_stay_tuned":1,"lapsed":0,"held":4,"untried":0}]`
-    expect listed(record) == ["1 wont_stay_tuned 0 3 12.00"]
-    expect record.text_at("pipes.0.rank") == "Flute" and record.text_at("pipes.0.note") == "C3"
-
-    flute.retune("2026-09-01T12:00:00Z", 1, 5)
-    expect flute.track_record().body == record.body
-
-    summary = flute.church_summary()
-    expect summary.int_at("total.unknown") == 5
-    expect summary.json_at("track_record") == without_pipes(record)
-    expect summary.text_at("in_words")
-      == "The organ has 5 pipes. Not yet measured enough to tell: 5. Won't stay tuned: 1."
-  })
-}
-
-test "a pipe that swings won't stay tuned, and one that creeps has lapsed" {
-  with_server(() => {
-    record = add_restless_flute().track_record()
-    expect record.json_at("total") == standings(wont_stay_tuned: 1, lapsed: 2, held: 2)
-    expect listed(record)
-      == ["1 wont_stay_tuned 3 0 -40.00", "3 lapsed 1 0 -9.00", "2 lapsed 1 0 4.00"]
-  })
-}
-
-test "a period holds the trials after its start, up to and including its end" {
-  with_server(() => {
-    flute = add_restless_flute()
-    until_c = flute.track_record("?to={visit_c.at}")
-    expect until_c.text_at("from") == "2023-03-02T10:00:00.000Z"
-    expect listed(until_c) == ["1 lapsed 2 0 -40.00", "2 lapsed 1 0 4.00"]
-
-    since_c = flute.track_record("?from={visit_c.at}")
-    expect listed(since_c) == ["1 lapsed 1 0 20.00", "3 lapsed 1 0 -9.00"]
-    expect since_c.json_at("total") == standings(lapsed: 2, held: 3)
-
-    for query in ["?from={visit_d.at}&to={visit_d.at}", "?from=2030-01-01T00:00:00Z"] {
-      expect flute.track_record(query).json_at("total") == standings(untried: 5)
-    }
-
-    expect flute.track_record("?from=&to=").body == flute.track_record().body
-  })
-}
-
-test "a track record is refused for a bad period, and to anyone but its voicer" {
-  with_server(() => {
-    flute = add_restless_flute()
-    for query in ["?from={visit_d.at}&to={visit_c.at}", "?from=yesterday", "?to=2026-03-01"] {
-      expect flute.track_record(query).status() == 400
-    }
-
-    expect sign_up("bo").get("{flute.organ}/track-record").status() == 404
-    expect anonymous().get("{flute.organ}/track-record").status() == 401
-  })
-}
-
-test "a summary is for the default period, whatever is asked for" {
-  with_server(() => {
-    flute = add_restless_flute()
-    expected = without_pipes(flute.track_record())
-    for query in ["?to={visit_c.at}", "?from={visit_d.at}&to={visit_c.at}", "?from=yesterday"] {
-      expect flute.church_summary(query).json_at("track_record") == expected
-      expect flute.voicer.get("{flute.organ}/summary{query}").json_at("track_record") == expected
-    }
-  })
-}
-
-test "a summary is still answered if its period starts before the year 0" {
-  with_server(() => {
-    flute = add_flute_from_c3()
-    flute.read(Visit { at: "0001-01-01T00:00:00Z", celsius: 16 }, [0.0])
-    expect flute.church_summary().text_at("track_record.from") == "-000002-01-02T00:00:00.000Z"
-  })
-}
-
-test "an amendment reassesses the track record" {
-  with_server(() => {
-    flute = add_restless_flute()
-    lenient = json_with([("Flute", 5, "C3")]).replace(`"ranks"`, `"tolerance_cents": 25, "ranks"`)
-    expect flute.voicer.put(flute.organ, lenient).status() == 200
-    expect flute.track_record().json_at("total") == standings(held: 5)
-    expect flute.church_summary().json_at("track_record.total") == standings(held: 5)
-  })
-}
-
-test "a pipe isn't listed for its rank's lapses" {
-  with_server(() => {
-    record = add_shifting_flute().track_record()
-    expect record.json_at("total") == standings(lapsed: 5)
-    expect listed(record) == ["5 lapsed 1 1 20.00"]
-  })
-}
-
-test "the first reading after an adjustment is only a trial from 24 hours later" {
-  with_server(() => {
-    flute = add_flute_from_c3()
-    flute.retune(visit_a.at, 1, 5)
-    store_as_old(visit_a.at, at => {
-      flute.measure(Visit { at, celsius: 16 }, [30.0], above_c2: 12, skipped: 2)
-    })
-
-    flute.read(Visit { at: "2025-03-02T09:59:00Z", celsius: 16 }, [9.0])
-    flute.measure(
-      Visit { at: "2025-03-02T10:00:00Z", celsius: 16 },
-      [9.0],
-      above_c2: 12,
-      skipped: 1,
-    )
-    flute.read(visit_b, [9.0, 9.0, 0.0])
-
-    record = flute.track_record()
-    expect record.json_at("total") == standings(lapsed: 1, held: 2, untried: 2)
-    expect listed(record) == ["2 lapsed 0 1 9.00"]
-  })
-}
-
-test "neither the weather nor an intended offset makes a lapse" {
-  with_server(() => {
-    plain = json_with([("Flute", 5, "C3")])
-    flute = add_described(plain.replace(`"pipes"`, `"offset_cents": 12, "pipes"`))
-    for (visit, celsius) in [(visit_a, 8), (visit_b, 24), (visit_c, 10), (visit_d, 22)] {
-      flute.read(Visit { at: visit.at, celsius }, [12.0; 5])
-      flute.retune(visit.an_hour_later(), 1, 2)
-    }
-
-    record = flute.track_record()
-    expect record.json_at("total") == standings(held: 5) and listed(record) == []
-  })
-}
-
-test "old lapses fall out of the default period, and a deletion reassesses them" {
-  with_server(() => {
-    flute = add_flute_from_c3()
-    for (year, error) in [(2019, 0.0), (2020, 10.0), (2021, -1.0), (2022, 11.0), (2026, 11.0)] {
-      flute.read(Visit { at: "{year}-03-01T10:00:00Z", celsius: 16 }, [error, 0.0, 0.0, 0.0, 0.0])
-    }
-
-    expect flute.track_record().text_at("from") == "2023-03-02T10:00:00.000Z"
-    expect flute.track_record().json_at("total") == standings(held: 5)
-    expect not flute.church_summary().text_at("in_words").contains("Won't stay tuned")
-
-    since_2019 = "?from=2019-01-01T10:00:00Z"
-    expect listed(flute.track_record(since_2019)) == ["1 wont_stay_tuned 3 0 12.00"]
-
-    of_2021 = flute.voicer.get("{flute.organ}/logbook").text_at("entries.2.id")
-    expect flute.voicer.delete("{flute.organ}/logbook/{of_2021}").status() == 204
-    expect listed(flute.track_record(since_2019)) == ["1 lapsed 1 0 10.00"]
-  })
-}
-
-test "an empty logbook has no period, and every pipe is untried" {
-  with_server(() => {
-    flute = add_flute_from_c3()
-    record = flute.track_record()
-    expect record.json_at("from") == "null" and record.json_at("to") == "null"
-    expect record.json_at("total") == standings(untried: 5) and listed(record) == []
-    expect flute.church_summary().json_at("track_record") == without_pipes(record)
-  })
 }
 
 // These come before visits A to D, to make the six that the scenes about repairs go through.

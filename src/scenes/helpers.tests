@@ -33,6 +33,10 @@ pub fn describe(ranks: [Compass], stops: Str? = none) -> Text {
 // Describes the organ that most scenes use, which has one rank.
 pub fn flute(pipes: Int = 5) -> Text { describe([("Flute", pipes, "C3")]) }
 
+pub fn with_tolerance(description: Str, cents: Int) -> Text {
+  description.replace(`"ranks"`, "\"tolerance_cents\": {cents}, \"ranks\"")
+}
+
 // An organ that's registered with the server, and its voicer.
 pub data TestOrgan { voicer: TestClient, path: Text, description: Text }
 
@@ -139,4 +143,62 @@ pub fn TestOrgan.total(self, count: Str) -> Int { @get("/summary").int_at("total
 pub fn TestOrgan.drift_and_shift(self, pipe: Int) -> Text {
   found = @get("/pipes?rank=Flute&pipe={pipe}")
   "{found.json_at("pipes.0.drift.cents")} {found.json_at("pipes.0.drift.rank_shift_cents")}"
+}
+
+// Returns the path of a new link for the church.
+pub fn TestOrgan.make_link(self) -> Text { @post("/church-link", "").text_at("path") }
+
+pub fn TestOrgan.church_summary(self, query: Str = "") -> Reply {
+  anonymous().get(@make_link() + query)
+}
+
+pub fn TestOrgan.history(self, pipe: Int) -> Reply { @get("/history?rank=Flute&pipe={pipe}") }
+
+// The lapse of each event in a Flute pipe's history, or "-" if it has no such field.
+pub fn TestOrgan.lapses(self, pipe: Int) -> List<Text> {
+  reply = json.parse(@history(pipe).body)
+  var shown = List<Text>()
+  for event in reply.at("events").items() {
+    lapse = event.at("lapse")
+    shown.push(
+      if event.json().contains(`"lapse"`) {
+        "{lapse.at("kind").text()} {lapse.at("cents").json()} {lapse.at("whose").text()}"
+      } else {
+        "-"
+      }
+    )
+  }
+
+  shown
+}
+
+pub fn TestOrgan.track_record(self, query: Str = "") -> Reply { @get("/track-record{query}") }
+
+// All that a summary should have of a track record.
+pub fn without_pipes(record: Reply) -> Text {
+  fields: [Str] = ["from", "to", "total", "ranks"]
+  "\{{fields.map(field => "\"{field}\":{record.json_at(field)}").join(",")}}"
+}
+
+// A track record's `total`, as JSON.
+pub fn standings(
+  wont_stay_tuned: Int = 0,
+  lapsed: Int = 0,
+  held: Int = 0,
+  untried: Int = 0,
+) -> Text {
+  json.object()
+    .put("wont_stay_tuned", wont_stay_tuned)
+    .put("lapsed", lapsed)
+    .put("held", held)
+    .put("untried", untried)
+    .finish()
+}
+
+// Each listed pipe's number, standing, slips, times found off and worst lapse.
+pub fn listed(record: Reply) -> List<Text> {
+  List.filled_by(record.int_at("pipes.size"), i => {
+    fields: [Str] = ["pipe", "standing", "slips", "found_off", "worst_cents"]
+    fields.map(field => record.json_at("pipes.{i}.{field}").replace(`"`, "")).join(" ")
+  })
 }

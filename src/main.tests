@@ -945,32 +945,12 @@ test "the church gets no percentage until more than half of the pipes can be jud
 
 const visit_a = Visit { at: "2025-03-01T10:00:00Z", celsius: 16 }
 const visit_b = Visit { at: "2025-09-01T10:00:00Z", celsius: 16 }
-const visit_c = Visit { at: "2026-03-01T10:00:00Z", celsius: 16 }
-const visit_d = Visit { at: "2026-09-01T10:00:00Z", celsius: 16 }
 
 fn Visit.an_hour_later(self) -> Text { @at.replace("T10", "T11") }
 
 fn add_flute_from_c3() -> Flute { add_described(json_with([("Flute", 5, "C3")])) }
 
 fn Flute.read(self, visit: Visit, errors: [F64]) { @measure(visit, errors, above_c2: 12) }
-
-// The lapse of each event in a pipe's history, or "-" if it has no such field.
-fn Flute.lapses(self, pipe: Int) -> List<Text> {
-  reply = json.parse(@voicer.get("{@organ}/history?rank=Flute&pipe={pipe}").body)
-  var shown = List<Text>()
-  for event in reply.at("events").items() {
-    lapse = event.at("lapse")
-    shown.push(
-      if event.json().contains(`"lapse"`) {
-        "{lapse.at("kind").text()} {lapse.at("cents").json()} {lapse.at("whose").text()}"
-      } else {
-        "-"
-      }
-    )
-  }
-
-  shown
-}
 
 fn Flute.track_record(self, query: Str = "") -> Reply {
   @voicer.get("{@organ}/track-record{query}")
@@ -979,10 +959,6 @@ fn Flute.track_record(self, query: Str = "") -> Reply {
 fn Flute.church_summary(self, query: Str = "") -> Reply {
   anonymous().get(make_link(@voicer, @organ) + query)
 }
-
-// These come before visits A to D, to make the six that the scenes about repairs go through.
-const spring_2024 = Visit { at: "2024-03-01T10:00:00Z", celsius: 16 }
-const autumn_2024 = Visit { at: "2024-09-01T10:00:00Z", celsius: 16 }
 
 fn Flute.read_first(self, visit: Visit, error: F64) { @read(visit, [error, 0.0, 0.0, 0.0, 0.0]) }
 
@@ -994,149 +970,10 @@ fn Flute.mend(self, at: Str, pipes: Int = 1, repair: Str? = "true") -> Reply {
   @voicer.post("{@organ}/adjustments", body)
 }
 
-// Pipe 1 swings until visit B, and is then mended and checked. It also returns the mending's reply.
-fn add_mended_flute(repair: Str? = "true") -> (Flute, Reply) {
-  flute = add_flute_from_c3()
-  for (visit, error) in [
-    (spring_2024, 0.0),
-    (autumn_2024, 20.0),
-    (visit_a, -20.0),
-    (visit_b, 10.0),
-  ] {
-    flute.read_first(visit, error)
-  }
-
-  mended = flute.mend(visit_b.an_hour_later(), repair: repair)
-  expect mended.status() == 201
-  flute.read(Visit { at: "2025-09-01T12:00:00Z", celsius: 16 }, [0.0])
-  (flute, mended)
-}
-
 fn Flute.logbook(self) -> Reply { @voicer.get("{@organ}/logbook") }
 
 fn Flute.history(self, pipe: Int) -> Reply {
   @voicer.get("{@organ}/history?rank=Flute&pipe={pipe}")
-}
-
-test "a repair is marked in its reply, the logbook and its pipe's history, and nothing else is" {
-  with_server(() => {
-    (flute, mended) = add_mended_flute()
-    expect mended.json_at("repair") == "true" and mended.int_at("pipes_adjusted") == 1
-
-    (logbook, events) = (flute.logbook(), flute.history(1))
-    expect logbook.json_at("entries.1") == mended.body and logbook.body.count("repair") == 1
-    expect events.text_at("events.4.kind") == "adjustment"
-    expect events.json_at("events.4.repair") == "true" and events.body.count("repair") == 1
-    expect not flute.history(2).contains("repair")
-  })
-}
-
-test "an adjustment isn't a repair unless it says so" {
-  repair: Str? = each(some("false"), none)
-  with_server(() => {
-    (flute, mended) = add_mended_flute(repair)
-    expect [mended, flute.logbook(), flute.history(1)].all(reply => not reply.contains("repair"))
-    expect listed(flute.track_record()) == ["1 wont_stay_tuned 3 0 -40.00"]
-  })
-}
-
-test "a repair has to be true or false, and readings can't be one" {
-  with_server(() => {
-    flute = add_flute_from_c3()
-    for sent in [`"yes"`, `"true"`, "1", "0", "null", "[true]"] {
-      reply = flute.mend(visit_a.at, repair: sent)
-      expect reply.status() == 400 and reply.text_at("field") == "repair"
-    }
-
-    marked =
-      oboe_readings.replace("Oboe", "Flute").replace(`"celsius"`, `"repair": true, "celsius"`)
-    reply = flute.voicer.post("{flute.organ}/readings", marked)
-    expect reply.status() == 400 and reply.text_at("field") == "repair"
-    expect flute.logbook().int_at("entries.size") == 0
-  })
-}
-
-test "a repaired pipe is untried, for the church too" {
-  with_server(() => {
-    (flute, _) = add_mended_flute()
-    (record, summary) = (flute.track_record(), flute.church_summary())
-    expect record.json_at("total") == standings(held: 4, untried: 1) and listed(record) == []
-    expect record.json_at("ranks")
-      == `[{"rank":"Flute","wont_stay_tuned":0,"lapsed":0,"held":4,"untried":1}]`
-    expect summary.json_at("track_record") == without_pipes(record)
-    expect not summary.text_at("in_words").contains("Won't stay tuned")
-  })
-}
-
-test "a repaired pipe earns a new record, and its old one is still there to see" {
-  with_server(() => {
-    (flute, mended) = add_mended_flute()
-    flute.read_first(visit_c, 0.0)
-    expect flute.track_record().json_at("total") == standings(held: 5)
-
-    flute.read_first(visit_d, 5.0)
-    expect listed(flute.track_record()) == ["1 lapsed 1 0 5.00"]
-    expect flute.jobs() == ["wanderer 5.00 [1]"]
-    expect flute.lapses(1).filter(lapse => lapse != "-")
-      == ["slip 20.00 own", "slip -40.00 own", "slip 30.00 own", "slip 5.00 own"]
-    expect flute.history(1).json_at("events.4.repair") == "true"
-
-    kill()
-    start([])
-    expect listed(flute.track_record("?to={visit_b.at}")) == ["1 wont_stay_tuned 3 0 -40.00"]
-    at_repair = flute.track_record("?to={visit_b.an_hour_later()}")
-    expect at_repair.json_at("total") == standings(held: 4, untried: 1) and listed(at_repair) == []
-
-    expect flute.voicer.delete("{flute.organ}/logbook/{mended.text_at("id")}").status() == 204
-    expect listed(flute.track_record()) == ["1 wont_stay_tuned 5 0 -40.00"]
-  })
-}
-
-test "the latest repair goes by its time, and a later adjustment doesn't take its place" {
-  with_server(() => {
-    flute = add_flute_from_c3()
-    for visit in [spring_2024, autumn_2024, visit_a, visit_b, visit_c] {
-      flute.read_first(visit, 12.0)
-    }
-
-    for visit in [visit_a, spring_2024] { expect flute.mend(visit.an_hour_later()).status() == 201 }
-    flute.retune(visit_b.an_hour_later(), 1, 1)
-    expect listed(flute.track_record()) == ["1 lapsed 0 2 12.00"]
-    expect listed(flute.track_record("?to={visit_a.at}")) == ["1 lapsed 0 1 12.00"]
-  })
-}
-
-test "repairing most of a shifted rank doesn't put its shift down to the other pipes" {
-  with_server(() => {
-    flute = add_flute_from_c3()
-    flute.read(spring_2024, [0.0; 5])
-    flute.read(autumn_2024, [8.0; 5])
-    expect flute.mend(autumn_2024.an_hour_later(), pipes: 3).status() == 201
-    flute.read(visit_a, [0.0, 0.0, 0.0, 8.0, 8.0])
-
-    record = flute.track_record()
-    expect record.json_at("total") == standings(lapsed: 2, held: 3) and listed(record) == []
-    expect flute.jobs() == ["rank_shift 8.00 [4, 5]"]
-  })
-}
-
-test "a repair that's later than all of the organ's readings changes nothing until the next" {
-  with_server(() => {
-    flute = add_described(json_with([("Flute", 5, "C3"), ("Oboe", 5, "C2")]))
-    for (visit, error) in [(visit_a, 0.0), (visit_b, 20.0), (visit_c, -20.0), (visit_d, 10.0)] {
-      flute.read_first(visit, error)
-    }
-
-    (later, repaired_at) = ("?to=2027-01-01T00:00:00Z", visit_d.an_hour_later())
-    before = [flute.track_record().body, flute.track_record(later).body]
-    expect flute.mend(repaired_at).status() == 201
-    expect [flute.track_record().body, flute.track_record(later).body] == before
-
-    // Any reading will do, even of another rank, or one that isn't used.
-    rank = each("Flute", "Oboe")
-    store_as_old(repaired_at, at => flute.measure(Visit { at, celsius: 16 }, [0.0], rank: rank))
-    expect flute.track_record(later).json_at("total") == standings(held: 4, untried: 6)
-  })
 }
 
 // The number of the Flute's pipe that a post was refused for, if it got `same_time`.

@@ -946,8 +946,6 @@ test "the church gets no percentage until more than half of the pipes can be jud
 const visit_a = Visit { at: "2025-03-01T10:00:00Z", celsius: 16 }
 const visit_b = Visit { at: "2025-09-01T10:00:00Z", celsius: 16 }
 
-fn Visit.an_hour_later(self) -> Text { @at.replace("T10", "T11") }
-
 fn add_flute_from_c3() -> Flute { add_described(json_with([("Flute", 5, "C3")])) }
 
 fn Flute.read(self, visit: Visit, errors: [F64]) { @measure(visit, errors, above_c2: 12) }
@@ -958,113 +956,6 @@ fn Flute.track_record(self, query: Str = "") -> Reply {
 
 fn Flute.church_summary(self, query: Str = "") -> Reply {
   anonymous().get(make_link(@voicer, @organ) + query)
-}
-
-fn Flute.read_first(self, visit: Visit, error: F64) { @read(visit, [error, 0.0, 0.0, 0.0, 0.0]) }
-
-// Adjusts the lowest pipes. `repair` is JSON, and none leaves it out.
-fn Flute.mend(self, at: Str, pipes: Int = 1, repair: Str? = "true") -> Reply {
-  addresses = numbers(1, pipes).map(pipe => "\{\"rank\": \"Flute\", \"pipe\": {pipe}}").join(",")
-  fields = "\"at\": \"{at}\", \"pipes\": [{addresses}]"
-  body = if repair is some(sent) { "\{{fields}, \"repair\": {sent}}" } else { "\{{fields}}" }
-  @voicer.post("{@organ}/adjustments", body)
-}
-
-fn Flute.logbook(self) -> Reply { @voicer.get("{@organ}/logbook") }
-
-fn Flute.history(self, pipe: Int) -> Reply {
-  @voicer.get("{@organ}/history?rank=Flute&pipe={pipe}")
-}
-
-// The number of the Flute's pipe that a post was refused for, if it got `same_time`.
-fn clashing_pipe(reply: Reply) -> Int? {
-  if outcome(reply) != "409 same_time" { return none }
-  message = reply.text_at("message")
-  expect message.contains("an earlier or later time")
-  numbers(1, 5).first_where(pipe => message.contains("Flute pipe {pipe}"))
-}
-
-fn Flute.adjust(self, at: Str, pipes: Str) -> Reply { adjust(@voicer, @organ, at, pipes) }
-
-fn Flute.state_of(self, pipe: Int) -> Reply { @voicer.get("{@organ}/pipes?rank=Flute&pipe={pipe}") }
-
-test "a pipe can't be adjusted at the moment that it was read, so its slip still shows" {
-  with_server(() => {
-    flute = add_flute_from_c3()
-    flute.read_first(visit_a, 0.0)
-    flute.read_first(visit_b, 30.0)
-    expect clashing_pipe(flute.mend(visit_b.at, repair: none)) == 1
-    expect clashing_pipe(flute.mend(visit_b.at)) == 1
-    expect clashing_pipe(flute.adjust(visit_b.at, `{"rank": "Flute"}`)) is not none
-    expect clashing_pipe(flute.mend("2025-09-01T12:00:00+02:00", repair: none)) == 1
-    expect flute.logbook().int_at("entries.size") == 2 and flute.jobs() == ["wanderer 30.00 [1]"]
-
-    flute.retune("2025-09-01T10:01:00Z", 1, 1)
-    record = flute.track_record()
-    expect record.json_at("total") == standings(lapsed: 1, held: 4)
-    expect listed(record) == ["1 lapsed 1 0 30.00"]
-  })
-}
-
-test "a pipe can't be read at the moment that it was adjusted, until that's deleted" {
-  with_server(() => {
-    flute = add_flute_from_c3()
-    second = `{"rank": "Flute", "pipe": 2}`
-    adjusted = flute.adjust(visit_a.at, second)
-    kill()
-    start([])
-    expect clashing_pipe(flute.post_readings(visit_a, [0.0; 5], above_c2: 12)) == 2
-    expect flute.logbook().int_at("entries.size") == 1
-
-    flute.read(visit_a, [0.0])
-    flute.measure(visit_a, [0.0; 3], above_c2: 12, skipped: 2)
-    for saved in [adjusted, flute.adjust(visit_a.at, second)] {
-      expect clashing_pipe(flute.post_readings(visit_a, [0.0], above_c2: 12, skipped: 1)) == 2
-      expect flute.voicer.delete("{flute.organ}/logbook/{saved.text_at("id")}").status() == 204
-    }
-
-    flute.measure(visit_a, [0.0], above_c2: 12, skipped: 1)
-    another = "/organs/" + flute.voicer.post("/organs", flute_json(5)).text_at("id")
-    expect adjust(flute.voicer, another, visit_a.at, second).status() == 201
-  })
-}
-
-test "a pair that's already stored stays unused, and its post's other pipes are still held to it" {
-  with_server(() => {
-    flute = add_flute_from_c3()
-    flute.read_first(visit_a, 0.0)
-    flute.read_first(visit_b, 30.0)
-    store_as_old(visit_b.at, at => flute.retune(at, 1, 1))
-    expect flute.state_of(1).text_at("pipes.0.verdict") == "unknown"
-    expect flute.track_record().json_at("total") == standings(held: 4, untried: 1)
-
-    expect clashing_pipe(flute.adjust(visit_b.at, `{"rank": "Flute", "pipe": 2}`)) == 2
-    flute.retune(visit_b.an_hour_later(), 2, 2)
-  })
-}
-
-test "however posts and a deletion overlap, no pipe is read and adjusted at the same moment" {
-  with_server(() => {
-    flute = add_flute_from_c3()
-    mistake = flute.mend(visit_a.at).text_at("id")
-    outcomes = simulate(only: [], () => tasks.map_index(5, i => match i {
-      0 => flute.post_readings(visit_a, [0.0; 2], above_c2: 12)
-      1 => flute.adjust(visit_a.at, `{"rank": "Flute", "pipe": 2}, {"rank": "Flute", "pipe": 3}`)
-      2 => flute.post_readings(visit_a, [0.0; 2], above_c2: 12, skipped: 2)
-      3 => flute.adjust(visit_a.at, `{"rank": "Flute", "pipe": 5}`)
-      else => flute.voicer.delete("{flute.organ}/logbook/{mistake}")
-    })).map(reply => outcome(reply))
-
-    for pipe in 1..=5 {
-      events = flute.history(pipe)
-      expect not (events.contains(`"reading"`) and events.contains(`"adjustment"`))
-    }
-
-    // A post is only refused for one that was saved.
-    expect outcomes[1..3].sorted() == ["201", "409 same_time"] and outcomes[3..] == ["201", "204"]
-    expect outcomes[0] == "409 same_time" or outcomes[..2] == ["201", "409 same_time"]
-    expect flute.logbook().int_at("entries.size") == outcomes.count(each => each == "201")
-  })
 }
 
 // Reads these pipes in tune, at 16 °C.

@@ -139,6 +139,12 @@ pub fn TestOrgan.jobs(self) -> List<Text> {
 // One of the summary's counts for the whole organ.
 pub fn TestOrgan.total(self, count: Str) -> Int { @get("/summary").int_at("total.{count}") }
 
+// The verdict on each of the Flute's pipes.
+pub fn TestOrgan.verdicts(self) -> List<Text> {
+  found = @get("/pipes?rank=Flute")
+  List.filled_by(found.int_at("pipes.size"), i => found.text_at("pipes.{i}.verdict"))
+}
+
 // A Flute pipe's drift, and its rank's shift over the same dates.
 pub fn TestOrgan.drift_and_shift(self, pipe: Int) -> Text {
   found = @get("/pipes?rank=Flute&pipe={pipe}")

@@ -91,19 +91,6 @@ test "an organ that makes no sense is refused" {
   })
 }
 
-test "a voicer can look up what a key's pipes should sound today" {
-  with_server(() => {
-    ann = sign_up("ann")
-    organ = add_organ(ann)
-    found = ann.get("{organ}/pipes?stop=Flute+4&key=1&celsius=26")
-    expect found.int_at("pipes.size") == 1 and found.int_at("pipes.0.pipe") == 13
-    expect found.text_at("pipes.0.note") == "A4"
-      and found.json_at("pipes.0.target_hz") == "447.6911"
-    expect ann.get("{organ}/pipes?rank=Celeste").json_at("pipes.0.target_hz") == "443.0604"
-    expect ann.get("{organ}/pipes?rank=Tuba").text_at("error") == "unknown_rank"
-  })
-}
-
 const oboe_readings = `{"at": "2027-01-04T10:00:00Z", "celsius": 16, "readings": [{"rank": "Oboe", "pipe": 5, "hz": 554}]}`
 
 test "readings go in the logbook, where a shared pipe is counted once" {
@@ -191,26 +178,6 @@ fn measure(voicer: TestClient, organ: Str, day_of_month: Int, celsius: Int, pipe
   expect voicer.post("{organ}/readings", body).status() == 201
 }
 
-test "a shared pipe has one history, and an adjustment that's posted late still cuts its drift" {
-  with_server(() => {
-    ann = sign_up("ann")
-    organ = add_organ(ann)
-    measure(ann, organ, 1, 16, `"stop": "Flute 8", "key": 13`, 440.0)
-    measure(ann, organ, 9, 26, `"stop": "Flute 4", "key": 1`, 450.0)
-    pipe = ann.get("{organ}/pipes?rank=Flute&pipe=13")
-    expect pipe.json_at("pipes.0.drift.cents") == "8.91"
-    expect pipe.text_at("pipes.0.verdict") == "wandering"
-    expect pipe.json_at("pipes.0.latest.is_off_pitch") == "true"
-
-    expect adjust(ann, organ, "2027-01-05T10:00:00Z", `{"stop": "Flute 4"}`).status() == 201
-    expect not ann.get("{organ}/pipes?rank=Flute&pipe=13").contains(`"drift"`)
-
-    events = ann.get("{organ}/history?stop=Flute+4&key=13")
-    expect events.int_at("events.size") == 3 and events.text_at("events.1.kind") == "adjustment"
-    expect events.json_at("events.2.off_cents") == "8.91"
-  })
-}
-
 test "correcting a rank's response corrects the drift that was found with the old one" {
   with_server(() => {
     ann = sign_up("ann")
@@ -249,17 +216,6 @@ fn survey(voicer: TestClient, organ: Str, at: Str, celsius: Int, error: fn(Str, 
   expect voicer.post("{organ}/readings", body).int_at("pipes_read") == 37
 }
 
-test "a heated church makes no work, and its celeste is left sharp" {
-  with_server(() => {
-    ann = sign_up("ann")
-    organ = add_organ(ann)
-    survey(ann, organ, "2027-01-01T10:00:00Z", 4, (_, _) => 0.0)
-    survey(ann, organ, "2027-01-03T10:00:00Z", 24, (_, _) => 0.0)
-    expect ann.get("{organ}/work-list").int_at("jobs.size") == 0
-    expect ann.get("{organ}/pipes?rank=Celeste").json_at("pipes.0.latest.off_cents") == "0.00"
-  })
-}
-
 // The Oboe has sunk as a whole, and a pipe of the Flute and one of the Celeste have wandered.
 fn winter_error(rank: Str, pipe: Int) -> F64 {
   match (rank, pipe) {
@@ -275,33 +231,6 @@ fn add_organ_after_winter(voicer: TestClient) -> Text {
   survey(voicer, organ, "2026-10-01T10:00:00Z", 18, (_, _) => 0.0)
   survey(voicer, organ, "2027-02-01T10:00:00Z", 9, winter_error)
   organ
-}
-
-test "the work list ranks wanderers and shifted ranks, until they're adjusted" {
-  with_server(() => {
-    ann = sign_up("ann")
-    organ = add_organ_after_winter(ann)
-    work = ann.get("{organ}/work-list?celsius=26")
-    expect work.int_at("jobs.size") == 3
-    expect work.text_at("jobs.0.rank") == "Flute" and work.int_at("jobs.0.pipes.0.pipe") == 13
-    expect work.text_at("jobs.0.kind") == "wanderer" and work.json_at("jobs.0.cents") == "10.00"
-    expect work.text_at("jobs.1.kind") == "rank_shift" and work.int_at("jobs.1.pipes.size") == 5
-    expect work.json_at("jobs.1.cents") == "-7.00"
-    expect work.json_at("jobs.2.pipes.0.target_hz") == "450.8050"  // 42 cents above 440 Hz
-
-    _ = adjust(
-      ann,
-      organ,
-      "2027-02-01T11:00:00Z",
-      `{"rank": "Oboe"}, {"stop": "Flute 4", "key": 1}`,
-    )
-    survey(ann, organ, "2027-02-01T12:00:00Z", 10, (rank, pipe) => {
-      if rank == "Celeste" { winter_error(rank, pipe) } else { 0.0 }
-    })
-
-    left = ann.get("{organ}/work-list")
-    expect left.int_at("jobs.size") == 1 and left.text_at("jobs.0.rank") == "Celeste"
-  })
 }
 
 test "the summary counts each pipe once, however many stops share it" {
@@ -323,8 +252,6 @@ data Visit { at: Str, celsius: Int }
 const march = Visit { at: "2026-03-01T10:00:00Z", celsius: 16 }
 const july = Visit { at: "2026-07-01T10:00:00Z", celsius: 24 }
 const cool_july = Visit { at: july.at, celsius: 16 }
-const july_noon = Visit { at: "2026-07-01T12:00:00Z", celsius: 24 }
-const october = Visit { at: "2026-10-01T10:00:00Z", celsius: 16 }
 const after_march = "2026-03-01T11:00:00Z"
 const after_july = "2026-07-01T11:00:00Z"
 
@@ -403,35 +330,8 @@ fn Flute.jobs(self) -> List<Text> {
   })
 }
 
-// A pipe's drift, and its rank's shift over the same dates.
-fn Flute.drift_and_shift(self, pipe: Int) -> Text {
-  found = @voicer.get("{@organ}/pipes?rank=Flute&pipe={pipe}")
-  "{found.json_at("pipes.0.drift.cents")} {found.json_at("pipes.0.drift.rank_shift_cents")}"
-}
-
 fn Flute.count(self, verdict: Str) -> Int {
   @voicer.get("{@organ}/summary").int_at("total.{verdict}")
-}
-
-test "one reading since an adjustment gives no verdict, however far out it is" {
-  with_server(() => {
-    flute = add_flute(pipes: 1)
-    flute.measure(march, [0.0])
-    flute.retune(after_march, 1, 1)
-    flute.measure(october, [20.0])
-    expect flute.jobs() == [] and flute.count("unknown") == 1 and flute.count("off_pitch") == 1
-  })
-}
-
-test "a pipe that swings and comes back is steady" {
-  with_server(() => {
-    flute = add_flute(pipes: 1)
-    for (visit, error) in [(march, 0.0), (july, 20.0), (july_noon, -20.0), (october, 0.0)] {
-      flute.measure(visit, [error])
-    }
-
-    expect flute.jobs() == [] and flute.count("steady") == 1
-  })
 }
 
 fn Address.as_json(self) -> json.Writer {
@@ -943,12 +843,7 @@ test "the church gets no percentage until more than half of the pipes can be jud
   })
 }
 
-const visit_a = Visit { at: "2025-03-01T10:00:00Z", celsius: 16 }
-const visit_b = Visit { at: "2025-09-01T10:00:00Z", celsius: 16 }
-
 fn add_flute_from_c3() -> Flute { add_described(json_with([("Flute", 5, "C3")])) }
-
-fn Flute.read(self, visit: Visit, errors: [F64]) { @measure(visit, errors, above_c2: 12) }
 
 fn Flute.track_record(self, query: Str = "") -> Reply {
   @voicer.get("{@organ}/track-record{query}")
@@ -956,58 +851,6 @@ fn Flute.track_record(self, query: Str = "") -> Reply {
 
 fn Flute.church_summary(self, query: Str = "") -> Reply {
   anonymous().get(make_link(@voicer, @organ) + query)
-}
-
-// Reads these pipes in tune, at 16 °C.
-fn Flute.read_in_tune(self, at: Str, first: Int, last: Int) {
-  errors = List.filled(last - first + 1, 0.0)
-  @measure(Visit { at, celsius: 16 }, errors, above_c2: 12, skipped: first - 1)
-}
-
-fn Flute.verdicts(self) -> List<Text> {
-  found = @voicer.get("{@organ}/pipes?rank=Flute")
-  List.filled_by(found.int_at("pipes.size"), i => found.text_at("pipes.{i}.verdict"))
-}
-
-fn Flute.percent_steady(self) -> Text {
-  summary = @voicer.get("{@organ}/summary")
-  expect @church_summary().body == summary.body
-  summary.json_at("percent_steady")
-}
-
-test "reading shared pipes twice at one visit doesn't show that they hold their tune" {
-  with_server(() => {
-    flute = add_described(json_with([("Flute", 73, "C3")]))
-    flute.read_in_tune(visit_a.at, 1, 61)
-    flute.read_in_tune("2025-03-01T10:20:00Z", 13, 73)
-    expect flute.count("unknown") == 73 and flute.percent_steady() == "null"
-    expect flute.track_record().json_at("total") == standings(untried: 73)
-    expect flute.drift_and_shift(13) == "0.00 0.00"
-
-    flute.read_in_tune(visit_b.at, 1, 73)
-    expect flute.count("steady") == 73 and flute.percent_steady() == "100"
-    expect flute.track_record().json_at("total") == standings(held: 73)
-  })
-}
-
-test "a pipe takes 24 hours to be steady or to have held, but can wander at once" {
-  with_server(() => {
-    flute = add_flute_from_c3()
-    flute.read(visit_a, [0.0; 5])
-    flute.read(Visit { at: "2025-03-01T10:20:00Z", celsius: 16 }, [9.0])
-    flute.read_in_tune("2025-03-02T09:59:00Z", 2, 3)
-    flute.read_in_tune("2025-03-02T10:00:00Z", 3, 4)
-    expect flute.verdicts() == ["wandering", "unknown", "steady", "steady", "unknown"]
-    expect flute.percent_steady() == "66"
-
-    record = flute.track_record()
-    expect record.json_at("total") == standings(lapsed: 1, held: 2, untried: 2)
-    expect listed(record) == ["1 lapsed 1 0 9.00"]
-
-    flute.retune(visit_b.at, 1, 1)
-    for at in ["2025-09-01T11:00:00Z", "2025-09-01T11:20:00Z"] { flute.read_in_tune(at, 1, 1) }
-    expect flute.verdicts()[0] == "unknown" and flute.percent_steady() == "null"
-  })
 }
 
 fn refuses_name(reply: Reply, name: Str) -> Bool {

@@ -158,6 +158,13 @@ pub fn TestOrgan.church_summary(self, query: Str = "") -> Reply {
   anonymous().get(@make_link() + query)
 }
 
+// It also checks that the church is shown just what the voicer is.
+pub fn TestOrgan.percent_steady(self) -> Text {
+  summary = @get("/summary")
+  expect @church_summary().body == summary.body
+  summary.json_at("percent_steady")
+}
+
 pub fn TestOrgan.history(self, pipe: Int) -> Reply { @get("/history?rank=Flute&pipe={pipe}") }
 
 // The lapse of each event in a Flute pipe's history, or "-" if it has no such field.

@@ -13,7 +13,9 @@ import ./address { Address }
 import ./history
 import ./model { Step }
 import ./samples
-import ./scenes/helpers { Compass, listed, numbers, outcome, sign_up, standings, without_pipes }
+import ./scenes/helpers {
+  Compass, listed, numbers, oboe_readings, outcome, sign_up, standings, without_pipes,
+}
 import ./scenes/old_posts
 
 with scenarios
@@ -91,8 +93,6 @@ test "an organ that makes no sense is refused" {
   })
 }
 
-const oboe_readings = `{"at": "2027-01-04T10:00:00Z", "celsius": 16, "readings": [{"rank": "Oboe", "pipe": 5, "hz": 554}]}`
-
 test "readings go in the logbook, where a shared pipe is counted once" {
   with_server(() => {
     ann = sign_up("ann")
@@ -167,26 +167,6 @@ test "an adjustment can be to pipes, keys, ranks or stops, and counts each pipe 
     after_a_repeat = `{"rank": "Oboe"}, {"rank": "Oboe"}, {"rank": "Tuba"}`
     expect adjust(ann, organ, "2027-01-04T10:00:00Z", after_a_repeat).text_at("field") == "pipes[2]"
     expect ann.put(organ, samples.organ_json.replace("Oboe", "Tuba")).status() == 409
-  })
-}
-
-// Posts a reading of one pipe, on a day in January.
-fn measure(voicer: TestClient, organ: Str, day_of_month: Int, celsius: Int, pipe: Str, hz: F64) {
-  at = "2027-01-{day_of_month.zero_pad(2)}T10:00:00Z"
-  reading = "\{{pipe}, \"hz\": {hz}}"
-  body = "\{\"at\": \"{at}\", \"celsius\": {celsius}, \"readings\": [{reading}]}"
-  expect voicer.post("{organ}/readings", body).status() == 201
-}
-
-test "correcting a rank's response corrects the drift that was found with the old one" {
-  with_server(() => {
-    ann = sign_up("ann")
-    organ = add_organ(ann)
-    measure(ann, organ, 1, 16, `"rank": "Oboe", "pipe": 1`, 440.0)
-    measure(ann, organ, 9, 26, `"rank": "Oboe", "pipe": 1`, 440.0)
-    expect ann.get("{organ}/pipes?rank=Oboe").json_at("pipes.0.drift.cents") == "-5.00"
-    expect ann.put(organ, samples.organ_json.replace("0.5", "0")).status() == 200
-    expect ann.get("{organ}/pipes?rank=Oboe").json_at("pipes.0.drift.cents") == "0.00"
   })
 }
 
@@ -312,26 +292,6 @@ fn Flute.measure(
   skipped: Int = 0,
 ) {
   expect @post_readings(visit, errors, rank, above_c2, skipped).status() == 201
-}
-
-fn Flute.retune(self, at: Str, first: Int, last: Int) {
-  pipes = numbers(first, last).map(pipe => "\{\"rank\": \"Flute\", \"pipe\": {pipe}}")
-  expect adjust(@voicer, @organ, at, pipes.join(",")).status() == 201
-}
-
-// Each job's kind, size and pipes.
-fn Flute.jobs(self) -> List<Text> {
-  work = @voicer.get("{@organ}/work-list")
-  List.filled_by(work.int_at("jobs.size"), i => {
-    job = "jobs.{i}"
-    pipes =
-      List.filled_by(work.int_at("{job}.pipes.size"), k => work.int_at("{job}.pipes.{k}.pipe"))
-    "{work.text_at("{job}.kind")} {work.json_at("{job}.cents")} {pipes}"
-  })
-}
-
-fn Flute.count(self, verdict: Str) -> Int {
-  @voicer.get("{@organ}/summary").int_at("total.{verdict}")
 }
 
 fn Address.as_json(self) -> json.Writer {
@@ -528,19 +488,6 @@ test "a link stops working when it's replaced or withdrawn, or its organ or its 
   })
 }
 
-test "when a pipe is read and removed at the same time, only one of the two succeeds" {
-  with_server(() => {
-    ann = sign_up("ann")
-    organ = add_organ(ann)
-    shortened = samples.organ_json.replace(`"Oboe": {"pipes": 5`, `"Oboe": {"pipes": 4`)
-    statuses = simulate(only: [], () => tasks.map_index(2, i => {
-      if i == 0 { ann.post("{organ}/readings", oboe_readings) } else { ann.put(organ, shortened) }
-    })).map(reply => reply.status())
-
-    expect statuses == [201, 409] or statuses == [400, 200]
-  })
-}
-
 test "a post that's retried gets its first reply, even if its stop or its organ is gone" {
   with_server(() => {
     ann = sign_up("ann")
@@ -555,43 +502,6 @@ test "a post that's retried gets its first reply, even if its stop or its organ 
 
     expect ann.delete(organ).status() == 204
     expect adjust(with_key, organ, after_march, `{"stop": "Flute 4"}`).body == first.body
-  })
-}
-
-test "an amendment is put to every entry, wherever it is in the logbook" {
-  position = each(0..3)
-  with_server(() => {
-    flute = add_flute()
-    for i in 0..3 {
-      flute.measure(march, List.filled(if i == position { 5 } else { 4 }, 0.0))
-    }
-
-    expect flute.voicer.put(flute.organ, flute_json(4)).status() == 409
-  })
-}
-
-test "a rank's notes are held by any entry, but a removed pipe in any other is reported first" {
-  position = each(0..3)
-  with_server(() => {
-    flute = add_described(json_with([("Flute", 5, "C2"), ("Oboe", 5, "C2")]))
-    for i in 0..3 {
-      flute.measure(march, [0.0; 5], rank: if i == position { "Flute" } else { "Oboe" })
-    }
-
-    expect outcome(flute.amend([("Flute", 17, "C1"), ("Oboe", 5, "C2")])) == "409 notes_moved"
-    expect outcome(flute.amend([("Flute", 17, "C1"), ("Oboe", 4, "C2")])) == "409 pipe_in_use"
-  })
-}
-
-test "an amendment isn't put to the entries of the voicer's other organs" {
-  with_server(() => {
-    ann = sign_up("ann")
-    organs = List.filled_by(3, _ => add_organ(ann))
-    for other in [0, 2] {
-      expect ann.post("{organs[other]}/readings", oboe_readings).status() == 201
-    }
-
-    expect ann.put(organs[1], flute_json(5)).status() == 200
   })
 }
 
@@ -648,181 +558,6 @@ test "deleting an organ leaves the voicer's other organs as they were" {
       expect ann.get("{organs[kept]}/logbook").int_at("entries.size") == 2
       expect anonymous().get(links[kept]).body == summary
     }
-  })
-}
-
-test "an amendment can't drop a pipe that was read or adjusted, but can drop any other" {
-  is_adjusted = each(true, false)
-  with_server(() => {
-    flute = add_flute()
-    if is_adjusted { flute.retune(after_march, 4, 4) } else { flute.measure(march, [0.0; 4]) }
-    expect flute.voicer.put(flute.organ, flute_json(5).replace("Flute", "Gamba")).status() == 409
-    expect flute.voicer.put(flute.organ, flute_json(3)).status() == 409
-    expect flute.voicer.put(flute.organ, flute_json(4)).status() == 200
-  })
-}
-
-fn Flute.amend(self, ranks: [Compass]) -> Reply { @voicer.put(@organ, json_with(ranks)) }
-
-test "a bass octave can't be added below pipes that were read, but can be a rank of its own" {
-  with_server(() => {
-    flute = add_described(json_with([("Flute", 5, "C3")]))
-    flute.measure(march, [0.0; 5], above_c2: 12)
-    as_it_was = flute.voicer.get(flute.organ).body
-
-    refused = flute.amend([("Flute", 17, "C2")])
-    expect outcome(refused) == "409 notes_moved"
-    message = refused.text_at("message")
-    expect message.contains("Flute") and message.contains("the new pipes as a rank of their own")
-    expect flute.voicer.get(flute.organ).body == as_it_was
-
-    expect outcome(flute.amend([("Flute", 5, "C3"), ("Flute bass", 12, "C2")])) == "200"
-    flute.measure(cool_july, [0.0; 5], above_c2: 12)
-    flute.measure(cool_july, [0.0; 12], rank: "Flute bass")
-    expect flute.jobs() == [] and flute.count("steady") == 5 and flute.count("unknown") == 12
-    expect flute.voicer.get("{flute.organ}/summary").json_at("percent_steady") == "null"
-  })
-}
-
-test "a rank that was read can have a new size or a new lowest note, however that's spelled" {
-  with_server(() => {
-    flute = add_described(json_with([("Flute", 5, "C#3")]))
-    flute.measure(march, [0.0; 5], above_c2: 13)
-    expect outcome(flute.amend([("Flute", 4, "C#2")])) == "409 pipe_in_use"
-    expect outcome(flute.amend([("Flute", 17, "Db3")])) == "200"
-    expect outcome(flute.amend([("Flute", 17, "C#2")])) == "200"
-
-    first = flute.voicer.get("{flute.organ}/pipes?rank=Flute&pipe=1")
-    expect first.text_at("pipes.0.note") == "C#2"
-    expect first.json_at("pipes.0.latest.off_cents") == "1200.00"
-  })
-}
-
-test "an adjustment holds its own rank's notes in place, until it's deleted" {
-  with_server(() => {
-    flute = add_described(json_with([("Flute", 5, "C3"), ("Oboe", 5, "C3")]))
-    adjusted = adjust(flute.voicer, flute.organ, march.at, `{"rank": "Flute", "pipe": 1}`)
-    expect outcome(flute.amend([("Flute", 5, "C3"), ("Oboe", 17, "C2")])) == "200"
-    expect outcome(flute.amend([("Flute", 17, "C2"), ("Oboe", 17, "C2")])) == "409 notes_moved"
-
-    expect flute.voicer.delete("{flute.organ}/logbook/{adjusted.text_at("id")}").status() == 204
-    expect outcome(flute.amend([("Flute", 17, "C2"), ("Oboe", 17, "C2")])) == "200"
-  })
-}
-
-const rank_names: [Str; 2] = ["Flute", "Oboe"]
-const spellings: [Str; 4] = ["C#2", "Db2", "C#3", "D3"]
-
-type RankIndex = Int where 0 <= it < 2
-type Spelling = Int where 0 <= it < 4
-type FewPipes = Int where 1 <= it <= 3
-
-data Shape { pipes: FewPipes, lowest: Spelling }
-
-fn Shape.lowest_note(self) -> Text { spellings[@lowest].replace("Db", "C#") }
-
-fn compasses(shapes: [Shape; 2]) -> List<Compass> {
-  List.filled_by(2, i => (rank_names[i], Int(shapes[i].pipes), spellings[shapes[i].lowest]))
-}
-
-type Rebuilding = amend([Shape; 2]) | log(RankIndex, FewPipes, is_reading: Bool) | delete(Size)
-type Rebuildings = List<Rebuilding> where it.size <= 16
-
-// An entry that's about one pipe.
-data Logged { id: Text, rank: RankIndex, pipe: Int }
-
-fn Flute.log(self, rank: RankIndex, pipe: Int, is_reading: Bool) -> Logged {
-  given = "\"rank\": \"{rank_names[rank]}\", \"pipe\": {pipe}"
-  reply = if is_reading {
-    @voicer.post("{@organ}/readings", oboe_readings.replace(`"rank": "Oboe", "pipe": 5`, given))
-  } else {
-    adjust(@voicer, @organ, march.at, "\{{given}}")
-  }
-
-  Logged { id: reply.text_at("id"), rank, pipe }
-}
-
-fn Flute.note_of(self, logged: Logged) -> Text {
-  query = "rank={rank_names[logged.rank]}&pipe={logged.pipe}"
-  @voicer.get("{@organ}/pipes?{query}").text_at("pipes.0.note")
-}
-
-fn due_outcome(was: [Shape; 2], amended: [Shape; 2], logbook: [Logged]) -> Str {
-  if logbook.any(logged => logged.pipe > amended[logged.rank].pipes) { return "409 pipe_in_use" }
-
-  changes_both = logbook.any(logged => {
-    (from, to) = (was[logged.rank], amended[logged.rank])
-    from.pipes != to.pipes and from.lowest_note() != to.lowest_note()
-  })
-
-  if changes_both { "409 notes_moved" } else { "200" }
-}
-
-test "resizing a rank never changes the note of a pipe in its logbook" (steps: Rebuildings) {
-  set_time_limit(120s)
-  with_server(() => {
-    var shapes = [Shape { pipes: 2, lowest: 0 }; 2]
-    flute = add_described(json_with(compasses(shapes)))
-    var logbook: List<Logged> = [flute.log(0, 1, true)]
-    for step in steps {
-      match step {
-        :log(rank, pipe, is_reading) =>
-          logbook.push(flute.log(rank, min(pipe, shapes[rank].pipes), is_reading))
-        :delete(which) => if not logbook.is_empty() {
-          gone = logbook.remove(which % logbook.size)
-          expect flute.voicer.delete("{flute.organ}/logbook/{gone.id}").status() == 204
-        }
-        :amend(amended) => {
-          resized =
-            logbook.filter(logged => shapes[logged.rank].pipes != amended[logged.rank].pipes)
-          notes = resized.map(logged => flute.note_of(logged))
-          reply = flute.amend(compasses(amended))
-          expect resized.map(logged => flute.note_of(logged)) == notes
-          expect outcome(reply) == due_outcome(shapes, amended, logbook)
-          if reply.status() == 200 { shapes = amended }
-        }
-      }
-    }
-  })
-}
-
-// Adds a stop whose keys sound the Flute's pipes from this one up.
-fn with_stop(description: Str, first_pipe: Int, keys: Int) -> Text {
-  draw = json.object().put("rank", "Flute").put("first_pipe", first_pipe).put("last_key", keys)
-  description.replace(`"ranks"`, `"stops": {"Flute 8": [` + draw.finish() + `]}, "ranks"`)
-}
-
-test "a key that's read while a bass octave is added never has its reading put to another note" {
-  with_server(() => {
-    flute = add_described(with_stop(json_with([("Flute", 5, "A4")]), first_pipe: 1, keys: 5))
-    extended = with_stop(json_with([("Flute", 17, "A3")]), first_pipe: 13, keys: 5)
-    in_tune = oboe_readings.replace(
-      `"rank": "Oboe", "pipe": 5, "hz": 554`,
-      `"stop": "Flute 8", "key": 1, "hz": 440`,
-    )
-
-    outcomes = simulate(only: [], () => tasks.map_index(2, i => match i {
-      0 => flute.voicer.post("{flute.organ}/readings", in_tune)
-      else => flute.voicer.put(flute.organ, extended)
-    })).map(reply => outcome(reply))
-
-    expect flute.count("off_pitch") == 0
-    expect outcomes == ["201", "409 notes_moved"]
-      or outcomes == ["409 notes_moved", "200"]
-      or outcomes == ["201", "200"]
-  })
-}
-
-test "of a new size and a new lowest note that are sent at once, the second would change both" {
-  with_server(() => {
-    flute = add_described(json_with([("Flute", 5, "C3")]))
-    flute.measure(march, [0.0; 5], above_c2: 12)
-    outcomes = simulate(only: [], () => tasks.map_index(2, i => match i {
-      0 => flute.amend([("Flute", 17, "C3")])
-      else => flute.amend([("Flute", 5, "C2")])
-    })).map(reply => outcome(reply))
-
-    expect outcomes.sorted() == ["200", "409 notes_moved"]
   })
 }
 

@@ -37,6 +37,9 @@ pub fn with_tolerance(description: Str, cents: Int) -> Text {
   description.replace(`"ranks"`, "\"tolerance_cents\": {cents}, \"ranks\"")
 }
 
+// A whole post for the sample organ, for scenes that don't mind what's read or that edit its text.
+pub const oboe_readings = `{"at": "2027-01-04T10:00:00Z", "celsius": 16, "readings": [{"rank": "Oboe", "pipe": 5, "hz": 554}]}`
+
 // An organ that's registered with the server, and its voicer.
 pub data TestOrgan { voicer: TestClient, path: Text, description: Text }
 

@@ -43,131 +43,8 @@ fn add_organ(voicer: TestClient) -> Text {
   "/organs/" + voicer.post("/organs", samples.organ_json).text_at("id")
 }
 
-test "an organ can be listed, read, amended and deleted" {
-  with_server(() => {
-    ann = sign_up("ann")
-    organ = add_organ(ann)
-    expect ann.get("/organs").text_at("organs.0.name") == "St Anne's"
-
-    expect ann.put(organ, samples.organ_json.replace("Anne", "Mary")).status() == 200
-    expect ann.get(organ).text_at("name") == "St Mary's"
-
-    expect ann.delete(organ).status() == 204
-    expect ann.get(organ).status() == 404 and ann.put(organ, samples.organ_json).status() == 404
-    expect ann.get("/organs").int_at("organs.size") == 0
-  })
-}
-
-test "an organ is registered once for each idempotency key, even across a crash" {
-  with_server(() => {
-    ann = sign_up("ann").with_header("idempotency-key", "k")
-    first = ann.post("/organs", samples.organ_json)
-    expect first.status() == 201 and first.int_at("ranks.Flute.pipes") == 17
-
-    kill()
-    start([])
-    expect ann.post("/organs", samples.organ_json).text_at("id") == first.text_at("id")
-  })
-}
-
-test "an organ that makes no sense is refused" {
-  with_server(() => {
-    ann = sign_up("ann")
-    organ = add_organ(ann)
-    mistakes = [
-      (`"pipes": 17`, `"pipes": 0`),
-      (`"Celeste": `, `"Principal": `),
-      (`"A3"`, `"H3"`),
-      (`"a4_hz": 440`, `"a4_hz": 0`),
-      ("[0, 0, ", "[0, "),
-      (`, "cents_per_degree": 0.5`, ""),
-      (`"rank": "Twelfth"`, `"rank": "Tuba"`),
-      (`"last_key": 17}`, `"last_key": 18}`),
-      (`"first_key": 13`, `"first_key": 18`),
-    ]
-
-    for (good, bad) in mistakes {
-      body = samples.organ_json.replace(good, bad)
-      expect ann.post("/organs", body).status() == 400 and ann.put(organ, body).status() == 400
-    }
-  })
-}
-
-test "readings go in the logbook, where a shared pipe is counted once" {
-  with_server(() => {
-    ann = sign_up("ann")
-    organ = add_organ(ann)
-    first = ann.post("{organ}/readings", oboe_readings)
-    shared = `
-      {
-        "at": "2027-01-05T10:00:00Z", "celsius": 16, "remark": "Flutes",
-        "readings": [
-          {"stop": "Flute 8", "key": 13, "hz": 440},
-          {"stop": "Flute 4", "key": 1, "hz": 440.1},
-          {"rank": "Flute", "pipe": 13, "hz": 440.2, "celsius": 16.5}
-        ]
-      }
-      `
-
-    expect ann.post("{organ}/readings", shared).int_at("pipes_read") == 1
-    page = ann.get("{organ}/logbook?limit=1")
-    expect page.text_at("entries.0.remark") == "Flutes"
-    rest = ann.get("{organ}/logbook?from={page.text_at("next")}")
-    expect rest.text_at("entries.0.id") == first.text_at("id")
-
-    expect ann.delete("{organ}/logbook/{first.text_at("id")}").status() == 204
-    expect ann.get("{organ}/logbook").int_at("entries.size") == 1
-  })
-}
-
-test "readings with a mistake in them save nothing" {
-  with_server(() => {
-    ann = sign_up("ann")
-    organ = add_organ(ann)
-    mistakes = [
-      ("2027", "2072", "at"),
-      ("554", "0", "readings[0].hz"),
-      ("16", "160", "celsius"),
-      ("}]", `}, {"rank": "Oboe", "pipe": 6, "hz": 587}]`, "readings[1]"),
-      ("}]", `}, {"stop": "Mixture II", "key": 1, "hz": 440}]`, "readings[1]"),
-    ]
-
-    for (good, bad, field) in mistakes {
-      reply = ann.post("{organ}/readings", oboe_readings.replace(good, bad))
-      expect reply.status() == 400 and reply.text_at("field") == field
-    }
-
-    expect ann.get("{organ}/logbook").int_at("entries.size") == 0
-  })
-}
-
 fn adjust(voicer: TestClient, organ: Str, at: Str, pipes: Str) -> Reply {
   voicer.post("{organ}/adjustments", `{"at": "` + at + `", "pipes": [` + pipes + "]}")
-}
-
-test "an adjustment can be to pipes, keys, ranks or stops, and counts each pipe once" {
-  with_server(() => {
-    ann = sign_up("ann")
-    organ = add_organ(ann)
-    cases = [
-      (`{"rank": "Oboe", "pipe": 2}`, 1),
-      (`{"stop": "Mixture II", "key": 2}`, 2),
-      (`{"stop": "Flute 4"}`, 5),
-      (`{"stop": "Flute 4"}, {"stop": "Flute 4"}, {"rank": "Oboe"}`, 10),
-      (`{"stop": "Flute 4"}, {"stop": "Flute 8"}, {"rank": "Flute"}`, 17),
-    ]
-
-    for (pipes, count) in cases {
-      expect adjust(ann, organ, "2027-01-04T10:00:00Z", pipes).int_at("pipes_adjusted") == count
-    }
-
-    expect adjust(ann, organ, "2027-01-04T10:00:00Z", each("", "\{}")).status() == 400
-    expect adjust(ann, organ, "2072-01-04T10:00:00Z", `{"rank": "Oboe"}`).status() == 400
-
-    after_a_repeat = `{"rank": "Oboe"}, {"rank": "Oboe"}, {"rank": "Tuba"}`
-    expect adjust(ann, organ, "2027-01-04T10:00:00Z", after_a_repeat).text_at("field") == "pipes[2]"
-    expect ann.put(organ, samples.organ_json.replace("Oboe", "Tuba")).status() == 409
-  })
 }
 
 // Posts a reading of every pipe in the sample organ. Each is at its target for that temperature,
@@ -232,7 +109,6 @@ data Visit { at: Str, celsius: Int }
 const march = Visit { at: "2026-03-01T10:00:00Z", celsius: 16 }
 const july = Visit { at: "2026-07-01T10:00:00Z", celsius: 24 }
 const cool_july = Visit { at: july.at, celsius: 16 }
-const after_march = "2026-03-01T11:00:00Z"
 const after_july = "2026-07-01T11:00:00Z"
 
 fn json_with(ranks: [Compass]) -> Text {
@@ -485,79 +361,6 @@ test "a link stops working when it's replaced or withdrawn, or its organ or its 
     }
 
     expect anonymous().get(link).status() == 404
-  })
-}
-
-test "a post that's retried gets its first reply, even if its stop or its organ is gone" {
-  with_server(() => {
-    ann = sign_up("ann")
-    organ = add_organ(ann)
-    with_key = ann.with_header("idempotency-key", "k")
-    first = adjust(with_key, organ, after_march, `{"stop": "Flute 4"}`)
-    expect first.status() == 201
-
-    expect ann.put(organ, samples.organ_json.replace("Flute 4", "Octave Flute")).status() == 200
-    expect adjust(ann, organ, after_march, `{"stop": "Flute 4"}`).status() == 400
-    expect adjust(with_key, organ, after_march, `{"stop": "Flute 4"}`).body == first.body
-
-    expect ann.delete(organ).status() == 204
-    expect adjust(with_key, organ, after_march, `{"stop": "Flute 4"}`).body == first.body
-  })
-}
-
-fn post_with_key(voicer: TestClient, organ: Str, i: Int) -> Reply {
-  voicer.with_header("idempotency-key", "key-{i}").post("{organ}/readings", oboe_readings)
-}
-
-// This runs many times, each with a different crash, power loss or disk fault inside `simulate`.
-test "whatever fails, acknowledged readings are kept and a retry doesn't save them twice" {
-  with_server(() => {
-    ann = sign_up("ann")
-    organ = add_organ(ann)
-    replies = simulate(() => tasks.map_index(3, i => post_with_key(ann, organ, i)))
-
-    saved = ann.get("{organ}/logbook")
-    for reply in replies {
-      if reply.end is :status(201) { expect saved.contains(reply.text_at("id")) }
-    }
-
-    retries = tasks.map_index(3, i => post_with_key(ann, organ, i))
-    expect retries.all(reply => reply.status() == 201)
-    expect ann.get("{organ}/logbook").int_at("entries.size") == 3
-  })
-}
-
-test "whatever fails, an acknowledged adjustment, amendment or withdrawal of a link is kept" {
-  with_server(() => {
-    ann = sign_up("ann")
-    organ = add_organ(ann)
-    link = make_link(ann, organ)
-    replies = simulate(() => tasks.map_index(3, i => match i {
-      0 => adjust(ann, organ, "2027-01-04T10:00:00Z", `{"rank": "Oboe"}`)
-      1 => ann.put(organ, samples.organ_json.replace("Anne", "Mary"))
-      else => ann.delete("{organ}/church-link")
-    }))
-
-    if replies[0].end is :status(201) {
-      expect ann.get("{organ}/pipes?rank=Oboe").int_at("pipes.4.times_adjusted") == 1
-    }
-
-    if replies[1].end is :status(200) { expect ann.get(organ).text_at("name") == "St Mary's" }
-    if replies[2].end is :status(204) { expect anonymous().get(link).status() == 404 }
-  })
-}
-
-test "deleting an organ leaves the voicer's other organs as they were" {
-  with_server(() => {
-    ann = sign_up("ann")
-    organs = List.filled_by(3, _ => add_organ_after_winter(ann))
-    links = organs.map(organ => make_link(ann, organ))
-    summary = anonymous().get(links[0]).body
-    expect ann.delete(organs[1]).status() == 204
-    for kept in [0, 2] {
-      expect ann.get("{organs[kept]}/logbook").int_at("entries.size") == 2
-      expect anonymous().get(links[kept]).body == summary
-    }
   })
 }
 

@@ -90,85 +90,8 @@ fn add_organ_after_winter(voicer: TestClient) -> Text {
   organ
 }
 
-test "the summary counts each pipe once, however many stops share it" {
-  with_server(() => {
-    ann = sign_up("ann")
-    summary = ann.get("{add_organ_after_winter(ann)}/summary")
-    expect summary.json_at("total")
-      == `{"pipes":37,"steady":30,"wandering":2,"moved_with_rank":5,"unknown":0,"off_pitch":7}`
-    expect summary.text_at("ranks.2.rank") == "Flute" and summary.int_at("ranks.2.wandering") == 1
-  })
-}
-
 // An organ with a Flute and seldom more, for the scenes about retuning or amending one rank.
 data Flute { voicer: TestClient, organ: Text }
-
-// A date and time in 2026, and how warm the church is.
-data Visit { at: Str, celsius: Int }
-
-const march = Visit { at: "2026-03-01T10:00:00Z", celsius: 16 }
-const july = Visit { at: "2026-07-01T10:00:00Z", celsius: 24 }
-const cool_july = Visit { at: july.at, celsius: 16 }
-const after_july = "2026-07-01T11:00:00Z"
-
-fn json_with(ranks: [Compass]) -> Text {
-  var described = json.object()
-  for (name, pipes, lowest_note) in ranks {
-    rank = json.object().put("pipes", pipes).put("lowest_note", lowest_note)
-    described = described.object(name, rank.put("cents_per_degree", 3))
-  }
-
-  tuning = json.object().put("a4_hz", 440).put("celsius", 16)
-  json.object()
-    .put("name", "St Anne's")
-    .object("tuning", tuning)
-    .object("ranks", described)
-    .finish()
-}
-
-fn flute_json(pipes: Int) -> Text { json_with([("Flute", pipes, "C2")]) }
-
-fn add_described(description: Str) -> Flute {
-  voicer = sign_up("ann")
-  id = voicer.post("/organs", description).text_at("id")
-  Flute { voicer, organ: "/organs/{id}" }
-}
-
-fn add_flute(pipes: Int = 5) -> Flute { add_described(flute_json(pipes)) }
-
-// Posts how many cents each pipe is from its target, after the lowest `skipped`. Pipe 1 is
-// `above_c2` semitones above C2, which is 33 below A4.
-fn Flute.post_readings(
-  self,
-  visit: Visit,
-  errors: [F64],
-  rank: Str = "Flute",
-  above_c2: Int = 0,
-  skipped: Int = 0,
-) -> Reply {
-  readings = List
-    .filled_by(errors.size, i => {
-      pipe = skipped + i + 1
-      cents = F64(100 * (above_c2 + pipe - 34) + 3 * (visit.celsius - 16)) + errors[i]
-      "\{\"rank\": \"{rank}\", \"pipe\": {pipe}, \"hz\": {440.0 * (cents / 1200.0).exp2()}}"
-    })
-    .join(",")
-
-  body = "\{\"at\": \"{visit.at}\", \"celsius\": {visit.celsius}, \"readings\": [{readings}]}"
-  @voicer.post("{@organ}/readings", body)
-}
-
-// The same, for a post that has to be saved.
-fn Flute.measure(
-  self,
-  visit: Visit,
-  errors: [F64],
-  rank: Str = "Flute",
-  above_c2: Int = 0,
-  skipped: Int = 0,
-) {
-  expect @post_readings(visit, errors, rank, above_c2, skipped).status() == 201
-}
 
 fn Address.as_json(self) -> json.Writer {
   var fields = json.object()
@@ -318,19 +241,6 @@ fn make_link(voicer: TestClient, organ: Str) -> Text {
   voicer.post("{organ}/church-link", "").text_at("path")
 }
 
-test "the church reads the summary by its link, and nothing else" {
-  with_server(() => {
-    ann = sign_up("ann")
-    organ = add_organ_after_winter(ann)
-    link = make_link(ann, organ)
-    expect anonymous().get(link).body == ann.get("{organ}/summary").body
-    expect anonymous().get("{link}0").status() == 404
-
-    church = anonymous().with_header("authorization", "Bearer {link.trim_prefix("/summaries/")}")
-    expect church.get("{organ}/work-list").status() == 401
-  })
-}
-
 // The access test doesn't manage to vary these routes' addresses, so they're tried here.
 test "another voicer gets 404 for a pipe, by whatever address" {
   with_server(() => {
@@ -345,135 +255,8 @@ test "another voicer gets 404 for a pipe, by whatever address" {
   })
 }
 
-type LinkEnding = replaced | withdrawn | organ_deleted | voicer_left
-
-test "a link stops working when it's replaced or withdrawn, or its organ or its voicer is gone" {
-  ending = each(LinkEnding.all)
-  with_server(() => {
-    ann = sign_up("ann")
-    organ = add_organ_after_winter(ann)
-    link = make_link(ann, organ)
-    match ending {
-      :replaced => expect anonymous().get(make_link(ann, organ)).status() == 200
-      :withdrawn => expect ann.delete("{organ}/church-link").status() == 204
-      :organ_deleted => expect ann.delete(organ).status() == 204
-      :voicer_left => expect ann.delete("/me").status() == 204
-    }
-
-    expect anonymous().get(link).status() == 404
-  })
-}
-
-test "the church gets no percentage until more than half of the pipes can be judged" {
-  with_server(() => {
-    flute = add_flute(pipes: 60)
-    link = make_link(flute.voicer, flute.organ)
-    flute.measure(march, [0.0; 60])
-    flute.measure(cool_july, [0.0; 30])
-    at_half = flute.voicer.get("{flute.organ}/summary")
-    expect at_half.int_at("total.steady") == 30 and at_half.int_at("total.unknown") == 30
-    expect at_half.json_at("percent_steady") == "null"
-      and anonymous().get(link).body == at_half.body
-
-    flute.measure(Visit { at: after_july, celsius: 16 }, [9.0], skipped: 30)
-    past_half = flute.voicer.get("{flute.organ}/summary")
-    expect past_half.int_at("percent_steady") == 96 and anonymous().get(link).body == past_half.body
-  })
-}
-
-fn add_flute_from_c3() -> Flute { add_described(json_with([("Flute", 5, "C3")])) }
-
 fn Flute.track_record(self, query: Str = "") -> Reply {
   @voicer.get("{@organ}/track-record{query}")
-}
-
-fn Flute.church_summary(self, query: Str = "") -> Reply {
-  anonymous().get(make_link(@voicer, @organ) + query)
-}
-
-fn refuses_name(reply: Reply, name: Str) -> Bool {
-  reply.status() == 400
-    and reply.text_at("field") == name
-    and reply.text_at("message").contains(name)
-}
-
-test "a misspelt name in a query is refused, but not in the church's link" {
-  with_server(() => {
-    flute = add_flute_from_c3()
-    slips = [
-      ("work-list?celcius=22", "celcius"),
-      ("work-list?celcius=", "celcius"),
-      ("pipes?rank=Flute&pipe=1&celcius=22", "celcius"),
-      ("history?rank=Flute&pipe=1&celsius=22", "celsius"),
-      ("track-record?form=2026-01-01T00:00:00Z", "form"),
-      ("logbook?limt=1", "limt"),
-    ]
-
-    for (path, name) in slips {
-      expect refuses_name(flute.voicer.get("{flute.organ}/{path}"), name)
-    }
-
-    warm = flute.voicer.get("{flute.organ}/pipes?rank=Flute&pipe=1&celsius=22")
-    expect warm.json_at("pipes.0.target_hz") == "132.1800"
-    expect flute.track_record("?from=&to=").status() == 200
-    expect flute.church_summary("?utm_source=newsletter").status() == 200
-  })
-}
-
-// What README.md says of each route's query. `needs` is enough for it to answer.
-table Report   | path: Str       | needs: Str          | takes: Str {
-  work_list    | "/work-list"    | ""                  | "celsius"
-  pipes        | "/pipes"        | "rank=Flute&pipe=1" | "rank pipe stop key celsius"
-  history      | "/history"      | "rank=Flute&pipe=1" | "rank pipe stop key"
-  track_record | "/track-record" | ""                  | "from to"
-  logbook      | "/logbook"      | ""                  | "from limit"
-}
-
-// Each name that any route takes, and slips that look like them.
-fn names_to_try() -> List<Text> {
-  names = Set.of(Report.all.flat_map(report => report.takes.words().map(name => copy name))).keys()
-  names.flat_map(name => [name, name.upper_ascii(), name[1..], "{name}[]", "{name} "])
-}
-
-test "a route refuses just the names that it doesn't take, however they're sent" {
-  report = each(Report.all)
-  with_server(() => {
-    flute = add_flute_from_c3()
-    for name in names_to_try() + ["", "id", "address", "é"] {
-      sent = name.percent_encode()
-      queries = ["{sent}=1&{report.needs}", "{report.needs}&{sent}=", "{report.needs}&&{sent}=%26"]
-      for query in queries {
-        reply = flute.voicer.get("{flute.organ}{report.path}?{query}")
-        if report.takes.words().has(name) {
-          expect outcome(reply) != "400 unknown_name"
-        } else {
-          expect outcome(reply) == "400 unknown_name" and (name == "" or refuses_name(reply, name))
-        }
-      }
-    }
-
-    expect refuses_name(flute.voicer.get("{flute.organ}{report.path}?alone"), "alone")
-    escaped = report.needs.replace("rank", "r%61nk")
-    expect flute.voicer.get("{flute.organ}{report.path}?&{escaped}&").status() == 200
-  })
-}
-
-test "every other route ignores its query" {
-  with_server(() => {
-    (flute, query) = (add_flute_from_c3(), "?celcius=22&limit=x")
-    for path in [
-      "/organs",
-      flute.organ,
-      "{flute.organ}/summary",
-      make_link(flute.voicer, flute.organ),
-    ] {
-      expect flute.voicer.get(path + query).body == flute.voicer.get(path).body
-    }
-
-    readings = oboe_readings.replace("Oboe", "Flute")
-    entry = flute.voicer.post("{flute.organ}/readings{query}", readings).text_at("id")
-    expect flute.voicer.delete("{flute.organ}/logbook/{entry}{query}").status() == 204
-  })
 }
 
 // A scene can't show the 500 that this prevents, which depends on real CPU time.

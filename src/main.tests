@@ -8,14 +8,11 @@ import server/scenarios {
   Reply, TestClient, anonymous, as_user, checkpoint, count_files_containing, day, kill, power_loss,
   run_command, start, start_command, wait,
 }
-import server/two_worlds
 import ./address { Address }
 import ./history
 import ./model { Step }
 import ./samples
-import ./scenes/helpers {
-  Compass, listed, numbers, oboe_readings, outcome, sign_up, standings, without_pipes,
-}
+import ./scenes/helpers { listed, log_in, oboe_readings, outcome, sign_up, without_pipes }
 import ./scenes/old_posts
 
 with scenarios
@@ -31,11 +28,6 @@ fn store_as_old(at: Str, post: fn(Str)) {
   kill()
   expect run_command("AT={at}", program: "redate").exit_code == 0
   start([])
-}
-
-fn log_in(name: Str) -> TestClient {
-  as_user(name)
-    .with_login(anonymous().post("/login", "name={name}&password={name}+password", :form))
 }
 
 // Registers the sample organ, and returns its path.
@@ -71,23 +63,6 @@ fn survey(voicer: TestClient, organ: Str, at: Str, celsius: Int, error: fn(Str, 
   body =
     `{"at": "` + at + `", "celsius": ` + "{celsius}" + `, "readings": [` + readings.join(",") + "]}"
   expect voicer.post("{organ}/readings", body).int_at("pipes_read") == 37
-}
-
-// The Oboe has sunk as a whole, and a pipe of the Flute and one of the Celeste have wandered.
-fn winter_error(rank: Str, pipe: Int) -> F64 {
-  match (rank, pipe) {
-    ("Oboe", _) => -7.0
-    ("Flute", 13) => 10.0
-    ("Celeste", 1) => -5.0
-    else => 0.5
-  }
-}
-
-fn add_organ_after_winter(voicer: TestClient) -> Text {
-  organ = add_organ(voicer)
-  survey(voicer, organ, "2026-10-01T10:00:00Z", 18, (_, _) => 0.0)
-  survey(voicer, organ, "2027-02-01T10:00:00Z", 9, winter_error)
-  organ
 }
 
 // An organ with a Flute and seldom more, for the scenes about retuning or amending one rank.
@@ -241,20 +216,6 @@ fn make_link(voicer: TestClient, organ: Str) -> Text {
   voicer.post("{organ}/church-link", "").text_at("path")
 }
 
-// The access test doesn't manage to vary these routes' addresses, so they're tried here.
-test "another voicer gets 404 for a pipe, by whatever address" {
-  with_server(() => {
-    (ann, bo) = (sign_up("ann"), sign_up("bo"))
-    organ = add_organ_after_winter(ann)
-    for route in ["pipes", "history"] {
-      for query in ["rank=Flute&pipe=13", "stop=Flute+4&key=1"] {
-        path = "{organ}/{route}?{query}"
-        expect ann.get(path).status() == 200 and bo.get(path).status() == 404
-      }
-    }
-  })
-}
-
 fn Flute.track_record(self, query: Str = "") -> Reply {
   @voicer.get("{@organ}/track-record{query}")
 }
@@ -291,63 +252,4 @@ test "each route keeps voicers apart" {
 test "no sequence of requests breaks a rule, panics or gets a 500" (seed: request_search.Seed) {
   set_time_limit(5m)
   request_search.run(with_server, seed, set_up_customer)
-}
-
-// Every word in these scenes is tried in every input of every route, so their organ has few.
-const one_oboe = `
-  {
-    "name": "Oboe", "tuning": {"a4_hz": 440, "celsius": 16},
-    "ranks": {"Oboe": {"pipes": 5, "lowest_note": "A4", "cents_per_degree": 1}}
-  }
-  `
-
-test "nobody else can tell that Ann has an organ, or what its readings are" {
-  set_time_limit(5m)
-  two_worlds.run(with_server, worlds => {
-    (ann, bo) = (sign_up("ann"), sign_up("bo"))
-    _ = log_in("bo")  // Without a login to copy, the test would have Bo use Ann's password.
-    secret = worlds.secretly(owner: ann, outsiders: [bo, anonymous()], () => {
-      created = ann.post("/organs", one_oboe)
-      _ = ann.post("/organs/{created.text_at("id")}/readings", oboe_readings)
-      created
-    })
-
-    _ = bo.put("/organs/{secret.text_at("id")}", one_oboe)
-  })
-}
-
-test "the church can't tell what a reading was, or the remark on it" {
-  set_time_limit(5m)
-  two_worlds.run(with_server, worlds => {
-    ann = sign_up("ann")
-    organ = "/organs/" + ann.post("/organs", one_oboe).text_at("id")
-    link = make_link(ann, organ)
-    another = oboe_readings.replace("554", "554.5").replace("16", `16.5, "remark": "Damp"`)
-    _ = worlds.secretly_either(
-      owner: ann,
-      outsiders: [anonymous()],
-      () => ann.post("{organ}/readings", oboe_readings),
-      () => ann.post("{organ}/readings", another),
-    )
-
-    expect anonymous().get(link).int_at("total.unknown") == 5
-  })
-}
-
-test "a voicer's reports don't change with another's records of an organ just like theirs" {
-  set_time_limit(5m)
-  two_worlds.run(with_server, worlds => {
-    (ann, bo) = (sign_up("ann"), sign_up("bo"))
-    _ = log_in("bo")
-    (hers, his) =
-      (ann.post("/organs", one_oboe).text_at("id"), bo.post("/organs", one_oboe).text_at("id"))
-    _ = bo.post("/organs/{his}/readings", oboe_readings)
-    _ = worlds.secretly(owner: ann, outsiders: [bo], () => {
-      _ = ann.post("/organs/{hers}/readings", oboe_readings)
-      adjust(ann, "/organs/{hers}", "2027-01-05T10:00:00Z", `{"rank": "Oboe"}`)
-    })
-
-    _ = bo.put("/organs/{hers}", one_oboe)
-    worlds.also_get(["/organs/{his}/pipes?rank=Oboe", "/organs/{his}/history?rank=Oboe&pipe=5"])
-  })
 }

@@ -2,7 +2,7 @@
 import server/scenarios { anonymous }
 import ../main { with_server }
 import ../samples
-import ./helpers { add_organ, sign_up }
+import ./helpers { add_organ, flute, outcome, sign_up }
 import ./winter { register_after_winter }
 
 with scenarios
@@ -18,6 +18,18 @@ test "an organ can be listed, read, amended and deleted" {
     expect organ.delete().status() == 204
     expect organ.get().status() == 404 and organ.amend(samples.organ_json).status() == 404
     expect organ.voicer.get("/organs").int_at("organs.size") == 0
+  })
+}
+
+test "an organ as it's shown can be sent back, once its id is taken out" {
+  with_server(() => {
+    organ = add_organ(flute())
+    shown = organ.get()
+    refused = organ.amend(shown.body)
+    expect outcome(refused) == "400 unknown_name" and refused.text_at("field") == "id"
+
+    without_id = shown.body.replace("\"id\":{shown.json_at("id")},", "")
+    expect organ.amend(without_id).status() == 200 and organ.get().body == shown.body
   })
 }
 

@@ -1,9 +1,9 @@
 // Posting readings and adjustments to a logbook.
-import server/scenarios
+import server/scenarios { checkpoint }
 import ../main { with_server }
 import ../samples
 import ./calendar { moment, spring_2025 }
-import ./helpers { add_organ, oboe_readings }
+import ./helpers { add_organ, flute, flute_pipes, oboe_readings }
 
 with scenarios
 
@@ -74,5 +74,17 @@ test "an adjustment can be to pipes, keys, ranks or stops, and counts each pipe 
     after_a_repeat = `{"rank": "Oboe"}, {"rank": "Oboe"}, {"rank": "Tuba"}`
     expect organ.post_adjustment(spring_2025, after_a_repeat).text_at("field") == "pipes[2]"
     expect organ.amend(samples.organ_json.replace("Oboe", "Tuba")).status() == 409
+  })
+}
+
+test "a post's time can be up to five minutes ahead of the server's clock" {
+  with_server(() => {
+    organ = add_organ(flute())
+    now = Moment.from_ms(checkpoint().at)
+    expect organ.post_adjustment(now + 4m, flute_pipes(1, 1)).status() == 201
+
+    too_late = organ.post_adjustment(now + 6m, flute_pipes(1, 1))
+    expect too_late.status() == 400 and too_late.text_at("field") == "at"
+    expect organ.logbook_size() == 1
   })
 }

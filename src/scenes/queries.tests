@@ -81,3 +81,20 @@ test "every other route ignores its query" {
     expect organ.delete("/logbook/{entry}{query}").status() == 204
   })
 }
+
+test "a bad value is refused, but an unknown name is reported first" {
+  with_server(() => {
+    organ = add_organ(flute())
+    slips = [
+      ("/work-list?celsius=warm&celcius=22", "400 unknown_name", "celcius"),
+      ("/work-list?celsius=warm", "400 bad_request", "celsius"),
+      ("/logbook?limit=0", "400 bad_request", "limit"),
+      ("/logbook?limit=201", "400 bad_request", "limit"),
+    ]
+
+    for (route, expected, field) in slips {
+      reply = organ.get(route)
+      expect outcome(reply) == expected and reply.text_at("field") == field
+    }
+  })
+}

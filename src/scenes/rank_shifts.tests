@@ -1,4 +1,4 @@
-// A rank that shifts as a whole, and is then partly retuned.
+// A rank that shifts as a whole, and is then partly retuned or enlarged.
 import server/scenarios
 import ../main { with_server }
 import ./calendar { autumn_2025, spring_2025, spring_2026 }
@@ -109,5 +109,19 @@ test "a rank's sharp pipes and its flat ones have a job each" {
     organ.read(autumn_2025 + 2h, [0.0; 2])
     organ.read(spring_2026, [-8.0, -8.0, in_spring, in_spring, in_spring])
     expect organ.jobs().join("; ") == expected.join("; ") and organ.total("moved_with_rank") == 5
+  })
+}
+
+test "a rank's shift turns into wanderers once it's enlarged to twice the pipes that were read" {
+  with_server(() => {
+    organ = add_organ(flute())
+    organ.read(spring_2025, [0.0; 5])
+    organ.read(autumn_2025, [8.0; 5])
+    expect organ.amend(flute(pipes: 9)).status() == 200
+    expect organ.jobs() == ["rank_shift 8.00 [1, 2, 3, 4, 5]"] and organ.percent_steady() == "0"
+
+    expect organ.amend(flute(pipes: 10)).status() == 200
+    expect organ.jobs() == numbers(1, 5).map(pipe => "wanderer 8.00 [{pipe}]")
+    expect organ.percent_steady() == "null"
   })
 }

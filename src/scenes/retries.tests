@@ -4,7 +4,7 @@ import server/scenarios { Reply, anonymous, kill, start }
 import ../main { with_server }
 import ../samples
 import ./calendar { spring_2025 }
-import ./helpers { TestOrgan, add_organ, oboe_readings, sign_up }
+import ./helpers { TestOrgan, add_organ, flute, flute_pipes, oboe_readings, outcome, sign_up }
 
 with scenarios
 
@@ -77,5 +77,20 @@ test "whatever fails, an acknowledged adjustment, amendment or withdrawal of a l
 
     if replies[1].end is :status(200) { expect organ.get().text_at("name") == "St Mary's" }
     if replies[2].end is :status(204) { expect anonymous().get(link).status() == 404 }
+  })
+}
+
+test "a post that was refused for its time is tried afresh under the same key" {
+  with_server(() => {
+    organ = add_organ(flute())
+    readings = organ.post_readings(spring_2025, organ.readings([0.0; 5]))
+    (keyed, pipe) = (with_key(organ, "k"), flute_pipes(1, 1))
+    expect outcome(keyed.post_adjustment(spring_2025, pipe)) == "409 same_time"
+
+    expect organ.delete("/logbook/{readings.text_at("id")}").status() == 204
+    (saved, again) =
+      (keyed.post_adjustment(spring_2025, pipe), keyed.post_adjustment(spring_2025, pipe))
+    expect saved.status() == 201 and again.status() == 201 and again.body == saved.body
+    expect organ.logbook_size() == 1
   })
 }

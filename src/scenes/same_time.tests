@@ -102,3 +102,13 @@ test "however posts and a deletion overlap, no pipe is read and adjusted at the 
     expect organ.logbook_size() == outcomes.count(each => each == "201")
   })
 }
+
+test "a mistake in an address is reported, and not a clash that comes before it" {
+  with_server(() => {
+    organ = add_organ(flute())
+    organ.read(spring_2025, [0.0; 5])
+    reply = organ.post_adjustment(spring_2025, `{"rank": "Flute", "pipe": 1}, {"rank": "Tuba"}`)
+    expect outcome(reply) == "400 unknown_rank" and reply.text_at("field") == "pipes[1]"
+    expect organ.logbook_size() == 1
+  })
+}

@@ -1,8 +1,8 @@
 // The summary of stability, and the church's link to it.
 import server/scenarios { anonymous }
 import ../main { with_server }
-import ./calendar { autumn_2025, spring_2025 }
-import ./helpers { add_organ, flute, sign_up }
+import ./calendar { autumn_2025, moment, spring_2025 }
+import ./helpers { add_organ, flute, sign_up, standings }
 import ./winter { register_after_winter }
 
 with scenarios
@@ -30,6 +30,24 @@ test "the church gets no percentage until more than half of the pipes can be jud
     organ.read(autumn_2025 + 1h, [9.0], first_pipe: 31)
     past_half = organ.get("/summary")
     expect past_half.int_at("percent_steady") == 96 and anonymous().get(link).body == past_half.body
+  })
+}
+
+test "a verdict doesn't expire, and an adjusted pipe's readings leave `last_measured`" {
+  with_server(() => {
+    organ = add_organ(flute())
+    for at in ["2014-03-01T10:00:00Z", "2014-09-01T10:00:00Z"] { organ.read(moment(at), [0.0; 5]) }
+    organ.read(spring_2025, [0.0])
+    before = organ.get("/summary")
+    expect before.int_at("total.steady") == 5 and before.int_at("percent_steady") == 100
+    expect before.text_at("last_measured") == "2025-03-01T10:00:00.000Z"
+    expect before.json_at("track_record.total") == standings(held: 1, untried: 4)
+
+    organ.adjust(spring_2025 + 1h, 1, 1)
+    after = organ.get("/summary")
+    expect after.int_at("total.steady") == 4 and after.int_at("percent_steady") == 100
+    expect after.text_at("last_measured") == "2014-09-01T10:00:00.000Z"
+    expect after.json_at("track_record.total") == standings(held: 1, untried: 4)
   })
 }
 

@@ -72,6 +72,16 @@ test "the work list ranks wanderers and shifted ranks, until they're adjusted" {
   })
 }
 
+test "jobs and lapses are ranked before they're rounded" {
+  with_server(() => {
+    organ = add_organ(flute())
+    organ.read(spring_2025, [0.0; 5])
+    organ.read(autumn_2025, [8.001, -8.004, 0.0, 0.0, 0.0])
+    expect organ.jobs() == ["wanderer -8.00 [2]", "wanderer 8.00 [1]"]
+    expect listed(organ.track_record()) == ["2 lapsed 1 0 -8.00", "1 lapsed 1 0 8.00"]
+  })
+}
+
 test "one reading since an adjustment gives no verdict, however far out it is" {
   with_server(() => {
     organ = add_organ(flute(pipes: 1))

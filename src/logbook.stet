@@ -5,13 +5,14 @@ import json { Json }
 import server/http { Created, Later, Reply, Request, Response, SignedIn }
 import server/private_rows { Private }
 import server/verbs { Verbs }
-import ./access { Viewer }
+import ./access
 import ./address { Address, Mistake, Pipe, SentAddress }
 import ./entry { Entry, Measurement, Remark }
 import ./organ { Organ }
 import ./pitch { Celsius, Hertz }
 import ./query
-import ./state { database, State }
+import ./search { Scope, Search }
+import ./state { database }
 
 pub fn add_routes(edit router: http.Router<Text>) {
   router.read("GET /organs/:id/logbook", list)
@@ -47,27 +48,6 @@ fn entry_reply(id: Str, entry: Entry) -> EntryReply {
 // How far a voicer's clock may be ahead of the server's.
 const clock_allowance = 5m
 
-// How far a new entry has been put to the logbook, with no clash.
-data Checked { last_entry: Text = "" }
-
-// Goes on through the entries of the other kind that have the new one's time, and stops at one that
-// has any of its pipes. Returns that pipe.
-fn Checked.go_on(edit self, state: State, viewer: Viewer, id: Str, new: Entry) -> Pipe? {
-  moment = (viewer.voicer(), id, new.at)
-  others = if new.readings.is_empty() {
-    state.logbook.all_with_key(it => it.read_at, moment)
-  } else {
-    state.logbook.all_with_key(it => it.adjusted_at, moment)
-  }
-
-  for row in others.after(viewer.entry_key(id, @last_entry)) {
-    if new.clash(viewer.open(row.value())) is some(pipe) { return pipe }
-    @last_entry = row.key().2
-  }
-
-  none
-}
-
 data Refusal is Json { error: Text, message: Text }
 
 // An Error's message is logged, so it can't have a rank's name in it.
@@ -77,7 +57,7 @@ fn same_time(pipe: Pipe) -> Response {
   http.json(409, json.encode(Refusal { error: "same_time", message }))
 }
 
-type Draft = made(Entry, from: Organ, checked: Checked) | refused(error.Error)
+type Draft = made(Entry, from: Organ, for_clash: Search) | refused(error.Error)
 
 // Saves the entry that `make` builds from the organ. That can take a while, as can putting it to
 // the logbook, so both are done before the change. A refusal waits for the change, so that a retry
@@ -92,17 +72,22 @@ fn add_entry(
     viewer = access.viewer_for(caller)
     organ = access.organ(state, viewer, id)
     entry = make(organ)
-    var checked = Checked {}
-    _ = checked.go_on(state, viewer, id, entry)
-    Draft.made(entry, from: organ, checked: checked)
+    others: Scope = if entry.readings.is_empty() {
+      :readings_at(entry.at)
+    } else {
+      :adjustments_at(entry.at)
+    }
+
+    for_clash = search.begin(state, viewer, id, others, other => entry.clash(other))
+    Draft.made(entry, from: organ, for_clash: for_clash)
   }) catch problem {
     Draft.refused(problem)
   }
 
   database.write(request, caller, (state, tx) => {
     viewer = access.writer_for(tx)
-    (entry, made_from, so_far) = match draft {
-      :made(made, from, checked) => (made, from, checked)
+    (entry, made_from, for_clash) = match draft {
+      :made(made, from, begun) => (made, from, begun)
       :refused(problem) => fail problem
     }
 
@@ -120,9 +105,9 @@ fn add_entry(
       fail error.with_field(error.bad_request("can't be in the future"), "at")
     }
 
-    // Entries are never edited, and one that was posted since the draft has a later id.
-    var rest = copy so_far
-    if rest.go_on(state, viewer, id, entry) is some(pipe) { return same_time(pipe) }
+    if for_clash.finish(state, viewer, other => entry.clash(other)) is some(pipe) {
+      return same_time(pipe)
+    }
 
     entry_id = tx.new_id()
     reply = entry_reply(entry_id, entry)

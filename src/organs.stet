@@ -5,9 +5,11 @@ import json { Json }
 import server/http { Created, Reply, Request, Response, SignedIn }
 import server/private_rows { Private }
 import server/verbs { Verbs }
-import ./access { Viewer }
+import ./access
+import ./entry { Entry }
 import ./organ { Name, Organ }
-import ./state { database, State }
+import ./search
+import ./state { database }
 
 pub fn add_routes(edit router: http.Router<Text>) {
   router.read("GET /organs", list)
@@ -61,51 +63,49 @@ fn show(caller: SignedIn<Text>, request: Request, id: Str) -> OrganReply {
   })
 }
 
-// How far an amendment has been put to the logbook, and the ranks that those entries are about.
-data Checked { last_entry: Text = "", ranks: Set<Name> = Set() }
-
-// Goes on through the logbook, and returns false if it stops at an entry that doesn't fit.
-fn Checked.go_on(edit self, state: State, viewer: Viewer, id: Str, amended: Organ) -> Bool {
-  for row in state.logbook.all().under(viewer.key(id)).after(viewer.entry_key(id, @last_entry)) {
-    entry = viewer.open(row.value())
-    if not entry.fits(amended) { return false }
-    @ranks.extend(entry.ranks())
-    @last_entry = row.key().2
+// An entry stands in an amendment's way if it's about a pipe that would be removed. Otherwise its
+// ranks are added to `in_use`.
+fn objection(entry: Entry, amended: Organ, edit in_use: Set<Name>) -> error.Error? {
+  if not entry.fits(amended) {
+    return error.conflict("a pipe that's in the logbook can't be removed", code: "pipe_in_use")
   }
 
-  true
+  in_use.extend(entry.ranks())
+  none
 }
 
-fn check_amendment(state: State, viewer: Viewer, id: Str, amended: Organ, take checked: Checked) {
-  stored = access.organ(state, viewer, id)
-  if not checked.go_on(state, viewer, id, amended) {
-    fail error.conflict("a pipe that's in the logbook can't be removed", code: "pipe_in_use")
-  }
+fn check_notes(stored: Organ, amended: Organ, in_use: Set<Name>) {
+  name = stored.renumbered_rank(amended, in_use.keys()) else return
+  problem = error.conflict(
+    "can't change both its size and its lowest note, so enter the new pipes as a rank of their own",
+    code: "notes_moved",
+  )
 
-  if stored.renumbered_rank(amended, checked.ranks.keys()) is some(name) {
-    problem = error.conflict(
-      "can't change both its size and its lowest note, so enter the new pipes as a rank of their own",
-      code: "notes_moved",
-    )
-
-    fail error.with_field(problem, "ranks.{name}")
-  }
+  fail error.with_field(problem, "ranks.{name}")
 }
 
 fn amend(caller: SignedIn<Text>, request: Request, id: Str, organ: Organ) -> Response {
   check_stops(organ)
 
-  // A logbook can be long, so it's gone through before the change, which only looks at the rest.
-  // Entries are never edited, and one that's posted meanwhile has a later id.
-  checked = database.read(request, state => {
-    var so_far = Checked {}
-    _ = so_far.go_on(state, access.viewer_for(caller), id, organ)
-    so_far
+  (begun, ranks_so_far) = database.read(request, state => {
+    viewer = access.viewer_for(caller)
+    var in_use = Set<Name>()
+    so_far = search.begin(state, viewer, id, :every_entry, entry => {
+      objection(entry, organ, edit in_use)
+    })
+
+    (so_far, in_use)
   })
 
   database.write(request, caller, (state, tx) => {
     viewer = access.writer_for(tx)
-    check_amendment(state, viewer, id, organ, checked)
+    stored = access.organ(state, viewer, id)
+    var in_use = copy ranks_so_far
+    if begun.finish(state, viewer, entry => objection(entry, organ, edit in_use)) is some(problem) {
+      fail problem
+    }
+
+    check_notes(stored, organ, in_use)
     state.organs.put(viewer.key(id), Private(tx.user_id, organ))
     http.json_of(200, OrganReply { id, organ: Flat(organ) })
   })

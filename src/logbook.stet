@@ -7,11 +7,11 @@ import server/private_rows { Private }
 import server/verbs { Verbs }
 import ./access
 import ./address { Address, Mistake, Pipe, SentAddress }
+import ./draft { Draft }
 import ./entry { Entry, Measurement, Remark }
 import ./organ { Organ }
 import ./pitch { Celsius, Hertz }
 import ./query
-import ./search { Scope, Search }
 import ./state { database }
 
 pub fn add_routes(edit router: http.Router<Text>) {
@@ -45,74 +45,38 @@ fn entry_reply(id: Str, entry: Entry) -> EntryReply {
   }
 }
 
-// How far a voicer's clock may be ahead of the server's.
-const clock_allowance = 5m
+type Attempt = drafted(Draft) | failed(error.Error)
 
-data Refusal is Json { error: Text, message: Text }
-
-// An Error's message is logged, so it can't have a rank's name in it.
-fn same_time(pipe: Pipe) -> Response {
-  message = "{pipe.rank} pipe {pipe.number} can't be read and adjusted at the same moment, "
-    + "so give an earlier or later time"
-  http.json(409, json.encode(Refusal { error: "same_time", message }))
-}
-
-type Draft = made(Entry, from: Organ, for_clash: Search) | refused(error.Error)
-
-// Saves the entry that `make` builds from the organ. That can take a while, as can putting it to
-// the logbook, so both are done before the change. A refusal waits for the change, so that a retry
-// of a saved post still gets its first reply.
+// Saves the entry that `make` builds from the organ, unless its draft is refused.
 fn add_entry(
   caller: SignedIn<Text>,
   request: Request,
   id: Str,
   make: pure fn(Organ) -> Entry fails error.Error,
 ) -> Response {
-  draft = database.read(request, state => {
+  // A failure waits for the change, so that a retry of a saved post still gets its first reply.
+  attempt = database.read(request, state => {
     viewer = access.viewer_for(caller)
     organ = access.organ(state, viewer, id)
     entry = make(organ)
-    others: Scope = if entry.readings.is_empty() {
-      :readings_at(entry.at)
-    } else {
-      :adjustments_at(entry.at)
-    }
-
-    for_clash = search.begin(state, viewer, id, others, other => entry.clash(other))
-    Draft.made(entry, from: organ, for_clash: for_clash)
+    Attempt.drafted(Draft(state, viewer, id, organ, entry))
   }) catch problem {
-    Draft.refused(problem)
+    Attempt.failed(problem)
   }
 
   database.write(request, caller, (state, tx) => {
+    draft = match attempt {
+      :drafted(made) => made
+      :failed(problem) => fail problem
+    }
+
     viewer = access.writer_for(tx)
-    (entry, made_from, for_clash) = match draft {
-      :made(made, from, begun) => (made, from, begun)
-      :refused(problem) => fail problem
-    }
-
     organ = access.organ(state, viewer, id)
-    if not entry.fits(organ) {
-      fail error.bad_request("names a pipe that has just been removed", code: "no_pipe")
-    }
-
-    if made_from.renumbered_rank(organ, entry.ranks()) is not none {
-      fail error.conflict("names a rank whose notes have just been moved", code: "notes_moved")
-    }
-
-    // An entry with a mistyped year would stay the latest, and hide all the real ones.
-    if entry.at > tx.now + clock_allowance {
-      fail error.with_field(error.bad_request("can't be in the future"), "at")
-    }
-
-    if for_clash.finish(state, viewer, other => entry.clash(other)) is some(pipe) {
-      return same_time(pipe)
-    }
+    if draft.refusal(state, viewer, organ, tx.now) is some(refusal) { return refusal.reject() }
 
     entry_id = tx.new_id()
-    reply = entry_reply(entry_id, entry)
-    state.logbook.insert(viewer.entry_key(id, entry_id), Private(tx.user_id, entry))
-    Created(reply).respond()
+    state.logbook.insert(viewer.entry_key(id, entry_id), Private(tx.user_id, draft.entry))
+    Created(entry_reply(entry_id, draft.entry)).respond()
   })
 }
 

@@ -17,7 +17,8 @@
 // - A reading or an adjustment misses its pipe, or reaches another. The claims in address.stet,
 //   logbook.stet and history.stet follow it from the post to the finding.
 // - A post gives a pipe a reading and an adjustment at one moment. `logbook.add_entry` saves every
-//   post, and looks for that in the same change, by `Entry.clash`, which is proved to find it.
+//   post, and in the same change `Draft.refusal` looks for that by `Entry.clash`, which is proved
+//   to find it.
 // - A client's stray null adjusts a whole rank, or every rank of a mixture. The claims on
 //   `NewAdjustment.entry` rule those out.
 // - Resizing a rank leaves its readings with other notes. `Organ.renumbered_rank` is proved to find

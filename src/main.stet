@@ -15,7 +15,7 @@
 //   `findings.repairs_change_no_finding`, `drift.repairs_keep_the_observations` and
 //   `track_record.a_repair_hides_nothing_later` rule those out.
 // - A reading or an adjustment misses its pipe, or reaches another. The claims in address.stet,
-//   logbook.stet and history.stet follow it from the post to the finding.
+//   posts.stet and history.stet follow it from the post to the finding.
 // - A post gives a pipe a reading and an adjustment at one moment. `logbook.add_entry` saves every
 //   post, and in the same change `Draft.refusal` looks for that by `Entry.clash`, which is proved
 //   to find it.

@@ -17,28 +17,6 @@ pub data Address {
 
 pub Address is http.Query
 
-// An address as an adjustment sends it, where a null isn't always the same as a field that's left
-// out.
-pub data SentAddress {
-  rank: Name?? = none,
-  pipe: PipeNumber?? = none,
-  stop: Name? = none,
-  key: KeyNumber?? = none,
-}
-
-pub fn SentAddress.without_nulls(self) -> Address {
-  Address { rank: @rank else none, pipe: @pipe else none, stop: @stop, key: @key else none }
-}
-
-// The field that would pick one pipe or key, if it's null.
-pub fn SentAddress.null_number(self) -> Str? {
-  match (@stop, @pipe, @key) {
-    (none, some(none), _) => "pipe"
-    (some(_), _, some(none)) => "key"
-    else => none
-  }
-}
-
 pub table Mistake | reason: Literal {
   incomplete      | "needs a rank, or a stop"
   mixed_up        | "takes a pipe with a rank, or a key with a stop"

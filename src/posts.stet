@@ -1,10 +1,11 @@
 // What a voicer posts as readings or as an adjustment, and the entry that each makes.
 import format { Flat }
 import json { Json }
-import ./address { Address, Mistake, Pipe, SentAddress }
+import ./address { Address, Mistake, Pipe }
 import ./entry { Entry, Measurement, Remark }
 import ./organ { Organ }
 import ./pitch { Celsius, Hertz }
+import ./sent_address { SentAddress }
 
 // A reading has its own `celsius` if its pipe wasn't as warm as the rest, as in a swell box.
 pub data NewReading { address: Flat<Address>, hz: Hertz, celsius: Celsius? = none }
@@ -64,12 +65,45 @@ pub data NewAdjustment is Json {
   pipes: SomeAddresses,
 }
 
+// Where an address leads.
+type Reach = one_rank | several_ranks | nowhere(Mistake)
+
+spec fn Reach.is_of(self, given: Address, organ: Organ) -> Bool {
+  match self {
+    :one_rank => not given.leads_to_several_ranks(organ)
+    :several_ranks => given.leads_to_several_ranks(organ)
+    :nowhere(_) => address.pipes_at(organ, given) fails _
+  }
+}
+
+// Adds the pipes at this address to those that the entry adjusts.
+fn adjust_pipes_at(edit entry: Entry, organ: Organ, given: Address) -> Reach {
+  claim result.is_of(given, organ)
+  claim identical(entry, Entry { ..old entry, adjusted: entry.adjusted })
+  claim if result is not :nowhere(_) {
+    every pipe: Pipe {
+      entry.adjusts(pipe) == ((old entry).adjusts(pipe) or given.leads_to(organ, pipe))
+    }
+  }
+
+  pipes = address.pipes_at(organ, given) catch mistake { return :nowhere(mistake) }
+  for done, pipe in pipes {
+    invariant every other: Pipe {
+      entry.adjusts(other) == ((old entry).adjusts(other) or pipes[..done].has(other))
+    }
+
+    entry.add_adjusted(pipe)
+  }
+
+  if pipes.any(pipe => pipe.rank != pipes[0].rank) { :several_ranks } else { :one_rank }
+}
+
 pub fn NewAdjustment.entry(self, organ: Organ) -> Entry {
   claim if fails {
     any sent in @pipes {
-      sent.null_number() is not none
+      sent.has_null_number()
+        or sent.has_null_for_ranks(organ)
         or address.pipes_at(organ, sent.without_nulls()) fails _
-        or (sent.rank is some(none) and sent.without_nulls().leads_to_several_ranks(organ))
     }
   }
 
@@ -85,9 +119,7 @@ pub fn NewAdjustment.entry(self, organ: Organ) -> Entry {
 
   // Nor does it stand for several ranks.
   claim if succeeds {
-    every sent in @pipes {
-      not (sent.rank is some(none) and sent.without_nulls().leads_to_several_ranks(organ))
-    }
+    every sent in @pipes { not sent.has_null_for_ranks(organ) }
   }
 
   claim if succeeds {
@@ -104,7 +136,7 @@ pub fn NewAdjustment.entry(self, organ: Organ) -> Entry {
   claim before address.pipes_at(_, given) { address.pipes_at(_, given) never called }
 
   var entry = Entry { at: @at, remark: @remark, is_repair: @repair }
-  var seen = Set<Address>(), of_several_ranks = Set<Address>()
+  var reaches = Map<Address, Reach>()
   for index, sent in @pipes {
     invariant every pipe: Pipe {
       entry.adjusts(pipe)
@@ -112,35 +144,21 @@ pub fn NewAdjustment.entry(self, organ: Organ) -> Entry {
     }
 
     invariant every each: Address {
-      seen.has(each) == any earlier in @pipes[..index] { earlier.without_nulls() == each }
+      reaches.has(each) == any earlier in @pipes[..index] { earlier.without_nulls() == each }
     }
 
-    invariant every each: Address { seen.has(each) or address.pipes_at(_, each) never called }
+    invariant every each: Address { reaches.has(each) or address.pipes_at(_, each) never called }
     invariant every each: Address {
-      of_several_ranks.has(each) == (seen.has(each) and each.leads_to_several_ranks(organ))
-    }
-
-    if sent.null_number() is some(field) {
-      fail Mistake.null_number.error("pipes[{index}].{field}")
+      if reaches.get(each) is some(known) { known is not :nowhere(_) and known.is_of(each, organ) }
     }
 
     given = sent.without_nulls()
-    if seen.add(given) {
-      pipes = address.pipes_at(organ, given) catch mistake { fail mistake.error("pipes[{index}]") }
-      if pipes.any(pipe => pipe.rank != pipes[0].rank) { of_several_ranks.add(given) }
-      spec before = entry
-      for done, pipe in pipes {
-        invariant every other: Pipe {
-          entry.adjusts(other) == (before.adjusts(other) or pipes[..done].has(other))
-        }
-
-        entry.add_adjusted(pipe)
-      }
+    reach = reaches.get_or_insert_by(given, () => adjust_pipes_at(edit entry, organ, given))
+    if sent.stray_null(leads_to_several_ranks: reach is :several_ranks) is some(stray) {
+      fail stray.error("pipes[{index}]")
     }
 
-    if sent.rank is some(none) and of_several_ranks.has(given) {
-      fail Mistake.null_rank.error("pipes[{index}].rank")
-    }
+    if reach is :nowhere(mistake) { fail mistake.error("pipes[{index}]") }
   }
 
   entry

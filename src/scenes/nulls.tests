@@ -172,3 +172,21 @@ test "whatever a stop sounds, its rank can be null just when that leads to one r
     }
   })
 }
+
+test "the first address with a fault is reported, and its null number before its other faults" {
+  with_server(() => {
+    organ = add_mixtures()
+    slips = [
+      (`{"rank": "Tuba", "pipe": null}`, "400 null_number", "pipes[0].pipe"),
+      (`{"stop": "Mix", "key": null, "rank": null}`, "400 null_number", "pipes[0].key"),
+      (`{"stop": "Tuba", "rank": null}`, "400 unknown_stop", "pipes[0]"),
+      (`{"rank": "Tuba"}, {"rank": "Flute", "pipe": null}`, "400 unknown_rank", "pipes[0]"),
+      (`{"stop": "Mix", "rank": null}, {"rank": "Tuba"}`, "400 null_rank", "pipes[0].rank"),
+    ]
+
+    for (pipes, expected, field) in slips {
+      reply = organ.post_adjustment(spring_2025, pipes)
+      expect outcome(reply) == expected and reply.text_at("field") == field
+    }
+  })
+}

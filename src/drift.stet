@@ -4,6 +4,9 @@ part movement, observations
 import ./organ { Name, Target }
 import ./pitch { Celsius, Cents, Pitch }
 
+// How long a pipe has to hold still, for that to show that it holds its tune.
+pub const holding_time = 24h
+
 pub data Reading { at: Moment, pitch: Pitch, celsius: Celsius }
 
 // All that's known of one pipe. The lists are in the order of posting, which may not be that of

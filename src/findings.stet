@@ -1,14 +1,11 @@
 // Telling the pipes that wander by themselves from those that have moved with their whole rank.
 part findings_proofs
 
-import ./drift { Drift, History, Point, Run, Track }
+import ./drift { Drift, History, Point, Run, Track, holding_time }
 import ./organ { Name }
 import ./pitch { Cents }
 
-// How long a pipe has to hold still, for that to show that it holds its tune.
-pub const holding_time = 24h
-
-// A pipe is `unknown` until it has drifted, or held still for that long, since it was last
+// A pipe is `unknown` until it has drifted, or held still for `holding_time`, since it was last
 // adjusted.
 pub type Verdict = unknown | steady | moved_with_rank | wandering
 

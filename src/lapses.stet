@@ -14,7 +14,10 @@ pub data Lapse { kind: LapseKind, from: Moment, at: Moment, cents: Cents }
 pub spec fn baseline_after(pipe: [Observation], position: Int, tolerance: Int) -> Int {
   claim if position >= 0 { 0 <= result <= position }
 
-  if not (0 < position < pipe.size) or pipe[position].role is not :trial { return position }
+  if not (0 < position < pipe.size) or pipe[position].compared_with is not :baseline {
+    return position
+  }
+
   baseline = baseline_after(pipe, position - 1, tolerance)
   has_slipped = (pipe[position].off.units - pipe[baseline].off.units).abs() > tolerance
   if has_slipped { position } else { baseline }
@@ -22,10 +25,10 @@ pub spec fn baseline_after(pipe: [Observation], position: Int, tolerance: Int) -
 
 pub spec fn shows_lapse(pipe: [Observation], position: Int, tolerance: Int) -> Bool {
   reading = pipe.get(position) else return false
-  match reading.role {
-    :baseline => false
-    :trial => position > 0 and baseline_after(pipe, position, tolerance) == position
-    :both => reading.off.units.abs() > tolerance
+  match reading.compared_with {
+    :nothing => false
+    :baseline => position > 0 and baseline_after(pipe, position, tolerance) == position
+    :target => reading.off.units.abs() > tolerance
   }
 }
 
@@ -33,11 +36,11 @@ pub spec fn shows_lapse(pipe: [Observation], position: Int, tolerance: Int) -> B
 pub spec fn Lapse.is_shown_by(self, pipe: [Observation], position: Int, tolerance: Int) -> Bool {
   reading = pipe.get(position) else return false
   @at == reading.at and @cents.units.abs() > tolerance and match @kind {
-    :slip => reading.role is :trial
+    :slip => reading.compared_with is :baseline
       and pipe.get(baseline_after(pipe, position - 1, tolerance)) is some(baseline)
       and @from == baseline.at
       and @cents.units == reading.off.units - baseline.off.units
-    :found_off => reading.role is :both and @from == reading.at and @cents == reading.off
+    :found_off => reading.compared_with is :target and @from == reading.at and @cents == reading.off
   }
 }
 
@@ -77,11 +80,11 @@ pub fn find(pipe: [Observation], tolerance: Cents) -> List<Lapse> {
       any i in 0..position { lapse.at == pipe[i].at }
     }
 
-    if reading.role is :trial {
+    if reading.compared_with is :baseline {
       cents = reading.off - pipe[baseline].off
       if cents.abs() <= tolerance { continue }
       lapses.push(Lapse { kind: :slip, from: pipe[baseline].at, at: reading.at, cents })
-    } else if reading.role is :both and reading.off.abs() > tolerance {
+    } else if reading.compared_with is :target and reading.off.abs() > tolerance {
       lapses.push(Lapse { kind: :found_off, from: reading.at, at: reading.at, cents: reading.off })
     }
 

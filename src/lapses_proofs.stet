@@ -111,14 +111,14 @@ proof fn drift_has_a_slip(
     spec last = history.moments().find(moved.to) else 0
     if first > 0 { was_read(history, pipe[first - 1].at) }
 
-    // The drift is from a baseline, and every reading after that is a trial.
-    prove pipe[first].role is not :trial
-    prove every i in first + 1..=last { pipe[i].role is :trial }
+    // The drift starts at a baseline, and every later reading is compared with a baseline.
+    prove pipe[first].compared_with is not :baseline
+    prove every i in first + 1..=last { pipe[i].compared_with is :baseline }
     slips_or_holds(pipe, found, tolerance.units, first, last)
   }
 }
 
-// Through a run of trials, there's a slip from the first baseline, or it's still the baseline.
+// Until the next adjustment, there's a slip from the first baseline, or it's still the baseline.
 proof fn slips_or_holds(
   pipe: [Observation],
   found: [Lapse],
@@ -127,8 +127,8 @@ proof fn slips_or_holds(
   last: Int,
 ) {
   require tolerance >= 0, are_lapses_of(found, pipe, tolerance)
-  require 0 <= first <= last < pipe.size, pipe[first].role is not :trial
-  require every i in first + 1..=last { pipe[i].role is :trial }
+  require 0 <= first <= last < pipe.size, pipe[first].compared_with is not :baseline
+  require every i in first + 1..=last { pipe[i].compared_with is :baseline }
   claim (any lapse in found { lapse.kind is :slip and lapse.from == pipe[first].at })
     or (baseline_after(pipe, last, tolerance) == first
       and (pipe[last].off.units - pipe[first].off.units).abs() <= tolerance)

@@ -1,27 +1,49 @@
 // A pipe's readings as its track record takes them.
 part of drift
 
-// What a reading is for. The first after an adjustment is `both`, unless it's only the check on it.
-// A `trial` may show a slip at any time, but `track_record.was_tried` says if it can show a hold.
-pub type Role = baseline | trial | both
+// What a reading is compared with, to see whether it shows a lapse. That's nothing for a pipe's
+// first reading, and for the check on an adjustment. It's the target for any other first reading
+// after an adjustment, and the baseline for all the rest.
+pub type Reference = nothing | target | baseline
 
-// A reading that counts, with its point's `off` and its mark's `moved`.
-pub data Observation { at: Moment, off: Cents, moved: Cents, role: Role }
+// A reading that counts, with its point's `off` and its mark's `moved`. It's a trial, in
+// README.md's words, if it shows a lapse or `can_show_hold`.
+pub data Observation {
+  at: Moment,
+  off: Cents,
+  moved: Cents,
+  compared_with: Reference,
+  can_show_hold: Bool,  // Whether the pipe had been left long enough for no lapse to mean that.
+}
 
 // Pipe 1 is first in both lists.
 pub data ObservedRank { name: Name, pipes: List<List<Observation>>, repairs: List<List<Moment>> }
 
-// The role of the reading at `at`, which follows one at `previous`, as README.md describes it.
-pub spec fn History.role_of(self, previous: Moment?, at: Moment) -> Role {
+// The reference for the reading at `at`, which follows one at `previous`, as README.md describes
+// it.
+pub spec fn History.reference_for(self, previous: Moment?, at: Moment) -> Reference {
   follows_adjustment = any adjusted in @adjustments {
     adjusted < at and if previous is some(before) { before <= adjusted }
   }
 
   if not follows_adjustment {
-    return if previous is none { :baseline } else { :trial }
+    return if previous is none { :nothing } else { :baseline }
   }
 
-  if any adjusted in @adjustments { 0s < at - adjusted < 24h } { :baseline } else { :both }
+  if any adjusted in @adjustments { 0s < at - adjusted < 24h } { :nothing } else { :target }
+}
+
+// Whether the reading at this position is a trial even if it shows no lapse. One that's compared
+// with its baseline has to be 24 hours after the pipe's first, or its first since an adjustment.
+pub spec fn is_trial_anyway(pipe: [Observation], position: Int) -> Bool {
+  reading = pipe.get(position) else return false
+  match reading.compared_with {
+    :nothing => false
+    :target => true
+    :baseline => every i in 0..position {
+      pipe[i].compared_with is :baseline or reading.at - pipe[i].at >= 24h
+    }
+  }
 }
 
 // Whether there's an observation for each of the pipe's moments, and it's true of that moment.
@@ -31,7 +53,8 @@ pub spec fn History.has_observations(self, pipe: [Observation]) -> Bool {
     pipe[i].at == moments[i]
       and pipe[i].off.units == @sharpness_at(moments[i])
       and pipe[i].moved.units == @moved_by(i)
-      and pipe[i].role == @role_of(moments.get(i - 1), moments[i])
+      and pipe[i].compared_with == @reference_for(moments.get(i - 1), moments[i])
+      and pipe[i].can_show_hold == is_trial_anyway(pipe, i)
   }
 }
 
@@ -39,20 +62,20 @@ pub spec fn History.has_observations(self, pipe: [Observation]) -> Bool {
 const check_time = 24h
 
 // The adjustments are in order, and `previous` is the time of the pipe's reading before this one.
-fn role(adjustments: [Moment], previous: Moment?, at: Moment) -> Role {
+fn reference(adjustments: [Moment], previous: Moment?, at: Moment) -> Reference {
   claim every history: History {
     if adjustments.is_sorted()
         and every each: Moment { adjustments.has(each) == history.adjustments.has(each) } {
-      result == history.role_of(previous, at)
+      result == history.reference_for(previous, at)
     }
   }
 
   adjusted = adjustments.get(adjustments.partition_point(each => each < at) - 1)
   if adjusted is some(latest) and not (previous is some(before) and latest < before) {
-    return if at - latest < check_time { :baseline } else { :both }
+    return if at - latest < check_time { :nothing } else { :target }
   }
 
-  if previous is none { :baseline } else { :trial }
+  if previous is none { :nothing } else { :baseline }
 }
 
 // Oldest first.
@@ -63,12 +86,42 @@ pub fn History.observations(self) -> List<Observation> {
   proof points_are_at_moments(self, points)
   marks = @marks(points)
   adjustments = @adjustments.sorted()
-  roles = List.filled_by(points.size, i => role(adjustments, points.get(i - 1)?.at, points[i].at))
-  prove every i in 0..points.size { roles[i] == @role_of(points.get(i - 1)?.at, points[i].at) }
+  var pipe = List<Observation>(), first: Moment? = none  // The first reading since an adjustment.
+  pipe.reserve(points.size)
+  for done, point in points {
+    invariant pipe.size == done
+    invariant every i in 0..done {
+      pipe[i].at == points[i].at
+        and pipe[i].off == points[i].off
+        and pipe[i].moved == marks[i].moved
+        and pipe[i].compared_with == @reference_for(points.get(i - 1)?.at, points[i].at)
+    }
 
-  List.filled_by(points.size, i => {
-    Observation { at: points[i].at, off: points[i].off, moved: marks[i].moved, role: roles[i] }
-  })
+    invariant every i in 0..done { pipe[i].can_show_hold == is_trial_anyway(pipe, i) }
+    invariant every i in 0..done {
+      pipe[i].compared_with is :baseline or (first is some(start) and pipe[i].at <= start)
+    }
+
+    invariant if done > 0 {
+      any i in 0..done {
+        pipe[i].compared_with is not :baseline and first == pipe[i].at
+      }
+    }
+
+    compared_with = reference(adjustments, points.get(done - 1)?.at, point.at)
+    if compared_with is not :baseline { first = point.at }
+    can_show_hold =
+      compared_with is :target or (first is some(start) and point.at - start >= holding_time)
+    pipe.push(Observation {
+      at: point.at,
+      off: point.off,
+      moved: marks[done].moved,
+      compared_with,
+      can_show_hold,
+    })
+  }
+
+  pipe
 }
 
 // `last_read` is the time of the organ's latest reading. An adjustment that's later than that never
@@ -112,6 +165,6 @@ proof fn same_observations(
     any reading in before.readings { reading.at == was[i].at }
   }
 
-  prove every i in 0..was.size { now[i].role == was[i].role }
+  prove every i in 0..was.size { now[i].compared_with == was[i].compared_with }
   prove every i in 0..was.size { now[i].off == was[i].off }
 }

@@ -5,7 +5,6 @@ import format { Flat }
 import json { Json }
 import ./blame { Whose }
 import ./drift { Observation, ObservedRank }
-import ./findings { holding_time }
 import ./lapses { Lapse, are_in_time_order }
 import ./organ { Name }
 import ./pitch { Cents }
@@ -50,31 +49,6 @@ pub data PipeRecord { standing: Standing, slips: Size, found_off: Size, worst: C
 pub data RankRecord { name: Name, pipes: List<PipeRecord> }  // Pipe 1 is first.
 pub data TrackRecord { period: Period, ranks: List<RankRecord> }
 
-// Whether the period has a trial, apart from those that are only one because they show a slip. A
-// reading that's too soon after the pipe's first, or its first since an adjustment, can't show that
-// it held.
-fn was_tried(pipe: [Observation], period: Period) -> Bool {
-  proved require are_in_time_order(pipe)
-  claim result == any i in 0..pipe.size { is_trial_anyway(pipe, i) and period.holds(pipe[i].at) }
-
-  var first: Moment? = none
-  for position, reading in pipe {
-    invariant every i in 0..position {
-      pipe[i].role is :trial or (first is some(start) and pipe[i].at <= start)
-    }
-
-    invariant first is none
-      or any i in 0..position { pipe[i].role is not :trial and first == pipe[i].at }
-
-    if reading.role is not :trial { first = reading.at }
-    is_too_soon = first is some(start) and reading.at - start < holding_time
-    is_trial = reading.role is :both or (reading.role is :trial and not is_too_soon)
-    if is_trial and period.has(reading.at) { return true }
-  }
-
-  false
-}
-
 // `in_period` is the pipe's lapses in the period, and `whose` says whose each of them is.
 fn assess_pipe(
   pipe: [Observation],
@@ -82,7 +56,6 @@ fn assess_pipe(
   in_period: [Lapse],
   whose: [Whose],
 ) -> PipeRecord {
-  proved require are_in_time_order(pipe)
   claim result.sums_up(pipe, period, in_period, whose)
 
   var own = List<Lapse>()
@@ -96,7 +69,7 @@ fn assess_pipe(
     :wont_stay_tuned
   } else if not in_period.is_empty() {
     :lapsed
-  } else if was_tried(pipe, period) {
+  } else if pipe.any(reading => reading.can_show_hold and period.has(reading.at)) {
     :held
   } else {
     :untried

@@ -40,16 +40,6 @@ spec fn own_among(found: [Lapse], whose: [Whose], count: Int) -> [Lapse] {
   if whose[count - 1] is :own { earlier + [found[count - 1]] } else { earlier }
 }
 
-// Whether the reading at this position is a trial even if it shows no lapse.
-spec fn is_trial_anyway(pipe: [Observation], position: Int) -> Bool {
-  reading = pipe.get(position) else return false
-  match reading.role {
-    :baseline => false
-    :both => true
-    :trial => every i in 0..position { pipe[i].role is :trial or reading.at - pipe[i].at >= 24h }
-  }
-}
-
 // Whether the record follows from these lapses in the period, and whose they are.
 spec fn PipeRecord.sums_up(
   self,
@@ -60,7 +50,7 @@ spec fn PipeRecord.sums_up(
 ) -> Bool {
   opaque
   own = own_among(found, whose, found.size)
-  is_tried = any i in 0..pipe.size { is_trial_anyway(pipe, i) and period.holds(pipe[i].at) }
+  is_tried = any reading in pipe { reading.can_show_hold and period.holds(reading.at) }
   is_standing_due = match @standing {
     :wont_stay_tuned => own.size >= 3
     :lapsed => own.size < 3 and found.size > 0

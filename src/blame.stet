@@ -4,7 +4,7 @@
 // searches and sorts the rank for each drift, this goes through it once in time order, and counts.
 part blame_proofs
 
-import ./drift { History, Observation }
+import ./drift { History, Observation, ObservedPipe }
 import ./findings
 import ./lapses { Lapse, LapseKind, are_in_time_order }
 import ./pitch { Cents }
@@ -52,9 +52,11 @@ fn Gauge.new(kind: LapseKind, pipes: Size) -> Gauge {
   Gauge { kind, cents: List.filled(pipes, 0), until: List.filled(pipes, Int.min_value()) }
 }
 
-fn Gauge.advance(edit self, rank: [List<Observation>], date: Moment) {
+fn Gauge.advance(edit self, rank: [ObservedPipe], date: Moment) {
   require date.micros() >= @date
-  proved require @is_of(rank), @is_up_to_date(), every pipe in rank { are_in_time_order(pipe) }
+  proved require @is_of(rank),
+    @is_up_to_date(),
+    every pipe in rank { are_in_time_order(pipe.readings) }
   claim @is_of(rank) and @is_up_to_date() and @kind == old @kind
   claim are_figures_at(@cents, @kind, rank, date)
 
@@ -63,8 +65,8 @@ fn Gauge.advance(edit self, rank: [List<Observation>], date: Moment) {
   for i, pipe in rank {
     if @until[i] >= @date { continue }
     figure = match @kind {
-      :slip => moved_near(pipe, date)
-      :found_off => off_near(pipe, date)
+      :slip => moved_near(pipe.readings, date)
+      :found_off => off_near(pipe.readings, date)
     }
 
     @cents[i] = figure.cents
@@ -102,12 +104,8 @@ data Turn { date: Moment, pipe: Size }
 fn is_sooner(one: Turn, other: Turn) -> Bool { one.date < other.date }
 
 // Takes any of each pipe's lapses, oldest first, and returns whose they are, in the same order.
-pub fn judge(
-  rank: [List<Observation>],
-  asked: [List<Lapse>],
-  tolerance: Cents,
-) -> List<List<Whose>> {
-  proved require every pipe in rank { are_in_time_order(pipe) }
+pub fn judge(rank: [ObservedPipe], asked: [List<Lapse>], tolerance: Cents) -> List<List<Whose>> {
+  proved require every pipe in rank { are_in_time_order(pipe.readings) }
   claim result.size == asked.size
   claim every i in 0..asked.size { are_due(result[i], asked[i], rank, tolerance.units) }
 
@@ -162,12 +160,12 @@ pub fn judge(
 
 // The same, for the lapses of the pipe at this position.
 pub fn judge_pipe(
-  rank: [List<Observation>],
+  rank: [ObservedPipe],
   pipe: Size,
   found: [Lapse],
   tolerance: Cents,
 ) -> List<Whose> {
-  proved require every each in rank { are_in_time_order(each) }
+  proved require every each in rank { are_in_time_order(each.readings) }
   claim are_due(result, found, rank, tolerance.units)
 
   var asked = rank.map(_ => List<Lapse>())

@@ -8,8 +8,8 @@ import ./samples { on, pipe }
 
 // Whose each lapse of this pipe is, with a tolerance of 3 cents.
 fn blamed(pipes: [History], position: Size) -> List<Str> {
-  rank = pipes.map(history => history.observations())
-  judge_pipe(rank, position, lapses.find(rank[position], 3), 3).map(whose => whose.name)
+  rank = pipes.map(history => history.observed(none))
+  judge_pipe(rank, position, lapses.find(rank[position].readings, 3), 3).map(whose => whose.name)
 }
 
 // A pipe that was adjusted on day 1, and then read once.
@@ -52,8 +52,8 @@ test "a slip is the rank's just when the same drift would be moved_with_rank" {
 
 test "whose each lapse is agrees with a plain model" (size: RankSize, steps: List<Step>) {
   diaries = drawn.diaries_for(size, steps)
-  rank = rank_for(size, steps).map(history => history.observations())
-  all_at_once = judge(rank, rank.map(each => lapses.find(each, 3)), 3)
+  rank = rank_for(size, steps).map(history => history.observed(none))
+  all_at_once = judge(rank, rank.map(each => lapses.find(each.readings, 3)), 3)
   for position, diary in diaries {
     expect all_at_once[position].map(whose => whose.name) == blamed(rank_for(size, steps), position)
     expected = model.trials(diary, 3, day: 2).filter(trial => trial.kind != "held")

@@ -27,11 +27,11 @@ pub proof fn slips_go_by_moves(history: History, pipe: [Observation], lapse: Lap
 }
 
 // A lapse is the rank's just when the table of verdicts gives `moved_with_rank`.
-pub spec fn Whose.is_due(self, lapse: Lapse, rank: [List<Observation>], tolerance: Int) -> Bool {
+pub spec fn Whose.is_due(self, lapse: Lapse, rank: [ObservedPipe], tolerance: Int) -> Bool {
   opaque
   every shift: Int {
     if 0 <= tolerance < lapse.cents.units.abs()
-        and findings.is_shift_of(rank.map(pipe => move_for(lapse, pipe)), shift) {
+        and findings.is_shift_of(rank.map(pipe => move_for(lapse, pipe.readings)), shift) {
       (self is :rank)
         == (findings.due_verdict(lapse.cents.units, shift, tolerance) is :moved_with_rank)
     }
@@ -39,12 +39,7 @@ pub spec fn Whose.is_due(self, lapse: Lapse, rank: [List<Observation>], toleranc
 }
 
 // That there's an answer for every lapse is left to the guards on reading them.
-pub spec fn are_due(
-  judged: [Whose],
-  asked: [Lapse],
-  rank: [List<Observation>],
-  tolerance: Int,
-) -> Bool {
+pub spec fn are_due(judged: [Whose], asked: [Lapse], rank: [ObservedPipe], tolerance: Int) -> Bool {
   judged.size <= asked.size
     and every i in 0..judged.size { judged[i].is_due(asked[i], rank, tolerance) }
 }
@@ -55,10 +50,12 @@ spec fn Figure.is_of(self, kind: LapseKind, pipe: [Observation], date: Moment) -
   }
 }
 
-spec fn Gauge.is_of(self, rank: [List<Observation>]) -> Bool {
+spec fn Gauge.is_of(self, rank: [ObservedPipe]) -> Bool {
   @cents.size == rank.size and @until.size == rank.size and every i in 0..rank.size {
     every date: Moment {
-      if @date <= date.micros() <= @until[i] { figure_at(@kind, rank[i], date) == @cents[i].units }
+      if @date <= date.micros() <= @until[i] {
+        figure_at(@kind, rank[i].readings, date) == @cents[i].units
+      }
     }
   }
 }
@@ -70,9 +67,9 @@ spec fn Gauge.is_up_to_date(self) -> Bool {
 spec fn are_figures_at(
   cents: [Cents],
   kind: LapseKind,
-  rank: [List<Observation>],
+  rank: [ObservedPipe],
   date: Moment,
 ) -> Bool {
   cents.size == rank.size
-    and every i in 0..rank.size { cents[i].units == figure_at(kind, rank[i], date) }
+    and every i in 0..rank.size { cents[i].units == figure_at(kind, rank[i].readings, date) }
 }

@@ -179,18 +179,14 @@ fn last_read(histories: Histories, ranks: [Name]) -> Moment? {
 
 fn observations_in(histories: Histories, ranks: [Name]) -> List<ObservedRank> {
   claim every rank in result {
-    every pipe in rank.pipes { lapses.are_in_time_order(pipe) }
+    every pipe in rank.pipes { lapses.are_in_time_order(pipe.readings) }
   }
 
   claim result.size == ranks.size
   claim every i in 0..ranks.size { is_observed_from(result[i], ranks[i], histories, ranks) }
 
   last = last_read(histories, ranks)
-  ranks.map(name => ObservedRank {
-    name,
-    pipes: histories[name].map(pipe => pipe.observations()),
-    repairs: histories[name].map(pipe => pipe.observed_repairs(last)),
-  })
+  ranks.map(name => ObservedRank { name, pipes: histories[name].map(pipe => pipe.observed(last)) })
 }
 
 // What the logbook shows about each pipe in these ranks, which the organ has to have.
@@ -228,7 +224,7 @@ pub fn observe(
   ranks: [Name],
 ) -> List<ObservedRank> {
   claim every rank in result {
-    every pipe in rank.pipes { lapses.are_in_time_order(pipe) }
+    every pipe in rank.pipes { lapses.are_in_time_order(pipe.readings) }
   }
 
   observations_in(sort_logbook(state, viewer, id, organ, ranks), ranks)

@@ -202,10 +202,9 @@ spec fn is_observed_from(
   rank.name == name
     and histories.get(name) is some(pipes)
     and rank.pipes.size == pipes.size
-    and rank.repairs.size == pipes.size
     and every i in 0..pipes.size {
-      pipes[i].has_observations(rank.pipes[i]) and every at: Moment {
-        rank.repairs[i].has(at)
+      pipes[i].has_observations(rank.pipes[i].readings) and every at: Moment {
+        rank.pipes[i].repairs.has(at)
           == (pipes[i].repairs.has(at) and is_read_since(histories, ranks, at))
       }
     }

@@ -13,11 +13,11 @@ pub data Observation {
   off: Cents,
   moved: Cents,
   compared_with: Reference,
-  can_show_hold: Bool,  // Whether the pipe had been left long enough for no lapse to mean that.
+  can_show_hold: Bool,  // Whether it comes late enough to show that the pipe held its tuning.
 }
 
-// Pipe 1 is first in both lists.
-pub data ObservedRank { name: Name, pipes: List<List<Observation>>, repairs: List<List<Moment>> }
+pub data ObservedPipe { readings: List<Observation>, repairs: List<Moment> }
+pub data ObservedRank { name: Name, pipes: List<ObservedPipe> }  // Pipe 1 is first.
 
 // The reference for the reading at `at`, which follows one at `previous`, as README.md describes
 // it.
@@ -126,12 +126,14 @@ pub fn History.observations(self) -> List<Observation> {
 
 // `last_read` is the time of the organ's latest reading. An adjustment that's later than that never
 // changes a track record, even if it's a repair.
-pub fn History.observed_repairs(self, last_read: Moment?) -> List<Moment> {
+pub fn History.observed(self, last_read: Moment?) -> ObservedPipe {
+  claim @has_observations(result.readings)
   claim every at: Moment {
-    result.has(at) == (@repairs.has(at) and last_read is some(last) and at <= last)
+    result.repairs.has(at) == (@repairs.has(at) and last_read is some(last) and at <= last)
   }
 
-  @repairs.filter(at => last_read is some(last) and at <= last)
+  repairs = @repairs.filter(at => last_read is some(last) and at <= last)
+  ObservedPipe { readings: @observations(), repairs }
 }
 
 // Retuning after a pipe's last reading doesn't change its observations.

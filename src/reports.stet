@@ -161,9 +161,9 @@ fn add_lapses(
   pipe: PipeNumber,
   tolerance: Cents,
 ) {
-  proved require every each in rank.pipes { lapses.are_in_time_order(each) }
+  proved require every each in rank.pipes { lapses.are_in_time_order(each.readings) }
 
-  found = lapses.find(rank.pipes[pipe - 1], tolerance)
+  found = lapses.find(rank.pipes[pipe - 1].readings, tolerance)
   whose = blame.judge_pipe(rank.pipes, pipe - 1, found, tolerance)
   for i, lapse in found {
     last = events.partition_point(event => event.at <= lapse.at) - 1

@@ -32,12 +32,13 @@ fn Period.since_repair(self, repairs: [Moment]) -> Period {
 
 fn Period.with_defaults(self, ranks: [ObservedRank]) -> Period {
   proved require every rank in ranks {
-    every pipe in rank.pipes { are_in_time_order(pipe) }
+    every pipe in rank.pipes { are_in_time_order(pipe.readings) }
   }
 
   claim result.is_for(self, ranks)
 
-  to = @to else ranks.flat_map(rank => rank.pipes.filter_map(pipe => pipe.last()?.at)).max()
+  to = @to
+    else ranks.flat_map(rank => rank.pipes.filter_map(pipe => pipe.readings.last()?.at)).max()
   Period { from: @from else to.map(end => end - default_length), to }
 }
 
@@ -84,24 +85,26 @@ fn assess_pipe(
 }
 
 fn assess_rank(rank: ObservedRank, period: Period, tolerance: Cents) -> RankRecord {
-  proved require every pipe in rank.pipes { are_in_time_order(pipe) }
+  proved require every pipe in rank.pipes { are_in_time_order(pipe.readings) }
   claim if tolerance >= 0 { result.is_of(rank, period, tolerance.units) }
 
-  periods = rank.repairs.map(repairs => period.since_repair(repairs))
+  periods = rank.pipes.map(pipe => period.since_repair(pipe.repairs))
   found = List.filled_by(rank.pipes.size, i => {
-    lapses.find(rank.pipes[i], tolerance).filter(lapse => periods[i].has(lapse.at))
+    lapses.find(rank.pipes[i].readings, tolerance).filter(lapse => periods[i].has(lapse.at))
   })
 
   whose = blame.judge(rank.pipes, found, tolerance)
-  pipes =
-    List.filled_by(found.size, i => assess_pipe(rank.pipes[i], periods[i], found[i], whose[i]))
+  pipes = List.filled_by(
+    found.size,
+    i => assess_pipe(rank.pipes[i].readings, periods[i], found[i], whose[i]),
+  )
   RankRecord { name: rank.name, pipes }
 }
 
 // It takes all of an organ's ranks. An end of the period that isn't given gets its default.
 pub fn assess(ranks: [ObservedRank], given: Period, tolerance: Cents) -> TrackRecord {
   proved require every rank in ranks {
-    every pipe in rank.pipes { are_in_time_order(pipe) }
+    every pipe in rank.pipes { are_in_time_order(pipe.readings) }
   }
 
   claim result.period.is_for(given, ranks)

@@ -1,5 +1,5 @@
 import ./drawn { HalfDay, RankSize, Step, moment }
-import ./drift { History }
+import ./drift { History, ObservedPipe }
 import ./model
 import ./pitch { Pitch }
 import ./samples { on, pipe }
@@ -8,8 +8,10 @@ fn record_of(ranks: [List<History>], given: Period = Period {}) -> TrackRecord {
   observed = ranks.map(pipes => {
     ObservedRank {
       name: "Flute",
-      pipes: pipes.map(history => history.observations()),
-      repairs: pipes.map(history => history.repairs),
+      pipes: pipes.map(each => ObservedPipe {
+        readings: each.observations(),
+        repairs: each.repairs,
+      }),
     }
   })
 

@@ -7,12 +7,12 @@ pub spec fn Period.is_for(self, given: Period, ranks: [ObservedRank]) -> Bool {
     and if given.to is none {
       (@to is none or any rank in ranks {
         any pipe in rank.pipes {
-          any reading in pipe { @to == reading.at }
+          any reading in pipe.readings { @to == reading.at }
         }
       })
         and every rank in ranks {
           every pipe in rank.pipes {
-            every reading in pipe { @to is some(end) and reading.at <= end }
+            every reading in pipe.readings { @to is some(end) and reading.at <= end }
           }
         }
     } else {
@@ -79,9 +79,9 @@ spec fn PipeRecord.sums_up(
 pub spec fn RankRecord.is_of(self, rank: ObservedRank, period: Period, tolerance: Int) -> Bool {
   opaque
   @name == rank.name and @pipes.size == rank.pipes.size and every i in 0..@pipes.size {
-    rank.repairs.get(i) is some(repairs) and any fresh: Period {
-      fresh.is_fresh_part_of(period, repairs)
-        and @pipes[i].is_of(rank.pipes[i], rank, fresh, tolerance)
+    any fresh: Period {
+      fresh.is_fresh_part_of(period, rank.pipes[i].repairs)
+        and @pipes[i].is_of(rank.pipes[i].readings, rank, fresh, tolerance)
     }
   }
 }

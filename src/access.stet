@@ -10,8 +10,8 @@ import server/http
 import server/members
 import server/private_rows { Private, Reader }
 import server/saved_state { Tx }
+import ./analysis
 import ./entry { Entry }
-import ./history
 import ./organ { Organ }
 import ./state { State }
 import ./summary { Summary }
@@ -78,17 +78,17 @@ pub fn token_hash(token: Str) -> [u8; 32] { sha256.sha256(token) }
 // This returns the summary and not a Viewer, which could read all of the voicer's records.
 pub fn summary_for_link(state: State, voicers: members.Members, token: Str) -> Summary {
   // It's the summary of the organ whose link is stored with this token's hash.
-  claim before history.summarize(_, viewer, organ_id) {
+  claim before analysis.summary_for(_, viewer, organ_id) {
     state.links.row((viewer.reader.owner, organ_id))?.hash == sha256.sha256(token)
   }
 
   claim if succeeds {
-    any history.summarize(_, _, _) returned made { identical(made, result) }
+    any analysis.summary_for(_, _, _) returned made { identical(made, result) }
   }
 
   ((voicer, id), _) = error.found(state.links.find(it => it.hash, token_hash(token)))
 
   // A voicer's rows are only deleted a moment after they leave.
   _ = error.found(voicers.get(voicer))
-  history.summarize(state, Viewer { reader: private_rows.read_as(voicer) }, id)
+  analysis.summary_for(state, Viewer { reader: private_rows.read_as(voicer) }, id)
 }

@@ -6,21 +6,22 @@ import server/http { Anyone, Created, Reply, Request, Response, SignedIn }
 import server/rate
 import server/verbs { Verbs }
 import ./access
-import ./history
+import ./analysis
+import ./reports
 import ./state { database, Link }
 import ./summary { Summary }
 
 pub fn add_routes(edit router: http.Router<Text>) {
   router.write("POST /organs/:id/church-link", make_link)
   router.write("DELETE /organs/:id/church-link", withdraw_link)
-  router.with(history.limits, group => {
+  router.with(reports.limits, group => {
     group.read("GET /organs/:id/summary", show)
     group.read("GET /summaries/:token", show_by_link)
   })
 }
 
 fn show(caller: SignedIn<Text>, request: Request, id: Str) -> Summary {
-  database.read(request, state => history.summarize(state, access.viewer_for(caller), id))
+  database.read(request, state => analysis.summary_for(state, access.viewer_for(caller), id))
 }
 
 data LinkReply is Json { path: Text }

@@ -10,12 +10,12 @@
 //   `lapses.every_lapse_is_real` and `lapses.work_has_a_slip` rule those out.
 // - Retuning after the last reading changes the track record. That's made from observations, which
 //   `drift.retuning_keeps_the_observations` says stay the same, and from repairs, of which
-//   `history.observations_in` claims to pass on none that late.
+//   `analysis.observations_in` claims to pass on none that late.
 // - Marking a repair changes a verdict, or hides a later lapse.
 //   `findings.repairs_change_no_finding`, `drift.repairs_keep_the_observations` and
 //   `track_record.a_repair_hides_nothing_later` rule those out.
 // - A reading or an adjustment misses its pipe, or reaches another. The claims in address.stet,
-//   posts.stet and history.stet follow it from the post to the finding.
+//   posts.stet, sorting.stet and analysis.stet follow it from the post to the finding.
 // - A post gives a pipe a reading and an adjustment at one moment. `logbook.add_entry` saves every
 //   post, and in the same change `Draft.refusal` looks for that by `Entry.clash`, which is proved
 //   to find it.
@@ -24,7 +24,8 @@
 // - Resizing a rank leaves its readings with other notes. `Organ.renumbered_rank` is proved to find
 //   that, for an amendment and for a post that overlaps one.
 // - A shared pipe is counted twice. address.stet turns stops and keys into pipes before anything is
-//   stored, and the claims on `work_list.ranked_jobs` and `history.summarize` cover the counting.
+//   stored, and the claims on `work_list.ranked_jobs` and `analysis.summary_for` cover the
+//   counting.
 // - A job says sharp of a pipe that drifted flat. A claim on `work_list.ranked_jobs` rules that
 //   out.
 // - A misspelt name in a query is ignored. Each route that has a query gets it from `query.read`.

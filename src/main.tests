@@ -2,7 +2,6 @@
 import server/access_test { Customer }
 import server/request_search
 import server/scenarios
-import ./history
 import ./samples
 import ./scenes/calendar { autumn_2026, spring_2026 }
 import ./scenes/helpers { log_in, oboe_readings, register, sign_up }
@@ -17,8 +16,8 @@ pub fn with_server(autostart: Bool = true, settings: [Str] = [], scene: fn()) {
 
 // A scene can't show the 500 that this prevents, which depends on real CPU time.
 test "a report runs out of time before it can reach its CPU limit" {
-  cpu = history.limits.cpu else http_config.cpu
-  expect cpu > (history.limits.time_limit else http_config.time_limit)
+  cpu = reports.limits.cpu else http_config.cpu
+  expect cpu > (reports.limits.time_limit else http_config.time_limit)
 }
 
 // Creates one voicer. The next tests find each route by themselves, and copy these requests.

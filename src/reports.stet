@@ -6,21 +6,27 @@ import server/http { Later, Request, Response, SignedIn }
 import server/verbs { Verbs }
 import ./access
 import ./address { Address, Pipe }
+import ./analysis
 import ./blame { Whose }
 import ./drift { ObservedRank }
 import ./entry { Entry }
 import ./findings { RankFindings, Verdict }
-import ./history
 import ./lapses { LapseKind }
 import ./organ { Name, Organ, PipeNumber, Target }
 import ./pitch { Celsius, Cents, Hertz, Note, ShownCents, ShownHertz, shown_cents }
 import ./query
+import ./sorting
 import ./state { database }
 import ./track_record { Overview, Period, Standing }
 import ./work_list { JobKind }
 
+// For the routes that assess an organ. The largest takes a few seconds, in a read that gives other
+// requests their turns. A read may pass `cpu`, but gets 500 if it does so just as it ends. So `cpu`
+// is out of reach, and it's the server's time limit that stops a report.
+pub const limits = http.Options { memory: 512 << 20, cpu: 60s }
+
 pub fn add_routes(edit router: http.Router<Text>) {
-  router.with(history.limits, group => {
+  router.with(limits, group => {
     group.read("GET /organs/:id/pipes", pipes)
     group.read("GET /organs/:id/work-list", work)
     group.read("GET /organs/:id/history", pipe_history)
@@ -84,7 +90,8 @@ fn pipes(caller: SignedIn<Text>, request: Request, id: Str, sent: Later<PipesQue
     organ = access.organ(state, viewer, id)
     found = address.pipes_at(organ, wanted) catch mistake { fail mistake.error("query") }
     names = Set.of(found.map(pipe => pipe.rank)).keys()
-    ranks = Map.of(history.assess(state, viewer, id, organ, names), rank => (rank.name, rank))
+    ranks =
+      Map.of(analysis.findings_for(state, viewer, id, organ, names), rank => (rank.name, rank))
 
     celsius = weather.celsius_in(organ)
     pipes = found.map(pipe => pipe_reply(organ, ranks[pipe.rank], pipe.number, celsius))
@@ -101,7 +108,7 @@ fn work(caller: SignedIn<Text>, request: Request, id: Str, sent: Later<Weather>)
   database.read(request, state => {
     viewer = access.viewer_for(caller)
     organ = access.organ(state, viewer, id)
-    ranks = history.assess(state, viewer, id, organ, organ.ranks.keys())
+    ranks = analysis.findings_for(state, viewer, id, organ, organ.ranks.keys())
 
     celsius = weather.celsius_in(organ)
     jobs = work_list.ranked_jobs(ranks).map(job => JobReply {
@@ -150,7 +157,7 @@ fn event_in(entry_id: Str, entry: Entry, pipe: Pipe, target: Target) -> EventRep
     kind: :reading,
     hz: measurement.hz,
     celsius: measurement.celsius,
-    off_cents: shown_cents(drift.point(target, history.reading(entry.at, measurement)).off),
+    off_cents: shown_cents(drift.point(target, sorting.reading(entry.at, measurement)).off),
   }
 }
 
@@ -195,7 +202,7 @@ fn pipe_history(
     })
 
     events.sort_by(event => event.at)
-    rank = history.observe(state, viewer, id, organ, [pipe.rank])[0]
+    rank = analysis.observations_for(state, viewer, id, organ, [pipe.rank])[0]
     add_lapses(edit events, rank, pipe.number, organ.tolerance())
     HistoryReply { rank: pipe.rank, pipe: pipe.number, events }
   })
@@ -230,7 +237,7 @@ fn show_track_record(
   database.read(request, state => {
     viewer = access.viewer_for(caller)
     organ = access.organ(state, viewer, id)
-    ranks = history.observe(state, viewer, id, organ, organ.ranks.keys())
+    ranks = analysis.observations_for(state, viewer, id, organ, organ.ranks.keys())
     record =
       track_record.assess(ranks, Period { from: dates.from, to: dates.to }, organ.tolerance())
 

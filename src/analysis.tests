@@ -2,6 +2,7 @@
 import server/private_rows { Private }
 import server/saved_state
 import ./address
+import ./entry { Measurement }
 import ./model { Step }
 import ./pitch { Celsius, GivenCents }
 import ./samples
@@ -50,7 +51,7 @@ test "the work list and the summary agree with a plain model" (
   tolerance: model.Tolerance,
 ) {
   (state, viewer, organ) = stored(steps, tolerance)
-  ranks = assess(state, viewer, "organ", organ, organ.ranks.keys())
+  ranks = findings_for(state, viewer, "organ", organ, organ.ranks.keys())
   jobs = work_list.ranked_jobs(ranks).map(job => {
     numbers = job.pipes.map(position => position + 1)
     "{job.kind} {ranks[job.rank].name} {numbers} {pitch.shown_cents(job.cents)}"
@@ -58,7 +59,7 @@ test "the work list and the summary agree with a plain model" (
 
   expect jobs == model.work_list(steps, tolerance)
 
-  found = summarize(state, viewer, "organ")
+  found = summary_for(state, viewer, "organ")
   rows = found.ranks.map(rank => row(rank.rank, rank.tally.value)) + [row("total", found.total)]
   percent = found.percent_steady.map(number => "{number}") else "null"
   expect rows + [percent] == model.summary(steps, tolerance)
@@ -71,7 +72,7 @@ fn standings_row(title: Str, counts: Counts) -> Text {
 fn record_for(steps: [Step], tolerance: model.Tolerance, from: Int?, to: Int?) -> TrackRecord {
   (state, viewer, organ) = stored(steps, tolerance)
   given = Period { from: from.map(day => samples.on(day)), to: to.map(day => samples.on(day)) }
-  ranks = observe(state, viewer, "organ", organ, organ.ranks.keys())
+  ranks = observations_for(state, viewer, "organ", organ, organ.ranks.keys())
   track_record.assess(ranks, given, organ.tolerance())
 }
 
@@ -98,13 +99,14 @@ test "the track record for any period agrees with a plain model" (
     == model.track_record(steps, tolerance, from_day, to_day)
 }
 
-fn findings_for(steps: [Step]) -> List<RankFindings> {
+fn findings_after(steps: [Step]) -> List<RankFindings> {
   (state, viewer, organ) = stored(steps, 3)
-  assess(state, viewer, "organ", organ, organ.ranks.keys())
+  findings_for(state, viewer, "organ", organ, organ.ranks.keys())
 }
 
 test "no finding depends on which adjustments are repairs" (steps: List<Step>) {
-  expect findings_for(steps) == findings_for(steps.map(step => Step { ..step, is_repair: false }))
+  expect findings_after(steps)
+    == findings_after(steps.map(step => Step { ..step, is_repair: false }))
 }
 
 test "marking a repair changes nothing after it, and nothing of another rank" (

@@ -112,6 +112,6 @@ pub fn summary_for(state: State, viewer: Viewer, id: Str) -> Summary {
   ranks = findings_in(histories, organ, names)
   proof sizes_add_up(ranks, organ)
 
-  record = track_record.assess(observations_in(histories, names), Period {}, organ.tolerance())
+  record = track_record.compile(observations_in(histories, names), Period {}, organ.tolerance())
   summary.summarize(organ, ranks, record.overview())
 }

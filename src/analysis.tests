@@ -73,7 +73,7 @@ fn record_for(steps: [Step], tolerance: model.Tolerance, from: Int?, to: Int?) -
   (state, viewer, organ) = stored(steps, tolerance)
   given = Period { from: from.map(day => samples.on(day)), to: to.map(day => samples.on(day)) }
   ranks = observations_for(state, viewer, "organ", organ, organ.ranks.keys())
-  track_record.assess(ranks, given, organ.tolerance())
+  track_record.compile(ranks, given, organ.tolerance())
 }
 
 test "the track record for any period agrees with a plain model" (

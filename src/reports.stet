@@ -239,7 +239,7 @@ fn show_track_record(
     organ = access.organ(state, viewer, id)
     ranks = analysis.observations_for(state, viewer, id, organ, organ.ranks.keys())
     record =
-      track_record.assess(ranks, Period { from: dates.from, to: dates.to }, organ.tolerance())
+      track_record.compile(ranks, Period { from: dates.from, to: dates.to }, organ.tolerance())
 
     pipes = record.listed().map(listed => {
       rank = record.ranks[listed.rank]

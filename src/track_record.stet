@@ -51,7 +51,7 @@ pub data RankRecord { name: Name, pipes: List<PipeRecord> }  // Pipe 1 is first.
 pub data TrackRecord { period: Period, ranks: List<RankRecord> }
 
 // `in_period` is the pipe's lapses in the period, and `whose` says whose each of them is.
-fn assess_pipe(
+fn pipe_record(
   pipe: [Observation],
   period: Period,
   in_period: [Lapse],
@@ -84,7 +84,7 @@ fn assess_pipe(
   }
 }
 
-fn assess_rank(rank: ObservedRank, period: Period, tolerance: Cents) -> RankRecord {
+fn rank_record(rank: ObservedRank, period: Period, tolerance: Cents) -> RankRecord {
   proved require every pipe in rank.pipes { are_in_time_order(pipe.readings) }
   claim if tolerance >= 0 { result.is_of(rank, period, tolerance.units) }
 
@@ -96,13 +96,13 @@ fn assess_rank(rank: ObservedRank, period: Period, tolerance: Cents) -> RankReco
   whose = blame.judge(rank.pipes, found, tolerance)
   pipes = List.filled_by(
     found.size,
-    i => assess_pipe(rank.pipes[i].readings, periods[i], found[i], whose[i]),
+    i => pipe_record(rank.pipes[i].readings, periods[i], found[i], whose[i]),
   )
   RankRecord { name: rank.name, pipes }
 }
 
 // It takes all of an organ's ranks. An end of the period that isn't given gets its default.
-pub fn assess(ranks: [ObservedRank], given: Period, tolerance: Cents) -> TrackRecord {
+pub fn compile(ranks: [ObservedRank], given: Period, tolerance: Cents) -> TrackRecord {
   proved require every rank in ranks {
     every pipe in rank.pipes { are_in_time_order(pipe.readings) }
   }
@@ -116,7 +116,7 @@ pub fn assess(ranks: [ObservedRank], given: Period, tolerance: Cents) -> TrackRe
   }
 
   period = given.with_defaults(ranks)
-  TrackRecord { period, ranks: ranks.map(rank => assess_rank(rank, period, tolerance)) }
+  TrackRecord { period, ranks: ranks.map(rank => rank_record(rank, period, tolerance)) }
 }
 
 pub data Counts { wont_stay_tuned: Size, lapsed: Size, held: Size, untried: Size }

@@ -15,7 +15,7 @@ fn record_of(ranks: [List<History>], given: Period = Period {}) -> TrackRecord {
     }
   })
 
-  assess(observed, given, 3)
+  compile(observed, given, 3)
 }
 
 fn alone(pitches: [Pitch], given: Period = Period {}) -> PipeRecord {

@@ -1,12 +1,9 @@
 #!/usr/bin/env python3
-"""Starts the built server with real settings for JOIN_CODE, including an empty one.
-
-It's run as largest.py is.
-"""
+"""Starts the built server with real settings for JOIN_CODE, including an empty one."""
 import os
 import subprocess
 
-from largest import call, start
+from harness import Server, stranger
 
 for short in ["eight-feet-open", ""]:
     os.environ["JOIN_CODE"] = short
@@ -15,14 +12,10 @@ for short in ["eight-feet-open", ""]:
     assert "JOIN_CODE" in ended.stderr and "eight-feet" not in ended.stderr, ended
 
 os.environ["JOIN_CODE"] = "sixteen-feet-open"
-server = start()
-try:
+with Server():
     bob = {"name": "bob", "password": "a long password"}
-    assert call("POST", "/join", bob, 403)["error"] == "wrong_code"
+    assert stranger.post("/join", bob, 403)["error"] == "wrong_code"
 
     # This is about as long as a request's body may be.
-    assert call("POST", "/join", {**bob, "code": "x" * 65_000}, 403)["error"] == "wrong_code"
-    assert call("POST", "/join", {**bob, "code": "sixteen-feet-open"})["token"]
-finally:
-    server.kill()
-    server.wait()
+    assert stranger.post("/join", {**bob, "code": "x" * 65_000}, 403)["error"] == "wrong_code"
+    assert stranger.post("/join", {**bob, "code": "sixteen-feet-open"}, 200)["token"]

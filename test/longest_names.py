@@ -1,83 +1,59 @@
 #!/usr/bin/env python3
-"""Runs organs whose ranks have the longest names through the built server.
-
-It's run as largest.py is.
-"""
-import concurrent.futures
-import contextlib
-import io
-
-from largest import MAX_RECORDS, PIPES, RANKS, call, day, start
-
-ENTRIES = 20_000
+"""Runs organs whose ranks have the longest names through the built server."""
+from harness import (
+    MAX_ENTRIES, MAX_PIPES, MAX_RANKS, MAX_RECORDS, RANKS_IN_A_POST,
+    Server, after, describe, join, numbered,
+)
 
 
-def describe(ranks, pipes):
+def with_short_stops(ranks, pipes):
     """Each rank has a stop with a short name, so that posts stay small."""
-    return {
-        "name": "The longest names",
-        "tuning": {"a4_hz": 440, "celsius": 16},
-        "ranks": {
-            rank: {"pipes": pipes, "lowest_note": "C2", "cents_per_degree": 3} for rank in ranks
-        },
-        "stops": {
-            f"{stop}": [{"rank": rank, "last_key": pipes}] for stop, rank in enumerate(ranks)
-        },
-    }
+    stops = {f"{stop}": [{"rank": rank, "last_key": pipes}] for stop, rank in enumerate(ranks)}
+    return describe(ranks, pipes, stops)
 
 
 def longest_replies(voicer):
     """Every pipe wanders, and JSON takes two bytes for each byte of its rank's name."""
-    description = describe([f"{number}".ljust(200, '"') for number in range(RANKS)], PIPES)
-    organ = "/organs/" + voicer("POST", "/organs", description, 201)["id"]
-    for number in range(2):
-        for first in range(0, RANKS, 250):
+    ranks = [name.ljust(200, '"') for name in numbered(MAX_RANKS)]
+    organ = voicer.register(with_short_stops(ranks, MAX_PIPES))
+    for day in range(2):
+        for first in range(0, MAX_RANKS, RANKS_IN_A_POST):
             readings = [
-                {"stop": f"{stop}", "key": key, "hz": 440 + (number if key % 2 else -number)}
-                for stop in range(first, first + 250)
-                for key in range(1, PIPES + 1)
+                {"stop": f"{stop}", "key": key, "hz": 440 + (day if key % 2 else -day)}
+                for stop in range(first, first + RANKS_IN_A_POST)
+                for key in range(1, MAX_PIPES + 1)
             ]
-            body = {"at": day(number), "celsius": 16, "readings": readings}
-            voicer("POST", f"{organ}/readings", body, 201)
+            body = {"at": after(days=day), "celsius": 16, "readings": readings}
+            voicer.post(f"{organ}/readings", body)
 
-    assert len(voicer("GET", f"{organ}/work-list")["jobs"]) == RANKS * PIPES
-    assert len(voicer("GET", f"{organ}/track-record")["pipes"]) == RANKS * PIPES
+    assert len(voicer.get(f"{organ}/work-list")["jobs"]) == MAX_RANKS * MAX_PIPES
+    assert len(voicer.get(f"{organ}/track-record")["pipes"]) == MAX_RANKS * MAX_PIPES
 
 
 def heaviest_logbook(voicer):
     """Each rank has one pipe, so every reading is stored with a name of its own."""
-    ranks = [f"{number}".ljust(200, "x") for number in range(MAX_RECORDS // ENTRIES)]
-    description = describe(ranks, 1)
-    organ = "/organs/" + voicer("POST", "/organs", description, 201)["id"]
+    ranks = [name.ljust(200, "x") for name in numbered(MAX_RECORDS // MAX_ENTRIES)]
+    description = with_short_stops(ranks, 1)
+    organ = voicer.register(description)
     readings = [{"stop": stop, "hz": 440} for stop in description["stops"]]
 
     def post(number):
-        body = {"at": day(-number), "celsius": 16, "remark": "x" * 2000, "readings": readings}
-        voicer("POST", f"{organ}/readings", body, 201)
+        at = after(days=-number)
+        return "readings", {"at": at, "celsius": 16, "remark": "x" * 2000, "readings": readings}
 
-    with contextlib.redirect_stdout(io.StringIO()):
-        with concurrent.futures.ThreadPoolExecutor(8) as pool:
-            list(pool.map(post, range(ENTRIES)))
+    voicer.fill_logbook(organ, MAX_ENTRIES, post)
 
-    assert voicer("GET", f"{organ}/work-list")["jobs"] == []
-    assert voicer("GET", f"{organ}/summary")["total"]["steady"] == len(ranks)
-    assert voicer("GET", f"{organ}/track-record")["total"]["held"] == len(ranks)
-    assert len(voicer("GET", f"{organ}/history?stop=0")["events"]) == ENTRIES
-    voicer("PUT", organ, description)
+    assert voicer.get(f"{organ}/work-list")["jobs"] == []
+    assert voicer.get(f"{organ}/summary")["total"]["steady"] == len(ranks)
+    assert voicer.get(f"{organ}/track-record")["total"]["held"] == len(ranks)
+    assert len(voicer.get(f"{organ}/history?stop=0")["events"]) == MAX_ENTRIES
+    voicer.put(organ, description)
     description["ranks"][ranks[-1]].update(pipes=13, lowest_note="C1")
-    assert ranks[-1] in voicer("PUT", organ, description, 409)["message"]
-    voicer("DELETE", organ, None, 204)
+    assert ranks[-1] in voicer.put(organ, description, 409)["message"]
+    voicer.delete(organ)
 
 
-server = start()
-try:
-    token = call("POST", "/join", {"name": "ann", "password": "a long password"})["token"]
-
-    def ann(method, path, body=None, status=200):
-        return call(method, path, body, status, token)
-
+with Server():
+    ann = join("ann")
     heaviest_logbook(ann)
     longest_replies(ann)
-finally:
-    server.kill()
-    server.wait()

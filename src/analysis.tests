@@ -11,7 +11,7 @@ import ./track_record { Counts, TrackRecord }
 import ./work_list
 
 fn entry_for(organ: Organ, step: Step) -> Entry {
-  var entry = Entry { at: samples.on(step.day), remark: "" }
+  var entry = Entry { at: step.at(), remark: "" }
   for sample in step.samples() {
     measurement = Measurement { hz: sample.hertz(), celsius: Celsius.units(sample.warmth * 100) }
     entry.add_reading(address.only_pipe_at(organ, sample.address), measurement)
@@ -69,9 +69,8 @@ fn standings_row(title: Str, counts: Counts) -> Text {
   "{title} {[counts.wont_stay_tuned, counts.lapsed, counts.held, counts.untried]}"
 }
 
-fn record_for(steps: [Step], tolerance: model.Tolerance, from: Int?, to: Int?) -> TrackRecord {
+fn record_for(steps: [Step], tolerance: model.Tolerance, given: Period = Period {}) -> TrackRecord {
   (state, viewer, organ) = stored(steps, tolerance)
-  given = Period { from: from.map(day => samples.on(day)), to: to.map(day => samples.on(day)) }
   ranks = observations_for(state, viewer, "organ", organ, organ.ranks.keys())
   track_record.compile(ranks, given, organ.tolerance())
 }
@@ -82,11 +81,10 @@ test "the track record for any period agrees with a plain model" (
   from: model.Day?,
   to: model.Day?,
 ) {
-  (from_day, to_day) = (from.map(day => Int(day)), to.map(day => Int(day)))
-  record = record_for(steps, tolerance, from_day, to_day)
+  given = Period { from: from.map(day => samples.on(day)), to: to.map(day => samples.on(day)) }
+  record = record_for(steps, tolerance, given)
   overview = record.overview()
-  period =
-    [overview.from, overview.to].map(end => end.map(at => "{samples.day_of(at)}") else "null")
+  period = [overview.from, overview.to].map(end => end.map(at => "{at}") else "null")
   rows = overview.ranks.map(rank => standings_row(rank.rank, rank.counts.value))
   pipes = record.listed().map(listed => {
     rank = record.ranks[listed.rank]
@@ -96,7 +94,7 @@ test "the track record for any period agrees with a plain model" (
   })
 
   expect [period.join(" ")] + rows + [standings_row("total", overview.total)] + pipes
-    == model.track_record(steps, tolerance, from_day, to_day)
+    == model.track_record(steps, tolerance, given.from, given.to)
 }
 
 fn findings_after(steps: [Step]) -> List<RankFindings> {
@@ -115,11 +113,11 @@ test "marking a repair changes nothing after it, and nothing of another rank" (
   rank: model.Rank,
 ) {
   plain = Step { day, action: :adjust_rank(rank), is_repair: false }
-  marked = record_for(steps + [Step { ..plain, is_repair: true }], 3, none, none)
-  whole = record_for(steps + [plain], 3, none, none)
-  since = record_for(steps + [plain], 3, day, none)
+  marked = record_for(steps + [Step { ..plain, is_repair: true }], 3)
+  whole = record_for(steps + [plain], 3)
+  since = record_for(steps + [plain], 3, Period { from: plain.at() })
 
-  has_begun = whole.period.to is some(end) and samples.on(day) <= end
+  has_begun = whole.period.to is some(end) and plain.at() <= end
   expect marked.period == whole.period
   for i, found in marked.ranks {
     expect found == if i == Int(rank) and has_begun { since.ranks[i] } else { whole.ranks[i] }
@@ -133,7 +131,7 @@ test "a repair that's later than every reading changes no period's track record"
 ) {
   earlier = steps.filter(step => step.day < 5)
   repair = Step { day: 5, action: :adjust_rank(rank), is_repair: true }
-  (from_day, to_day) = (from.map(day => Int(day)), each(none, some(5), some(99)))
-  expect record_for(earlier + [repair], 3, from_day, to_day)
-    == record_for(earlier, 3, from_day, to_day)
+  to: Int? = each(none, some(5), some(99))
+  given = Period { from: from.map(day => samples.on(day)), to: to.map(day => samples.on(day)) }
+  expect record_for(earlier + [repair], 3, given) == record_for(earlier, 3, given)
 }

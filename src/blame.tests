@@ -56,8 +56,7 @@ test "whose each lapse is agrees with a plain model" (size: RankSize, steps: Lis
   all_at_once = judge(rank, rank.map(each => lapses.find(each.readings, 3)), 3)
   for position, diary in diaries {
     expect all_at_once[position].map(whose => whose.name) == blamed(rank_for(size, steps), position)
-    expected = model.trials(diary, 3, day: 2).filter(trial => trial.kind != "held")
-    expect blamed(rank_for(size, steps), position)
-      == expected.map(trial => trial.whose(diaries, 3, day: 2))
+    expected = model.trials(diary, 3).filter(trial => trial.kind != "held")
+    expect blamed(rank_for(size, steps), position) == expected.map(trial => trial.whose(diaries, 3))
   }
 }

@@ -50,13 +50,13 @@ pub fn rank_for(size: RankSize, steps: [Step]) -> List<History> {
   })
 }
 
-// The same rank for the model, whose times are then in half days.
+// The same rank for the model.
 pub fn diaries_for(size: RankSize, steps: [Step]) -> List<Diary> {
   List.filled_by(
     size,
     position => model.diary(
-      steps.filter_map(step => (step.time, (try step.reading_of(position)).1)),
-      steps.filter(step => step.adjusts(position)).map(step => step.time),
+      steps.filter_map(step => (moment(step.time), (try step.reading_of(position)).1)),
+      steps.filter(step => step.adjusts(position)).map(step => moment(step.time)),
     ),
   )
 }

@@ -61,7 +61,7 @@ test "each pipe's verdict, drift and rank shift agree with a plain model" (
 ) {
   diaries = drawn.diaries_for(size, steps)
   for position, finding in assess_rank(rank_for(size, steps), 3) {
-    expected = model.judge(diaries[position], diaries, 3, day: 2)
+    expected = model.judge(diaries[position], diaries, 3)
     expect finding.verdict.name == expected.verdict
     expect (finding.drift?.cents else 0) == whole_cents(expected.drift)
     expect finding.rank_shift == whole_cents(expected.shift)

@@ -1,4 +1,4 @@
-import ./drawn { RankSize, Step, moment, rank_for, whole_cents }
+import ./drawn { RankSize, Step, rank_for, whole_cents }
 import ./drift { History }
 import ./findings
 import ./model
@@ -37,9 +37,9 @@ test "a reading at the moment of an adjustment shows nothing" {
 test "each pipe's lapses agree with a plain model" (size: RankSize, steps: List<Step>) {
   diaries = drawn.diaries_for(size, steps)
   for position, history in rank_for(size, steps) {
-    expected = model.trials(diaries[position], 3, day: 2).filter(trial => trial.kind != "held")
+    expected = model.trials(diaries[position], 3).filter(trial => trial.kind != "held")
     expect find(history.observations(), 3).map(lapse => (lapse.kind.name, lapse.at, lapse.cents))
-      == expected.map(trial => (trial.kind, moment(trial.time), whole_cents(trial.cents)))
+      == expected.map(trial => (trial.kind, trial.time, whole_cents(trial.cents)))
   }
 }
 

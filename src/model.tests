@@ -1,6 +1,7 @@
 // A slow model of what the sample organ's logbook shows. It's written from README.md and NOTES.md,
-// works in whole cents and whole days, and calls none of the code.
+// works in whole cents, and calls none of the code.
 import ./address { Address }
+import ./samples
 
 pub table Rank | title: Str  | size: Int | lowest_hz: F64 | per_degree: F64 | offset: Int {
   principal    | "Principal" | 5         | 440.0          | 3.0             | 0
@@ -50,6 +51,8 @@ pub type Action =
 // `is_repair` only matters to an adjustment.
 pub data Step { day: Day, action: Action, is_repair: Bool }
 
+pub fn Step.at(self) -> Moment { samples.on(@day) }
+
 pub data Sample { address: Address, rank: Rank, pipe: Int, warmth: Int, mistuning: Int }
 
 pub fn Rank.hertz(self, pipe: Int, warmth: Int, mistuning: Int) -> F64 {
@@ -71,7 +74,7 @@ fn Step.reading_of(self, rank: Rank, pipe: Int) -> (Int, Int)? {
 
 // What the voicer posts as readings.
 pub fn Step.samples(self) -> List<Sample> {
-  var samples = List<Sample>()
+  var taken = List<Sample>()
   for rank in Rank.all {
     for pipe in 1..=rank.size {
       (warmth, mistuning) = @reading_of(rank, pipe) else continue
@@ -80,11 +83,11 @@ pub fn Step.samples(self) -> List<Sample> {
         else => Address { rank: rank.title, pipe }
       }
 
-      samples.push(Sample { address, rank, pipe, warmth, mistuning })
+      taken.push(Sample { address, rank, pipe, warmth, mistuning })
     }
   }
 
-  samples
+  taken
 }
 
 // What the voicer posts as adjusted.
@@ -125,23 +128,24 @@ pub fn Step.clashes(self, others: [Step]) -> List<Text> {
   pipes
 }
 
-// One pipe's true mistuning on each day that it's known, oldest first, and when it was adjusted.
-pub data Diary { known: List<(Int, Int)>, adjusted: List<Int> }
+// One pipe's true mistuning at each time that it's known, oldest first, and when it was adjusted.
+pub data Diary { known: List<(Moment, Int)>, adjusted: List<Moment> }
 
-// Each reading is a day and a mistuning, in the order of posting.
-pub fn diary(readings: [(Int, Int)], adjusted: [Int]) -> Diary {
-  days =
-    Set.of(readings.map(((day, _)) => day)).keys().sorted().filter(day => not adjusted.has(day))
-  Diary { known: days.filter_map(day => readings.last_where(each => each.0 == day)), adjusted }
+// Each reading is a time and a mistuning, in the order of posting.
+pub fn diary(readings: [(Moment, Int)], adjusted: [Moment]) -> Diary {
+  times = Set.of(readings.map(((at, _)) => at)).keys().sorted().filter(at => not adjusted.has(at))
+  Diary { known: times.filter_map(at => readings.last_where(each => each.0 == at)), adjusted }
 }
 
-fn Diary.move(self, from: Int, to: Int) -> Int {
-  first = @known.find_min_by(((day, _)) => ((day - from).abs(), day)) else return 0
-  last = @known.find_min_by(((day, _)) => ((day - to).abs(), day)) else return 0
+fn apart(one: Moment, other: Moment) -> Duration { max(one - other, other - one) }
+
+fn Diary.move(self, from: Moment, to: Moment) -> Int {
+  first = @known.find_min_by(((at, _)) => (apart(at, from), at)) else return 0
+  last = @known.find_min_by(((at, _)) => (apart(at, to), at)) else return 0
   var move = 0
   for i in first..last {
     ((start, before), (end, after)) = (@known[i], @known[i + 1])
-    if not @adjusted.any(day => start < day < end) { move += after - before }
+    if not @adjusted.any(at => start < at < end) { move += after - before }
   }
 
   move
@@ -159,8 +163,7 @@ fn shift_of(moves: [Int]) -> Int {
 
 pub data Judged { verdict: Str, drift: Int = 0, shift: Int = 0, is_off_pitch: Bool }
 
-// The diary's times are in any unit, and `day` of them make 24 hours.
-pub fn judge(pipe: Diary, rank: [Diary], tolerance: Int, day: Int) -> Judged {
+pub fn judge(pipe: Diary, rank: [Diary], tolerance: Int) -> Judged {
   since = pipe.known.filter(((time, _)) => pipe.adjusted.all(adjusted => adjusted < time))
   is_off_pitch = since.last() is some((_, mistuning)) and mistuning.abs() > tolerance
   if since.size < 2 { return Judged { verdict: "unknown", is_off_pitch } }
@@ -168,7 +171,7 @@ pub fn judge(pipe: Diary, rank: [Diary], tolerance: Int, day: Int) -> Judged {
   ((from, first), (to, latest)) = (since[0], since[since.size - 1])
   (drift, shift) = (latest - first, shift_of(rank.map(other => other.move(from, to))))
   verdict = if drift.abs() <= tolerance {
-    if to - from >= day { "steady" } else { "unknown" }
+    if to - from >= 24h { "steady" } else { "unknown" }
   } else if (drift - shift).abs() <= min(tolerance, shift.abs()) {
     "moved_with_rank"
   } else {
@@ -178,17 +181,17 @@ pub fn judge(pipe: Diary, rank: [Diary], tolerance: Int, day: Int) -> Judged {
   Judged { verdict, drift, shift, is_off_pitch }
 }
 
-// Its kind is "held" if it shows no lapse.
-pub data Trial { time: Int, kind: Str = "held", cents: Int = 0, from: Int = 0 }
+// Its kind is "held" if it shows no lapse. Only a slip has `from`, the time of its baseline.
+pub data Trial { time: Moment, kind: Str = "held", cents: Int = 0, from: Moment? = none }
 
-pub fn trials(pipe: Diary, tolerance: Int, day: Int) -> List<Trial> {
+pub fn trials(pipe: Diary, tolerance: Int) -> List<Trial> {
   var found = List<Trial>()
 
   // The readings between one adjustment and the next.
   for run in pipe.known.chunks_by(((time, _)) => pipe.adjusted.count(each => each < time)) {
     (start, left_at) = run[0]
     earlier = pipe.adjusted.filter(adjusted => adjusted < start)
-    if not earlier.is_empty() and earlier.all(adjusted => start - adjusted >= day) {
+    if not earlier.is_empty() and earlier.all(adjusted => start - adjusted >= 24h) {
       found.push(
         if left_at.abs() > tolerance {
           Trial { time: start, kind: "found_off", cents: left_at }
@@ -204,7 +207,7 @@ pub fn trials(pipe: Diary, tolerance: Int, day: Int) -> List<Trial> {
       if cents.abs() > tolerance {
         found.push(Trial { time, kind: "slip", cents, from: baseline.0 })
         baseline = (time, mistuning)
-      } else if time - start >= day {
+      } else if time - start >= 24h {
         found.push(Trial { time })
       }
     }
@@ -213,11 +216,11 @@ pub fn trials(pipe: Diary, tolerance: Int, day: Int) -> List<Trial> {
   found
 }
 
-pub fn Trial.whose(self, rank: [Diary], tolerance: Int, day: Int) -> Str {
-  shift = shift_of(rank.map(other => if @kind == "slip" {
-    other.move(@from, @time)
+pub fn Trial.whose(self, rank: [Diary], tolerance: Int) -> Str {
+  shift = shift_of(rank.map(other => if @from is some(from) {
+    other.move(from, @time)
   } else {
-    other.known.first_where(((time, _)) => (time - @time).abs() <= day)?.1 else 0
+    other.known.first_where(((time, _)) => apart(time, @time) <= 24h)?.1 else 0
   }))
 
   if (@cents - shift).abs() <= min(tolerance, shift.abs()) { "rank" } else { "own" }
@@ -227,15 +230,15 @@ fn diaries_of(steps: [Step], rank: Rank) -> List<Diary> {
   List.filled_by(
     rank.size,
     i => diary(
-      steps.filter_map(step => (step.day, (try step.reading_of(rank, i + 1)).1)),
-      steps.filter(step => step.adjusts(rank, i + 1)).map(step => step.day),
+      steps.filter_map(step => (step.at(), (try step.reading_of(rank, i + 1)).1)),
+      steps.filter(step => step.adjusts(rank, i + 1)).map(step => step.at()),
     ),
   )
 }
 
 fn judge_rank(steps: [Step], rank: Rank, tolerance: Int) -> List<Judged> {
   diaries = diaries_of(steps, rank)
-  diaries.map(pipe => judge(pipe, diaries, tolerance, day: 1))
+  diaries.map(pipe => judge(pipe, diaries, tolerance))
 }
 
 // Each job's kind, rank, pipes and cents, in order.
@@ -289,44 +292,44 @@ pub fn standing(trials: [Trial], own: [Trial]) -> Str {
   if trials.is_empty() { "untried" } else { "held" }
 }
 
-// The day of the pipe's latest repair by `to`, unless nothing in the organ has been read since.
-fn fresh_start(steps: [Step], rank: Rank, pipe: Int, to: Int?) -> Int? {
+// The time of the pipe's latest repair by `to`, unless nothing in the organ has been read since.
+fn fresh_start(steps: [Step], rank: Rank, pipe: Int, to: Moment?) -> Moment? {
   repairs = steps.filter(step => {
     step.is_repair
       and step.adjusts(rank, pipe)
-      and (to is some(end) and step.day <= end)
+      and (to is some(end) and step.at() <= end)
       and steps.any(other => other.adjusted() is none and other.day >= step.day)
   })
 
-  repairs.map(step => Int(step.day)).max()
+  repairs.map(step => step.at()).max()
 }
 
-// The period's days, the counts for each rank and for the organ, and then each listed pipe.
+// The period's ends, the counts for each rank and for the organ, and then each listed pipe.
 pub fn track_record(
   steps: [Step],
   tolerance: Int,
-  given_from: Int? = none,
-  given_to: Int? = none,
+  given_from: Moment? = none,
+  given_to: Moment? = none,
 ) -> List<Text> {
   ranks = Rank.all.map(rank => diaries_of(steps, rank))
-  days = ranks.flat_map(pipes => pipes.flat_map(pipe => pipe.known.map(((day, _)) => day)))
-  to = given_to else days.max()
-  from = given_from else to.map(day => day - 1095)
+  times = ranks.flat_map(pipes => pipes.flat_map(pipe => pipe.known.map(((at, _)) => at)))
+  to = given_to else times.max()
+  from = given_from else to.map(end => end - 24h * 1095)
 
   names: [Str] = ["wont_stay_tuned", "lapsed", "held", "untried"]
-  var rows: List<Text> = [[from, to].map(end => end.map(day => "{day}") else "null").join(" ")]
+  var rows: List<Text> = [[from, to].map(end => end.map(at => "{at}") else "null").join(" ")]
   var all_pipes = List<Str>(), listed = List<(Int, Int, Text)>()
   for rank in Rank.all {
     var standings = List<Str>()
     for i, pipe in ranks[Int(rank)] {
       repaired = fresh_start(steps, rank, i + 1, to)
-      in_period = trials(pipe, tolerance, day: 1).filter(trial => {
-        is_forgotten = repaired is some(day) and trial.time < day
+      in_period = trials(pipe, tolerance).filter(trial => {
+        is_forgotten = repaired is some(at) and trial.time < at
         not is_forgotten and from is some(start) and to is some(end) and start < trial.time <= end
       })
 
       own = in_period.filter(trial => {
-        trial.kind != "held" and trial.whose(ranks[Int(rank)], tolerance, day: 1) == "own"
+        trial.kind != "held" and trial.whose(ranks[Int(rank)], tolerance) == "own"
       })
 
       standings.push(standing(in_period, own))

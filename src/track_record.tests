@@ -94,13 +94,11 @@ test "each pipe's standing agrees with a plain model, with readings half a day a
   diaries = drawn.diaries_for(size, steps)
   given = Period { from: from.map(start => moment(start)), to: moment(to) }
   for position, record in record_of([drawn.rank_for(size, steps)], given).ranks[0].pipes {
-    in_period = model.trials(diaries[position], 3, day: 2).filter(trial => {
-      not (from is some(start) and trial.time <= start) and trial.time <= to
+    in_period = model.trials(diaries[position], 3).filter(trial => {
+      not (given.from is some(start) and trial.time <= start) and trial.time <= moment(to)
     })
 
-    own = in_period.filter(
-      trial => trial.kind != "held" and trial.whose(diaries, 3, day: 2) == "own"
-    )
+    own = in_period.filter(trial => trial.kind != "held" and trial.whose(diaries, 3) == "own")
     expect record.standing.name == model.standing(in_period, own)
   }
 }

@@ -20,8 +20,6 @@ fn Address.as_json(self) -> json.Writer {
   fields
 }
 
-fn Step.at(self) -> Moment { samples.on(@day) }
-
 // On odd days, each reading has its own temperature and the post's is wrong.
 fn post_step(organ: TestOrgan, step: Step, at: Moment) -> Reply {
   if step.adjusted() is some(given) {
@@ -71,7 +69,7 @@ fn summary_rows(summary: Reply) -> List<Text> {
 // The track record's rows, as the model writes them.
 fn track_record_rows(record: Reply) -> List<Text> {
   period = ["from", "to"].map(end => {
-    time.parse(record.json_at(end).replace(`"`, "")).map(at => "{samples.day_of(at)}") else "null"
+    time.parse(record.json_at(end).replace(`"`, "")).map(at => "{at}") else "null"
   })
 
   fields: [Str] = ["wont_stay_tuned", "lapsed", "held", "untried"]

@@ -2,15 +2,16 @@
 import server/private_rows { Private }
 import server/saved_state
 import ./address
+import ./drawn_organ { OrganStep }
 import ./entry { Measurement }
-import ./model { Step }
+import ./model
 import ./pitch { Celsius, GivenCents }
 import ./samples
 import ./summary { Tally }
 import ./track_record { Counts, TrackRecord }
 import ./work_list
 
-fn entry_for(organ: Organ, step: Step) -> Entry {
+fn entry_for(organ: Organ, step: OrganStep) -> Entry {
   var entry = Entry { at: step.at(), remark: "" }
   for sample in step.samples() {
     measurement = Measurement { hz: sample.hertz(), celsius: Celsius.units(sample.warmth * 100) }
@@ -31,7 +32,7 @@ fn row(title: Str, tally: Tally) -> Text {
 }
 
 // Stores the sample organ and its logbook for Ann, with the id "organ".
-fn stored(steps: [Step], tolerance: model.Tolerance) -> (State, Viewer, Organ) {
+fn stored(steps: [OrganStep], tolerance: drawn_organ.Tolerance) -> (State, Viewer, Organ) {
   organ = Organ { ..samples.organ(), tolerance_cents: GivenCents.units(tolerance * 1000) }
   viewer = access.writer_for(saved_state.fake_tx("ann", Moment.epoch()))
   var state = State {}
@@ -47,8 +48,8 @@ fn stored(steps: [Step], tolerance: model.Tolerance) -> (State, Viewer, Organ) {
 }
 
 test "the work list and the summary agree with a plain model" (
-  steps: List<Step>,
-  tolerance: model.Tolerance,
+  steps: List<OrganStep>,
+  tolerance: drawn_organ.Tolerance,
 ) {
   (state, viewer, organ) = stored(steps, tolerance)
   ranks = findings_for(state, viewer, "organ", organ, organ.ranks.keys())
@@ -69,17 +70,21 @@ fn standings_row(title: Str, counts: Counts) -> Text {
   "{title} {[counts.wont_stay_tuned, counts.lapsed, counts.held, counts.untried]}"
 }
 
-fn record_for(steps: [Step], tolerance: model.Tolerance, given: Period = Period {}) -> TrackRecord {
+fn record_for(
+  steps: [OrganStep],
+  tolerance: drawn_organ.Tolerance,
+  given: Period = Period {},
+) -> TrackRecord {
   (state, viewer, organ) = stored(steps, tolerance)
   ranks = observations_for(state, viewer, "organ", organ, organ.ranks.keys())
   track_record.compile(ranks, given, organ.tolerance())
 }
 
 test "the track record for any period agrees with a plain model" (
-  steps: List<Step>,
-  tolerance: model.Tolerance,
-  from: model.Day?,
-  to: model.Day?,
+  steps: List<OrganStep>,
+  tolerance: drawn_organ.Tolerance,
+  from: drawn_organ.Day?,
+  to: drawn_organ.Day?,
 ) {
   given = Period { from: from.map(day => samples.on(day)), to: to.map(day => samples.on(day)) }
   record = record_for(steps, tolerance, given)
@@ -97,23 +102,23 @@ test "the track record for any period agrees with a plain model" (
     == model.track_record(steps, tolerance, given.from, given.to)
 }
 
-fn findings_after(steps: [Step]) -> List<RankFindings> {
+fn findings_after(steps: [OrganStep]) -> List<RankFindings> {
   (state, viewer, organ) = stored(steps, 3)
   findings_for(state, viewer, "organ", organ, organ.ranks.keys())
 }
 
-test "no finding depends on which adjustments are repairs" (steps: List<Step>) {
+test "no finding depends on which adjustments are repairs" (steps: List<OrganStep>) {
   expect findings_after(steps)
-    == findings_after(steps.map(step => Step { ..step, is_repair: false }))
+    == findings_after(steps.map(step => OrganStep { ..step, is_repair: false }))
 }
 
 test "marking a repair changes nothing after it, and nothing of another rank" (
-  steps: List<Step>,
-  day: model.Day,
-  rank: model.Rank,
+  steps: List<OrganStep>,
+  day: drawn_organ.Day,
+  rank: drawn_organ.Rank,
 ) {
-  plain = Step { day, action: :adjust_rank(rank), is_repair: false }
-  marked = record_for(steps + [Step { ..plain, is_repair: true }], 3)
+  plain = OrganStep { day, action: :adjust_rank(rank), is_repair: false }
+  marked = record_for(steps + [OrganStep { ..plain, is_repair: true }], 3)
   whole = record_for(steps + [plain], 3)
   since = record_for(steps + [plain], 3, Period { from: plain.at() })
 
@@ -125,12 +130,12 @@ test "marking a repair changes nothing after it, and nothing of another rank" (
 }
 
 test "a repair that's later than every reading changes no period's track record" (
-  steps: List<Step>,
-  rank: model.Rank,
-  from: model.Day?,
+  steps: List<OrganStep>,
+  rank: drawn_organ.Rank,
+  from: drawn_organ.Day?,
 ) {
   earlier = steps.filter(step => step.day < 5)
-  repair = Step { day: 5, action: :adjust_rank(rank), is_repair: true }
+  repair = OrganStep { day: 5, action: :adjust_rank(rank), is_repair: true }
   to: Int? = each(none, some(5), some(99))
   given = Period { from: from.map(day => samples.on(day)), to: to.map(day => samples.on(day)) }
   expect record_for(earlier + [repair], 3, given) == record_for(earlier, 3, given)

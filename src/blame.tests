@@ -1,4 +1,4 @@
-import ./drawn { RankSize, Step, rank_for }
+import ./drawn_rank { RankSize, RankStep, rank_for }
 import ./drift { History }
 import ./findings
 import ./lapses
@@ -50,8 +50,8 @@ test "a slip is the rank's just when the same drift would be moved_with_rank" {
   }
 }
 
-test "whose each lapse is agrees with a plain model" (size: RankSize, steps: List<Step>) {
-  diaries = drawn.diaries_for(size, steps)
+test "whose each lapse is agrees with a plain model" (size: RankSize, steps: List<RankStep>) {
+  diaries = drawn_rank.diaries_for(size, steps)
   rank = rank_for(size, steps).map(history => history.observed(none))
   all_at_once = judge(rank, rank.map(each => lapses.find(each.readings, 3)), 3)
   for position, diary in diaries {

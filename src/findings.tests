@@ -1,7 +1,7 @@
-import ./drawn { Mistuning, Position, RankSize, Step, rank_for, whole_cents }
+import ./drawn_rank { Position, RankSize, RankStep, rank_for, whole_cents }
 import ./model
 import ./pitch { Pitch }
-import ./samples { on, pipe }
+import ./samples { Mistuning, on, pipe }
 
 fn verdicts(pipes: [History]) -> Text {
   assess_rank(pipes, 3).map(finding => finding.verdict.name).join(" ")
@@ -57,9 +57,9 @@ test "a rank's pipes needn't be read at the same moments" {
 
 test "each pipe's verdict, drift and rank shift agree with a plain model" (
   size: RankSize,
-  steps: List<Step>,
+  steps: List<RankStep>,
 ) {
-  diaries = drawn.diaries_for(size, steps)
+  diaries = drawn_rank.diaries_for(size, steps)
   for position, finding in assess_rank(rank_for(size, steps), 3) {
     expected = model.judge(diaries[position], diaries, 3)
     expect finding.verdict.name == expected.verdict
@@ -70,13 +70,13 @@ test "each pipe's verdict, drift and rank shift agree with a plain model" (
 
 test "adjusting some pipes after the last reading changes nothing for the others" (
   size: RankSize,
-  steps: List<Step>,
+  steps: List<RankStep>,
   retuned: List<Position>,
 ) {
   before = assess_rank(rank_for(size, steps), 3)
   var pipes = rank_for(size, steps)
   for position, edit history in pipes {
-    if retuned.has(position) { history.adjustments.push(drawn.after_every_step()) }
+    if retuned.has(position) { history.adjustments.push(drawn_rank.after_every_step()) }
   }
 
   for position, finding in assess_rank(pipes, 3) {
@@ -86,7 +86,7 @@ test "adjusting some pipes after the last reading changes nothing for the others
 
 test "how far an adjustment turned a pipe makes no difference to any drift or shift" (
   size: RankSize,
-  steps: List<Step>,
+  steps: List<RankStep>,
   turn: Mistuning,
 ) {
   // Each adjustment now leaves its pipe further off, and readings at its moment are from halfway.

@@ -1,4 +1,4 @@
-import ./drawn { RankSize, Step, rank_for, whole_cents }
+import ./drawn_rank { RankSize, RankStep, rank_for, whole_cents }
 import ./drift { History }
 import ./findings
 import ./model
@@ -34,8 +34,8 @@ test "a reading at the moment of an adjustment shows nothing" {
   expect lapses_of(History { ..pipe([0, 50, 0]), adjustments: [on(20)] }) == []
 }
 
-test "each pipe's lapses agree with a plain model" (size: RankSize, steps: List<Step>) {
-  diaries = drawn.diaries_for(size, steps)
+test "each pipe's lapses agree with a plain model" (size: RankSize, steps: List<RankStep>) {
+  diaries = drawn_rank.diaries_for(size, steps)
   for position, history in rank_for(size, steps) {
     expected = model.trials(diaries[position], 3).filter(trial => trial.kind != "held")
     expect find(history.observations(), 3).map(lapse => (lapse.kind.name, lapse.at, lapse.cents))
@@ -45,7 +45,7 @@ test "each pipe's lapses agree with a plain model" (size: RankSize, steps: List<
 
 test "a pipe that needs work has slipped since it was adjusted" (
   size: RankSize,
-  steps: List<Step>,
+  steps: List<RankStep>,
 ) {
   pipes = rank_for(size, steps)
   for position, finding in findings.assess_rank(pipes, 3) {

@@ -1,132 +1,7 @@
-// A slow model of what the sample organ's logbook shows. It's written from README.md and NOTES.md,
-// works in whole cents, and calls none of the code.
-import ./address { Address }
-import ./samples
-
-pub table Rank | title: Str  | size: Int | lowest_hz: F64 | per_degree: F64 | offset: Int {
-  principal    | "Principal" | 5         | 440.0          | 3.0             | 0
-  celeste      | "Celeste"   | 5         | 440.0          | 3.0             | 12
-  flute        | "Flute"     | 17        | 220.0          | 3.0             | 0
-  twelfth      | "Twelfth"   | 5         | 1320.0         | 3.0             | 0
-  oboe         | "Oboe"      | 5         | 440.0          | 0.5             | 0
-}
-
-// Each of these reaches five pipes in a row. Several reach the same ones, so that steps often meet.
-pub table Way    | rank: Rank | first_pipe: Int {
-  flute_by_rank  | :flute     | 13
-  flute_at_8     | :flute     | 13
-  flute_at_4     | :flute     | 13
-  flute_at_4_top | :flute     | 13
-  celeste        | :celeste   | 1
-  twelfth        | :twelfth   | 1
-  oboe           | :oboe      | 1
-}
-
-pub type Place = Int where 0 <= it < 5
-
-fn Way.address(self, place: Place) -> Address {
-  match self {
-    :flute_at_8 => Address { stop: "Flute 8", key: 13 + place }
-    :flute_at_4 => Address { stop: "Flute 4", key: 1 + place }
-    :flute_at_4_top => Address { stop: "Flute 4", key: 13 + place }
-    :twelfth => Address { stop: "Mixture II", key: 1 + place, rank: "Twelfth" }
-    :flute_by_rank | :celeste | :oboe => Address { rank: @rank.title, pipe: @first_pipe + place }
-  }
-}
-
-pub type Day = Int where 0 <= it <= 5
-pub type Warmth = Int where -5 <= it <= 35
-pub type Mistuning = Int where -9 <= it <= 9
-pub type Tolerance = Int where 1 <= it <= 4
-
-// A reading is made up from how far the pipe really is from where it should be. A survey reads
-// every pipe, and there that's an amount for its rank plus one for its place in the rank.
-pub type Action =
-  | survey(Warmth, [Mistuning; 5], [Mistuning; 5])
-  | measure(Way, Place, Warmth, Mistuning)
-  | adjust(Way, Place)
-  | adjust_rank(Rank)
-  | adjust_mixture(Place)
-
-// `is_repair` only matters to an adjustment.
-pub data Step { day: Day, action: Action, is_repair: Bool }
-
-pub fn Step.at(self) -> Moment { samples.on(@day) }
-
-pub data Sample { address: Address, rank: Rank, pipe: Int, warmth: Int, mistuning: Int }
-
-pub fn Rank.hertz(self, pipe: Int, warmth: Int, mistuning: Int) -> F64 {
-  cents = F64(100 * (pipe - 1) + @offset + mistuning) + @per_degree * F64(warmth - 16)
-  @lowest_hz * (cents / 1200.0).exp2()
-}
-
-pub fn Sample.hertz(self) -> F64 { @rank.hertz(@pipe, @warmth, @mistuning) }
-
-// The pipe's temperature and true mistuning, if this step reads it.
-fn Step.reading_of(self, rank: Rank, pipe: Int) -> (Int, Int)? {
-  match @action {
-    :survey(warmth, by_rank, by_place) => (warmth, by_rank[Int(rank)] + by_place[pipe % 5])
-    :measure(way, place, warmth, mistuning)
-      if way.rank == rank and way.first_pipe + place == pipe => (warmth, mistuning)
-    else => none
-  }
-}
-
-// What the voicer posts as readings.
-pub fn Step.samples(self) -> List<Sample> {
-  var taken = List<Sample>()
-  for rank in Rank.all {
-    for pipe in 1..=rank.size {
-      (warmth, mistuning) = @reading_of(rank, pipe) else continue
-      address = match @action {
-        :measure(way, place, _, _) => way.address(place)
-        else => Address { rank: rank.title, pipe }
-      }
-
-      taken.push(Sample { address, rank, pipe, warmth, mistuning })
-    }
-  }
-
-  taken
-}
-
-// What the voicer posts as adjusted.
-pub fn Step.adjusted(self) -> Address? {
-  match @action {
-    :adjust(way, place) => way.address(place)
-    :adjust_rank(rank) => Address { rank: rank.title }
-    :adjust_mixture(place) => Address { stop: "Mixture II", key: 1 + place }
-    :survey(..) | :measure(..) => none
-  }
-}
-
-fn Step.adjusts(self, rank: Rank, pipe: Int) -> Bool {
-  match @action {
-    :adjust(way, place) => way.rank == rank and way.first_pipe + place == pipe
-    :adjust_rank(adjusted) => adjusted == rank
-    :adjust_mixture(place) => rank is :principal | :twelfth and pipe == 1 + place
-    :survey(..) | :measure(..) => false
-  }
-}
-
-// The pipes that the step would leave with a reading and an adjustment on the same day, after these
-// others. It's refused if there are any.
-pub fn Step.clashes(self, others: [Step]) -> List<Text> {
-  var pipes = List<Text>()
-  for rank in Rank.all {
-    for pipe in 1..=rank.size {
-      has_other_kind = others.any(other => {
-        other.day == @day
-          and ((@adjusts(rank, pipe) and other.reading_of(rank, pipe) is not none)
-            or (other.adjusts(rank, pipe) and @reading_of(rank, pipe) is not none))
-      })
-
-      if has_other_kind { pipes.push("{rank.title} pipe {pipe}") }
-    }
-  }
-
-  pipes
-}
+// A slow model of what a logbook shows. It's written from README.md and NOTES.md, works in whole
+// cents, and calls none of the code. Its first half judges the pipes of any rank, and its second
+// makes the reports on a drawn logbook of the sample organ.
+import ./drawn_organ { OrganStep, Rank }
 
 // One pipe's true mistuning at each time that it's known, oldest first, and when it was adjusted.
 pub data Diary { known: List<(Moment, Int)>, adjusted: List<Moment> }
@@ -226,7 +101,7 @@ pub fn Trial.whose(self, rank: [Diary], tolerance: Int) -> Str {
   if (@cents - shift).abs() <= min(tolerance, shift.abs()) { "rank" } else { "own" }
 }
 
-fn diaries_of(steps: [Step], rank: Rank) -> List<Diary> {
+fn diaries_of(steps: [OrganStep], rank: Rank) -> List<Diary> {
   List.filled_by(
     rank.size,
     i => diary(
@@ -236,13 +111,13 @@ fn diaries_of(steps: [Step], rank: Rank) -> List<Diary> {
   )
 }
 
-fn judge_rank(steps: [Step], rank: Rank, tolerance: Int) -> List<Judged> {
+fn judge_rank(steps: [OrganStep], rank: Rank, tolerance: Int) -> List<Judged> {
   diaries = diaries_of(steps, rank)
   diaries.map(pipe => judge(pipe, diaries, tolerance))
 }
 
 // Each job's kind, rank, pipes and cents, in order.
-pub fn work_list(steps: [Step], tolerance: Int) -> List<Text> {
+pub fn work_list(steps: [OrganStep], tolerance: Int) -> List<Text> {
   var jobs = List<(Int, Text)>()
   for rank in Rank.all {
     pipes = judge_rank(steps, rank, tolerance)
@@ -279,7 +154,7 @@ fn percent_steady(pipes: [Judged]) -> Text {
 
 // The counts for each rank and then for the organ, in the order that a summary has them, and then
 // the percentage.
-pub fn summary(steps: [Step], tolerance: Int) -> List<Text> {
+pub fn summary(steps: [OrganStep], tolerance: Int) -> List<Text> {
   ranks = Rank.all.map(rank => judge_rank(steps, rank, tolerance))
   rows = Rank.all.map(rank => "{rank.title} {counts(ranks[Int(rank)])}")
   all_pipes = ranks.flat_map(pipes => pipes)
@@ -293,7 +168,7 @@ pub fn standing(trials: [Trial], own: [Trial]) -> Str {
 }
 
 // The time of the pipe's latest repair by `to`, unless nothing in the organ has been read since.
-fn fresh_start(steps: [Step], rank: Rank, pipe: Int, to: Moment?) -> Moment? {
+fn fresh_start(steps: [OrganStep], rank: Rank, pipe: Int, to: Moment?) -> Moment? {
   repairs = steps.filter(step => {
     step.is_repair
       and step.adjusts(rank, pipe)
@@ -306,7 +181,7 @@ fn fresh_start(steps: [Step], rank: Rank, pipe: Int, to: Moment?) -> Moment? {
 
 // The period's ends, the counts for each rank and for the organ, and then each listed pipe.
 pub fn track_record(
-  steps: [Step],
+  steps: [OrganStep],
   tolerance: Int,
   given_from: Moment? = none,
   given_to: Moment? = none,

@@ -31,6 +31,10 @@ pub fn organ() -> Organ {
   json.try_decode<Organ>(organ_json) else panic("the sample is an organ")
 }
 
+// For drawn logbooks, a temperature in °C, and how many cents a pipe is from its target.
+pub type Warmth = Int where -5 <= it <= 35
+pub type Mistuning = Int where -9 <= it <= 9
+
 pub const flue = Target { scheme: 0, celsius: 16, offset: 0, response: 3 }
 
 pub fn on(day: Int) -> Moment { Moment.epoch() + 24h * day }

@@ -1,4 +1,4 @@
-import ./drawn { HalfDay, RankSize, Step, moment }
+import ./drawn_rank { HalfDay, RankSize, RankStep, moment }
 import ./drift { History, ObservedPipe }
 import ./model
 import ./pitch { Pitch }
@@ -87,13 +87,13 @@ test "the list has most lapses first, then the largest worst, and then the organ
 
 test "each pipe's standing agrees with a plain model, with readings half a day apart" (
   size: RankSize,
-  steps: List<Step>,
+  steps: List<RankStep>,
   from: HalfDay?,
   to: HalfDay,
 ) {
-  diaries = drawn.diaries_for(size, steps)
+  diaries = drawn_rank.diaries_for(size, steps)
   given = Period { from: from.map(start => moment(start)), to: moment(to) }
-  for position, record in record_of([drawn.rank_for(size, steps)], given).ranks[0].pipes {
+  for position, record in record_of([drawn_rank.rank_for(size, steps)], given).ranks[0].pipes {
     in_period = model.trials(diaries[position], 3).filter(trial => {
       not (given.from is some(start) and trial.time <= start) and trial.time <= moment(to)
     })

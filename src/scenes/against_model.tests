@@ -3,8 +3,9 @@ import json
 import time
 import server/scenarios { Reply, anonymous, power_loss, start }
 import ../address { Address }
+import ../drawn_organ { OrganStep }
 import ../main { with_server }
-import ../model { Step }
+import ../model
 import ../samples
 import ./helpers { TestOrgan, add_organ, listed, outcome, register, with_tolerance, without_pipes }
 import ./old_posts { store_as_old }
@@ -21,7 +22,7 @@ fn Address.as_json(self) -> json.Writer {
 }
 
 // On odd days, each reading has its own temperature and the post's is wrong.
-fn post_step(organ: TestOrgan, step: Step, at: Moment) -> Reply {
+fn post_step(organ: TestOrgan, step: OrganStep, at: Moment) -> Reply {
   if step.adjusted() is some(given) {
     return organ.post_adjustment(at, given.as_json().finish(), repair: "{step.is_repair}")
   }
@@ -41,7 +42,7 @@ fn listed_jobs(organ: TestOrgan) -> List<Text> {
   work = json.parse(organ.get("/work-list?celsius=21").body)
   var jobs = List<Text>()
   for job in work.at("jobs").items() {
-    rank = model.Rank.from_name(job.at("rank").text().lower_ascii()) else panic("it's a rank")
+    rank = drawn_organ.Rank.from_name(job.at("rank").text().lower_ascii()) else panic("it's a rank")
     var pipes = List<Int>()
     for pipe in job.at("pipes").items() {
       number = pipe.at("pipe").int()
@@ -85,11 +86,11 @@ fn track_record_rows(record: Reply) -> List<Text> {
 }
 
 type Event =
-  | post(Step)
-  | post_as_old(Step)
-  | post_to_another_organ(Step)
+  | post(OrganStep)
+  | post_as_old(OrganStep)
+  | post_to_another_organ(OrganStep)
   | delete_entry(Size)
-  | set_tolerance(model.Tolerance)
+  | set_tolerance(drawn_organ.Tolerance)
   | lose_power
 
 type Events = List<Event> where it.size <= 16
@@ -102,8 +103,8 @@ test "the server agrees with a plain model, whatever is deleted or amended" (eve
     link = organ.make_link()
 
     // Every pipe has a first reading, so that a few events are enough to make work.
-    first = Step { day: 0, action: :survey(16, [0; 5], [0; 5]), is_repair: false }
-    var steps: List<Step> = [first], tolerance = 3
+    first = OrganStep { day: 0, action: :survey(16, [0; 5], [0; 5]), is_repair: false }
+    var steps: List<OrganStep> = [first], tolerance = 3
     var ids: List<Text> = [post_step(organ, first, first.at()).text_at("id")]
     for event in events {
       match event {

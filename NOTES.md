@@ -52,12 +52,9 @@ None.
 - A post only gets `same_time` if it wouldn't get 400 or `notes_moved`.
 
 ### Reports
-- A verdict never expires, however old its readings are.
-- A pipe with no readings, or with the same one nearest to both dates, counts as not having moved,
-  so a rank's shift only shows if more than half of its pipes were read. A rank of one pipe never
-  shifts as a whole.
-- The summary counts the pipes that are off pitch. Its `last_measured` leaves out each pipe's
-  readings from before it was last adjusted.
+- A pipe with no readings, or with the same one nearest to both dates, counts as not having moved.
+  A rank of one pipe never shifts as a whole.
+- The summary's `last_measured` leaves out each pipe's readings from before it was last adjusted.
 - A reading that isn't used, because its pipe was adjusted at the same moment, shows no lapse,
   doesn't say how far off its rank was found, and doesn't end the default period. But it does count
   in deciding whether a repair is later than all of the organ's readings.
@@ -75,6 +72,6 @@ None.
   1 to 50,000 Hz.
 - An organ has up to 1,000 ranks of 128 pipes, and 2,000 stops of 64 runs. Its description may take
   1 MiB, and a post 4 MiB.
-- A voicer may keep 200 organs, 20,000 posts, and 4,000,000 readings or adjustments of a pipe.
+- A voicer may keep 200 organs, and 4,000,000 readings or adjustments of a pipe.
 - One network address may ask for 120 summaries a minute by link.
 - A report that isn't ready in 30 seconds gets 504, as when dozens of the largest are asked for at once.

@@ -1,30 +1,43 @@
 # Pipes That Won't Stay Tuned
 
-An HTTP service that keeps pitch readings for every organ pipe, removes the effect of temperature
-and picks out the pipes that really drift. It gives the voicer a ranked work list and a track
-record that outlasts tuning, and the church a summary of stability. NOTES.md has the rules.
+This HTTP service finds the pipes of a church organ that really drift out of tune. That's hard to
+hear on a visit, because most pipes go sharp together whenever the church warms. So the **voicer**,
+who looks after the organ's sound, posts the pitches and temperatures that they measure, and the
+service takes the effect of temperature out. It gives the voicer a ranked work list, and a track
+record that outlasts each tuning. It gives the church a summary of how stable its organ is.
 
-## Running it
-Build it with `stet build`, and run `tmp/main`. It listens on `HOST` and `PORT` (127.0.0.1:8080),
-and keeps its data in the folder `DATA` (data/).
+This page uses a few of the trade's words, and a few of its own.
+- A **rank** is a set of pipes with one kind of sound, such as a Flute, with a pipe for each note.
+- A **stop** is a control that lets the keys sound one or more ranks. Two stops may share pipes.
+- A **cent** is a hundredth of a semitone. A pipe that's too high is **sharp**, and its cents are
+  positive. One that's too low is **flat**.
+- A pipe's **target** is the pitch that it should have at a given temperature. The **tolerance** is
+  how many cents it may move before that matters.
+- A **reading** is one measurement of a pipe, and an **adjustment** says that some pipes were
+  retuned. An organ's **logbook** has an entry for each post of either.
 
-**Set `JOIN_CODE` before strangers can reach the service.** Without it anyone may join, and one
-account within its quotas can take about 2 GB of memory, and more with the replies that are kept
-for its idempotency keys. Once memory is three quarters full, every voicer's new records are refused.
-- With it, `POST /join` needs a `code` that's exactly the same. A wrong one, or none, gets 403
-  `wrong_code`, whether or not the name is taken. Guesses aren't slowed, so choose a random code.
-- If it's set but has fewer than 16 characters, or is empty, the server says so and doesn't start.
-- Voicers who have already joined log in as before, whatever the code is now.
+## Getting a work list
+You need Stet, curl and python3. Run these commands in one shell, from the top of this project. The
+first ones build the server, start it on an empty folder, and wait until it answers.
 
-This example has no join code, and needs curl and python3.
+```sh
+stet build
+DATA=$(mktemp -d) tmp/main > /dev/null 2>&1 &
+server=$!
+url=http://127.0.0.1:8080
+curl -s --retry 10 --retry-connrefused -o /dev/null $url/healthz
+```
+
+Join as a voicer, and describe the organ. This one has a Flute that two stops share, and a Celeste
+that's meant to be 12 cents sharp. Both rise 3 cents for each degree that they warm.
 
 ```sh
 field() { python3 -c "import json, sys; print(json.load(sys.stdin)['$1'])"; }
-send() { curl -s "127.0.0.1:8080$1" -H "Authorization: Bearer $token" ${2:+--json "$2"}; echo; }
+token=$(curl -s $url/join --json '{"name": "ann", "password": "a long password"}' | field token)
+get() { curl -s "$url$1" -H "Authorization: Bearer $token"; echo; }
+post() { curl -s "$url$1" -H "Authorization: Bearer $token" --json "$2"; echo; }
 
-token=$(curl -s 127.0.0.1:8080/join --json '{"name": "ann", "password": "a long password"}' | field token)
-
-organ=/organs/$(send /organs '{
+organ=/organs/$(post /organs '{
   "name": "St Anne", "tuning": {"a4_hz": 440, "celsius": 16},
   "ranks": {
     "Flute": {"pipes": 73, "lowest_note": "C2", "cents_per_degree": 3},
@@ -32,17 +45,72 @@ organ=/organs/$(send /organs '{
   "stops": {
     "Flute 8": [{"rank": "Flute", "last_key": 61}],
     "Flute 4": [{"rank": "Flute", "last_key": 61, "first_pipe": 13}]}}' | field id)
-
-# Both pipes rise as the church warms, but the Flute's rises 9 cents too far.
-send $organ/readings '{"at": "2026-03-01T10:00:00Z", "celsius": 16, "readings": [
-  {"stop": "Flute 8", "key": 34, "hz": 440}, {"rank": "Celeste", "pipe": 22, "hz": 443.06}]}'
-send $organ/readings '{"at": "2026-07-01T10:00:00Z", "celsius": 26, "readings": [
-  {"stop": "Flute 4", "key": 22, "hz": 450.02}, {"rank": "Celeste", "pipe": 22, "hz": 450.8}]}'
-send "$organ/work-list?celsius=20"
-
-send $organ/adjustments '{"at": "2026-07-01T11:00:00Z", "pipes": [{"rank": "Flute", "pipe": 34}]}'
-curl -s 127.0.0.1:8080$(send $organ/church-link '{}' | field path)
 ```
+
+Post the readings from two visits, and ask what needs tuning in a church that's at 20 °C. The same
+Flute pipe is read through a different stop each time.
+
+```sh
+post $organ/readings '{"at": "2026-03-01T10:00:00Z", "celsius": 16, "readings": [
+  {"stop": "Flute 8", "key": 34, "hz": 440}, {"rank": "Celeste", "pipe": 22, "hz": 443.06}]}'
+post $organ/readings '{"at": "2026-07-01T10:00:00Z", "celsius": 26, "readings": [
+  {"stop": "Flute 4", "key": 22, "hz": 450.02}, {"rank": "Celeste", "pipe": 22, "hz": 450.8}]}'
+get "$organ/work-list?celsius=20"
+```
+
+The work list has one job, which is shown here with spaces and line breaks added.
+
+```json
+{"organ": "St Anne", "celsius": 20.00, "jobs": [
+  {"kind": "wanderer", "rank": "Flute", "cents": 8.98, "pipes": [
+    {"rank": "Flute", "pipe": 34, "note": "A4", "verdict": "wandering",
+     "target_hz": 443.0604, "times_adjusted": 0,
+     "latest": {"at": "2026-07-01T10:00:00.000Z", "off_cents": 8.98, "is_off_pitch": true},
+     "drift": {"from": "2026-03-01T10:00:00.000Z", "to": "2026-07-01T10:00:00.000Z",
+               "cents": 8.98, "rank_shift_cents": 0.00}}]}]}
+```
+
+The July warmth explains a rise of 30 cents in both pipes. The Celeste's rose just that far, so it
+isn't listed. The Flute's pipe 34 rose nearly 9 cents further, so it's a `wanderer`, and should be
+tuned to 443.0604 Hz. Once you've done that, post the adjustment, which takes it off the list. Then
+make a link for the church, read its summary, and stop the server.
+
+```sh
+post $organ/adjustments '{"at": "2026-07-01T11:00:00Z", "pipes": [{"rank": "Flute", "pipe": 34}]}'
+curl -s $url$(post $organ/church-link '{}' | field path) | field in_words
+kill $server
+```
+
+The summary says "The organ has 122 pipes. Holding steady: 1. Not yet measured enough to tell: 121."
+
+## What to watch for
+- **Post a visit's readings together.** A voicer may keep 20,000 posts, and posting pipe by pipe
+  soon fills that quota.
+- **Read more than half of a rank, within a day.** A rank's shift, which is when its pipes move
+  together, only shows if more than half of them were read. So spot checks, a visit of more than 24
+  hours, or a rank that has been much enlarged can blame single pipes for what the whole rank did.
+- **Read a pipe shortly before and after you retune it,** and give the adjustment a time between the
+  two. Otherwise the service can't tell how far the pipe moved by itself.
+- **A verdict doesn't expire.** A pipe that's `steady` was so as of its own latest reading, however
+  long ago that was.
+- **Take care when you change an organ's description,** since its whole logbook is judged again.
+  "Amending an organ" and the end of "The track record" say what can go wrong.
+
+## Running it for others
+The server listens on the settings `HOST` and `PORT`, which are 127.0.0.1 and 8080 by default. It
+keeps its data in the folder that `DATA` names, or else in data/. An organ belongs to the voicer who
+registered it. The church has no account, and reads its summary through a link from the voicer.
+
+**Set `JOIN_CODE` before strangers can reach the service.** Without it anyone may join, and one
+account within its quotas can take about 2 GB of memory. The replies that are kept for idempotency
+keys can take one account past 3 GB. Once memory is three quarters full, every voicer's new records
+are refused.
+- With it, `POST /join` needs a `code` that's exactly the same. A wrong one, or none, gets 403
+  `wrong_code`, whether or not the name is taken. Guesses aren't slowed, so choose a random code.
+- If it's set but has fewer than 16 characters, or is empty, the server says so and doesn't start.
+- Voicers who have already joined log in as before, whatever the code is now.
+
+NOTES.md has the rules that must always hold, and the finer points that this page leaves out.
 
 ## Routes
 | Route | What it does |
@@ -66,9 +134,11 @@ curl -s 127.0.0.1:8080$(send $organ/church-link '{}' | field path)
 The logbook, work list, pipes, history and track record give 400 `unknown_name` for a name in the
 query that they don't take, even with an empty value, and say which. Other routes ignore their query.
 
-An **address** is a `rank` and perhaps a `pipe`, or a `stop` and perhaps a `key`. Add a `rank` to a
-stop to pick out one rank of a mixture. Pipes and keys are numbered from 1, at the bottom. Send a
-write with an `idempotency-key` header to make it safe to retry.
+Send a write with an `idempotency-key` header to make it safe to retry.
+
+An **address** is a `rank` and perhaps a `pipe`, or a `stop` and perhaps a `key`. A mixture is a stop
+whose keys each sound several ranks, and you can add a `rank` to pick out one of them. Pipes and keys
+are numbered from 1, at the bottom.
 
 To adjust a whole rank or stop, leave the number out. An adjustment gets 400, and saves nothing, for
 `"pipe": null` in an address that has no stop, or `"key": null` in one that has a stop. So does
@@ -82,21 +152,26 @@ that led to it, and its check a later one still. A logbook may have such pairs f
 limit. They stay, but their readings aren't used.
 
 An **organ** has a `name` and these fields. Those in brackets are optional.
-- `tuning`: `a4_hz`, the `celsius` at which it stands at that pitch, and (`temperament`), which is
-  how many cents each note from C to B is from equal temperament.
-- (`tolerance_cents`): how far a pipe may move before it matters. It's 3 by default.
-- `ranks`, by name: the number of `pipes`, the `lowest_note` (middle C is C4), `cents_per_degree`,
-  (`offset_cents`) and (`harmonic`). A mutation is tuned pure to a harmonic of its note, so a 2 2/3'
-  twelfth has C2 and 3.
-- (`stops`), by name: runs of keys, each with a `rank`, (`first_key`), `last_key` and (`first_pipe`).
+- `tuning` has `a4_hz`, which is the organ's pitch, and the `celsius` at which it stands at that
+  pitch. Its (`temperament`) lists how many cents each note from C to B is from equal temperament.
+- (`tolerance_cents`) is the tolerance, which is 3 by default.
+- `ranks` gives each rank by its name. A rank has its number of `pipes`, its `lowest_note`, where
+  middle C is C4, and `cents_per_degree`, which is its response to temperature. (`offset_cents`) is
+  how sharp it's meant to be. A rank that's tuned pure to a harmonic of its note has that as its
+  (`harmonic`), so a 2 2/3' twelfth has C2 and 3.
+- (`stops`) gives each stop by its name, as a list of runs of keys. A run has a `rank`,
+  (`first_key`), `last_key` and (`first_pipe`).
 
 ## Amending an organ
+To amend an organ, PUT its whole description. An organ from GET can't be PUT back until its `id` is
+taken out.
+
 The whole logbook is reassessed by the new description. Readings stay with their rank's name and
-pipe number, so these get 409 and save nothing:
-- `pipe_in_use`: removing a pipe that's in the logbook, or renaming its rank.
-- `notes_moved`: otherwise, changing both the `lowest_note` and the number of `pipes` of a rank that
-  has any reading or adjustment. To add a bass octave, enter the new pipes as a rank of their own.
-  Another spelling of the same note is no change.
+pipe number, so two kinds of amendment get 409, and save nothing.
+- You get `pipe_in_use` for removing a pipe that's in the logbook, or for renaming its rank.
+- Otherwise, you get `notes_moved` for changing both the `lowest_note` and the number of `pipes` of
+  a rank that has any reading or adjustment. To add a bass octave, enter the new pipes as a rank of
+  their own. Another spelling of the same note is no change.
 
 **A new `lowest_note` alone is taken as correcting a slip in the description,** so the rank's old
 readings are then judged against the new notes. The service can't tell that from pipes that were
@@ -104,15 +179,15 @@ really moved or added. So don't add a bass octave in two amendments, one for the
 the note: both are accepted, and the next visit shows drift that never happened.
 
 ## How a pipe is judged
-Its target is its pitch in the tuning scheme, plus its rank's offset, plus `cents_per_degree` for
-each degree above the scheme's temperature. Its **drift** is the change in its distance from that
-target, from the first reading after its last adjustment to the latest. The **rank's shift** is the
-furthest that more than half of the rank's pipes moved in one direction over those dates.
+A pipe's target is its pitch in the organ's tuning, plus its rank's offset, plus `cents_per_degree`
+for each degree above the tuning's temperature. Its **drift** is the change in its distance from
+that target, from the first reading after its last adjustment to the latest. The **rank's shift** is
+the furthest that more than half of the rank's pipes moved in one direction over those dates.
 
 A pipe's **move** for that comes from all its readings, including those before its adjustments. Take
 its reading nearest to each date, the earlier in a tie, and add up the changes from each reading to
 the next between those two, with temperature taken out. A step with an adjustment of that pipe in it
-adds nothing, so read a pipe shortly before and after you retune it.
+adds nothing.
 
 | Verdict | When | On the work list |
 |-|-|-|
@@ -129,7 +204,7 @@ job that has moved furthest comes first. Ties are in the order of the organ's ra
 its sharp job first, then its flat one, and then its wanderers from the bottom up.
 
 A pipe is also **off pitch** if its latest reading since it was adjusted is further from its target
-than the tolerance.
+than the tolerance. That alone doesn't put it on the work list.
 
 The summary's `percent_steady` is null unless more than half of the organ's pipes have a verdict
 other than `unknown`. Then it's the share of those that are `steady`, rounded down.
@@ -180,114 +255,96 @@ Old readings are judged by today's description. So if you retune a rank to a new
 the organ to match, its earlier readings may show as found off.
 
 ## What's proved, and what's tested
-### Proved
-For posts, and the pipes that they're about:
-- An address gives exactly the pipes that it leads to, each once. An adjustment's entry has those
-  pipes and no others. A post of readings keeps each pipe's last one, with its own temperature.
-- An adjustment never takes a null `pipe` for a whole rank, a null `key` for a whole stop, or a null
-  `rank` for several ranks.
-- An adjustment's entry is a repair just when its `repair` is true.
-- Verdicts go by every reading and adjustment that the organ's logbook has for the rank, and by no
-  others.
-- Its target is made of the scheme's pitch for its note, the scheme's temperature, and its rank's
-  harmonic, offset and response.
+A rule that's proved has been checked by the compiler for every possible input. One that's only
+tested has been tried on examples, many of them drawn at random. The proofs cover the reasoning in
+the middle of the service: they start once your request has been read and its frequencies turned
+into cents, and they end before the reply is written.
 
-For any readings and adjustments of a rank's pipes:
-- Each pipe's drift, its rank's shift and its verdict are as "How a pipe is judged" says.
-- A pipe needs work only if it moved by more than the tolerance, beyond what temperature explains,
+### What's proved
+**Your posts are put to the right pipes.**
+- An address gives exactly the pipes that it leads to, each once, however many stops share them.
+- An adjustment covers the pipes that you named and no others, and is a repair just when you marked
+  it so. A null never stands for a whole rank, a whole stop or several ranks.
+- If one post reads a pipe twice, the last reading is kept, with its own temperature.
+
+**A pipe is judged fairly.**
+- Its target, its drift, its rank's shift and its verdict are as "How a pipe is judged" says. They go
+  by all that the organ's logbook has for that rank, and by no other entries.
+- It only needs work if it moved by more than the tolerance, beyond what temperature explains,
   between two readings with no adjustment between them. It does need work whenever that's so of its
   first and latest readings since it was last adjusted.
-- No verdict, drift or shift depends on a change that temperature explains, on an offset, or on how
-  far an adjustment turned any pipe of the rank.
-- Adjusting some pipes, later than all their readings, never changes the verdict, the drift or the
-  rank's shift of any other pipe.
-- No verdict, drift or shift depends on which adjustments are repairs.
-- A pipe is never put down to a rank that didn't move, or that moved the other way.
-- A pipe is only steady if two of its readings since it was last adjusted are 24 hours or more apart.
-- A pipe that's always read at its target is neither work nor off pitch.
+- Its verdict doesn't depend on a change that temperature explains, on an offset, on how far any
+  pipe was retuned, or on which adjustments are repairs.
+- Retuning other pipes, later than all of their readings, doesn't change its verdict.
+- It's never put down to a rank that didn't move, or that moved the other way.
+- It's only steady if two of its readings since it was last adjusted are at least 24 hours apart.
+- If it's always read at its target, it's neither work nor off pitch.
 
-In the work list and the summary:
-- The work list names each pipe that needs work exactly once, and no other. A wanderer has a job of
-  its own, whose size is its drift. The pipes that moved one way with a rank share one job, whose
-  size is the largest of their shifts. The largest job is first, and ties are in the order above.
-- Every pipe in a job has drifted in the direction that the job gives.
-- The summary has a row for each rank, and its total is the number of pipes that the organ has.
-  Each count, for a rank and in all, is the number of pipes that the organ's own logbook shows to be
-  in that state.
+**The work list and the summary follow from the verdicts.**
+- The work list names each pipe that needs work exactly once, and no other. Its jobs, their sizes
+  and their order are as described above, and each pipe has drifted the way that its job says.
+- The summary counts each of the organ's pipes once, under its own verdict, by rank and in all. Its
+  count of the pipes that are off pitch is right too.
 - The summary has a percentage just when more than half of the pipes can be judged. It's the share
   of those that are steady, rounded down, and is only 100 if no pipe needs work.
 
-In the track record, for any readings and adjustments of the pipes:
-- Which readings are trials, which show a lapse, its kind and size, and whose it is, are as "The
-  track record" says. So are the period, each pipe's standing, `slips`, `found_off` and worst lapse,
-  and how many pipes have each standing.
-- A pipe starts afresh at its latest repair up to `to`, leaving out any repair that's later than all
-  of the organ's readings.
-- A pipe only slips if it moved by more than the tolerance, beyond what temperature explains, between
-  two readings with no adjustment between them. It's only found off if it was further than the
-  tolerance from its target, with its offset and at its temperature.
+**The track record follows from the readings and adjustments that it's given.**
+- The period, the trials, the lapses and whose they are, the fresh start after a repair, and each
+  pipe's standing, counts and worst lapse are as "The track record" says. So are the totals.
+- A pipe only slips if it moved by more than the tolerance, beyond what temperature explains, with
+  no adjustment in between. It's only found off if it was further than that from its target.
 - Every pipe that needs work has a slip since it was last adjusted.
-- Adjusting a pipe, later than all of its readings, changes no trial or lapse, nor whose a lapse is.
-- Marking an adjustment as a repair changes none of those either, and never stops a later trial or
-  lapse from counting.
+- Retuning a pipe later than all of its readings changes no trial or lapse. Nor does marking an
+  adjustment as a repair, which never stops a later lapse from counting.
 
-For stored data:
-- No route can change another voicer's organs, logbooks or links, edit an entry, or leave an entry
-  or a link without its organ. Each write is also checked for those as it's saved.
-- An id only opens an organ of the voicer that it's looked up for, and a link only gives the summary
-  of the organ that it's stored with. The compiler checks that stored organs and entries are only
-  opened for the signed-in voicer, to count toward their quota, or to make the summary for a link.
+**Your records are your own.**
+- No request can change another voicer's organs, logbooks or links, edit an entry, or leave an entry
+  or a link without its organ.
+- Stored organs and entries are only opened for the voicer who is signed in, to count toward their
+  quota, or to make the summary for a link. A link only gives the summary of its own organ.
+- Nobody gets an account except by `POST /join`, and only after the join code's check has passed.
+  While there's a code, that check only passes if what was sent has the same SHA-256 hash. Joining
+  is only left open if `JOIN_CODE` isn't set at all.
+- An adjustment looks up each address once, however often it's repeated, and no address is looked up
+  while other voicers' writes wait.
 
-For joining:
-- Only `POST /join` signs anyone up, and only after the join code's check has passed. While there's
-  a code, the check only passes if what was sent has the code's SHA-256 hash. Joining is only left
-  open if `JOIN_CODE` isn't set at all.
+The proofs take Stet's own storage and signing in on trust. They say that an answer is right if it
+comes, so they don't rule out a request that crashes or runs out of memory. Quotas aren't proved,
+but are checked as each write is saved.
 
-For the cost of a post:
-- An adjustment looks up each address once, however often it's repeated. No address is looked up
-  while other writers wait.
+### What's only tested
+- **Reading a request is only tested.** That covers its addresses, nulls, dates and `repair`, and
+  refusing the unknown names in a query. So is turning hertz or a harmonic into cents, and back.
+- **Saving a post is only tested.** That includes that it goes unchanged into the right logbook, and
+  that the later of two posts counts when both read a pipe at the same time.
+- **Writing a reply is only tested.** That includes asking about the right organ and ranks, the
+  frequency to tune a pipe to, the summary's words and its `last_measured`, a pipe's `history`, the
+  logbook's pages, and which replies have `repair`.
+- **What a track record is given is only tested.** It should get the organ's own logbook, all of its
+  ranks, its tolerance and the dates that you asked for, or in a summary the default period. Which
+  pipes it lists, and in what order, is only tested too.
+- **The refusals `pipe_in_use`, `notes_moved` and `same_time` are partly proved.** The comparison
+  behind each is proved to be right. That it's made for every post or amendment, against all the
+  entries that matter, even when requests overlap, is only tested. So is that each key of a stop has
+  a pipe.
+- **That no reply gives a secret away is only tested.** Tests look for any sign of another voicer's
+  records, for anything that tells the church more than its summary, and for the join code in a
+  reply, a log or a file. They also replace and withdraw links.
+- **That the join code which is checked is the one in `JOIN_CODE` is only tested.** So is that the
+  right code is accepted, and that a short setting isn't.
+- **That your records last is only tested.** Acknowledged writes are put through crashes, power
+  losses and disk faults, and only a deletion may remove them. A store from before there were
+  repairs has to open with none.
+- **Speed and size are only tested.** The largest requests have to be answered within the server's
+  limits, and each report on 6,100 pipes at 50 visits has to take under a second. Other voicers'
+  writes don't wait for a slow post or amendment. They do wait for a deletion, which can take a
+  second.
 
-### Where the proofs stop
-- They're about calls that return, so they don't rule out a panic or running out of memory. They
-  take the store and signing in on trust.
-- They start from cents. Turning hertz or a harmonic into cents, and cents back into hertz, is only
-  tested.
-- They start once a request has been read. Reading its fields, such as an address, a null, `repair`
-  or a date, is only tested. So is that the entry made from a post is saved unchanged, in the right
-  organ's logbook.
-- They end before the replies. That each route asks about the right organ and ranks, and reports
-  the answer unchanged, is only tested. That includes the frequency to tune a pipe to.
-- That a track record goes by the organ's own logbook, all of its ranks, its tolerance and the dates
-  that were asked for is only tested. So is that the summary shows the one for the default period.
-- Where two posts have readings of a pipe with the same `at`, that the later post counts is only
-  tested.
-- The checks behind `pipe_in_use` and `notes_moved` are proved to be right. That they're made for
-  every amendment, against the whole logbook, and for every post that overlaps an amendment, is only
-  tested. So is that each key of a stop has a pipe.
-- The comparison of two entries behind `same_time` is proved to be right. That each post is put to
-  every entry with its time, even one that's saved meanwhile, is only tested.
-
-### Checked at run time
-A voicer's quotas are checked as each write is saved.
-
-### Only tested
-- The summary's words, and its `last_measured`.
-- Which pipes a track record lists, and in what order.
-- That a query's unknown names are refused.
-- A pipe's `history` and the lapses in it, the logbook's pages, and replacing or withdrawing a link.
-- Which replies have `repair`, and that a store from before there were repairs opens with none.
-- That no count or refusal gives away another voicer's records, and that the church learns nothing
-  beyond the summary. Scenes are played twice, with a secret changed, and their replies compared.
-- That the hash which is checked is that of `JOIN_CODE`, that the right code is accepted and a short
-  setting isn't, and that no reply, log or file shows the code.
-- That acknowledged writes outlast crashes, power losses and disk faults, and that nothing but a
-  deletion removes them.
-- That the largest requests are answered within the server's limits, and that other voicers' writes
-  don't wait for a slow post or amendment. They do wait for a deletion, which can take a second.
-
-The plain model in src/model.tests is compared with the code on drawn logbooks of whole ranks. It's
-also compared with the server's work list, track record and summary, through deletions, amendments
-and power losses. The scripts in test/ run the largest organ, the fullest logbook, the longest names,
-the costliest posts, the most lapses and the most repairs, and try `JOIN_CODE` in a real environment.
-They check that each report on 6,100 pipes at 50 visits takes under a second. They need a few
-gigabytes of memory and of disk.
+### Running the checks
+`stet prove --thorough` checks the proofs, and `stet test --thorough --scripts` runs the tests.
+- The tests in src/scenes run the whole server on a simulated network, disk and clock.
+- The plain model in src/model.tests is compared with the code on logbooks that are drawn at random.
+  It's also compared with the server's reports, through deletions, amendments and power losses.
+- The scripts in test/ run the built server on the largest organ, the fullest logbook, the longest
+  names, the costliest posts, the most lapses and the most repairs, and with a real `JOIN_CODE`. They
+  need a few gigabytes of memory and of disk.
